@@ -1,0 +1,3 @@
+# Coin provenance register
+
+An HTTP register of coins and their ownership histories.

@@ -1,0 +1,27 @@
+// Steps for the tests that run the real server on a simulated network, disk and clock. The date
+// there is 2027-03-01.
+import json
+import server/scenarios { Reply, TestClient, anonymous, as_user }
+import ./main
+
+pub fn with_server(scene: fn()) {
+  settings = ["REGISTRAR_NAME=rita", "REGISTRAR_PASSWORD=rita password"]
+  scenarios.run(main.main, settings: settings, scene)
+}
+
+fn login(name: Str) -> Text {
+  json.object().put("name", name).put("password", "{name} password").finish()
+}
+
+pub fn sign_up(name: Str) -> TestClient {
+  as_user(name).with_login(anonymous().post("/join", login(name)))
+}
+
+pub fn log_in(name: Str) -> TestClient {
+  as_user(name).with_login(anonymous().post("/login", login(name)))
+}
+
+pub fn registrar() -> TestClient { log_in("rita") }
+
+// A refusal's status and code, as in "409 frozen".
+pub fn refusal(reply: Reply) -> Text { "{reply.status()} {reply.text_at("error")}" }
