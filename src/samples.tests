@@ -1,0 +1,13 @@
+// Short ways to write dates and periods in tests.
+import time { Date }
+import ./span { Span }
+import ./timeline { Period }
+
+pub fn year(number: Int) -> Date { Date.of(number, 1, 1) else panic("that's a year") }
+
+pub fn years(from: Int, to: Int?) -> Span { Span { from: year(from), to: to.map(n => year(n)) } }
+
+// A period whose claim is named after its holder.
+pub fn period(holder: Str, from: Int, to: Int?) -> Period {
+  Period { claim_id: "{holder}'s claim", holder_id: holder, span: years(from, to) }
+}

@@ -1,0 +1,43 @@
+// Stretches of time, measured in whole days.
+import time { Date }
+
+// `from` is the day that a coin was acquired, and `to` is the day that it was given up, or none if
+// it's still held. So one span may begin on the day that another ends, and a coin that's bought and
+// sold on one day leaves a span with no days in it.
+//
+// `is_approximate` is only a warning to readers. The dates are compared as they are.
+pub data Span { from: Date, to: Date?, is_approximate: Bool = false }
+  where if to is some(end) { from <= end } else { true }
+
+pub fn Span.ends_by(self, day: Date) -> Bool { @to is some(end) and end <= day }
+
+pub fn Span.is_before(self, other: Span) -> Bool { @ends_by(other.from) }
+
+pub fn Span.has_days(self) -> Bool { not @ends_by(@from) }
+
+// The day of a handover counts as the new holder's.
+pub fn Span.covers(self, day: Date) -> Bool { @from <= day and not @ends_by(day) }
+
+pub fn Span.overlaps(self, other: Span) -> Bool {
+  // Spans that have days overlap exactly when they share one.
+  claim every day: Date {
+    if @covers(day) and other.covers(day) { result }
+  }
+
+  claim if result and @has_days() and other.has_days() {
+    @covers(other.from) or other.covers(@from)
+  }
+
+  not @is_before(other) and not other.is_before(self)
+}
+
+pub fn Span.part_before(self, other: Span) -> Span? {
+  if @is_before(other) { return self }
+  if @from < other.from { Span { ..self, to: other.from } } else { none }
+}
+
+pub fn Span.part_after(self, other: Span) -> Span? {
+  if other.is_before(self) { return self }
+  end = try other.to
+  if @ends_by(end) { none } else { Span { ..self, from: end } }
+}

@@ -1,0 +1,97 @@
+// The accepted periods of one coin's ownership.
+import time { Date }
+import server/store
+import ./span { Span }
+
+// A span for which a claim stands. A ruling may leave one claim with several periods, or none.
+pub data Period { claim_id: Text, holder_id: Text, span: Span }
+
+pub type Timeline { pub readonly periods: List<Period> = [] }
+  // Each period is over before any later one begins.
+  claim in_order(@periods)
+
+pub Timeline is store.Row
+pub Timeline is Equal
+
+fn in_order(periods: [Period]) -> Bool {
+  every later in 0..periods.size {
+    every earlier in 0..later { periods[earlier].span.is_before(periods[later].span) }
+  }
+}
+
+pub proof fn no_day_has_two_periods(timeline: Timeline, a: Size, b: Size, day: Date) {
+  require a < timeline.periods.size, b < timeline.periods.size, a != b
+  claim not timeline.periods[a].span.overlaps(timeline.periods[b].span)
+  claim not (timeline.periods[a].span.covers(day) and timeline.periods[b].span.covers(day))
+}
+
+pub fn Timeline.new() -> Timeline { Timeline {} }
+
+// Returns who has the coin now, or none if nobody's claim to it stands.
+pub fn Timeline.holder_id(self) -> Text? {
+  last = try @periods.last()
+  if last.span.to is none { last.holder_id } else { none }
+}
+
+// Adds a period, and takes its days from the periods that had them. Those keep their other days.
+pub fn Timeline.award(edit self, awarded: Period) {
+  require awarded.span.has_days()
+  claim @periods.has(awarded)
+  claim every period in old @periods {
+    if not period.span.overlaps(awarded.span) { @periods.has(period) }
+  }
+
+  @periods = parts_before(@periods, awarded.span) + [awarded] + parts_after(@periods, awarded.span)
+}
+
+fn parts_before(periods: [Period], span: Span) -> List<Period> {
+  proved require in_order(periods)
+  claim in_order(result)
+  claim every part in result { part.span.is_before(span) }
+  claim every period in periods {
+    if period.span.is_before(span) { result.has(period) }
+  }
+
+  var parts = List<Period>()
+  for at, period in periods {
+    invariant in_order(parts)
+    invariant every part in parts { part.span.is_before(span) }
+    invariant every part in parts {
+      every later in at..periods.size { part.span.is_before(periods[later].span) }
+    }
+
+    invariant every done in periods[..at] {
+      if done.span.is_before(span) { parts.has(done) }
+    }
+
+    if period.span.part_before(span) is some(part) { parts.push(Period { ..period, span: part }) }
+  }
+
+  parts
+}
+
+fn parts_after(periods: [Period], span: Span) -> List<Period> {
+  proved require in_order(periods)
+  claim in_order(result)
+  claim every part in result { span.is_before(part.span) }
+  claim every period in periods {
+    if span.is_before(period.span) { result.has(period) }
+  }
+
+  var parts = List<Period>()
+  for at, period in periods {
+    invariant in_order(parts)
+    invariant every part in parts { span.is_before(part.span) }
+    invariant every part in parts {
+      every later in at..periods.size { part.span.is_before(periods[later].span) }
+    }
+
+    invariant every done in periods[..at] {
+      if span.is_before(done.span) { parts.has(done) }
+    }
+
+    if period.span.part_after(span) is some(part) { parts.push(Period { ..period, span: part }) }
+  }
+
+  parts
+}
