@@ -1,6 +1,9 @@
 // Who may do what. Handlers don't test a caller's role themselves.
 import error
+import server/http
+import server/private_rows { Private }
 import server/saved_state { Tx }
+import ./state { Statement }
 
 // Collectors have role 0.
 pub const registrar_role = 1
@@ -16,4 +19,11 @@ pub fn collector(tx: Tx) -> Text {
   }
 
   tx.user_id
+}
+
+// Returns the text of some evidence or a reason, or none if the caller may not see it.
+pub fn statement(caller: http.SignedIn<Text>, stored: Private<Statement>) -> Text? {
+  claim (result is not none) == (caller.id == stored.owner)
+
+  try stored.read(private_rows.read_as(caller.id))
 }

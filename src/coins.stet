@@ -1,19 +1,30 @@
 // The routes that register coins and show them.
 import json { Json }
+import time { Date }
 import server/http { Created, Reply, Request, Response, SignedIn }
 import server/verbs { Verbs }
-import ./access
-import ./state { Coin, database, Description }
+import ./claims
+import ./provenance { Provenance }
+import ./state { Coin, database, Description, Statement }
 
 pub fn add_routes(edit router: http.Router<Text>) { router.write("POST /coins", register) }
 
-data NewCoin is Json { description: Description }
+// Registering a coin is also a claim to hold it now.
+data NewCoin is Json {
+  description: Description,
+  held_since: Date,
+  approximate: Bool = false,
+  evidence: Statement,
+}
+
 data Registered is Json { id: Text }
 
 fn register(caller: SignedIn<Text>, request: Request, new: NewCoin) -> Response {
   database.write(request, caller, (state, tx) => {
-    _ = access.collector(tx)
+    span = claims.claimed_span(new.held_since, none, new.approximate, time.date(tx.now))
     id = tx.new_id()
+    first = claims.record(edit state, edit tx, id, span, new.evidence)
+    state.provenances.insert(id, Provenance(first))
     state.coins.insert(id, Coin { description: new.description })
     Created(Registered { id }).respond()
   })

@@ -7,15 +7,21 @@ import server/auth
 import server/config
 import server/http
 import server/members
+import server/private_rows
 import server/saved_state
 import ./access
 import ./accounts
 import ./coins
 import ./state { database }
+import ./claims
+
+// Evidence and reasons can be read only through the functions listed here.
+claim never uses private_rows.read_as except [access.statement]
 
 fn add_routes(edit router: http.Router<Text>) {
   accounts.add_routes(edit router)
   coins.add_routes(edit router)
+  claims.add_routes(edit router)
   router.health("/healthz", () => true)
 }
 

@@ -25,3 +25,16 @@ pub fn registrar() -> TestClient { log_in("rita") }
 
 // A refusal's status and code, as in "409 frozen".
 pub fn refusal(reply: Reply) -> Text { "{reply.status()} {reply.text_at("error")}" }
+
+pub fn new_coin(description: Str, held_since: Str) -> Text {
+  json.object()
+    .put("description", description)
+    .put("held_since", held_since)
+    .put("evidence", "an invoice")
+    .finish()
+}
+
+// Registers a coin that the client has held since 1990, and returns its path.
+pub fn register(client: TestClient, description: Str = "1804 dollar") -> Text {
+  "/coins/{client.post("/coins", new_coin(description, "1990-01-01")).text_at("id")}"
+}

@@ -1,4 +1,5 @@
 // Stretches of time, measured in whole days.
+import json { Json }
 import time { Date }
 
 // `from` is the day that a coin was acquired, and `to` is the day that it was given up, or none if
@@ -8,6 +9,11 @@ import time { Date }
 // `is_approximate` is only a warning to readers. The dates are compared as they are.
 pub data Span { from: Date, to: Date?, is_approximate: Bool = false }
   where if to is some(end) { from <= end } else { true }
+
+pub Span is Json {
+  is_approximate as "approximate"
+  writes_null = true
+}
 
 pub fn Span.ends_by(self, day: Date) -> Bool { @to is some(end) and end <= day }
 

@@ -1,6 +1,9 @@
 // The stored data, and the rules that every change to it has to follow.
+import server/private_rows { Private }
 import server/saved_state { Tx }
 import server/store
+import ./provenance { Provenance }
+import ./span { Span }
 
 pub type Description = Text
   where not it.is_blank() and it.char_count() <= 500, "must have 1 to 500 characters"
@@ -8,7 +11,25 @@ pub type Description = Text
 // What anyone who's signed in may know about a coin. It doesn't say who registered it.
 pub data Coin { description: Description }
 
-pub type State { pub coins: store.Table<Text, Coin> = store.Table() }
+// Free text may name a private holder, so it's always stored as `Private`, under its author's id.
+pub type Statement = Text
+  where not it.is_blank() and it.char_count() <= 2_000, "must have 1 to 2,000 characters"
+
+// What a collector said, as they said it. The coin's Provenance says how much of it stands.
+pub data Claim { coin_id: Text, holder_id: Text, span: Span, evidence: Private<Statement> }
+
+pub data ClaimIndexes { holder: store.Index<Text> }
+
+pub ClaimIndexes is store.Indexes<Text, Claim> {
+  fn add_keys(edit self, _id: Text, row: Claim) { @holder.add(row.holder_id) }
+}
+
+pub type State {
+  pub coins: store.Table<Text, Coin> = store.Table(),
+  pub provenances: store.Table<Text, Provenance> = store.Table(),  // by coin id
+  pub claims: store.Table<Text, Claim, store.InMemory, ClaimIndexes> = store.Table(),
+}
+
 pub State is store.Tables
 
 pub const database = saved_state.Database<State>.new()
@@ -17,10 +38,20 @@ pub State is saved_state.Stored {
   keeps_members = true
 
   fn rules(before: State, after: State, edit tx: Tx) {
-    State { coins } = after  // A new table won't compile until it's listed here.
+    // A new table won't compile until it's listed here.
+    State { coins, provenances, claims } = after
 
     coins_are_fixed = coins.all_old_rows(before.coins, _ => false)
     kept_coins = tx.keeps_rule("a coin is never edited or removed", coins_are_fixed)
     proved require kept_coins
+
+    provenances_stay = provenances.all_changes(before.provenances, (_, _, row) => row is not none)
+    kept_provenances = tx.keeps_rule("a provenance is never removed", provenances_stay)
+    proved require kept_provenances
+
+    claims_are_own = claims.all_old_rows(before.claims, _ => false)
+      and claims.all_new_values(before.claims, row => row.holder_id, id => id == tx.user_id)
+    kept_claims = tx.keeps_rule("a claim is made by its holder, and never edited", claims_are_own)
+    proved require kept_claims
   }
 }

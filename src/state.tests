@@ -1,5 +1,6 @@
 // These tests break each rule in `State.rules` on purpose. The routes never do, so nothing else
 // would notice if a rule were weakened or removed.
+import ./samples { period, years }
 
 // Returns whether the rules let `user_id` make this edit.
 fn is_allowed(before: State, user_id: Str, make_edit: fn(edit State)) -> Bool {
@@ -9,8 +10,20 @@ fn is_allowed(before: State, user_id: Str, make_edit: fn(edit State)) -> Bool {
   tx.broken_rule is none
 }
 
+fn claim_by(holder_id: Str, from: Int = 1990) -> Claim {
+  Claim {
+    coin_id: "coin",
+    holder_id,
+    span: years(from, none),
+    evidence: Private<Statement>(holder_id, "an invoice"),
+  }
+}
+
+// Ann has held the coin since 1990.
 fn with_coin() -> State {
   var state = State {}
+  state.provenances.put("coin", Provenance(period("ann", 1990, none)))
+  state.claims.put("ann's claim", claim_by("ann"))
   state.coins.put("coin", Coin { description: "1804 dollar" })
   state
 }
@@ -20,4 +33,15 @@ test "a coin is never edited or removed" {
   expect is_allowed(with_coin(), "ann", state => state.coins.put("other", penny))
   expect not is_allowed(with_coin(), "ann", state => state.coins.put("coin", penny))
   expect not is_allowed(with_coin(), "ann", state => state.coins.remove("coin"))
+}
+
+test "a provenance is never removed" {
+  expect not is_allowed(with_coin(), "ann", state => state.provenances.remove("coin"))
+}
+
+test "a claim is made by its holder, and never edited" {
+  expect is_allowed(with_coin(), "bo", state => state.claims.put("new", claim_by("bo")))
+  expect not is_allowed(with_coin(), "bo", state => state.claims.put("new", claim_by("ann")))
+  earlier = claim_by("ann", 1980)
+  expect not is_allowed(with_coin(), "ann", state => state.claims.put("ann's claim", earlier))
 }

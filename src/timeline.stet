@@ -6,7 +6,7 @@ import ./span { Span }
 // A span for which a claim stands. A ruling may leave one claim with several periods, or none.
 pub data Period { claim_id: Text, holder_id: Text, span: Span }
 
-pub type Timeline { pub readonly periods: List<Period> = [] }
+pub type Timeline { pub readonly periods: List<Period> }
   // Each period is over before any later one begins.
   claim in_order(@periods)
 
@@ -25,12 +25,16 @@ pub proof fn no_day_has_two_periods(timeline: Timeline, a: Size, b: Size, day: D
   claim not (timeline.periods[a].span.covers(day) and timeline.periods[b].span.covers(day))
 }
 
-pub fn Timeline.new() -> Timeline { Timeline {} }
+pub fn Timeline.of(first: Period) -> Timeline { Timeline { periods: [first] } }
 
 // Returns who has the coin now, or none if nobody's claim to it stands.
 pub fn Timeline.holder_id(self) -> Text? {
   last = try @periods.last()
   if last.span.to is none { last.holder_id } else { none }
+}
+
+pub fn Timeline.spans_of(self, claim_id: Str) -> List<Span> {
+  @periods.filter_map(period => if period.claim_id == claim_id { period.span } else { none })
 }
 
 // Adds a period, and takes its days from the periods that had them. Those keep their other days.

@@ -1,7 +1,7 @@
 import ./samples { period }
 
 fn awarding(periods: [Period]) -> Timeline {
-  var timeline = Timeline()
+  var timeline = Timeline { periods: [] }
   for each_period in periods { timeline.award(each_period) }
   timeline
 }

@@ -1,0 +1,75 @@
+// The routes for a collector's claims to have held a coin.
+import error
+import json { Json }
+import time { Date }
+import server/http { Request, SignedIn }
+import server/private_rows { Private }
+import server/saved_state { Tx }
+import server/verbs { Verbs }
+import ./access
+import ./paging { Paging }
+import ./provenance { Provenance }
+import ./span { Span }
+import ./state { Claim, database, State, Statement }
+import ./timeline { Period }
+
+pub fn add_routes(edit router: http.Router<Text>) { router.read("GET /me/claims", list_own) }
+
+// Checks the dates that a collector sent. A span that ended has to have a day in it, or anyone
+// could slip in between a seller and a buyer without a conflict.
+pub fn claimed_span(from: Date, to: Date?, is_approximate: Bool, today: Date) -> Span {
+  claim succeeds == (from <= today and (if to is some(end) { from < end <= today } else { true }))
+  claim if succeeds {
+    result.from == from and result.to == to and result.has_days()
+  }
+
+  error.check((to else from) <= today, "A date can't be in the future.", code: "bad_dates")
+  if to is some(end) {
+    error.check(from < end, "`to` has to be after `from`.", code: "bad_dates")
+  }
+
+  Span { from, to, is_approximate }
+}
+
+// Saves a claim by the caller, and returns the period that it asks for.
+pub fn record(
+  edit state: State,
+  edit tx: Tx,
+  coin_id: Str,
+  span: Span,
+  evidence: Statement,
+) -> Period {
+  holder_id = access.collector(tx)
+  claim_id = tx.new_id()
+  state.claims.insert(claim_id, Claim {
+    coin_id,
+    holder_id,
+    span,
+    evidence: Private(holder_id, evidence),
+  })
+
+  Period { claim_id, holder_id, span }
+}
+
+// `accepted` is what stands of the span that was `claimed`.
+data OwnClaim { id: Text, coin: Text, claimed: Span, accepted: List<Span>, evidence: Text? }
+data OwnClaims { claims: List<OwnClaim>, next: Text? }
+OwnClaims is Json { writes_null = true }
+
+fn list_own(caller: SignedIn<Text>, request: Request, paging: Paging) -> OwnClaims {
+  database.read(request, state => {
+    rows = state.claims.all_with_key(it => it.holder, caller.id)
+    page = rows.page(paging.cursor, paging.limit, (id, row) => {
+      provenance = state.provenances.get(row.coin_id) else panic("a claim's coin is registered")
+      OwnClaim {
+        id,
+        coin: row.coin_id,
+        claimed: row.span,
+        accepted: provenance.timeline.spans_of(id),
+        evidence: access.statement(caller, row.evidence),
+      }
+    })
+
+    OwnClaims { claims: page.items, next: page.next }
+  })
+}
