@@ -27,3 +27,7 @@ pub fn statement(caller: http.SignedIn<Text>, stored: Private<Statement>) -> Tex
 
   try stored.read(private_rows.read_as(caller.id))
 }
+
+pub fn own_name(tx: Tx) -> Text {
+  tx.members.get(tx.user_id)?.name else panic("the caller has an account")
+}

@@ -1,11 +1,16 @@
-// Signing up and signing in. An account can't be deleted, since histories refer to it.
+// Signing up, signing in and choosing whether to be public. An account can't be deleted, since
+// histories refer to it.
+import json { Json }
 import server/http { Anyone, NoLimit, Request, Response, SignedIn }
 import server/members
 import server/verbs { Verbs }
 import ./state { database }
+import ./access
 
 pub fn add_routes(edit router: http.Router<Text>) {
   router.write("POST /logout", log_out)
+  router.read("GET /me/visibility", show_visibility)
+  router.write("PUT /me/visibility", set_visibility)
 
   // These hash a password, so they get a longer time limit.
   router.with(members.slow, group => {
@@ -25,4 +30,24 @@ fn log_in(_: Anyone<NoLimit>, request: Request) -> Response {
 
 fn log_out(caller: SignedIn<Text>, request: Request) -> Response {
   members.log_out(request, caller, database)
+}
+
+data Visibility is Json { public: Bool }
+
+fn show_visibility(caller: SignedIn<Text>) -> Visibility {
+  Visibility { public: database.state().public_names.has(caller.id) }
+}
+
+fn set_visibility(caller: SignedIn<Text>, request: Request, wanted: Visibility) -> Response {
+  database.write(request, caller, (state, tx) => {
+    id = access.collector(tx)
+    if wanted.public {
+      state.public_names.put(id, access.own_name(tx))
+    } else {
+      tx.allow_when_full()  // A full disk mustn't keep a name public.
+      state.public_names.remove(id)
+    }
+
+    http.json_of(200, wanted)
+  })
 }

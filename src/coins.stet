@@ -1,4 +1,5 @@
 // The routes that register coins and show them.
+import error
 import json { Json }
 import time { Date }
 import server/http { Created, Reply, Request, Response, SignedIn }
@@ -6,8 +7,12 @@ import server/verbs { Verbs }
 import ./claims
 import ./provenance { Provenance }
 import ./state { Coin, database, Description, Statement }
+import ./history { Entry }
 
-pub fn add_routes(edit router: http.Router<Text>) { router.write("POST /coins", register) }
+pub fn add_routes(edit router: http.Router<Text>) {
+  router.write("POST /coins", register)
+  router.read("GET /coins/:id", show)
+}
 
 // Registering a coin is also a claim to hold it now.
 data NewCoin is Json {
@@ -27,5 +32,20 @@ fn register(caller: SignedIn<Text>, request: Request, new: NewCoin) -> Response 
     state.provenances.insert(id, Provenance(first))
     state.coins.insert(id, Coin { description: new.description })
     Created(Registered { id }).respond()
+  })
+}
+
+data PublicCoin is Json { id: Text, description: Text, history: List<Entry> }
+
+// Everyone is shown the same history, so a holder sees just what a buyer would.
+fn show(_: SignedIn<Text>, request: Request, id: Str) -> PublicCoin {
+  database.read(request, state => {
+    coin = error.found(state.coins.get(id))
+    provenance = state.provenances.get(id) else panic("each coin has a provenance")
+    PublicCoin {
+      id,
+      description: coin.description,
+      history: history.public_history(provenance.timeline, state.public_names),
+    }
   })
 }

@@ -1,5 +1,5 @@
 import server/scenarios { anonymous }
-import ./scene { new_coin, refusal, registrar, sign_up, with_server }
+import ./scene { set_public, new_coin, refusal, registrar, sign_up, with_server }
 
 with scenarios
 
@@ -20,5 +20,30 @@ test "a coin needs a description, evidence and a real date that has come" {
     expect ann.post("/coins", new_coin("penny", "1990-02-30")).status() == 400
     expect refusal(ann.post("/coins", new_coin("penny", "2027-03-02"))) == "400 bad_dates"
     expect ann.post("/coins", new_coin("penny", "2027-03-01")).status() == 201
+  })
+}
+
+test "a holder is hidden until they choose to be public, and can hide again" {
+  with_server(() => {
+    (ann, bo) = (sign_up("ann"), sign_up("bo"))
+    coin = scene.register(ann)
+    expect bo.get(coin).json_at("history") == `[{"kind":"gap","from":null,"to":null}]`
+    expect ann.get("/me/visibility").json_at("public") == "false"
+
+    set_public(ann, true)
+    expect scene.history(bo, coin) == "gap ..1990-01-01, ann 1990-01-01.."
+    expect ann.get("/me/visibility").json_at("public") == "true"
+
+    set_public(ann, false)
+    expect scene.history(bo, coin) == "gap .."
+  })
+}
+
+test "a history is for anyone who's signed in" {
+  with_server(() => {
+    coin = scene.register(sign_up("ann"))
+    expect registrar().get(coin).text_at("description") == "1804 dollar"
+    expect registrar().get("/coins/unknown").status() == 404
+    expect anonymous().get(coin).status() == 401
   })
 }

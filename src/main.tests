@@ -14,7 +14,7 @@ fn set_up_customer(name: Str) -> Customer {
 
 test "each route keeps collectors apart" {
   set_time_limit(5m)
-  access_test.run(with_server, set_up_customer)
+  access_test.run(with_server, set_up_customer, [:shared("GET /coins/:id")])
 }
 
 test "no sequence of requests breaks a rule" (seed: request_search.Seed) {

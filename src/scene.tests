@@ -38,3 +38,26 @@ pub fn new_coin(description: Str, held_since: Str) -> Text {
 pub fn register(client: TestClient, description: Str = "1804 dollar") -> Text {
   "/coins/{client.post("/coins", new_coin(description, "1990-01-01")).text_at("id")}"
 }
+
+pub fn set_public(client: TestClient, is_public: Bool) {
+  expect client.put("/me/visibility", json.object().put("public", is_public).finish()).status()
+    == 200
+}
+
+pub fn sign_up_in_public(name: Str) -> TestClient {
+  client = sign_up(name)
+  set_public(client, true)
+  client
+}
+
+// A coin's public history, as in "gap ..1990-01-01, ann 1990-01-01..".
+pub fn history(client: TestClient, coin: Str) -> Text {
+  reply = json.parse(client.get(coin).body)
+  var entries = List<Text>()
+  for entry in reply.at("history").items() {
+    who = entry.at("holder").opt_text() else entry.at("kind").text()
+    entries.push("{who} {entry.at("from").opt_text() else ""}..{entry.at("to").opt_text() else ""}")
+  }
+
+  entries.join(", ")
+}

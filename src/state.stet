@@ -24,7 +24,12 @@ pub ClaimIndexes is store.Indexes<Text, Claim> {
   fn add_keys(edit self, _id: Text, row: Claim) { @holder.add(row.holder_id) }
 }
 
+// The names of the collectors who have chosen to be public, by their ids. A private collector's
+// name is only in their account, so no table here could give it away.
+pub type PublicNames = store.Table<Text, Text>
+
 pub type State {
+  pub public_names: PublicNames = store.Table(),
   pub coins: store.Table<Text, Coin> = store.Table(),
   pub provenances: store.Table<Text, Provenance> = store.Table(),  // by coin id
   pub claims: store.Table<Text, Claim, store.InMemory, ClaimIndexes> = store.Table(),
@@ -39,7 +44,11 @@ pub State is saved_state.Stored {
 
   fn rules(before: State, after: State, edit tx: Tx) {
     // A new table won't compile until it's listed here.
-    State { coins, provenances, claims } = after
+    State { public_names, coins, provenances, claims } = after
+
+    only_own_name = public_names.all_changes(before.public_names, (id, _, _) => id == tx.user_id)
+    kept_names = tx.keeps_rule("only a collector can make their name public", only_own_name)
+    proved require kept_names
 
     coins_are_fixed = coins.all_old_rows(before.coins, _ => false)
     kept_coins = tx.keeps_rule("a coin is never edited or removed", coins_are_fixed)

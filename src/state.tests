@@ -45,3 +45,8 @@ test "a claim is made by its holder, and never edited" {
   earlier = claim_by("ann", 1980)
   expect not is_allowed(with_coin(), "ann", state => state.claims.put("ann's claim", earlier))
 }
+
+test "only a collector can make their name public" {
+  expect is_allowed(with_coin(), "ann", state => state.public_names.put("ann", "Ann"))
+  expect not is_allowed(with_coin(), "bo", state => state.public_names.put("ann", "Ann"))
+}

@@ -1,0 +1,41 @@
+import server/store
+import ./samples { period }
+
+// Describes a history by its years, where Ann and Bo are public.
+fn history_of(periods: [Period]) -> Text {
+  var timeline = Timeline.of(periods[0]), names: PublicNames = store.Table()
+  for later in periods[1..] { timeline.award(later) }
+  for name in ["ann", "bo"] { names.put(name, name) }
+  public_history(timeline, names)
+    .map(entry => match entry {
+      :held(held) => "{held.holder} {year_of(held.from)}-{year_of(held.to)}"
+      :gap(gap) => "gap {year_of(gap.from)}-{year_of(gap.to)}"
+    })
+    .join(", ")
+}
+
+fn year_of(date: Date?) -> Text {
+  if date is some(known) { "{known.year}" } else { "" }
+}
+
+test "unknown stretches are gaps" {
+  expect history_of([period("ann", 1950, 1960), period("bo", 1970, 1980)])
+    == "gap -1950, ann 1950-1960, gap 1960-1970, bo 1970-1980, gap 1980-"
+}
+
+test "a direct handover leaves no gap" {
+  expect history_of([period("ann", 1950, 1960), period("bo", 1960, none)])
+    == "gap -1950, ann 1950-1960, bo 1960-"
+}
+
+test "private and unknown stretches merge into one gap" {
+  (ann, bo) = (period("ann", 1950, 1960), period("bo", 1990, none))
+  expect history_of([ann, period("cy", 1960, 1970), period("di", 1975, 1980), bo])
+    == history_of([ann, bo])
+  expect history_of([period("cy", 1960, none)]) == "gap -"
+}
+
+test "a private holder of less than a day leaves a gap" {
+  expect history_of([period("cy", 1960, 1960), period("ann", 1950, 1960), period("bo", 1960, none)])
+    == "gap -1950, ann 1950-1960, gap 1960-1960, bo 1960-"
+}
