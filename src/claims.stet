@@ -2,18 +2,21 @@
 import error
 import json { Json }
 import time { Date }
-import server/http { Request, SignedIn }
+import server/http { Created, Reply, Request, Response, SignedIn }
 import server/private_rows { Private }
 import server/saved_state { Tx }
 import server/verbs { Verbs }
 import ./access
 import ./paging { Paging }
-import ./provenance { Provenance }
+import ./provenance { Filed }
 import ./span { Span }
-import ./state { Claim, database, State, Statement }
+import ./state { Claim, database, Dispute, State, Statement }
 import ./timeline { Period }
 
-pub fn add_routes(edit router: http.Router<Text>) { router.read("GET /me/claims", list_own) }
+pub fn add_routes(edit router: http.Router<Text>) {
+  router.write("POST /coins/:id/claims", file)
+  router.read("GET /me/claims", list_own)
+}
 
 // Checks the dates that a collector sent. A span that ended has to have a day in it, or anyone
 // could slip in between a seller and a buyer without a conflict.
@@ -51,8 +54,45 @@ pub fn record(
   Period { claim_id, holder_id, span }
 }
 
+data NewClaim is Json { from: Date, to: Date?, approximate: Bool = false, evidence: Statement }
+
+// It doesn't say what the claim conflicts with, since that may be a private period.
+data FiledClaim { id: Text, status: Filed, dispute: Text? }
+FiledClaim is Json { writes_null = true }
+
+fn file(caller: SignedIn<Text>, request: Request, id: Str, new: NewClaim) -> Response {
+  database.write(request, caller, (state, tx) => {
+    var provenance = error.found(state.provenances.get(id))
+    span = claimed_span(new.from, new.to, new.approximate, time.date(tx.now))
+    period = record(edit state, edit tx, id, span, new.evidence)
+    dispute_id = tx.new_id()
+    status = provenance.file_claim(period, dispute_id)
+    state.provenances.put(id, provenance)
+    if status is :disputed {
+      state.disputes.insert(dispute_id, Dispute {
+        coin_id: id,
+        claim_id: period.claim_id,
+        grounds: :conflict,
+        opener_id: tx.user_id,
+        opened_at: tx.now,
+      })
+    }
+
+    dispute = if status is :disputed { dispute_id } else { none }
+    Created(FiledClaim { id: period.claim_id, status, dispute }).respond()
+  })
+}
+
 // `accepted` is what stands of the span that was `claimed`.
-data OwnClaim { id: Text, coin: Text, claimed: Span, accepted: List<Span>, evidence: Text? }
+data OwnClaim {
+  id: Text,
+  coin: Text,
+  claimed: Span,
+  accepted: List<Span>,
+  disputed: Bool,
+  evidence: Text?,
+}
+
 data OwnClaims { claims: List<OwnClaim>, next: Text? }
 OwnClaims is Json { writes_null = true }
 
@@ -66,6 +106,7 @@ fn list_own(caller: SignedIn<Text>, request: Request, paging: Paging) -> OwnClai
         coin: row.coin_id,
         claimed: row.span,
         accepted: provenance.timeline.spans_of(id),
+        disputed: provenance.is_disputed(id),
         evidence: access.statement(caller, row.evidence),
       }
     })

@@ -35,7 +35,7 @@ fn register(caller: SignedIn<Text>, request: Request, new: NewCoin) -> Response 
   })
 }
 
-data PublicCoin is Json { id: Text, description: Text, history: List<Entry> }
+data PublicCoin is Json { id: Text, description: Text, frozen: Bool, history: List<Entry> }
 
 // Everyone is shown the same history, so a holder sees just what a buyer would.
 fn show(_: SignedIn<Text>, request: Request, id: Str) -> PublicCoin {
@@ -45,6 +45,7 @@ fn show(_: SignedIn<Text>, request: Request, id: Str) -> PublicCoin {
     PublicCoin {
       id,
       description: coin.description,
+      frozen: provenance.is_frozen(),
       history: history.public_history(provenance.timeline, state.public_names),
     }
   })

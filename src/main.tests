@@ -14,7 +14,10 @@ fn set_up_customer(name: Str) -> Customer {
 
 test "each route keeps collectors apart" {
   set_time_limit(5m)
-  access_test.run(with_server, set_up_customer, [:shared("GET /coins/:id")])
+  access_test.run(with_server, set_up_customer, [
+    :shared("GET /coins/:id"),
+    :shared("POST /coins/:id/claims"),
+  ])
 }
 
 test "no sequence of requests breaks a rule" (seed: request_search.Seed) {

@@ -2,8 +2,17 @@
 // store or the clock.
 import server/store
 import ./timeline { Period, Timeline }
+import ./span { Span }
 
-pub type Provenance { pub readonly timeline: Timeline }
+// What a registrar has to decide. The period in a conflict is held back until then.
+pub type Issue = conflict(Period)
+
+pub data OpenDispute { id: Text, issue: Issue }
+
+pub type Provenance {
+  pub readonly timeline: Timeline,
+  pub readonly open_disputes: List<OpenDispute> = [],
+}
 
 pub Provenance is store.Row
 pub Provenance is Equal
@@ -17,3 +26,71 @@ pub fn Provenance.new(first: Period) -> Provenance {
 }
 
 pub fn Provenance.holder_id(self) -> Text? { @timeline.holder_id() }
+
+pub fn Provenance.is_frozen(self) -> Bool { not @open_disputes.is_empty() }
+
+pub fn Provenance.has_open(self, dispute_id: Str) -> Bool {
+  @open_disputes.any(dispute => dispute.id == dispute_id)
+}
+
+// ## Claims
+
+// The periods that are accepted or held back, and that overlap this span.
+pub fn Provenance.rivals(self, span: Span) -> List<Period> {
+  held_back = @open_disputes.filter_map(dispute => dispute.held_back())
+  (@timeline.periods + held_back).filter(period => period.span.overlaps(span))
+}
+
+fn OpenDispute.held_back(self) -> Period? {
+  match @issue {
+    :conflict(period) => period
+  }
+}
+
+// A claim to hold the coin now always conflicts, so that the coin never changes hands on a
+// collector's word alone.
+fn Provenance.conflicts_with(self, span: Span) -> Bool {
+  claim result
+    == (span.to is none
+      or @timeline.periods.any(period => period.span.overlaps(span))
+      or @open_disputes.any(
+        dispute => dispute.issue is :conflict(period) and period.span.overlaps(span)
+      ))
+
+  span.to is none or not @rivals(span).is_empty()
+}
+
+// Whether a ruling that's still to come could change what stands of this claim.
+pub fn Provenance.is_disputed(self, claim_id: Str) -> Bool {
+  accepted = @timeline.spans_of(claim_id)
+  @open_disputes.any(dispute => match dispute.issue {
+    :conflict(period) =>
+      period.claim_id == claim_id or accepted.any(span => span.overlaps(period.span))
+  })
+}
+
+pub type Filed = accepted | disputed
+
+// Accepts a claimed period, or if it conflicts, holds it back in a dispute with the given id.
+pub fn Provenance.file_claim(edit self, period: Period, dispute_id: Str) -> Filed {
+  require period.span.has_days()
+  claim (result is :disputed) == (old self).conflicts_with(period.span)
+  claim match result {
+    :accepted => @timeline.periods.has(period) and @open_disputes == old @open_disputes
+    :disputed => @timeline == old @timeline
+      and @open_disputes
+        == old @open_disputes + [OpenDispute { id: dispute_id, issue: :conflict(period) }]
+  }
+
+  // A claim alone takes nothing from anybody.
+  claim every accepted in old @timeline.periods { @timeline.periods.has(accepted) }
+  claim @holder_id() == (old self).holder_id()
+
+  if @conflicts_with(period.span) {
+    @open_disputes.push(OpenDispute { id: dispute_id, issue: :conflict(period) })
+    return :disputed
+  }
+
+  @timeline.award(period)
+  :accepted
+}

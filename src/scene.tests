@@ -61,3 +61,14 @@ pub fn history(client: TestClient, coin: Str) -> Text {
 
   entries.join(", ")
 }
+
+// Claims the coin from the start of one year to the start of another, or up to now.
+pub fn claim_years(client: TestClient, coin: Str, from: Int, to: Int?) -> Reply {
+  var body = json.object().put("from", "{from}-01-01").put("evidence", "a sale catalog")
+  if to is some(end) { body = body.put("to", "{end}-01-01") }
+  client.post("{coin}/claims", body.finish())
+}
+
+pub fn is_frozen(client: TestClient, coin: Str) -> Bool {
+  client.get(coin).json_at("frozen") == "true"
+}

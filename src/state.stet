@@ -24,6 +24,24 @@ pub ClaimIndexes is store.Indexes<Text, Claim> {
   fn add_keys(edit self, _id: Text, row: Claim) { @holder.add(row.holder_id) }
 }
 
+// A conflict is about a claim that was held back.
+pub type Grounds = conflict
+
+// The record of a dispute. While it's open, the coin's Provenance lists it too.
+pub data Dispute {
+  coin_id: Text,
+  claim_id: Text,
+  grounds: Grounds,
+  opener_id: Text,
+  opened_at: Moment,
+}
+
+pub data DisputeIndexes { coin: store.Index<Text> }
+
+pub DisputeIndexes is store.Indexes<Text, Dispute> {
+  fn add_keys(edit self, _id: Text, dispute: Dispute) { @coin.add(dispute.coin_id) }
+}
+
 // The names of the collectors who have chosen to be public, by their ids. A private collector's
 // name is only in their account, so no table here could give it away.
 pub type PublicNames = store.Table<Text, Text>
@@ -33,6 +51,7 @@ pub type State {
   pub coins: store.Table<Text, Coin> = store.Table(),
   pub provenances: store.Table<Text, Provenance> = store.Table(),  // by coin id
   pub claims: store.Table<Text, Claim, store.InMemory, ClaimIndexes> = store.Table(),
+  pub disputes: store.Table<Text, Dispute, store.InMemory, DisputeIndexes> = store.Table(),
 }
 
 pub State is store.Tables
@@ -44,7 +63,7 @@ pub State is saved_state.Stored {
 
   fn rules(before: State, after: State, edit tx: Tx) {
     // A new table won't compile until it's listed here.
-    State { public_names, coins, provenances, claims } = after
+    State { public_names, coins, provenances, claims, disputes } = after
 
     only_own_name = public_names.all_changes(before.public_names, (id, _, _) => id == tx.user_id)
     kept_names = tx.keeps_rule("only a collector can make their name public", only_own_name)
@@ -62,5 +81,14 @@ pub State is saved_state.Stored {
       and claims.all_new_values(before.claims, row => row.holder_id, id => id == tx.user_id)
     kept_claims = tx.keeps_rule("a claim is made by its holder, and never edited", claims_are_own)
     proved require kept_claims
+
+    open_disputes_freeze = disputes.all_changes(before.disputes, (id, _, row) => {
+      row is some(dispute)
+        and provenances.get(dispute.coin_id) is some(provenance)
+        and provenance.has_open(id)
+    })
+
+    kept_disputes = tx.keeps_rule("a dispute freezes its coin", open_disputes_freeze)
+    proved require kept_disputes
   }
 }

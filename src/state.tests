@@ -50,3 +50,25 @@ test "only a collector can make their name public" {
   expect is_allowed(with_coin(), "ann", state => state.public_names.put("ann", "Ann"))
   expect not is_allowed(with_coin(), "bo", state => state.public_names.put("ann", "Ann"))
 }
+
+const bos_dispute = Dispute {
+  coin_id: "coin",
+  claim_id: "bo's claim",
+  grounds: :conflict,
+  opener_id: "bo",
+  opened_at: Moment.epoch(),
+}
+
+// Bo claims to have held the coin since 1980.
+fn open_dispute(edit state: State) {
+  _ = state.provenances.update("coin", provenance => {
+    _ = provenance.file_claim(period("bo", 1980, none), "dispute")
+  })
+
+  state.disputes.put("dispute", bos_dispute)
+}
+
+test "a dispute freezes its coin" {
+  expect is_allowed(with_coin(), "bo", open_dispute)
+  expect not is_allowed(with_coin(), "bo", state => state.disputes.put("dispute", bos_dispute))
+}

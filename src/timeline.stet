@@ -28,8 +28,10 @@ pub proof fn no_day_has_two_periods(timeline: Timeline, a: Size, b: Size, day: D
 pub fn Timeline.of(first: Period) -> Timeline { Timeline { periods: [first] } }
 
 // Returns who has the coin now, or none if nobody's claim to it stands.
-pub fn Timeline.holder_id(self) -> Text? {
-  last = try @periods.last()
+pub fn Timeline.holder_id(self) -> Text? { last_holder(@periods) }
+
+fn last_holder(periods: [Period]) -> Text? {
+  last = try periods.last()
   if last.span.to is none { last.holder_id } else { none }
 }
 
@@ -41,6 +43,8 @@ pub fn Timeline.spans_of(self, claim_id: Str) -> List<Span> {
 pub fn Timeline.award(edit self, awarded: Period) {
   require awarded.span.has_days()
   claim @periods.has(awarded)
+  claim if awarded.span.to is none { @holder_id() == awarded.holder_id }
+  claim if awarded.span.to is not none { @holder_id() == (old self).holder_id() }
   claim every period in old @periods {
     if not period.span.overlaps(awarded.span) { @periods.has(period) }
   }
@@ -78,6 +82,7 @@ fn parts_after(periods: [Period], span: Span) -> List<Period> {
   proved require in_order(periods)
   claim in_order(result)
   claim every part in result { span.is_before(part.span) }
+  claim if span.to is not none { last_holder(result) == last_holder(periods) }
   claim every period in periods {
     if span.is_before(period.span) { result.has(period) }
   }
@@ -86,6 +91,7 @@ fn parts_after(periods: [Period], span: Span) -> List<Period> {
   for at, period in periods {
     invariant in_order(parts)
     invariant every part in parts { span.is_before(part.span) }
+    invariant if span.to is not none { last_holder(parts) == last_holder(periods[..at]) }
     invariant every part in parts {
       every later in at..periods.size { part.span.is_before(periods[later].span) }
     }
