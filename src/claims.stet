@@ -12,6 +12,7 @@ import ./provenance { Filed }
 import ./span { Span }
 import ./state { Claim, database, Dispute, State, Statement }
 import ./timeline { Period }
+import ./changes
 
 pub fn add_routes(edit router: http.Router<Text>) {
   router.write("POST /coins/:id/claims", file)
@@ -62,12 +63,11 @@ FiledClaim is Json { writes_null = true }
 
 fn file(caller: SignedIn<Text>, request: Request, id: Str, new: NewClaim) -> Response {
   database.write(request, caller, (state, tx) => {
-    var provenance = error.found(state.provenances.get(id))
     span = claimed_span(new.from, new.to, new.approximate, time.date(tx.now))
     period = record(edit state, edit tx, id, span, new.evidence)
     dispute_id = tx.new_id()
-    status = provenance.file_claim(period, dispute_id)
-    state.provenances.put(id, provenance)
+    status =
+      changes.to_coin(edit state, id, provenance => provenance.file_claim(period, dispute_id))
     if status is :disputed {
       state.disputes.insert(dispute_id, Dispute {
         coin_id: id,

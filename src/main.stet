@@ -14,6 +14,7 @@ import ./accounts
 import ./coins
 import ./state { database }
 import ./claims
+import ./disputes
 
 // Evidence and reasons can be read only through the functions listed here.
 claim never uses private_rows.read_as except [access.statement]
@@ -22,6 +23,7 @@ fn add_routes(edit router: http.Router<Text>) {
   accounts.add_routes(edit router)
   coins.add_routes(edit router)
   claims.add_routes(edit router)
+  disputes.add_routes(edit router)
   router.health("/healthz", () => true)
 }
 

@@ -2,22 +2,26 @@
 import server/access_test { Customer }
 import server/request_search
 import server/scenarios
-import ./scene { log_in, register, sign_up, with_server }
+import ./scene { contest_year, log_in, register, sign_up, with_server }
 
 with scenarios
 
 fn set_up_customer(name: Str) -> Customer {
   (owner, spare) = (sign_up(name), log_in(name))
-  _ = register(owner)
+  _ = contest_year(owner, register(owner), 1990)
   Customer { people: [owner], leavers: [(spare, spare.new_request("POST", "/logout", ""))] }
 }
 
+// Any collector may read, claim and dispute any coin.
+const open_to_all: List<access_test.Exception> = [
+  :shared("GET /coins/:id"),
+  :shared("POST /coins/:id/claims"),
+  :shared("/coins/:id/disputes"),
+]
+
 test "each route keeps collectors apart" {
   set_time_limit(5m)
-  access_test.run(with_server, set_up_customer, [
-    :shared("GET /coins/:id"),
-    :shared("POST /coins/:id/claims"),
-  ])
+  access_test.run(with_server, set_up_customer, open_to_all)
 }
 
 test "no sequence of requests breaks a rule" (seed: request_search.Seed) {

@@ -1,11 +1,13 @@
 // One coin's standing in the register, and the ways in which it can change. Nothing here reads the
 // store or the clock.
+import time { Date }
 import server/store
 import ./timeline { Period, Timeline }
 import ./span { Span }
 
-// What a registrar has to decide. The period in a conflict is held back until then.
-pub type Issue = conflict(Period)
+// What a registrar has to decide. The period in a conflict is held back until then, and a contested
+// claim stands until then.
+pub type Issue = conflict(Period) | contest(claim_id: Text)
 
 pub data OpenDispute { id: Text, issue: Issue }
 
@@ -16,6 +18,8 @@ pub type Provenance {
 
 pub Provenance is store.Row
 pub Provenance is Equal
+
+pub type Refusal = no_such_claim
 
 // Starts with the period of the collector who registers the coin.
 pub fn Provenance.new(first: Period) -> Provenance {
@@ -44,6 +48,7 @@ pub fn Provenance.rivals(self, span: Span) -> List<Period> {
 fn OpenDispute.held_back(self) -> Period? {
   match @issue {
     :conflict(period) => period
+    :contest(_) => none
   }
 }
 
@@ -66,6 +71,7 @@ pub fn Provenance.is_disputed(self, claim_id: Str) -> Bool {
   @open_disputes.any(dispute => match dispute.issue {
     :conflict(period) =>
       period.claim_id == claim_id or accepted.any(span => span.overlaps(period.span))
+    :contest(contested_id) => contested_id == claim_id
   })
 }
 
@@ -93,4 +99,28 @@ pub fn Provenance.file_claim(edit self, period: Period, dispute_id: Str) -> File
 
   @timeline.award(period)
   :accepted
+}
+
+// ## Disputes
+
+// A private claim isn't in the public history, so it's contested by one of its days.
+pub type Target = with_id(Text) | covering(Date)
+
+// Opens a dispute about an accepted claim, and returns that claim's id.
+pub fn Provenance.contest(edit self, target: Target, dispute_id: Str) -> Text {
+  claim succeeds == (old @timeline).periods.any(period => target.matches(period))
+  claim if succeeds { @has_open(dispute_id) }
+  claim @timeline == old @timeline
+
+  period =
+    @timeline.periods.first_where(period => target.matches(period)) else fail Refusal.no_such_claim
+  @open_disputes.push(OpenDispute { id: dispute_id, issue: :contest(period.claim_id) })
+  period.claim_id
+}
+
+fn Target.matches(self, period: Period) -> Bool {
+  match self {
+    :with_id(claim_id) => period.claim_id == claim_id
+    :covering(day) => period.span.covers(day)
+  }
 }

@@ -72,3 +72,11 @@ pub fn claim_years(client: TestClient, coin: Str, from: Int, to: Int?) -> Reply 
 pub fn is_frozen(client: TestClient, coin: Str) -> Bool {
   client.get(coin).json_at("frozen") == "true"
 }
+
+// Contests whichever claim covers the first day of this year.
+pub fn contest_year(client: TestClient, coin: Str, year: Int) -> Reply {
+  client.post(
+    "{coin}/disputes",
+    json.object().put("day", "{year}-01-01").put("reason", "the invoice is forged").finish(),
+  )
+}

@@ -24,8 +24,8 @@ pub ClaimIndexes is store.Indexes<Text, Claim> {
   fn add_keys(edit self, _id: Text, row: Claim) { @holder.add(row.holder_id) }
 }
 
-// A conflict is about a claim that was held back.
-pub type Grounds = conflict
+// A conflict is about a claim that was held back, and a contest about one that was accepted.
+pub type Grounds = conflict | contest(reason: Private<Statement>)
 
 // The record of a dispute. While it's open, the coin's Provenance lists it too.
 pub data Dispute {

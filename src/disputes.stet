@@ -1,0 +1,81 @@
+// The routes by which collectors contest claims and follow a coin's disputes.
+import error
+import json { Json }
+import time { Date }
+import server/http { Created, Reply, Request, Response, SignedIn }
+import server/private_rows { Private }
+import server/verbs { Verbs }
+import ./access
+import ./changes
+import ./paging { Paging }
+import ./provenance { Target }
+import ./state { database, Dispute, Statement }
+
+pub fn add_routes(edit router: http.Router<Text>) {
+  router.write("POST /coins/:id/disputes", contest)
+  router.read("GET /coins/:id/disputes", list)
+}
+
+pub type Kind = conflict | contest
+
+// What anyone who's signed in may know of a dispute. It has no names and no free text.
+pub data PublicDispute { id: Text, coin: Text, claim_id: Text, kind: Kind, opened_at: Moment }
+pub PublicDispute is Json { claim_id as "claim" }
+
+pub fn public_view(id: Str, dispute: Dispute) -> PublicDispute {
+  kind: Kind = match dispute.grounds {
+    :conflict => :conflict
+    :contest(_) => :contest
+  }
+
+  PublicDispute {
+    id,
+    coin: dispute.coin_id,
+    claim_id: dispute.claim_id,
+    kind,
+    opened_at: dispute.opened_at,
+  }
+}
+
+data NewContest { claim_id: Text?, day: Date?, reason: Statement }
+NewContest is Json { claim_id as "claim" }
+
+fn NewContest.target(self) -> Target {
+  match (@claim_id, @day) {
+    (some(claim_id), none) => :with_id(claim_id)
+    (none, some(day)) => :covering(day)
+    else => fail error.bad_request("Send either `claim` or `day`.", code: "bad_target")
+  }
+}
+
+fn contest(caller: SignedIn<Text>, request: Request, id: Str, new: NewContest) -> Response {
+  database.write(request, caller, (state, tx) => {
+    opener_id = access.collector(tx)
+    dispute_id = tx.new_id()
+    claim_id =
+      changes.to_coin(edit state, id, provenance => provenance.contest(new.target(), dispute_id))
+    dispute = Dispute {
+      coin_id: id,
+      claim_id,
+      grounds: :contest(Private(opener_id, new.reason)),
+      opener_id,
+      opened_at: tx.now,
+    }
+
+    state.disputes.insert(dispute_id, dispute)
+    Created(public_view(dispute_id, dispute)).respond()
+  })
+}
+
+pub data Disputes { disputes: List<PublicDispute>, next: Text? }
+pub Disputes is Json { writes_null = true }
+
+fn list(_: SignedIn<Text>, request: Request, id: Str, paging: Paging) -> Disputes {
+  database.read(request, state => {
+    _ = error.found(state.coins.get(id))
+    page = state.disputes
+      .all_with_key(it => it.coin, id)
+      .page(paging.cursor, paging.limit, (dispute_id, dispute) => public_view(dispute_id, dispute))
+    Disputes { disputes: page.items, next: page.next }
+  })
+}

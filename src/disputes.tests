@@ -1,0 +1,61 @@
+import server/scenarios
+import ./scene {
+  claim_years, contest_year, history, is_frozen, refusal, register, registrar, sign_up,
+  sign_up_in_public, with_server,
+}
+
+with scenarios
+
+test "a contested claim stands while its coin is frozen" {
+  with_server(() => {
+    (ann, bo) = (sign_up_in_public("ann"), sign_up("bo"))
+    coin = register(ann)
+    claim_id = bo.get(coin).text_at("history.1.claim")
+    body = json.object().put("claim", claim_id).put("reason", "it was stolen").finish()
+    expect bo.post("{coin}/disputes", body).status() == 201
+    expect is_frozen(bo, coin)
+    expect history(bo, coin) == "gap ..1990-01-01, ann 1990-01-01.."
+    expect ann.get("/me/claims").json_at("claims.0.disputed") == "true"
+
+    // A claim can only be contested on its own coin.
+    expect refusal(bo.post("{register(ann)}/disputes", body)) == "404 no_such_claim"
+  })
+}
+
+test "a private claim is contested by a day, and a handover's day is the new holder's" {
+  with_server(() => {
+    (ann, bo, cy) = (sign_up("ann"), sign_up("bo"), sign_up("cy"))
+    coin = register(ann)
+    _ = claim_years(bo, coin, 1980, 1990)
+    expect refusal(contest_year(cy, coin, 1979)) == "404 no_such_claim"
+    expect not is_frozen(cy, coin)
+    expect contest_year(cy, coin, 1990).text_at("claim")
+      == ann.get("/me/claims").text_at("claims.0.id")
+    expect bo.get("/me/claims").json_at("claims.0.disputed") == "false"
+  })
+}
+
+test "a contest needs a collector and exactly one target" {
+  with_server(() => {
+    ann = sign_up("ann")
+    coin = register(ann)
+    expect refusal(contest_year(registrar(), coin, 1990)) == "403 collectors_only"
+    for body in [`{"reason":"no"}`, `{"claim":"a","day":"1990-01-01","reason":"no"}`] {
+      expect refusal(ann.post("{coin}/disputes", body)) == "400 bad_target"
+    }
+  })
+}
+
+test "a coin's disputes are listed in order, a page at a time" {
+  with_server(() => {
+    (ann, bo) = (sign_up("ann"), sign_up("bo"))
+    coin = register(ann)
+    _ = claim_years(bo, coin, 1980, none)
+    _ = contest_year(bo, coin, 1990)
+    first = ann.get("{coin}/disputes?limit=1")
+    second = ann.get("{coin}/disputes?limit=1&cursor={first.text_at("next")}")
+    expect first.text_at("disputes.0.kind") == "conflict"
+    expect second.text_at("disputes.0.kind") == "contest" and second.json_at("next") == "null"
+    expect ann.get("/coins/unknown/disputes").status() == 404
+  })
+}
