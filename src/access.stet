@@ -8,13 +8,23 @@ import ./state { Statement }
 // Collectors have role 0.
 pub const registrar_role = 1
 
+pub fn is_registrar(role: Int) -> Bool { role >= registrar_role }
+
+// Returns the id of the registrar who is making this change, and refuses anyone else.
+pub fn registrar(tx: Tx) -> Text {
+  claim succeeds == (tx.role >= registrar_role)
+
+  if not is_registrar(tx.role) { fail error.forbidden() }
+  tx.user_id
+}
+
 // Returns the id of the collector who is making this change. A registrar is refused, so that none
 // ever has a stake in a dispute.
 pub fn collector(tx: Tx) -> Text {
   claim fails == (tx.role >= registrar_role)
   claim if succeeds { result == tx.user_id }
 
-  if tx.role >= registrar_role {
+  if is_registrar(tx.role) {
     fail error.forbidden("Only a collector can do that.", code: "collectors_only")
   }
 

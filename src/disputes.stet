@@ -8,7 +8,7 @@ import server/verbs { Verbs }
 import ./access
 import ./changes
 import ./paging { Paging }
-import ./provenance { Target }
+import ./provenance { Decision, Target }
 import ./state { database, Dispute, Statement }
 
 pub fn add_routes(edit router: http.Router<Text>) {
@@ -19,8 +19,20 @@ pub fn add_routes(edit router: http.Router<Text>) {
 pub type Kind = conflict | contest
 
 // What anyone who's signed in may know of a dispute. It has no names and no free text.
-pub data PublicDispute { id: Text, coin: Text, claim_id: Text, kind: Kind, opened_at: Moment }
-pub PublicDispute is Json { claim_id as "claim" }
+pub data PublicDispute {
+  id: Text,
+  coin: Text,
+  claim_id: Text,
+  kind: Kind,
+  opened_at: Moment,
+  decision: Decision?,
+  ruled_at: Moment?,
+}
+
+pub PublicDispute is Json {
+  claim_id as "claim"
+  writes_null = true
+}
 
 pub fn public_view(id: Str, dispute: Dispute) -> PublicDispute {
   kind: Kind = match dispute.grounds {
@@ -34,6 +46,8 @@ pub fn public_view(id: Str, dispute: Dispute) -> PublicDispute {
     claim_id: dispute.claim_id,
     kind,
     opened_at: dispute.opened_at,
+    decision: dispute.ruling?.decision,
+    ruled_at: dispute.ruling?.ruled_at,
   }
 }
 

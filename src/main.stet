@@ -15,6 +15,7 @@ import ./coins
 import ./state { database }
 import ./claims
 import ./disputes
+import ./registrars
 
 // Evidence and reasons can be read only through the functions listed here.
 claim never uses private_rows.read_as except [access.statement]
@@ -24,6 +25,7 @@ fn add_routes(edit router: http.Router<Text>) {
   coins.add_routes(edit router)
   claims.add_routes(edit router)
   disputes.add_routes(edit router)
+  registrars.add_routes(edit router)
   router.health("/healthz", () => true)
 }
 

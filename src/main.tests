@@ -2,14 +2,23 @@
 import server/access_test { Customer }
 import server/request_search
 import server/scenarios
-import ./scene { contest_year, log_in, register, sign_up, with_server }
+import ./scene {
+  claim_years, registrar, rule, contest_year, log_in, register, sign_up, with_server,
+}
 
 with scenarios
 
 fn set_up_customer(name: Str) -> Customer {
   (owner, spare) = (sign_up(name), log_in(name))
-  _ = contest_year(owner, register(owner), 1990)
-  Customer { people: [owner], leavers: [(spare, spare.new_request("POST", "/logout", ""))] }
+  (coin, rita) = (register(owner), registrar())
+  _ = rule(rita, contest_year(owner, coin, 1990).text_at("id"), "dismissed")
+  _ = claim_years(owner, coin, 1980, none)
+  Customer {
+    people: [owner],
+    staff: [rita],
+    staff_only: ["/disputes/*"],
+    leavers: [(spare, spare.new_request("POST", "/logout", ""))],
+  }
 }
 
 // Any collector may read, claim and dispute any coin.

@@ -14,6 +14,7 @@ pub data OpenDispute { id: Text, issue: Issue }
 pub type Provenance {
   pub readonly timeline: Timeline,
   pub readonly open_disputes: List<OpenDispute> = [],
+  struck: List<Span> = [],  // the spans of the claims that a registrar has struck out
 }
 
 pub Provenance is store.Row
@@ -53,16 +54,18 @@ fn OpenDispute.held_back(self) -> Period? {
 }
 
 // A claim to hold the coin now always conflicts, so that the coin never changes hands on a
-// collector's word alone.
+// collector's word alone. So does a claim to days that were struck out, or the loser of a dispute
+// could undo the ruling by filing again.
 fn Provenance.conflicts_with(self, span: Span) -> Bool {
   claim result
     == (span.to is none
+      or @struck.any(struck => struck.overlaps(span))
       or @timeline.periods.any(period => period.span.overlaps(span))
       or @open_disputes.any(
         dispute => dispute.issue is :conflict(period) and period.span.overlaps(span)
       ))
 
-  span.to is none or not @rivals(span).is_empty()
+  span.to is none or @struck.any(struck => struck.overlaps(span)) or not @rivals(span).is_empty()
 }
 
 // Whether a ruling that's still to come could change what stands of this claim.
@@ -122,5 +125,27 @@ fn Target.matches(self, period: Period) -> Bool {
   match self {
     :with_id(claim_id) => period.claim_id == claim_id
     :covering(day) => period.span.covers(day)
+  }
+}
+
+// A dispute is upheld if whoever opened it wins.
+pub type Decision = upheld | dismissed
+
+// Ends an open dispute. Any others stay open.
+pub fn Provenance.rule(edit self, dispute_id: Str, decision: Decision) {
+  claim @open_disputes == (old @open_disputes).filter(dispute => dispute.id != dispute_id)
+  claim if decision is :dismissed { @timeline == old @timeline }
+
+  ended = @open_disputes.first_where(dispute => dispute.id == dispute_id)
+    else panic("only an open dispute is ruled on")
+  @open_disputes.retain(dispute => dispute.id != dispute_id)
+  if decision is :dismissed { return }
+
+  match ended.issue {
+    :conflict(period) => @timeline.award(period)
+    :contest(claim_id) => {
+      @struck.append(@timeline.spans_of(claim_id))
+      @timeline.strike(claim_id)
+    }
   }
 }

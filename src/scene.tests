@@ -80,3 +80,10 @@ pub fn contest_year(client: TestClient, coin: Str, year: Int) -> Reply {
     json.object().put("day", "{year}-01-01").put("reason", "the invoice is forged").finish(),
   )
 }
+
+pub fn rule(client: TestClient, dispute_id: Str, decision: Str) -> Reply {
+  client.post(
+    "/disputes/{dispute_id}/ruling",
+    json.object().put("decision", decision).put("reason", "the papers settle it").finish(),
+  )
+}

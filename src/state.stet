@@ -2,8 +2,9 @@
 import server/private_rows { Private }
 import server/saved_state { Tx }
 import server/store
-import ./provenance { Provenance }
+import ./provenance { Decision, Provenance }
 import ./span { Span }
+import ./access
 
 pub type Description = Text
   where not it.is_blank() and it.char_count() <= 500, "must have 1 to 500 characters"
@@ -27,6 +28,8 @@ pub ClaimIndexes is store.Indexes<Text, Claim> {
 // A conflict is about a claim that was held back, and a contest about one that was accepted.
 pub type Grounds = conflict | contest(reason: Private<Statement>)
 
+pub data Ruling { decision: Decision, reason: Private<Statement>, ruled_at: Moment }
+
 // The record of a dispute. While it's open, the coin's Provenance lists it too.
 pub data Dispute {
   coin_id: Text,
@@ -34,6 +37,7 @@ pub data Dispute {
   grounds: Grounds,
   opener_id: Text,
   opened_at: Moment,
+  ruling: Ruling? = none,
 }
 
 pub data DisputeIndexes { coin: store.Index<Text> }
@@ -82,13 +86,37 @@ pub State is saved_state.Stored {
     kept_claims = tx.keeps_rule("a claim is made by its holder, and never edited", claims_are_own)
     proved require kept_claims
 
-    open_disputes_freeze = disputes.all_changes(before.disputes, (id, _, row) => {
+    disputes_are_listed = disputes.all_changes(before.disputes, (id, _, row) => {
       row is some(dispute)
         and provenances.get(dispute.coin_id) is some(provenance)
-        and provenance.has_open(id)
+        and provenance.has_open(id) == (dispute.ruling is none)
     })
 
-    kept_disputes = tx.keeps_rule("a dispute freezes its coin", open_disputes_freeze)
-    proved require kept_disputes
+    kept_listed =
+      tx.keeps_rule("a dispute freezes its coin until it's ruled on", disputes_are_listed)
+    proved require kept_listed
+
+    is_registrar = access.is_registrar(tx.role)
+    nothing_is_ruled = disputes.all_changes(before.disputes, (_, old_row, row) => {
+      old_row is none and row?.ruling is none
+    })
+
+    disputes_stay_open = provenances.all_changes(before.provenances, (_, old_row, row) => {
+      if (old_row, row) is (some(earlier), some(later)) {
+        earlier.open_disputes.all(dispute => later.open_disputes.has(dispute))
+      } else {
+        true
+      }
+    })
+
+    kept_rulings = tx.keeps_rule(
+      "only a registrar ends a dispute",
+      is_registrar or (nothing_is_ruled and disputes_stay_open),
+    )
+    proved require kept_rulings
+
+    rulings_are_final = disputes.all_old_rows(before.disputes, dispute => dispute.ruling is none)
+    kept_final = tx.keeps_rule("a ruling is final", rulings_are_final)
+    proved require kept_final
   }
 }

@@ -2,9 +2,10 @@
 // would notice if a rule were weakened or removed.
 import ./samples { period, years }
 
-// Returns whether the rules let `user_id` make this edit.
+// Returns whether the rules let `user_id` make this edit. Rita is a registrar.
 fn is_allowed(before: State, user_id: Str, make_edit: fn(edit State)) -> Bool {
-  var after = copy before, tx = saved_state.fake_tx(user_id, Moment.epoch())
+  role = if user_id == "rita" { access.registrar_role } else { 0 }
+  var after = copy before, tx = saved_state.fake_tx(user_id, Moment.epoch(), role)
   make_edit(edit after)
   saved_state.run_rules(before, after, edit tx)
   tx.broken_rule is none
@@ -68,7 +69,45 @@ fn open_dispute(edit state: State) {
   state.disputes.put("dispute", bos_dispute)
 }
 
-test "a dispute freezes its coin" {
+fn with_dispute() -> State {
+  var state = with_coin()
+  open_dispute(edit state)
+  state
+}
+
+fn unfreeze(edit state: State) {
+  _ = state.provenances.update("coin", provenance => provenance.rule("dispute", :dismissed))
+}
+
+fn record_ruling(edit state: State, decision: Decision) {
+  ruling = Ruling {
+    decision,
+    reason: Private<Statement>("rita", "no proof"),
+    ruled_at: Moment.epoch(),
+  }
+
+  state.disputes.put("dispute", Dispute { ..bos_dispute, ruling })
+}
+
+fn dismiss(edit state: State) {
+  unfreeze(edit state)
+  record_ruling(edit state, :dismissed)
+}
+
+test "a dispute freezes its coin until it's ruled on" {
+  expect not is_allowed(with_dispute(), "rita", state => record_ruling(edit state, :dismissed))
   expect is_allowed(with_coin(), "bo", open_dispute)
   expect not is_allowed(with_coin(), "bo", state => state.disputes.put("dispute", bos_dispute))
+}
+
+test "only a registrar ends a dispute" {
+  expect is_allowed(with_dispute(), "rita", dismiss)
+  expect not is_allowed(with_dispute(), "ann", dismiss)
+  expect not is_allowed(with_dispute(), "ann", unfreeze)
+}
+
+test "a ruling is final" {
+  var ruled = with_dispute()
+  dismiss(edit ruled)
+  expect not is_allowed(ruled, "rita", state => record_ruling(edit state, :upheld))
 }

@@ -52,6 +52,14 @@ pub fn Timeline.award(edit self, awarded: Period) {
   @periods = parts_before(@periods, awarded.span) + [awarded] + parts_after(@periods, awarded.span)
 }
 
+// Removes a claim's periods, and no others.
+pub fn Timeline.strike(edit self, claim_id: Str) {
+  claim every period in @periods { period.claim_id != claim_id and (old @periods).has(period) }
+  claim every period in old @periods { period.claim_id == claim_id or @periods.has(period) }
+
+  @periods.retain(period => period.claim_id != claim_id)
+}
+
 fn parts_before(periods: [Period], span: Span) -> List<Period> {
   proved require in_order(periods)
   claim in_order(result)

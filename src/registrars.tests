@@ -1,0 +1,75 @@
+import tasks
+import server/scenarios
+import ./scene {
+  claim_years, contest_year, history, is_frozen, refusal, register, registrar, sign_up,
+  sign_up_in_public, with_server,
+}
+
+with scenarios
+
+test "only a registrar can rule, and only once" {
+  with_server(() => {
+    (ann, bo, rita) = (sign_up_in_public("ann"), sign_up_in_public("bo"), registrar())
+    coin = register(ann)
+    dispute = claim_years(bo, coin, 1980, none).text_at("dispute")
+    for party in [ann, bo] { expect scene.rule(party, dispute, "upheld").status() == 403 }
+    expect is_frozen(ann, coin)
+
+    expect scene.rule(rita, dispute, "dismissed").status() == 200
+    expect refusal(scene.rule(rita, dispute, "upheld")) == "409 already_ruled"
+    expect scene.rule(rita, "unknown", "upheld").status() == 404
+    expect not is_frozen(ann, coin)
+    expect history(ann, coin) == "gap ..1990-01-01, ann 1990-01-01.."
+    expect bo.get("{coin}/disputes").text_at("disputes.0.decision") == "dismissed"
+  })
+}
+
+test "an upheld claim takes only its own days" {
+  with_server(() => {
+    (ann, bo) = (sign_up_in_public("ann"), sign_up_in_public("bo"))
+    coin = register(ann)
+    _ = scene.rule(registrar(), claim_years(bo, coin, 1995, 2000).text_at("dispute"), "upheld")
+    expect history(ann, coin)
+      == "gap ..1990-01-01, ann 1990-01-01..1995-01-01, bo 1995-01-01..2000-01-01, ann 2000-01-01.."
+    expect ann.get("/me/claims").int_at("claims.0.accepted.size") == 2
+  })
+}
+
+test "two rival claims can be upheld in turn without overlapping" {
+  with_server(() => {
+    (ann, bo, cy) = (sign_up_in_public("ann"), sign_up_in_public("bo"), sign_up_in_public("cy"))
+    (coin, rita) = (register(ann), registrar())
+    first = claim_years(bo, coin, 1980, none).text_at("dispute")
+    second = claim_years(cy, coin, 1970, 1985).text_at("dispute")
+    _ = scene.rule(rita, first, "upheld")
+    expect is_frozen(ann, coin)
+    _ = scene.rule(rita, second, "upheld")
+    expect history(ann, coin) == "gap ..1970-01-01, cy 1970-01-01..1985-01-01, bo 1985-01-01.."
+  })
+}
+
+test "an upheld contest strikes a claim out, and filing it again needs another ruling" {
+  with_server(() => {
+    (ann, bo) = (sign_up("ann"), sign_up_in_public("bo"))
+    coin = register(ann)
+    _ = claim_years(bo, coin, 1950, 1960)
+    _ = scene.rule(registrar(), contest_year(ann, coin, 1955).text_at("id"), "upheld")
+    expect history(ann, coin) == "gap .."
+    expect claim_years(bo, coin, 1951, 1960).text_at("status") == "disputed"
+  })
+}
+
+test "of two rulings at once, one counts" {
+  with_server(() => {
+    (ann, bo, rita) = (sign_up_in_public("ann"), sign_up("bo"), registrar())
+    coin = register(ann)
+    dispute = claim_years(bo, coin, 1980, none).text_at("dispute")
+    decisions = ["upheld", "dismissed"]
+    statuses = simulate(
+      only: [],
+      () => tasks.map_index(2, i => scene.rule(rita, dispute, decisions[i]).status()),
+    )
+    expect statuses.sorted() == [200, 409]
+    expect (history(ann, coin) == "gap ..") == (statuses[0] == 200)
+  })
+}
