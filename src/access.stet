@@ -3,7 +3,7 @@ import error
 import server/http
 import server/private_rows { Private }
 import server/saved_state { Tx }
-import ./state { Statement }
+import ./state { database, Statement }
 
 // Collectors have role 0.
 pub const registrar_role = 1
@@ -36,6 +36,16 @@ pub fn statement(caller: http.SignedIn<Text>, stored: Private<Statement>) -> Tex
   claim (result is not none) == (caller.id == stored.owner)
 
   try stored.read(private_rows.read_as(caller.id))
+}
+
+// A registrar may read whatever anyone has written.
+pub fn statement_for_registrar(_: http.Staff<Text>, stored: Private<Statement>) -> Text {
+  stored.read(private_rows.read_as(stored.owner)) else panic("an owner can read their own row")
+}
+
+// A registrar may know a collector's name even if it's private.
+pub fn name_for_registrar(_: http.Staff<Text>, collector_id: Str) -> Text {
+  database.members().get(collector_id)?.name else panic("an account is never removed")
 }
 
 pub fn own_name(tx: Tx) -> Text {

@@ -18,7 +18,7 @@ import ./disputes
 import ./registrars
 
 // Evidence and reasons can be read only through the functions listed here.
-claim never uses private_rows.read_as except [access.statement]
+claim never uses private_rows.read_as except [access.statement, access.statement_for_registrar]
 
 fn add_routes(edit router: http.Router<Text>) {
   accounts.add_routes(edit router)

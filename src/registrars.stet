@@ -6,14 +6,90 @@ import server/private_rows { Private }
 import server/verbs { Verbs }
 import ./access
 import ./changes
-import ./disputes
-import ./provenance { Decision }
-import ./state { database, Ruling, Statement }
+import ./disputes { Disputes, PublicDispute }
+import ./paging { Paging }
+import ./span { Span }
+import ./provenance { Decision, Provenance }
+import ./state { Claim, database, Ruling, State, Statement }
 
 pub fn add_routes(edit router: http.Router<Text>) {
   claim before http.Router.adds(_, route, _) { route.entry is :staff }
 
+  router.read("GET /disputes", list_open)
+  router.read("GET /disputes/:id", show_case)
   router.write("POST /disputes/:id/ruling", rule)
+}
+
+// Oldest first.
+fn list_open(_: Staff<Text>, request: Request, paging: Paging) -> Disputes {
+  database.read(request, state => {
+    rows = state.disputes.all_with_key(it => it.status, "open")
+    page =
+      rows.page(paging.cursor, paging.limit, (id, dispute) => disputes.public_view(id, dispute))
+    Disputes { disputes: page.items, next: page.next }
+  })
+}
+
+// A claim, and the spans for which it stands now.
+data Standing { id: Text, row: Claim, accepted: List<Span> }
+
+data ClaimInCase { id: Text, holder: Text, claimed: Span, accepted: List<Span>, evidence: Text }
+
+// `rivals` are the other claims that have, or are waiting for, some of the disputed claim's days.
+data Case {
+  dispute: PublicDispute,
+  opened_by: Text,
+  contest_reason: Text?,
+  disputed_claim: ClaimInCase,
+  rivals: List<ClaimInCase>,
+  ruled_by: Text?,
+  ruling_reason: Text?,
+}
+
+Case is Json {
+  disputed_claim as "claim"
+  writes_null = true
+}
+
+fn show_case(caller: Staff<Text>, request: Request, id: Str) -> Case {
+  (dispute, disputed, rivals) = database.read(request, state => {
+    found = error.found(state.disputes.get(id))
+    provenance = state.provenances.get(found.coin_id) else panic("a dispute's coin is registered")
+    subject = standing(state, provenance, found.claim_id)
+    var rival_ids = Set.of(provenance.rivals(subject.row.span).map(period => period.claim_id))
+    rival_ids.retain(claim_id => claim_id != subject.id)
+    (found, subject, rival_ids.map(claim_id => standing(state, provenance, claim_id)))
+  })
+
+  Case {
+    dispute: disputes.public_view(id, dispute),
+    opened_by: access.name_for_registrar(caller, dispute.opener_id),
+    contest_reason: match dispute.grounds {
+      :conflict => none
+      :contest(reason) => access.statement_for_registrar(caller, reason)
+    },
+    disputed_claim: disputed.in_case(caller),
+    rivals: rivals.map(rival => rival.in_case(caller)),
+    ruled_by: dispute.ruling.map(ruling => access.name_for_registrar(caller, ruling.reason.owner)),
+    ruling_reason: dispute.ruling.map(
+      ruling => access.statement_for_registrar(caller, ruling.reason)
+    ),
+  }
+}
+
+fn standing(state: State, provenance: Provenance, claim_id: Str) -> Standing {
+  row = state.claims.get(claim_id) else panic("a claim is never removed")
+  Standing { id: claim_id, row, accepted: provenance.timeline.spans_of(claim_id) }
+}
+
+fn Standing.in_case(self, caller: Staff<Text>) -> ClaimInCase {
+  ClaimInCase {
+    id: @id,
+    holder: access.name_for_registrar(caller, @row.holder_id),
+    claimed: @row.span,
+    accepted: @accepted,
+    evidence: access.statement_for_registrar(caller, @row.evidence),
+  }
 }
 
 data NewRuling is Json { decision: Decision, reason: Statement }

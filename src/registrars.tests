@@ -73,3 +73,39 @@ test "of two rulings at once, one counts" {
     expect (history(ann, coin) == "gap ..") == (statuses[0] == 200)
   })
 }
+
+test "a registrar's queue has the open disputes, oldest first" {
+  with_server(() => {
+    (ann, bo, rita) = (sign_up("ann"), sign_up("bo"), registrar())
+    ids = [1, 2, 3].map(_ => contest_year(bo, register(ann), 1990).text_at("id"))
+    _ = scene.rule(rita, ids[1], "dismissed")
+    queue = rita.get("/disputes")
+    expect queue.int_at("disputes.size") == 2
+    expect queue.text_at("disputes.0.id") == ids[0] and queue.text_at("disputes.1.id") == ids[2]
+    expect bo.get("/disputes").status() == 403
+  })
+}
+
+test "a case shows private names and evidence, to a registrar alone" {
+  with_server(() => {
+    (ann, bo, rita) = (sign_up("ann"), sign_up("bo"), registrar())
+    coin = register(ann)
+    conflict = claim_years(bo, coin, 1980, none).text_at("dispute")
+    for party in [ann, bo] { expect party.get("/disputes/{conflict}").status() == 403 }
+
+    case = rita.get("/disputes/{conflict}")
+    expect case.text_at("claim.holder") == "bo"
+      and case.text_at("claim.evidence") == "a sale catalog"
+    expect case.int_at("rivals.size") == 1
+    expect case.text_at("rivals.0.holder") == "ann"
+      and case.text_at("rivals.0.evidence") == "an invoice"
+
+    contest = contest_year(bo, coin, 1990).text_at("id")
+    _ = scene.rule(rita, contest, "dismissed")
+    ruled = rita.get("/disputes/{contest}")
+    expect ruled.text_at("opened_by") == "bo" and ruled.text_at("claim.holder") == "ann"
+    expect ruled.text_at("contest_reason") == "the invoice is forged"
+    expect ruled.text_at("ruled_by") == "rita"
+      and ruled.text_at("ruling_reason") == "the papers settle it"
+  })
+}

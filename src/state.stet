@@ -40,10 +40,13 @@ pub data Dispute {
   ruling: Ruling? = none,
 }
 
-pub data DisputeIndexes { coin: store.Index<Text> }
+pub data DisputeIndexes { coin: store.Index<Text>, status: store.Index<Text> }
 
 pub DisputeIndexes is store.Indexes<Text, Dispute> {
-  fn add_keys(edit self, _id: Text, dispute: Dispute) { @coin.add(dispute.coin_id) }
+  fn add_keys(edit self, _id: Text, dispute: Dispute) {
+    @coin.add(dispute.coin_id)
+    if dispute.ruling is none { @status.add("open") }
+  }
 }
 
 // The names of the collectors who have chosen to be public, by their ids. A private collector's
