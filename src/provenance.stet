@@ -11,16 +11,28 @@ pub type Issue = conflict(Period) | contest(claim_id: Text)
 
 pub data OpenDispute { id: Text, issue: Issue }
 
+pub data Offer { seller_id: Text, buyer_id: Text }
+
 pub type Provenance {
   pub readonly timeline: Timeline,
   pub readonly open_disputes: List<OpenDispute> = [],
   struck: List<Span> = [],  // the spans of the claims that a registrar has struck out
+  pub readonly offer: Offer? = none,
 }
+  // An offer ends as soon as its seller no longer holds the coin.
+  claim if @offer is some(offer) { @timeline.holder_id() == offer.seller_id }
 
 pub Provenance is store.Row
 pub Provenance is Equal
 
-pub type Refusal = no_such_claim
+pub type Refusal =
+  | no_such_claim
+  | not_holder
+  | offer_to_self
+  | already_offered
+  | no_offer
+  | frozen
+  | clock_is_behind
 
 // Starts with the period of the collector who registers the coin.
 pub fn Provenance.new(first: Period) -> Provenance {
@@ -93,7 +105,7 @@ pub fn Provenance.file_claim(edit self, period: Period, dispute_id: Str) -> File
 
   // A claim alone takes nothing from anybody.
   claim every accepted in old @timeline.periods { @timeline.periods.has(accepted) }
-  claim @holder_id() == (old self).holder_id()
+  claim @holder_id() == (old self).holder_id() and @offer == old @offer
 
   if @conflicts_with(period.span) {
     @open_disputes.push(OpenDispute { id: dispute_id, issue: :conflict(period) })
@@ -134,6 +146,7 @@ pub type Decision = upheld | dismissed
 // Ends an open dispute. Any others stay open.
 pub fn Provenance.rule(edit self, dispute_id: Str, decision: Decision) {
   claim @open_disputes == (old @open_disputes).filter(dispute => dispute.id != dispute_id)
+  claim @offer is none or @offer == old @offer
   claim if decision is :dismissed { @timeline == old @timeline }
 
   ended = @open_disputes.first_where(dispute => dispute.id == dispute_id)
@@ -148,4 +161,52 @@ pub fn Provenance.rule(edit self, dispute_id: Str, decision: Decision) {
       @timeline.strike(claim_id)
     }
   }
+
+  if @offer?.seller_id != @timeline.holder_id() { @offer = none }
+}
+
+// ## Transfers
+
+pub fn Provenance.make_offer(edit self, offer: Offer) {
+  claim succeeds
+    == ((old self).holder_id() == offer.seller_id
+      and offer.buyer_id != offer.seller_id
+      and (old @open_disputes).is_empty()
+      and old @offer is none)
+
+  // This comes first, so that nobody else can find out whether there's an offer.
+  if @holder_id() != offer.seller_id { fail Refusal.not_holder }
+  if offer.buyer_id == offer.seller_id { fail Refusal.offer_to_self }
+  if @is_frozen() { fail Refusal.frozen }
+  if @offer is not none { fail Refusal.already_offered }
+  @offer = offer
+}
+
+// The seller withdraws the offer, or the buyer declines it. Both may while the coin is frozen.
+pub fn Provenance.cancel_offer(edit self, collector_id: Str) {
+  if @offer?.seller_id != collector_id and @offer?.buyer_id != collector_id {
+    fail Refusal.no_offer
+  }
+
+  @offer = none
+}
+
+// Hands the coin to the holder of `bought`, which begins today.
+pub fn Provenance.accept_offer(edit self, bought: Period) {
+  require bought.span.to is none
+  claim succeeds
+    == ((old @offer)?.buyer_id == bought.holder_id
+      and (old @open_disputes).is_empty()
+      and (old @timeline).periods.last() is some(sellers)
+      and sellers.span.from <= bought.span.from)
+  claim if succeeds {
+    @holder_id() == bought.holder_id and @offer is none
+  } else {
+    self == old self
+  }
+
+  if @offer?.buyer_id != bought.holder_id { fail Refusal.no_offer }
+  if @is_frozen() { fail Refusal.frozen }
+  if not @timeline.hand_over(bought) { fail Refusal.clock_is_behind }
+  @offer = none
 }

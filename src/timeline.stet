@@ -52,6 +52,29 @@ pub fn Timeline.award(edit self, awarded: Period) {
   @periods = parts_before(@periods, awarded.span) + [awarded] + parts_after(@periods, awarded.span)
 }
 
+// Ends the holder's period on the day that the next one begins. Returns false, and changes nothing,
+// if that day comes before theirs began.
+pub fn Timeline.hand_over(edit self, next: Period) -> Bool {
+  require @holder_id() is not none, next.span.to is none
+  spec last = (old @periods).size - 1
+  claim result == ((old @periods)[last].span.from <= next.span.from)
+  claim if not result { self == old self }
+  claim if result {
+    @periods.size == last + 2
+      and @periods[..last] == (old @periods)[..last]
+      and @periods[last].holder_id == (old @periods)[last].holder_id
+      and @periods[last].span.from == (old @periods)[last].span.from
+      and @periods[last].span.to == next.span.from
+      and @periods[last + 1] == next
+  }
+
+  edit current = @periods[@periods.size - 1]
+  if next.span.from < current.span.from { return false }
+  current.span.to = next.span.from
+  @periods.push(next)
+  true
+}
+
 // Removes a claim's periods, and no others.
 pub fn Timeline.strike(edit self, claim_id: Str) {
   claim every period in @periods { period.claim_id != claim_id and (old @periods).has(period) }

@@ -24,3 +24,10 @@ test "an award removes the periods that it covers" {
   cy = period("cy", 1950, none)
   expect awarding([period("ann", 1970, none), period("bo", 1950, 1960), cy]).periods == [cy]
 }
+
+test "a handover can be on the day that the coin was acquired, but no earlier" {
+  var timeline = awarding([period("ann", 1990, none)])
+  expect not timeline.hand_over(period("bo", 1989, none))
+  expect timeline.hand_over(period("bo", 1990, none))
+  expect timeline.periods == [period("ann", 1990, 1990), period("bo", 1990, none)]
+}
