@@ -51,3 +51,10 @@ pub fn name_for_registrar(_: http.Staff<Text>, collector_id: Str) -> Text {
 pub fn own_name(tx: Tx) -> Text {
   tx.members.get(tx.user_id)?.name else panic("the caller has an account")
 }
+
+// Finds the collector whom a seller has named. That an account exists is no secret, since signing
+// up shows whether a name is taken.
+pub fn buyer_named(tx: Tx, name: Str) -> Text {
+  if tx.members.by_name(name) is some(member) and not is_registrar(member.role) { return member.id }
+  fail error.new(404, "No collector has that name.", code: "no_such_buyer")
+}

@@ -1,5 +1,6 @@
 // Signing up, signing in and choosing whether to be public. An account can't be deleted, since
 // histories refer to it.
+import error
 import json { Json }
 import server/http { Anyone, NoLimit, Request, Response, SignedIn }
 import server/members
@@ -21,7 +22,12 @@ pub fn add_routes(edit router: http.Router<Text>) {
 
 // server/members limits how often these two are called.
 fn join(_: Anyone<NoLimit>, request: Request) -> Response {
-  members.sign_up_by_name(request, database)
+  login = members.login_in(request, "name")
+  members.sign_up_and_log_in(request, login, database, (_, member) => {
+    // Sellers find buyers by name, and nothing here could confirm whose an email address is.
+    error.check(not member.name.contains("@"), "A name can't contain @.", code: "bad_name")
+    member.to_member().to_response(201)
+  })
 }
 
 fn log_in(_: Anyone<NoLimit>, request: Request) -> Response {

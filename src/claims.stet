@@ -41,7 +41,7 @@ pub fn record(
   edit tx: Tx,
   coin_id: Str,
   span: Span,
-  evidence: Statement,
+  evidence: Statement?,
 ) -> Period {
   holder_id = access.collector(tx)
   claim_id = tx.new_id()
@@ -49,7 +49,7 @@ pub fn record(
     coin_id,
     holder_id,
     span,
-    evidence: Private(holder_id, evidence),
+    evidence: evidence.map(text => Private(holder_id, text)),
   })
 
   Period { claim_id, holder_id, span }
@@ -93,6 +93,8 @@ data OwnClaim {
   evidence: Text?,
 }
 
+OwnClaim is Json { writes_null = true }
+
 data OwnClaims { claims: List<OwnClaim>, next: Text? }
 OwnClaims is Json { writes_null = true }
 
@@ -107,7 +109,11 @@ fn list_own(caller: SignedIn<Text>, request: Request, paging: Paging) -> OwnClai
         claimed: row.span,
         accepted: provenance.timeline.spans_of(id),
         disputed: provenance.is_disputed(id),
-        evidence: access.statement(caller, row.evidence),
+        evidence: if row.evidence is some(stored) {
+          access.statement(caller, stored)
+        } else {
+          none
+        },
       }
     })
 

@@ -16,6 +16,7 @@ import ./state { database }
 import ./claims
 import ./disputes
 import ./registrars
+import ./transfers
 
 // Evidence and reasons can be read only through the functions listed here.
 claim never uses private_rows.read_as except [access.statement, access.statement_for_registrar]
@@ -26,6 +27,7 @@ fn add_routes(edit router: http.Router<Text>) {
   claims.add_routes(edit router)
   disputes.add_routes(edit router)
   registrars.add_routes(edit router)
+  transfers.add_routes(edit router)
   router.health("/healthz", () => true)
 }
 

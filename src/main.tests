@@ -3,7 +3,7 @@ import server/access_test { Customer }
 import server/request_search
 import server/scenarios
 import ./scene {
-  claim_years, registrar, rule, contest_year, log_in, register, sign_up, with_server,
+  accept, offer, claim_years, registrar, rule, contest_year, log_in, register, sign_up, with_server,
 }
 
 with scenarios
@@ -13,8 +13,15 @@ fn set_up_customer(name: Str) -> Customer {
   (coin, rita) = (register(owner), registrar())
   _ = rule(rita, contest_year(owner, coin, 1990).text_at("id"), "dismissed")
   _ = claim_years(owner, coin, 1980, none)
+
+  // One coin has been bought, and another is on offer.
+  partner = sign_up("{name}-partner")
+  bought = register(partner)
+  _ = offer(partner, bought, name)
+  _ = accept(owner, bought)
+  _ = offer(owner, bought, "{name}-partner")
   Customer {
-    people: [owner],
+    people: [owner, partner],
     staff: [rita],
     staff_only: ["/disputes/*"],
     leavers: [(spare, spare.new_request("POST", "/logout", ""))],

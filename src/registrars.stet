@@ -33,7 +33,8 @@ fn list_open(_: Staff<Text>, request: Request, paging: Paging) -> Disputes {
 // A claim, and the spans for which it stands now.
 data Standing { id: Text, row: Claim, accepted: List<Span> }
 
-data ClaimInCase { id: Text, holder: Text, claimed: Span, accepted: List<Span>, evidence: Text }
+data ClaimInCase { id: Text, holder: Text, claimed: Span, accepted: List<Span>, evidence: Text? }
+ClaimInCase is Json { writes_null = true }
 
 // `rivals` are the other claims that have, or are waiting for, some of the disputed claim's days.
 data Case {
@@ -88,7 +89,7 @@ fn Standing.in_case(self, caller: Staff<Text>) -> ClaimInCase {
     holder: access.name_for_registrar(caller, @row.holder_id),
     claimed: @row.span,
     accepted: @accepted,
-    evidence: access.statement_for_registrar(caller, @row.evidence),
+    evidence: @row.evidence.map(stored => access.statement_for_registrar(caller, stored)),
   }
 }
 

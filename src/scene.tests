@@ -87,3 +87,9 @@ pub fn rule(client: TestClient, dispute_id: Str, decision: Str) -> Reply {
     json.object().put("decision", decision).put("reason", "the papers settle it").finish(),
   )
 }
+
+pub fn offer(client: TestClient, coin: Str, buyer: Str) -> Reply {
+  client.post("{coin}/offer", json.object().put("buyer", buyer).finish())
+}
+
+pub fn accept(client: TestClient, coin: Str) -> Reply { client.post("{coin}/offer/accept", "") }

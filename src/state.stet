@@ -16,8 +16,9 @@ pub data Coin { description: Description }
 pub type Statement = Text
   where not it.is_blank() and it.char_count() <= 2_000, "must have 1 to 2,000 characters"
 
-// What a collector said, as they said it. The coin's Provenance says how much of it stands.
-pub data Claim { coin_id: Text, holder_id: Text, span: Span, evidence: Private<Statement> }
+// What a collector said, as they said it. The coin's Provenance says how much of it stands. A
+// buyer's claim has no evidence, since the register saw the transfer.
+pub data Claim { coin_id: Text, holder_id: Text, span: Span, evidence: Private<Statement>? }
 
 pub data ClaimIndexes { holder: store.Index<Text> }
 
@@ -49,14 +50,26 @@ pub DisputeIndexes is store.Indexes<Text, Dispute> {
   }
 }
 
+pub data ProvenanceIndexes { offer_party: store.Index<Text> }
+
+pub ProvenanceIndexes is store.Indexes<Text, Provenance> {
+  fn add_keys(edit self, _coin_id: Text, provenance: Provenance) {
+    if provenance.offer is some(offer) {
+      @offer_party.add(offer.seller_id)
+      @offer_party.add(offer.buyer_id)
+    }
+  }
+}
+
 // The names of the collectors who have chosen to be public, by their ids. A private collector's
 // name is only in their account, so no table here could give it away.
 pub type PublicNames = store.Table<Text, Text>
 
+// A coin and its provenance have the same key.
 pub type State {
   pub public_names: PublicNames = store.Table(),
   pub coins: store.Table<Text, Coin> = store.Table(),
-  pub provenances: store.Table<Text, Provenance> = store.Table(),  // by coin id
+  pub provenances: store.Table<Text, Provenance, store.InMemory, ProvenanceIndexes> = store.Table(),
   pub claims: store.Table<Text, Claim, store.InMemory, ClaimIndexes> = store.Table(),
   pub disputes: store.Table<Text, Dispute, store.InMemory, DisputeIndexes> = store.Table(),
 }
@@ -104,12 +117,8 @@ pub State is saved_state.Stored {
       old_row is none and row?.ruling is none
     })
 
-    disputes_stay_open = provenances.all_changes(before.provenances, (_, old_row, row) => {
-      if (old_row, row) is (some(earlier), some(later)) {
-        earlier.open_disputes.all(dispute => later.open_disputes.has(dispute))
-      } else {
-        true
-      }
+    disputes_stay_open = all_provenance_edits(before, after, (earlier, later) => {
+      earlier.open_disputes.all(dispute => later.open_disputes.has(dispute))
     })
 
     kept_rulings = tx.keeps_rule(
@@ -121,5 +130,43 @@ pub State is saved_state.Stored {
     rulings_are_final = disputes.all_old_rows(before.disputes, dispute => dispute.ruling is none)
     kept_final = tx.keeps_rule("a ruling is final", rulings_are_final)
     proved require kept_final
+
+    frozen_coins_stay = all_provenance_edits(before, after, (earlier, later) => {
+      earlier.open_disputes.is_empty() or later.holder_id() == earlier.holder_id()
+    })
+
+    kept_frozen =
+      tx.keeps_rule("no collector moves a disputed coin", is_registrar or frozen_coins_stay)
+    proved require kept_frozen
+
+    offers_are_own = provenances.all_new_values(
+      before.provenances,
+      row => row.offer,
+      offer => { offer is none or offer?.seller_id == tx.user_id },
+    )
+    kept_offers = tx.keeps_rule("only its holder offers a coin", offers_are_own)
+    proved require kept_offers
+
+    moves_are_agreed = all_provenance_edits(before, after, (earlier, later) => {
+      is_sale = earlier.offer?.buyer_id == tx.user_id and later.holder_id() == tx.user_id
+      is_ruling =
+        is_registrar and earlier.open_disputes.any(dispute => not later.has_open(dispute.id))
+      later.holder_id() == earlier.holder_id() or is_sale or is_ruling
+    })
+
+    kept_moves =
+      tx.keeps_rule("a coin moves only by an accepted offer or a ruling", moves_are_agreed)
+    proved require kept_moves
   }
+}
+
+// Tests each provenance that was edited, as it was before and as it is after.
+inline fn all_provenance_edits(
+  before: State,
+  after: State,
+  rule: fn(Provenance, Provenance) -> Bool,
+) -> Bool {
+  after.provenances.all_changes(before.provenances, (_, old_row, row) => {
+    if old_row is some(earlier) and row is some(later) { rule(earlier, later) } else { true }
+  })
 }

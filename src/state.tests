@@ -1,9 +1,10 @@
 // These tests break each rule in `State.rules` on purpose. The routes never do, so nothing else
 // would notice if a rule were weakened or removed.
 import ./samples { period, years }
+import ./provenance { Offer, Refusal }
 
 // Returns whether the rules let `user_id` make this edit. Rita is a registrar.
-fn is_allowed(before: State, user_id: Str, make_edit: fn(edit State)) -> Bool {
+fn is_allowed(before: State, user_id: Str, make_edit: fn(edit State) fails Refusal) -> Bool {
   role = if user_id == "rita" { access.registrar_role } else { 0 }
   var after = copy before, tx = saved_state.fake_tx(user_id, Moment.epoch(), role)
   make_edit(edit after)
@@ -110,4 +111,39 @@ test "a ruling is final" {
   var ruled = with_dispute()
   dismiss(edit ruled)
   expect not is_allowed(ruled, "rita", state => record_ruling(edit state, :upheld))
+}
+
+// Puts the coin in Bo's hands, and keeps its dispute open if it has one.
+fn give_to_bo(edit state: State) {
+  var provenance = Provenance(period("bo", 1990, none))
+  if state.disputes.has("dispute") {
+    _ = provenance.file_claim(period("bo", 1980, none), "dispute")
+  }
+
+  state.provenances.put("coin", provenance)
+}
+
+fn offer_to_bo(edit state: State) {
+  _ = state.provenances.update("coin", provenance => provenance.make_offer(Offer {
+    seller_id: "ann",
+    buyer_id: "bo",
+  }))
+}
+
+test "only its holder offers a coin" {
+  expect is_allowed(with_coin(), "ann", offer_to_bo)
+  expect not is_allowed(with_coin(), "bo", offer_to_bo)
+}
+
+test "a coin moves only by an accepted offer or a ruling" {
+  expect not is_allowed(with_coin(), each("ann", "bo", "rita"), give_to_bo)
+  expect not is_allowed(with_dispute(), "rita", give_to_bo)
+}
+
+test "no collector moves a disputed coin" {
+  var offered = with_coin()
+  offer_to_bo(edit offered)
+  expect is_allowed(offered, "bo", give_to_bo)
+  open_dispute(edit offered)
+  expect not is_allowed(offered, "bo", give_to_bo)
 }
