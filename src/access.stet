@@ -1,9 +1,10 @@
 // Who may do what. Handlers don't test a caller's role themselves.
 import error
 import server/http
+import server/members
 import server/private_rows { Private }
 import server/saved_state { Tx }
-import ./state { database, Statement }
+import ./state { database, State, Statement }
 
 // Collectors have role 0.
 pub const registrar_role = 1
@@ -57,4 +58,12 @@ pub fn own_name(tx: Tx) -> Text {
 pub fn buyer_named(tx: Tx, name: Str) -> Text {
   if tx.members.by_name(name) is some(member) and not is_registrar(member.role) { return member.id }
   fail error.new(404, "No collector has that name.", code: "no_such_buyer")
+}
+
+// Returns none for a private collector, just as for a name that nobody has.
+pub fn public_collector_named(state: State, accounts: members.Members, name: Str) -> Text? {
+  claim if result is some(id) { state.public_names.has(id) }
+
+  member = try accounts.by_name(name)
+  if state.public_names.has(member.id) { member.id } else { none }
 }

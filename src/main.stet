@@ -17,6 +17,7 @@ import ./claims
 import ./disputes
 import ./registrars
 import ./transfers
+import ./search
 
 // Evidence and reasons can be read only through the functions listed here.
 claim never uses private_rows.read_as except [access.statement, access.statement_for_registrar]
@@ -28,6 +29,7 @@ fn add_routes(edit router: http.Router<Text>) {
   disputes.add_routes(edit router)
   registrars.add_routes(edit router)
   transfers.add_routes(edit router)
+  search.add_routes(edit router)
   router.health("/healthz", () => true)
 }
 

@@ -30,6 +30,7 @@ fn set_up_customer(name: Str) -> Customer {
 
 // Any collector may read, claim and dispute any coin.
 const open_to_all: List<access_test.Exception> = [
+  :shared("GET /coins"),
   :shared("GET /coins/:id"),
   :shared("POST /coins/:id/claims"),
   :shared("/coins/:id/disputes"),

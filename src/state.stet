@@ -5,12 +5,21 @@ import server/store
 import ./provenance { Decision, Provenance }
 import ./span { Span }
 import ./access
+import ./words
 
 pub type Description = Text
   where not it.is_blank() and it.char_count() <= 500, "must have 1 to 500 characters"
 
 // What anyone who's signed in may know about a coin. It doesn't say who registered it.
 pub data Coin { description: Description }
+
+pub data CoinIndexes { word: store.Index<Text> }
+
+pub CoinIndexes is store.Indexes<Text, Coin> {
+  fn add_keys(edit self, _id: Text, coin: Coin) {
+    for word in words.of(coin.description) { @word.add(word) }
+  }
+}
 
 // Free text may name a private holder, so it's always stored as `Private`, under its author's id.
 pub type Statement = Text
@@ -50,10 +59,11 @@ pub DisputeIndexes is store.Indexes<Text, Dispute> {
   }
 }
 
-pub data ProvenanceIndexes { offer_party: store.Index<Text> }
+pub data ProvenanceIndexes { holder: store.Index<Text>, offer_party: store.Index<Text> }
 
 pub ProvenanceIndexes is store.Indexes<Text, Provenance> {
   fn add_keys(edit self, _coin_id: Text, provenance: Provenance) {
+    for period in provenance.timeline.periods { @holder.add(period.holder_id) }
     if provenance.offer is some(offer) {
       @offer_party.add(offer.seller_id)
       @offer_party.add(offer.buyer_id)
@@ -68,7 +78,7 @@ pub type PublicNames = store.Table<Text, Text>
 // A coin and its provenance have the same key.
 pub type State {
   pub public_names: PublicNames = store.Table(),
-  pub coins: store.Table<Text, Coin> = store.Table(),
+  pub coins: store.Table<Text, Coin, store.InMemory, CoinIndexes> = store.Table(),
   pub provenances: store.Table<Text, Provenance, store.InMemory, ProvenanceIndexes> = store.Table(),
   pub claims: store.Table<Text, Claim, store.InMemory, ClaimIndexes> = store.Table(),
   pub disputes: store.Table<Text, Dispute, store.InMemory, DisputeIndexes> = store.Table(),

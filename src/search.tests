@@ -1,0 +1,44 @@
+import server/scenarios { TestClient }
+import ./scene { claim_years, register, set_public, sign_up, sign_up_in_public, with_server }
+
+with scenarios
+
+// The descriptions that a search finds, following its pages one coin at a time.
+fn found(client: TestClient, query: Str) -> List<Text> {
+  var descriptions = List<Text>(), cursor = ""
+  loop {
+    page = client.get("/coins?{query}&limit=1&cursor={cursor}")
+    if page.int_at("coins.size") > 0 { descriptions.push(page.text_at("coins.0.description")) }
+    if page.json_at("next") == "null" { return descriptions }
+    cursor = page.text_at("next")
+  }
+}
+
+test "a search finds the coins that have all of its words" {
+  with_server(() => {
+    ann = sign_up("ann")
+    coins: List<Text> = ["Silver dollar, 1804", "Gold dollar", "Silver Écu"]
+    for description in coins { _ = register(ann, description) }
+    expect found(ann, "q=") == coins
+    expect found(ann, "q=DOLLAR") == [coins[0], coins[1]]
+    expect found(ann, "q=1804+silver") == [coins[0]]
+    expect found(ann, "q=%C3%A9cu") == [coins[2]]
+    expect found(ann, "q=gold+silver").is_empty()
+  })
+}
+
+test "a search by holder finds only accepted periods of public holders" {
+  with_server(() => {
+    (ann, bo) = (sign_up("ann"), sign_up_in_public("bo"))
+    (penny, dime) = (register(ann, "penny"), register(ann, "dime"))
+    _ = register(bo, "crown")
+    for from in [1950, 1970] { _ = claim_years(bo, penny, from, from + 10) }
+    _ = claim_years(bo, dime, 1950, none)
+    expect found(ann, "holder=Bo") == ["penny", "crown"]
+    expect found(ann, "holder=bo&q=crown") == ["crown"]
+    expect bo.get("/coins?holder=ann").body == bo.get("/coins?holder=nobody").body
+
+    set_public(bo, false)
+    expect found(ann, "holder=bo").is_empty()
+  })
+}
