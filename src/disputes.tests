@@ -59,3 +59,13 @@ test "a coin's disputes are listed in order, a page at a time" {
     expect ann.get("/coins/unknown/disputes").status() == 404
   })
 }
+
+test "a collector's eleventh open dispute about a coin waits for a ruling" {
+  with_server(() => {
+    (coin, bo) = (register(sign_up("ann")), sign_up("bo"))
+    ids = List.filled_by(10, _ => contest_year(bo, coin, 1990).text_at("id"))
+    expect refusal(contest_year(bo, coin, 1990)) == "409 conflict"
+    _ = scene.rule(registrar(), ids[0], "dismissed")
+    expect contest_year(bo, coin, 1990).status() == 201
+  })
+}

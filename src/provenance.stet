@@ -55,7 +55,8 @@ pub fn Provenance.has_open(self, dispute_id: Str) -> Bool {
 // The periods that are accepted or held back, and that overlap this span.
 pub fn Provenance.rivals(self, span: Span) -> List<Period> {
   held_back = @open_disputes.filter_map(dispute => dispute.held_back())
-  (@timeline.periods + held_back).filter(period => period.span.overlaps(span))
+  @timeline.periods.filter(period => period.span.overlaps(span))
+    + held_back.filter(period => period.span.overlaps(span))
 }
 
 fn OpenDispute.held_back(self) -> Period? {

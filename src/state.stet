@@ -6,6 +6,7 @@ import ./provenance { Decision, Provenance }
 import ./span { Span }
 import ./access
 import ./words
+import ./quotas
 
 pub type Description = Text
   where not it.is_blank() and it.char_count() <= 500, "must have 1 to 500 characters"
@@ -29,10 +30,13 @@ pub type Statement = Text
 // buyer's claim has no evidence, since the register saw the transfer.
 pub data Claim { coin_id: Text, holder_id: Text, span: Span, evidence: Private<Statement>? }
 
-pub data ClaimIndexes { holder: store.Index<Text> }
+pub data ClaimIndexes { holder: store.Index<Text>, holder_and_coin: store.Index<(Text, Text)> }
 
 pub ClaimIndexes is store.Indexes<Text, Claim> {
-  fn add_keys(edit self, _id: Text, row: Claim) { @holder.add(row.holder_id) }
+  fn add_keys(edit self, _id: Text, row: Claim) {
+    @holder.add(row.holder_id)
+    @holder_and_coin.add((row.holder_id, row.coin_id))
+  }
 }
 
 // A conflict is about a claim that was held back, and a contest about one that was accepted.
@@ -50,12 +54,21 @@ pub data Dispute {
   ruling: Ruling? = none,
 }
 
-pub data DisputeIndexes { coin: store.Index<Text>, status: store.Index<Text> }
+pub data DisputeIndexes {
+  coin: store.Index<Text>,
+  opener: store.Index<Text>,
+  status: store.Index<Text>,              // "open", or nothing
+  awaited_by: store.Index<(Text, Text)>,  // an open dispute's opener and coin
+}
 
 pub DisputeIndexes is store.Indexes<Text, Dispute> {
   fn add_keys(edit self, _id: Text, dispute: Dispute) {
     @coin.add(dispute.coin_id)
-    if dispute.ruling is none { @status.add("open") }
+    @opener.add(dispute.opener_id)
+    if dispute.ruling is none {
+      @status.add("open")
+      @awaited_by.add((dispute.opener_id, dispute.coin_id))
+    }
   }
 }
 
@@ -167,6 +180,8 @@ pub State is saved_state.Stored {
     kept_moves =
       tx.keeps_rule("a coin moves only by an accepted offer or a ruling", moves_are_agreed)
     proved require kept_moves
+
+    quotas.enforce(before, after, edit tx)
   }
 }
 

@@ -1,0 +1,58 @@
+// Limits on what can be stored. A request that would pass one gets 409, and saves nothing. None of
+// them ever blocks a ruling.
+import server/saved_state { Tx }
+import ./access
+import ./state { State }
+
+pub fn enforce(before: State, after: State, edit tx: Tx) {
+  if access.is_registrar(tx.role) { return }
+
+  limit_collector(before, after, edit tx)
+  limit_coins(before, after, edit tx)
+}
+
+// The limits for one coin keep a single collector from using up all of that coin's room.
+fn limit_collector(before: State, after: State, edit tx: Tx) {
+  State { claims, disputes, .. } = after
+  few_claims = claims.all_changes(before.claims, (_, _, row) => {
+    added = row else return true
+    claims.count_by(it => it.holder, added.holder_id) <= 10_000
+      and claims.count_by(it => it.holder_and_coin, (added.holder_id, added.coin_id)) <= 100
+  })
+
+  tx.guard_rule(
+    "a collector has few claims",
+    few_claims,
+    message: "You can have 10,000 claims, and 100 to one coin.",
+  )
+
+  few_disputes = disputes.all_changes(before.disputes, (_, _, row) => {
+    added = row else return true
+    disputes.count_by(it => it.opener, added.opener_id) <= 10_000
+      and disputes.count_by(it => it.awaited_by, (added.opener_id, added.coin_id)) <= 10
+  })
+
+  tx.guard_rule(
+    "a collector has few disputes",
+    few_disputes,
+    message: "You can open 10,000 disputes, and 10 at a time about one coin.",
+  )
+}
+
+// Each change rewrites a coin's whole provenance, so that has to stay small.
+fn limit_coins(before: State, after: State, edit tx: Tx) {
+  has_room = after.provenances.all_changes(before.provenances, (_, old_row, row) => {
+    (some(earlier), some(later)) = (old_row, row) else return true
+
+    // Transfers have room of their own, so that strangers' claims can't block a sale.
+    max_periods = if later.holder_id() == earlier.holder_id() { 1_000 } else { 2_000 }
+    later.timeline.periods.size <= max(max_periods, earlier.timeline.periods.size)
+      and later.open_disputes.size <= 100
+  })
+
+  tx.guard_rule(
+    "a provenance is small",
+    has_room,
+    message: "This coin's record has no room for that.",
+  )
+}
