@@ -1,25 +1,31 @@
-// Tests of the whole server, which find its routes by themselves.
+// Tests of the whole server: who may send each request, and what survives a fault.
+import tasks
 import server/access_test { Customer }
 import server/request_search
 import server/scenarios
 import ./scene {
-  accept, offer, claim_years, registrar, rule, contest_year, log_in, register, sign_up, with_server,
+  accept, claim_years, contest_year, history, is_frozen, log_in, offer, register, registrar, rule,
+  sign_up, sign_up_in_public, with_server,
 }
 
 with scenarios
 
+// Two collectors who trade with each other. They have a coin that's disputed, one that was sold,
+// and one that's on offer.
 fn set_up_customer(name: Str) -> Customer {
-  (owner, spare) = (sign_up(name), log_in(name))
-  (coin, rita) = (register(owner), registrar())
-  _ = rule(rita, contest_year(owner, coin, 1990).text_at("id"), "dismissed")
-  _ = claim_years(owner, coin, 1980, none)
+  partner_name = "{name}-partner"
+  (owner, partner) = (sign_up_in_public(name), sign_up_in_public(partner_name))
+  (spare, rita) = (log_in(name), registrar())
 
-  // One coin has been bought, and another is on offer.
-  partner = sign_up("{name}-partner")
-  bought = register(partner)
-  _ = offer(partner, bought, name)
-  _ = accept(owner, bought)
-  _ = offer(owner, bought, "{name}-partner")
+  sold = register(owner, "{name} crown")
+  _ = offer(owner, sold, partner_name)
+  _ = accept(partner, sold)
+
+  disputed = register(owner, "{name} dollar")
+  _ = claim_years(partner, disputed, 1980, none)
+  _ = rule(rita, contest_year(partner, disputed, 1990).text_at("id"), "dismissed")
+
+  _ = offer(owner, register(owner, "{name} penny"), partner_name)
   Customer {
     people: [owner, partner],
     staff: [rita],
@@ -28,12 +34,13 @@ fn set_up_customer(name: Str) -> Customer {
   }
 }
 
-// Any collector may read, claim and dispute any coin.
+// Any collector may read, claim and dispute any coin, and be offered one.
 const open_to_all: List<access_test.Exception> = [
   :shared("GET /coins"),
   :shared("GET /coins/:id"),
   :shared("POST /coins/:id/claims"),
   :shared("/coins/:id/disputes"),
+  :shared_input("POST /coins/:id/offer", "buyer"),
 ]
 
 test "each route keeps collectors apart" {
@@ -43,4 +50,29 @@ test "each route keeps collectors apart" {
 
 test "no sequence of requests breaks a rule" (seed: request_search.Seed) {
   request_search.run(with_server, seed, set_up_customer)
+}
+
+// `simulate` runs this with a crash, a power loss or a disk fault at each write in turn.
+test "whatever fails, an acknowledged sale or dispute is kept, and a retry doesn't repeat it" {
+  set_time_limit(2m)
+  with_server(() => {
+    (ann, bo) = (sign_up_in_public("ann"), sign_up_in_public("bo"))
+    (sold, disputed) = (register(ann), register(ann))
+    _ = offer(ann, sold, "bo")
+    (buyer, rival) =
+      (bo.with_header("idempotency-key", "a"), bo.with_header("idempotency-key", "b"))
+    (sale, dispute) = simulate(
+      () => tasks.all(() => accept(buyer, sold), () => claim_years(rival, disputed, 1980, none))
+    )
+
+    after_sale = "gap ..1990-01-01, ann 1990-01-01..2027-03-01, bo 2027-03-01.."
+    if sale.end is :status(200) { expect history(ann, sold) == after_sale }
+    if dispute.end is :status(201) { expect is_frozen(ann, disputed) }
+
+    expect accept(buyer, sold).status() == 200
+    expect claim_years(rival, disputed, 1980, none).status() == 201
+    expect history(ann, sold) == after_sale
+    expect ann.get("{disputed}/disputes").int_at("disputes.size") == 1
+    expect bo.get("/me/claims").int_at("claims.size") == 2
+  })
 }

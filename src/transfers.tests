@@ -39,6 +39,7 @@ test "only the holder can offer, to one other collector, who alone can accept" {
     expect refusal(offer(cy, coin, "bo")) == "403 not_holder"
     for other in [ann, cy] { expect refusal(scene.accept(other, coin)) == "404 no_offer" }
     expect refusal(cy.delete("{coin}/offer")) == "404 no_offer"
+    expect cy.get("/me/offers").int_at("offers.size") == 0
     expect cy.get("/me/claims").int_at("claims.size") == 0
     for party in [ann, bo] {
       expect party.get("/me/offers").json_at("offers.0.other_party") == "null"
