@@ -9,7 +9,7 @@ import ./access
 import ./changes
 import ./paging { Paging }
 import ./provenance { Decision, Target }
-import ./state { database, Dispute, Statement }
+import ./state { database, Dispute, State, Statement }
 
 pub fn add_routes(edit router: http.Router<Text>) {
   router.write("POST /coins/:id/disputes", contest)
@@ -18,11 +18,12 @@ pub fn add_routes(edit router: http.Router<Text>) {
 
 pub type Kind = conflict | contest
 
-// What anyone who's signed in may know of a dispute. It has no names and no free text.
+// What anyone who's signed in may know of a dispute. It has no names and no free text. A private
+// holder's claim has no id here, since that would show which days are the same person's.
 pub data PublicDispute {
   id: Text,
   coin: Text,
-  claim_id: Text,
+  claim_id: Text?,
   kind: Kind,
   opened_at: Moment,
   decision: Decision?,
@@ -34,7 +35,8 @@ pub PublicDispute is Json {
   writes_null = true
 }
 
-pub fn public_view(id: Str, dispute: Dispute) -> PublicDispute {
+pub fn public_view(state: State, id: Str, dispute: Dispute) -> PublicDispute {
+  disputed = state.claims.get(dispute.claim_id) else panic("a claim is never removed")
   kind: Kind = match dispute.grounds {
     :conflict => :conflict
     :contest(_) => :contest
@@ -43,7 +45,7 @@ pub fn public_view(id: Str, dispute: Dispute) -> PublicDispute {
   PublicDispute {
     id,
     coin: dispute.coin_id,
-    claim_id: dispute.claim_id,
+    claim_id: if state.public_names.has(disputed.holder_id) { dispute.claim_id } else { none },
     kind,
     opened_at: dispute.opened_at,
     decision: dispute.ruling?.decision,
@@ -77,7 +79,7 @@ fn contest(caller: SignedIn<Text>, request: Request, id: Str, new: NewContest) -
     }
 
     state.disputes.insert(dispute_id, dispute)
-    Created(public_view(dispute_id, dispute)).respond()
+    Created(public_view(state, dispute_id, dispute)).respond()
   })
 }
 
@@ -89,7 +91,11 @@ fn list(_: SignedIn<Text>, request: Request, id: Str, paging: Paging) -> Dispute
     _ = error.found(state.coins.get(id))
     page = state.disputes
       .all_with_key(it => it.coin, id)
-      .page(paging.cursor, paging.limit, (dispute_id, dispute) => public_view(dispute_id, dispute))
+      .page(
+        paging.cursor,
+        paging.limit,
+        (dispute_id, dispute) => public_view(state, dispute_id, dispute),
+      )
     Disputes { disputes: page.items, next: page.next }
   })
 }

@@ -29,8 +29,8 @@ test "a private claim is contested by a day, and a handover's day is the new hol
     _ = claim_years(bo, coin, 1980, 1990)
     expect refusal(contest_year(cy, coin, 1979)) == "404 no_such_claim"
     expect not is_frozen(cy, coin)
-    expect contest_year(cy, coin, 1990).text_at("claim")
-      == ann.get("/me/claims").text_at("claims.0.id")
+    expect contest_year(cy, coin, 1990).status() == 201
+    expect ann.get("/me/claims").json_at("claims.0.disputed") == "true"
     expect bo.get("/me/claims").json_at("claims.0.disputed") == "false"
   })
 }

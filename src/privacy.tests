@@ -67,3 +67,16 @@ test "a holder who turns private leaves no name, evidence or reason in what othe
     }
   })
 }
+
+test "a contest doesn't confirm that someone who turned private still holds the coin" {
+  with_server(() => {
+    (ann, bo) = (sign_up_in_public("ann"), sign_up("bo"))
+    coin = register(ann)
+    anns_claim = bo.get(coin).text_at("history.1.claim")
+    expect contest_year(bo, coin, 2027).text_at("claim") == anns_claim
+
+    set_public(ann, false)
+    expect contest_year(bo, coin, 2027).json_at("claim") == "null"
+    expect not bo.get("{coin}/disputes").contains(anns_claim)
+  })
+}

@@ -24,8 +24,11 @@ pub fn add_routes(edit router: http.Router<Text>) {
 fn list_open(_: Staff<Text>, request: Request, paging: Paging) -> Disputes {
   database.read(request, state => {
     rows = state.disputes.all_with_key(it => it.status, "open")
-    page =
-      rows.page(paging.cursor, paging.limit, (id, dispute) => disputes.public_view(id, dispute))
+    page = rows.page(
+      paging.cursor,
+      paging.limit,
+      (id, dispute) => disputes.public_view(state, id, dispute),
+    )
     Disputes { disputes: page.items, next: page.next }
   })
 }
@@ -53,17 +56,18 @@ Case is Json {
 }
 
 fn show_case(caller: Staff<Text>, request: Request, id: Str) -> Case {
-  (dispute, disputed, rivals) = database.read(request, state => {
+  (dispute, view, disputed, rivals) = database.read(request, state => {
     found = error.found(state.disputes.get(id))
     provenance = state.provenances.get(found.coin_id) else panic("a dispute's coin is registered")
     subject = standing(state, provenance, found.claim_id)
     var rival_ids = Set.of(provenance.rivals(subject.row.span).map(period => period.claim_id))
     rival_ids.retain(claim_id => claim_id != subject.id)
-    (found, subject, rival_ids.map(claim_id => standing(state, provenance, claim_id)))
+    others = rival_ids.map(claim_id => standing(state, provenance, claim_id))
+    (found, disputes.public_view(state, id, found), subject, others)
   })
 
   Case {
-    dispute: disputes.public_view(id, dispute),
+    dispute: view,
     opened_by: access.name_for_registrar(caller, dispute.opener_id),
     contest_reason: match dispute.grounds {
       :conflict => none
@@ -106,6 +110,6 @@ fn rule(caller: Staff<Text>, request: Request, id: Str, new: NewRuling) -> Respo
     changes.to_coin(edit state, dispute.coin_id, provenance => provenance.rule(id, new.decision))
     dispute.ruling = Ruling { decision: new.decision, reason, ruled_at: tx.now }
     state.disputes.put(id, dispute)
-    http.json_of(200, disputes.public_view(id, dispute))
+    http.json_of(200, disputes.public_view(state, id, dispute))
   })
 }
