@@ -1,0 +1,107 @@
+// Fills one coin's record to its limits on the built server, with the longest texts, and then reads
+// it through each route, before and after a kill.
+//
+// This runs in an empty folder, with the program's path in PROGRAM and its address in URL.
+import exec
+import json { Json }
+import settings
+import web
+
+const password = "a long password"
+
+data Session is Json { token: Text }
+data Saved is Json { id: Text }
+
+// Starts the server, and waits until it says that it's ready.
+fn start() -> exec.Child {
+  program = settings.program("PROGRAM") else panic("PROGRAM isn't set")
+  options = exec.Start {
+    output: :pipe,
+    error: :default,
+    settings: [
+      exec.EnvVar { name: "REGISTRAR_NAME", value: "rita" },
+      exec.EnvVar { name: "REGISTRAR_PASSWORD", value: password },
+    ],
+    overrides: exec.any_environment(),
+  }
+
+  :started(server) = exec.start(program, options) else panic("the server didn't start")
+  if Exec.stream(server, :output)?.next() is none { panic("the server didn't start") }
+  server
+}
+
+fn sign_in(path: Url, name: Str) -> web.Client {
+  url = settings.url("URL") else panic("URL isn't set")
+  var client = web.Client { site: web.site(url) }
+  login = json.object().put("name", name).put("password", password).finish()
+  token = client.post_json<Session>(path, login).token
+  client.auth = web.bearer_from_secret(copy token, url)
+  client
+}
+
+fn send(client: web.Client, method: Literal, path: Url, body: Str) {
+  _ = client.request(path, web.Request {
+    method,
+    body: :bytes("application/json", copy body.bytes),
+  })
+}
+
+fn longest_statement() -> Text { "𝔈".repeat(2_000) }
+
+fn file_claim(client: web.Client, coin: Str, from: Int, to: Int) {
+  body = json.object()
+    .put("from", "{from}-01-01")
+    .put("to", "{to}-01-01")
+    .put("evidence", longest_statement())
+  send(client, "POST", "/coins/{coin}/claims", body.finish())
+}
+
+// Returns a list from a reply, which has to be of this size.
+fn read_list(client: web.Client, path: Url, field: Str, size: Int) -> List<json.Tree> {
+  began = Clock.monotonic()
+  items = client.get_json<json.Tree>(path).at(field).decode<List<json.Tree>>()
+  if items.size != size { panic("{field} has {items.size} items, and not {size}") }
+  Console.print("{size} {field} in {Clock.monotonic() - began}")
+  items
+}
+
+fn main() {
+  var server = start()
+  collectors = List.filled_by(22, i => sign_in("/join", "collector{i}"))
+  for collector in collectors { send(collector, "PUT", "/me/visibility", `{"public":true}`) }
+
+  description = List.filled_by(125, i => "{100 + i} ").join("")
+  new_coin = json.object()
+    .put("description", description)
+    .put("held_since", "2000-01-01")
+    .put("evidence", longest_statement())
+  coin = collectors[0].post_json<Saved>("/coins", new_coin.finish()).id
+
+  // With the first, that's 1,000 periods by claims, 1,000 by transfers, and 100 open disputes.
+  for year in 1_001..2_000 { file_claim(collectors[year % 22], coin, year, year + 1) }
+  for sale in 0..1_000 {
+    buyer = (sale + 1) % 22
+    offer = json.object().put("buyer", "collector{buyer}").finish()
+    send(collectors[sale % 22], "POST", "/coins/{coin}/offer", offer)
+    send(collectors[buyer], "POST", "/coins/{coin}/offer/accept", "")
+  }
+
+  for i in 0..100 { file_claim(collectors[i % 22], coin, 1_000, 2_001) }
+
+  _ = exec.stop(server, :kill, 0s)
+  server = start()
+  rita = sign_in("/login", "rita")
+  _ = read_list(rita, "/coins/{coin}", "history", 2_001)
+  _ = read_list(rita, "/coins?holder=collector0&q={description}", "coins", 1)
+  _ = read_list(rita, "/coins/{coin}/disputes?limit=100", "disputes", 100)
+  _ = read_list(collectors[0], "/me/claims?limit=100", "claims", 96)
+  dispute = read_list(rita, "/disputes?limit=100", "disputes", 100)[0].at("id").text()
+  _ = read_list(rita, "/disputes/{dispute}", "rivals", 1_099)
+
+  // The upheld claim takes the place of the 999 that it covers.
+  ruling = json.object().put("decision", "upheld").put("reason", longest_statement()).finish()
+  send(rita, "POST", "/disputes/{dispute}/ruling", ruling)
+  _ = read_list(rita, "/coins/{coin}", "history", 1_003)
+
+  if exec.stop(server, :term, 10s) is not :exited(0) { panic("the server didn't stop cleanly") }
+}
