@@ -2,9 +2,10 @@
 
 ## Open questions about the spec
 - **Whose periods may a collector add?** Only their own. Naming someone else as a holder could expose a private one, so an owner who never had an account is a gap.
-- **May a seller know who bought their coin?** A seller names the buyer, so they know who took it from them. The register never shows them a private buyer's name, or what became of the coin while it was private.
+- **May a seller know who bought their coin?** A seller names the buyer, so they know who took it from them. The register never shows them a private buyer's name, or whether that buyer still holds it.
 - **Does a ruling count as changing hands?** No. It corrects the record, so it may change the holder while another dispute is still open.
 - **What makes two registrations the same coin?** Nothing here can tell. A coin that's registered twice has two histories, and a dispute freezes only one.
+- **May someone contest a claim again after losing?** Yes, up to their limits, so a persistent collector can keep a coin frozen. The spec has no way to ban anyone.
 
 ## Rules that must always hold
 1. Two accepted periods of one coin never overlap. A claim that conflicts is held as a dispute.
@@ -13,3 +14,19 @@
 4. I lose my coin only if I offer it and that buyer accepts, or a registrar rules against me.
 5. Unless I make my name public, nothing that another collector is shown says that I held a coin.
 6. A public history hides no stretch of time: what's unknown or private is marked as a gap.
+
+## Other rules
+- Dates are whole days in UTC, in the years 0 to 9999, and can't be in the future. `approximate` is shown to readers, but the dates are compared as they're given.
+- A period may begin on the day that another ends, and that day is the new holder's. A claimed period has at least one day, but a coin can be bought and sold on the same day.
+- A claim also conflicts if it runs up to the present, or overlaps a claim that's waiting for a ruling, days that were struck out, or the claimant's own period.
+- An upheld conflicting claim takes just its own days from other periods. An upheld contest strikes out the whole claim, and leaves later buyers' periods alone. If that leaves no holder, the coin can't be sold until a claim to it is upheld.
+- A claim can't be edited or withdrawn. To retract an accepted one, contest it.
+- A coin has one offer at a time, which never expires. It survives a dispute, unless a ruling takes the coin from the seller.
+- Being public or private covers all of a collector's periods, past ones too.
+- Unknown and private stretches that touch are one gap. Claiming or contesting a day can show that it's claimed, but not by whom.
+- A dispute shows its claim's id only while that claim's holder is public.
+- A description is public and can't be edited, so whoever writes one should leave private names out.
+- A registrar can't register, claim, contest or buy a coin. Accounts can't be renamed or deleted, and a collector's name can't contain @.
+- A description has up to 500 characters, and evidence or a reason up to 2,000. Evidence is required, but only judged in a dispute.
+- A collector can have 10,000 claims, counting registrations and purchases, and 100 to one coin. They can open 10,000 disputes, and 10 at a time about one coin.
+- A coin can have 100 open disputes. Claims can bring it to 1,000 periods, and transfers to 2,000. No limit blocks a ruling.
