@@ -7,12 +7,12 @@ import server/private_rows { Private }
 import server/saved_state { Tx }
 import server/verbs { Verbs }
 import ./access
+import ./changes
 import ./paging { Paging }
 import ./provenance { Filed }
 import ./span { Span }
 import ./state { Claim, database, Dispute, State, Statement }
 import ./timeline { Period }
-import ./changes
 
 pub fn add_routes(edit router: http.Router<Text>) {
   router.write("POST /coins/:id/claims", file)

@@ -1,7 +1,7 @@
 import tasks
 import server/scenarios { kill, start }
 import ./scene {
-  claim_years, history, is_frozen, refusal, register, registrar, sign_up_in_public, sign_up,
+  claim_years, history, is_frozen, refusal, register, registrar, sign_up, sign_up_in_public,
   with_server,
 }
 

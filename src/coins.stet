@@ -5,9 +5,9 @@ import time { Date }
 import server/http { Created, Reply, Request, Response, SignedIn }
 import server/verbs { Verbs }
 import ./claims
+import ./history { Entry }
 import ./provenance { Provenance }
 import ./state { Coin, database, Description, Statement }
-import ./history { Entry }
 
 pub fn add_routes(edit router: http.Router<Text>) {
   router.write("POST /coins", register)

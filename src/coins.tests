@@ -1,5 +1,5 @@
 import server/scenarios { anonymous }
-import ./scene { set_public, new_coin, refusal, registrar, sign_up, with_server }
+import ./scene { new_coin, refusal, registrar, set_public, sign_up, with_server }
 
 with scenarios
 

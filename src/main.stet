@@ -11,13 +11,13 @@ import server/private_rows
 import server/saved_state
 import ./access
 import ./accounts
-import ./coins
-import ./state { database }
 import ./claims
+import ./coins
 import ./disputes
 import ./registrars
-import ./transfers
 import ./search
+import ./state { database }
+import ./transfers
 
 // Evidence and reasons can be read only through the functions listed here.
 claim never uses private_rows.read_as except [access.statement, access.statement_for_registrar]

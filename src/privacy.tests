@@ -1,5 +1,5 @@
 // Tests that nothing a collector is sent says who a private holder is.
-import server/scenarios { Reply, TestClient, anonymous }
+import server/scenarios { anonymous, Reply, TestClient }
 import server/two_worlds
 import ./scene {
   accept, claim_years, contest_year, offer, register, registrar, rule, set_public, sign_up,

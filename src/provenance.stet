@@ -2,8 +2,8 @@
 // store or the clock.
 import time { Date }
 import server/store
-import ./timeline { Period, Timeline }
 import ./span { Span }
+import ./timeline { Period, Timeline }
 
 // What a registrar has to decide. The period in a conflict is held back until then, and a contested
 // claim stands until then.

@@ -8,8 +8,8 @@ import ./access
 import ./changes
 import ./disputes { Disputes, PublicDispute }
 import ./paging { Paging }
-import ./span { Span }
 import ./provenance { Decision, Provenance }
+import ./span { Span }
 import ./state { Claim, database, Ruling, State, Statement }
 
 pub fn add_routes(edit router: http.Router<Text>) {

@@ -1,7 +1,7 @@
 // Steps for the tests that run the real server on a simulated network, disk and clock. The date
 // there is 2027-03-01.
 import json
-import server/scenarios { Reply, TestClient, anonymous, as_user }
+import server/scenarios { anonymous, as_user, Reply, TestClient }
 import ./main
 
 pub fn with_server(scene: fn()) {

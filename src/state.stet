@@ -2,11 +2,11 @@
 import server/private_rows { Private }
 import server/saved_state { Tx }
 import server/store
-import ./provenance { Decision, Provenance }
-import ./span { Span }
 import ./access
-import ./words
+import ./provenance { Decision, Provenance }
 import ./quotas
+import ./span { Span }
+import ./words
 
 pub type Description = Text
   where not it.is_blank() and it.char_count() <= 500, "must have 1 to 500 characters"

@@ -1,7 +1,7 @@
 // These tests break each rule in `State.rules` on purpose. The routes never do, so nothing else
 // would notice if a rule were weakened or removed.
-import ./samples { period, years }
 import ./provenance { Offer, Refusal }
+import ./samples { period, years }
 
 // Returns whether the rules let `user_id` make this edit. Rita is a registrar.
 fn is_allowed(before: State, user_id: Str, make_edit: fn(edit State) fails Refusal) -> Bool {

@@ -1,5 +1,5 @@
 import tasks
-import server/scenarios { move_clock, day }
+import server/scenarios { day, move_clock }
 import ./scene {
   claim_years, contest_year, history, offer, refusal, register, registrar, rule, sign_up,
   sign_up_in_public, with_server,
