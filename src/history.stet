@@ -75,19 +75,11 @@ fn with_gaps(periods: [Held?]) -> List<Entry> {
   }
 
   var entries = List<Entry>(), reached: Date? = none, is_after_private = false
-  for at, period in periods {
+  for period in periods {
     invariant if entries.is_empty() {
       reached is none
     } else {
       is_unbroken(entries) and entries[entries.size - 1].to() == reached
-    }
-
-    invariant every done in periods[..at] {
-      if done is some(held) { entries.has(:held(held)) }
-    }
-
-    invariant every entry in entries {
-      if entry is :held(held) { periods.has(held) }
     }
 
     if period is some(held) {

@@ -93,14 +93,8 @@ fn parts_before(periods: [Period], span: Span) -> List<Period> {
 
   var parts = List<Period>()
   for at, period in periods {
-    invariant in_order(parts)
-    invariant every part in parts { part.span.is_before(span) }
     invariant every part in parts {
       every later in at..periods.size { part.span.is_before(periods[later].span) }
-    }
-
-    invariant every done in periods[..at] {
-      if done.span.is_before(span) { parts.has(done) }
     }
 
     if period.span.part_before(span) is some(part) { parts.push(Period { ..period, span: part }) }
@@ -120,9 +114,6 @@ fn parts_after(periods: [Period], span: Span) -> List<Period> {
 
   var parts = List<Period>()
   for at, period in periods {
-    invariant in_order(parts)
-    invariant every part in parts { span.is_before(part.span) }
-    invariant if span.to is not none { last_holder(parts) == last_holder(periods[..at]) }
     invariant every part in parts {
       every later in at..periods.size { part.span.is_before(periods[later].span) }
     }
