@@ -6,6 +6,15 @@ import ./span { Span }
 // A span for which a claim stands. A ruling may leave one claim with several periods, or none.
 pub data Period { claim_id: Text, holder_id: Text, span: Span }
 
+// The same claim, for some or all of its time.
+pub spec fn Period.is_part_of(self, whole: Period) -> Bool {
+  @claim_id == whole.claim_id
+    and @holder_id == whole.holder_id
+    and @span.is_approximate == whole.span.is_approximate
+    and whole.span.from <= @span.from
+    and (if whole.span.to is some(end) { @span.ends_by(end) } else { true })
+}
+
 pub type Timeline { pub readonly periods: List<Period> }
   // Each period is over before any later one begins.
   claim in_order(@periods)
@@ -28,7 +37,12 @@ pub proof fn no_day_has_two_periods(timeline: Timeline, a: Size, b: Size, day: D
 pub fn Timeline.of(first: Period) -> Timeline { Timeline { periods: [first] } }
 
 // Returns who has the coin now, or none if nobody's claim to it stands.
-pub fn Timeline.holder_id(self) -> Text? { last_holder(@periods) }
+pub fn Timeline.holder_id(self) -> Text? {
+  claim every period in @periods { period.span.to is not none or result == period.holder_id }
+  claim result is none or any period in @periods { period.span.to is none }
+
+  last_holder(@periods)
+}
 
 fn last_holder(periods: [Period]) -> Text? {
   last = try periods.last()
@@ -39,15 +53,44 @@ pub fn Timeline.spans_of(self, claim_id: Str) -> List<Span> {
   @periods.filter_map(period => if period.claim_id == claim_id { period.span } else { none })
 }
 
+// Whether this is `earlier`, with the awarded period's days given to it and no others changed.
+pub spec fn Timeline.is_after_award(self, earlier: Timeline, awarded: Period) -> Bool {
+  spares_the_rest = every period in earlier.periods {
+    period.span.overlaps(awarded.span) or @periods.has(period)
+  }
+
+  takes_no_other_day = every period in earlier.periods {
+    every day: Date {
+      if period.span.covers(day) and not awarded.span.covers(day) {
+        keeps_day(@periods, period, day)
+      }
+    }
+  }
+
+  adds_nothing_else = every part in @periods {
+    part == awarded or comes_from(part, earlier.periods)
+  }
+
+  @periods.has(awarded) and spares_the_rest and takes_no_other_day and adds_nothing_else
+}
+
+spec fn keeps_day(parts: [Period], whole: Period, day: Date) -> Bool {
+  any part in parts { part.is_part_of(whole) and part.span.covers(day) }
+}
+
+// Cutting a period never leaves a part with no days, which would look like a sale.
+spec fn comes_from(part: Period, periods: [Period]) -> Bool {
+  any whole in periods {
+    part == whole or (part.is_part_of(whole) and part.span.has_days())
+  }
+}
+
 // Adds a period, and takes its days from the periods that had them. Those keep their other days.
 pub fn Timeline.award(edit self, awarded: Period) {
   require awarded.span.has_days()
-  claim @periods.has(awarded)
+  claim @is_after_award(old self, awarded)
   claim if awarded.span.to is none { @holder_id() == awarded.holder_id }
   claim if awarded.span.to is not none { @holder_id() == (old self).holder_id() }
-  claim every period in old @periods {
-    if not period.span.overlaps(awarded.span) { @periods.has(period) }
-  }
 
   @periods = parts_before(@periods, awarded.span) + [awarded] + parts_after(@periods, awarded.span)
 }
@@ -62,7 +105,7 @@ pub fn Timeline.hand_over(edit self, next: Period) -> Bool {
   claim if result {
     @periods.size == last + 2
       and @periods[..last] == (old @periods)[..last]
-      and @periods[last].holder_id == (old @periods)[last].holder_id
+      and @periods[last].is_part_of((old @periods)[last])
       and @periods[last].span.from == (old @periods)[last].span.from
       and @periods[last].span.to == next.span.from
       and @periods[last + 1] == next
@@ -87,6 +130,13 @@ fn parts_before(periods: [Period], span: Span) -> List<Period> {
   proved require in_order(periods)
   claim in_order(result)
   claim every part in result { part.span.is_before(span) }
+  claim every part in result { comes_from(part, periods) }
+  claim every period in periods {
+    every day: Date {
+      if period.span.covers(day) and day < span.from { keeps_day(result, period, day) }
+    }
+  }
+
   claim every period in periods {
     if period.span.is_before(span) { result.has(period) }
   }
@@ -107,6 +157,13 @@ fn parts_after(periods: [Period], span: Span) -> List<Period> {
   proved require in_order(periods)
   claim in_order(result)
   claim every part in result { span.is_before(part.span) }
+  claim every part in result { comes_from(part, periods) }
+  claim every period in periods {
+    every day: Date {
+      if period.span.covers(day) and span.ends_by(day) { keeps_day(result, period, day) }
+    }
+  }
+
   claim if span.to is not none { last_holder(result) == last_holder(periods) }
   claim every period in periods {
     if span.is_before(period.span) { result.has(period) }

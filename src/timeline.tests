@@ -31,3 +31,16 @@ test "a handover can be on the day that the coin was acquired, but no earlier" {
   expect timeline.hand_over(period("bo", 1990, none))
   expect timeline.periods == [period("ann", 1990, 1990), period("bo", 1990, none)]
 }
+
+test "a period of less than a day survives an award that only meets it" {
+  (ann, before, after) =
+    (period("ann", 1960, 1960), period("bo", 1950, 1960), period("bo", 1960, 1970))
+  (awarded, expected): (Period, List<Period>) = each(
+    (before, [before, ann]),
+    (after, [ann, after]),
+    (period("bo", 1950, 1970), [period("bo", 1950, 1970)]),
+  )
+  var timeline = Timeline.of(ann)
+  timeline.award(awarded)
+  expect timeline.periods == expected
+}
