@@ -38,6 +38,7 @@ pub type Refusal =
 pub fn Provenance.new(first: Period) -> Provenance {
   require first.span.to is none
   claim result.timeline.periods == [first]
+  claim result.open_disputes.is_empty() and result.offer is none
 
   Provenance { timeline: Timeline.of(first) }
 }
@@ -104,9 +105,13 @@ pub fn Provenance.file_claim(edit self, period: Period, dispute_id: Str) -> File
         == old @open_disputes + [OpenDispute { id: dispute_id, issue: :conflict(period) }]
   }
 
-  // A claim alone takes nothing from anybody.
+  // A claim alone takes nothing from anybody, and gives nothing but what was claimed.
   claim every accepted in old @timeline.periods { @timeline.periods.has(accepted) }
-  claim @holder_id() == (old self).holder_id() and @offer == old @offer
+  claim every accepted in @timeline.periods {
+    accepted == period or (old @timeline.periods).has(accepted)
+  }
+
+  claim @holder_id() == (old self).holder_id() and @offer == old @offer and @struck == old @struck
 
   if @conflicts_with(period.span) {
     @open_disputes.push(OpenDispute { id: dispute_id, issue: :conflict(period) })
@@ -125,8 +130,14 @@ pub type Target = with_id(Text) | covering(Date)
 // Opens a dispute about an accepted claim, and returns that claim's id.
 pub fn Provenance.contest(edit self, target: Target, dispute_id: Str) -> Text {
   claim succeeds == (old @timeline).periods.any(period => target.matches(period))
-  claim if succeeds { @has_open(dispute_id) }
-  claim @timeline == old @timeline
+  claim if succeeds {
+    @has_open(dispute_id)
+      and @open_disputes
+        == old @open_disputes + [OpenDispute { id: dispute_id, issue: :contest(result) }]
+      and any period in @timeline.periods { target.matches(period) and period.claim_id == result }
+  }
+
+  claim @timeline == old @timeline and @offer == old @offer and @struck == old @struck
 
   period =
     @timeline.periods.first_where(period => target.matches(period)) else fail Refusal.no_such_claim
@@ -144,11 +155,27 @@ fn Target.matches(self, period: Period) -> Bool {
 // A dispute is upheld if whoever opened it wins.
 pub type Decision = upheld | dismissed
 
+// Whether the periods are those of `earlier`, changed by just what this issue asked for.
+pub spec fn Provenance.is_after_upholding(self, earlier: Provenance, issue: Issue) -> Bool {
+  match issue {
+    :conflict(period) =>
+      @timeline.is_after_award(earlier.timeline, period) and @struck == earlier.struck
+    :contest(claim_id) => @timeline.periods
+        == earlier.timeline.periods.filter(period => period.claim_id != claim_id)
+      and @struck == earlier.struck + earlier.timeline.spans_of(claim_id)
+  }
+}
+
 // Ends an open dispute. Any others stay open.
 pub fn Provenance.rule(edit self, dispute_id: Str, decision: Decision) {
   claim @open_disputes == (old @open_disputes).filter(dispute => dispute.id != dispute_id)
-  claim @offer is none or @offer == old @offer
-  claim if decision is :dismissed { @timeline == old @timeline }
+  claim @offer == if @holder_id() == (old self).holder_id() { old @offer } else { none }
+  claim match decision {
+    :dismissed => @timeline == old @timeline and @struck == old @struck
+    :upheld => any dispute in old @open_disputes {
+      dispute.id == dispute_id and @is_after_upholding(old self, dispute.issue)
+    }
+  }
 
   ended = @open_disputes.first_where(dispute => dispute.id == dispute_id)
     else panic("only an open dispute is ruled on")
@@ -168,12 +195,18 @@ pub fn Provenance.rule(edit self, dispute_id: Str, decision: Decision) {
 
 // ## Transfers
 
+spec fn Provenance.differs_only_in_offer(self, other: Provenance) -> Bool {
+  @timeline == other.timeline and @open_disputes == other.open_disputes and @struck == other.struck
+}
+
 pub fn Provenance.make_offer(edit self, offer: Offer) {
   claim succeeds
     == ((old self).holder_id() == offer.seller_id
       and offer.buyer_id != offer.seller_id
       and (old @open_disputes).is_empty()
       and old @offer is none)
+  claim @offer == if succeeds { some(offer) } else { old @offer }
+  claim @differs_only_in_offer(old self)
 
   // This comes first, so that nobody else can find out whether there's an offer.
   if @holder_id() != offer.seller_id { fail Refusal.not_holder }
@@ -185,6 +218,12 @@ pub fn Provenance.make_offer(edit self, offer: Offer) {
 
 // The seller withdraws the offer, or the buyer declines it. Both may while the coin is frozen.
 pub fn Provenance.cancel_offer(edit self, collector_id: Str) {
+  claim succeeds
+    == (old @offer is some(offer)
+      and (collector_id == offer.seller_id or collector_id == offer.buyer_id))
+  claim @offer == if succeeds { none } else { old @offer }
+  claim @differs_only_in_offer(old self)
+
   if @offer?.seller_id != collector_id and @offer?.buyer_id != collector_id {
     fail Refusal.no_offer
   }
@@ -201,7 +240,9 @@ pub fn Provenance.accept_offer(edit self, bought: Period) {
       and (old @timeline).periods.last() is some(sellers)
       and sellers.span.from <= bought.span.from)
   claim if succeeds {
-    @holder_id() == bought.holder_id and @offer is none
+    @holder_id() == bought.holder_id
+      and @offer is none
+      and @timeline.is_after_handover(old @timeline, bought)
   } else {
     self == old self
   }

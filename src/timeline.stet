@@ -50,6 +50,11 @@ fn last_holder(periods: [Period]) -> Text? {
 }
 
 pub fn Timeline.spans_of(self, claim_id: Str) -> List<Span> {
+  claim every span: Span {
+    result.has(span)
+      == any period in @periods { period.claim_id == claim_id and period.span == span }
+  }
+
   @periods.filter_map(period => if period.claim_id == claim_id { period.span } else { none })
 }
 
@@ -95,6 +100,18 @@ pub fn Timeline.award(edit self, awarded: Period) {
   @periods = parts_before(@periods, awarded.span) + [awarded] + parts_after(@periods, awarded.span)
 }
 
+// Whether this is `earlier`, with its last period ended on the day that `next` begins.
+pub spec fn Timeline.is_after_handover(self, earlier: Timeline, next: Period) -> Bool {
+  last = earlier.periods.size - 1
+  last >= 0
+    and @periods.size == last + 2
+    and @periods[..last] == earlier.periods[..last]
+    and @periods[last].is_part_of(earlier.periods[last])
+    and @periods[last].span.from == earlier.periods[last].span.from
+    and @periods[last].span.to == next.span.from
+    and @periods[last + 1] == next
+}
+
 // Ends the holder's period on the day that the next one begins. Returns false, and changes nothing,
 // if that day comes before theirs began.
 pub fn Timeline.hand_over(edit self, next: Period) -> Bool {
@@ -102,14 +119,7 @@ pub fn Timeline.hand_over(edit self, next: Period) -> Bool {
   spec last = (old @periods).size - 1
   claim result == ((old @periods)[last].span.from <= next.span.from)
   claim if not result { self == old self }
-  claim if result {
-    @periods.size == last + 2
-      and @periods[..last] == (old @periods)[..last]
-      and @periods[last].is_part_of((old @periods)[last])
-      and @periods[last].span.from == (old @periods)[last].span.from
-      and @periods[last].span.to == next.span.from
-      and @periods[last + 1] == next
-  }
+  claim if result { @is_after_handover(old self, next) }
 
   edit current = @periods[@periods.size - 1]
   if next.span.from < current.span.from { return false }
