@@ -1,6 +1,7 @@
 // A coin's public history: the periods whose holders are public, and gaps for the rest of time.
 import json { Json }
 import time { Date }
+import ./span { Span }
 import ./state { PublicNames }
 import ./timeline { Period, Timeline }
 
@@ -25,20 +26,47 @@ pub fn public_history(timeline: Timeline, names: PublicNames) -> List<Entry> {
 
   // It shows each public holder's periods as they are, and no others.
   claim every period in timeline.periods {
-    if names.get(period.holder_id) is some(name) {
-      any entry in result { entry is :held(held) and describes(held, period, name) }
+    if names.has(period.holder_id) {
+      any entry in result { entry is :held(held) and describes(held, period, names) }
     }
   }
 
   claim every entry in result {
     if entry is :held(held) {
-      any period in timeline.periods {
-        names.get(period.holder_id) is some(name) and describes(held, period, name)
+      any period in timeline.periods { describes(held, period, names) }
+    }
+  }
+
+  // Each comes once, and in order.
+  claim shown_in(result)
+    == timeline.periods.map(period => if_public(period, names)).filter_map(held => held)
+
+  // Two holders stand side by side only if nobody had the coin in between, even for part of a day.
+  claim every i in 1..result.size {
+    if result[i - 1] is :held(seller) and result[i] is :held(buyer) {
+      any at in 1..timeline.periods.size {
+        describes(seller, timeline.periods[at - 1], names)
+          and describes(buyer, timeline.periods[at], names)
       }
     }
   }
 
-  with_gaps(timeline.periods.map(period => if_public(period, names)))
+  // Each private period is inside a gap, and gaps never touch, so they can't be counted.
+  claim every period in timeline.periods {
+    names.has(period.holder_id) or is_in_a_gap(result, period.span)
+  }
+
+  claim no_gaps_touch(result)
+
+  periods = timeline.periods.map(period => if_public(period, names))
+  entries = with_gaps(periods)
+  prove every at in 0..periods.size {
+    if has_gap_for(entries, periods, at) { is_in_a_gap(entries, timeline.periods[at].span) }
+  } by {
+    gap_covers_period(timeline, periods, entries, at)
+  }
+
+  entries
 }
 
 // Changing who the private holders are, or their dates, makes no difference to the history.
@@ -65,6 +93,10 @@ fn if_public(period: Period, names: PublicNames) -> Held? {
 // A private period is a none here. It leaves a gap even if it lasted less than a day, so that a
 // history never suggests a direct sale where there wasn't one.
 fn with_gaps(periods: [Held?]) -> List<Entry> {
+  proved require every at in 1..periods.size {
+    if periods[at - 1] is some(held) { held.to is not none }
+  }
+
   claim is_unbroken(result) and result[result.size - 1].to() is none
   claim every period in periods {
     if period is some(held) { result.has(:held(held)) }
@@ -74,8 +106,24 @@ fn with_gaps(periods: [Held?]) -> List<Entry> {
     if entry is :held(held) { periods.has(held) }
   }
 
+  claim shown_in(result) == periods.filter_map(period => period)
+  claim skips_nobody(result, periods) and no_gaps_touch(result)
+  claim every at in 0..periods.size { periods[at] is not none or has_gap_for(result, periods, at) }
+
   var entries = List<Entry>(), reached: Date? = none, is_after_private = false
-  for period in periods {
+  spec var shown = 0  // how many periods there are, up to the last public one so far
+  for at, period in periods {
+    invariant 0 <= shown <= at and is_after_private == (shown < at)
+    invariant every i in shown..at { periods[i] is none }
+    invariant if shown == 0 {
+      entries.is_empty()
+    } else {
+      entries.last() is some(:held(last)) and periods[shown - 1] == last
+    }
+
+    invariant shown_in(entries) == periods[..at].filter_map(done => done)
+    invariant skips_nobody(entries, periods) and no_gaps_touch(entries)
+    invariant every i in 0..shown { periods[i] is not none or has_gap_for(entries, periods, i) }
     invariant if entries.is_empty() {
       reached is none
     } else {
@@ -89,6 +137,7 @@ fn with_gaps(periods: [Held?]) -> List<Entry> {
 
       entries.push(:held(held))
       reached = held.to
+      spec shown = at + 1
     }
 
     is_after_private = period is none
@@ -100,6 +149,8 @@ fn with_gaps(periods: [Held?]) -> List<Entry> {
 
   entries
 }
+
+// ## The terms of the claims
 
 spec fn Entry.from(self) -> Date? {
   match self {
@@ -117,14 +168,63 @@ spec fn Entry.to(self) -> Date? {
 
 // The entries start at the beginning of time, and each begins where the one before it ended.
 spec fn is_unbroken(entries: [Entry]) -> Bool {
-  entries.size > 0
-    and entries[0].from() is none
-    and every i in 1..entries.size { entries[i - 1].to() == entries[i].from() }
+  entries.size > 0 and entries[0].from() is none and every i in 1..entries.size {
+    entries[i - 1].to() is some(day) and entries[i].from() == day
+  }
 }
 
-spec fn describes(held: Held, period: Period, name: Text) -> Bool {
+spec fn shown_in(entries: [Entry]) -> [Held] {
+  entries.filter_map(entry => if entry is :held(held) { held } else { none })
+}
+
+spec fn no_gaps_touch(entries: [Entry]) -> Bool {
+  every i in 1..entries.size { entries[i - 1] is :held(_) or entries[i] is :held(_) }
+}
+
+spec fn is_in_a_gap(entries: [Entry], span: Span) -> Bool {
+  any entry in entries {
+    entry is :gap(gap)
+      and (gap.from else span.from) <= span.from
+      and (if gap.to is some(end) { span.ends_by(end) } else { true })
+  }
+}
+
+spec fn describes(held: Held, period: Period, names: PublicNames) -> Bool {
   held.from == period.span.from
     and held.to == period.span.to
-    and held.holder == name
+    and held.approximate == period.span.is_approximate
+    and names.get(period.holder_id) == held.holder
     and held.claim_id == period.claim_id
+}
+
+// ## What the proof needs to know of `with_gaps`
+
+spec fn skips_nobody(entries: [Entry], periods: [Held?]) -> Bool {
+  every i in 1..entries.size {
+    if entries[i - 1] is :held(seller) and entries[i] is :held(buyer) {
+      any at in 1..periods.size { periods[at - 1] == seller and periods[at] == buyer }
+    }
+  }
+}
+
+spec fn has_gap_for(entries: [Entry], periods: [Held?], at: Int) -> Bool {
+  any entry in entries { entry is :gap(gap) and is_around(gap, periods, at) }
+}
+
+// Whether the gap begins before the period at this position, and ends after it.
+spec fn is_around(gap: Gap, periods: [Held?], at: Int) -> Bool {
+  (gap.from is none or any i in 0..periods.size { i < at and periods[i]?.to == gap.from })
+    and (gap.to is none or any i in 0..periods.size { i > at and periods[i]?.from == gap.to })
+}
+
+proof fn gap_covers_period(timeline: Timeline, periods: [Held?], entries: [Entry], at: Int) {
+  require 0 <= at < periods.size and periods.size == timeline.periods.size
+  require every i in 0..periods.size {
+    if periods[i] is some(held) {
+      held.from == timeline.periods[i].span.from and held.to == timeline.periods[i].span.to
+    }
+  }
+
+  require has_gap_for(entries, periods, at)
+  claim is_in_a_gap(entries, timeline.periods[at].span)
 }

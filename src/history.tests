@@ -1,10 +1,15 @@
 import server/store
 import ./samples { period }
 
-// Describes a history by its years, where Ann and Bo are public.
 fn history_of(periods: [Period]) -> Text {
-  var timeline = Timeline.of(periods[0]), names: PublicNames = store.Table()
+  var timeline = Timeline.of(periods[0])
   for later in periods[1..] { timeline.award(later) }
+  describe(timeline)
+}
+
+// Describes a history by its years, where Ann and Bo are public.
+fn describe(timeline: Timeline) -> Text {
+  var names: PublicNames = store.Table()
   for name in ["ann", "bo"] { names.put(name, name) }
   public_history(timeline, names)
     .map(entry => match entry {
@@ -38,4 +43,13 @@ test "private and unknown stretches merge into one gap" {
 test "a private holder of less than a day leaves a gap" {
   expect history_of([period("cy", 1960, 1960), period("ann", 1950, 1960), period("bo", 1960, none)])
     == "gap -1950, ann 1950-1960, gap 1960-1960, bo 1960-"
+}
+
+test "each private holder of one busy day leaves a gap of their own, unless they're consecutive" {
+  same_day = ["cy", "bo", "cy", "di"].map(holder => period(holder, 1960, none))
+  var timeline = Timeline.of(period("ann", 1950, none))
+  for next in same_day { expect timeline.hand_over(next) }
+  expect timeline.hand_over(period("ann", 1960, none))
+  expect describe(timeline)
+    == "gap -1950, ann 1950-1960, gap 1960-1960, bo 1960-1960, gap 1960-1960, ann 1960-"
 }
