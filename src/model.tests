@@ -4,19 +4,22 @@ import ./samples { year, years }
 import ./timeline { Period }
 
 type Person = ann | bo | cy
-type PastYear = Int where 0 <= it <= 5
+type YearsAgo = Int where 0 <= it <= 6
 
-// A claim that doesn't end after it begins is taken to run up to the present.
+// A claim that doesn't end after it begins is taken to run up to the present. Steps are taken on
+// the first day of a year, and all on the same day until a `wait`.
 type Step =
-  | file(Person, PastYear, PastYear)
-  | contest(PastYear)
+  | file(Person, from: YearsAgo, to: YearsAgo)
+  | contest(YearsAgo)
+  | contest_claim(steps_ago: u8)
   | rule(u8, is_upheld: Bool)
   | offer(seller: Person, buyer: Person)
   | cancel(Person)
   | accept(Person)
+  | sell(buyer: Person)  // an offer by the holder and its acceptance, which seldom meet by chance
+  | wait
 
-// Each step is taken in a later year than the last, which also numbers its claim or dispute.
-const first_step = 6
+const first_year = 7
 
 data Slot { claim_number: Int, holder: Person }
 type Question = award(Slot, from: Int, to: Int) | strike(claim_number: Int)
@@ -24,6 +27,8 @@ type Question = award(Slot, from: Int, to: Int) | strike(claim_number: Int)
 // The last slot stands for the present.
 data Model {
   slots: List<Slot?>,
+  now: Int = first_year,
+  same_day_holders: List<(Int, Slot)> = [],  // those who sold on the day that they got the coin
   struck_years: Set<Int> = Set(),
   disputes: List<(Int, Question)> = [],
   offer: (Person, Person)? = none,
@@ -37,21 +42,32 @@ fn Model.is_free(self, at: Int) -> Bool {
     and not @disputes.any(((_, question)) => question is :award(_, from, to) and from <= at < to)
 }
 
-fn Model.fill(edit self, slot: Slot, from: Int, to: Int) {
-  for at in from..to { @slots[at] = slot }
+fn Model.stands(self, claim_number: Int) -> Bool {
+  @slots.any(slot => slot?.claim_number == claim_number)
+    or @same_day_holders.any(((_, slot)) => slot.claim_number == claim_number)
 }
 
-// Returns whether the step is allowed.
-fn Model.take_step(edit self, step: Step, now: Int) -> Bool {
+fn Model.fill(edit self, slot: Slot, from: Int, to: Int) {
+  for at in from..to { @slots[at] = slot }
+  @same_day_holders.retain(((at, _)) => at <= from or at >= to)
+}
+
+// Returns whether the step is allowed. `number` names its claim or dispute.
+fn Model.take_step(edit self, step: Step, number: Int) -> Bool {
   match step {
-    :file(holder, from, end) => {
-      (slot, to) =
-        (Slot { claim_number: now, holder }, if end > from { Int(end) } else { @slots.size })
+    :file(holder, began, ended) => {
+      slot = Slot { claim_number: number, holder }
+      (from, to) = (@now - began, if ended < began { @now - ended } else { @slots.size })
       var is_free = true
       for at in from..to { is_free = is_free and @is_free(at) }
-      if is_free { @fill(slot, from, to) } else { @disputes.push((now, :award(slot, from, to))) }
+      if is_free { @fill(slot, from, to) } else { @disputes.push((number, :award(slot, from, to))) }
     }
-    :contest(at) => @disputes.push((now, :strike(@slots[at]?.claim_number else return false)))
+    :contest(ago) =>
+      @disputes.push((number, :strike(@slots[@now - ago]?.claim_number else return false)))
+    :contest_claim(ago) => {
+      if not @stands(number - ago) { return false }
+      @disputes.push((number, :strike(number - ago)))
+    }
     :rule(pick, is_upheld) => {
       (_, question) = @disputes.remove(Int(pick) % @disputes.size)
       if is_upheld { @uphold(question) }
@@ -71,9 +87,18 @@ fn Model.take_step(edit self, step: Step, now: Int) -> Bool {
     :accept(person) => {
       (_, buyer) = @offer else return false
       if person != buyer or @disputes.size > 0 { return false }
-      @fill(Slot { claim_number: now, holder: buyer }, now, @slots.size)
+      if @slots[@now] is some(sellers) and @slots[@now - 1] != sellers {
+        @same_day_holders.push((@now, sellers))
+      }
+
+      @fill(Slot { claim_number: number, holder: buyer }, @now, @slots.size)
       @offer = none
     }
+    :sell(buyer) => {
+      seller = @holder() else return false
+      return @take_step(:offer(seller, buyer), number) and @take_step(:accept(buyer), number)
+    }
+    :wait => @now += 1
   }
 
   true
@@ -83,49 +108,105 @@ fn Model.uphold(edit self, question: Question) {
   holder_before = @holder()
   match question {
     :award(slot, from, to) => @fill(slot, from, to)
-    :strike(claim_number) => for at in 0..@slots.size {
-      if @slots[at]?.claim_number != claim_number { continue }
-      @slots[at] = none
-      @struck_years.add(at)
+    :strike(claim_number) => {
+      @same_day_holders.retain(((_, slot)) => slot.claim_number != claim_number)
+      for at in 0..@slots.size {
+        if @slots[at]?.claim_number != claim_number { continue }
+        @slots[at] = none
+        @struck_years.add(at)
+      }
     }
   }
 
   if @holder() != holder_before { @offer = none }
 }
 
-fn take_real_step(edit real: Provenance, step: Step, now: Int) {
+// A run of years with the same slot is one period.
+fn Model.periods(self) -> List<Period> {
+  var periods = List<Period>()
+  for at, slot in @slots {
+    for (sold_in, brief) in @same_day_holders {
+      if sold_in == at { periods.push(brief.period(at, at)) }
+    }
+
+    held = slot else continue
+    if at > 0 and @slots[at - 1] == slot { continue }
+    length = @slots[at..].find_where(later => later != slot)
+    periods.push(held.period(at, length.map(count => at + count)))
+  }
+
+  periods
+}
+
+fn Slot.period(self, from: Int, to: Int?) -> Period {
+  Period { claim_id: "{@claim_number}", holder_id: @holder.name, span: years(from, to) }
+}
+
+fn take_real_step(edit real: Provenance, step: Step, number: Int, now: Int) {
   match step {
     :file(holder, from, to) => {
-      span = years(from, if to > from { to } else { none })
-      _ = real.file_claim(Period { claim_id: "{now}", holder_id: holder.name, span }, "{now}")
+      span = years(now - from, if to < from { now - to } else { none })
+      _ = real.file_claim(Period { claim_id: "{number}", holder_id: holder.name, span }, "{number}")
     }
-    :contest(at) => _ = real.contest(:covering(year(at)), "{now}")
+    :contest(ago) => _ = real.contest(:covering(year(now - ago)), "{number}")
+    :contest_claim(ago) => _ = real.contest(:with_id("{number - ago}"), "{number}")
     :rule(pick, is_upheld) => {
       id = real.open_disputes[Int(pick) % real.open_disputes.size].id
       real.rule(id, if is_upheld { :upheld } else { :dismissed })
     }
     :offer(seller, buyer) => real.make_offer(Offer { seller_id: seller.name, buyer_id: buyer.name })
     :cancel(person) => real.cancel_offer(person.name)
-    :accept(buyer) =>
-      real.accept_offer(Period { claim_id: "{now}", holder_id: buyer.name, span: years(now, none) })
+    :accept(buyer) => real.accept_offer(Period {
+      claim_id: "{number}",
+      holder_id: buyer.name,
+      span: years(now, none),
+    })
+    :sell(buyer) => {
+      real.make_offer(Offer { seller_id: real.holder_id() else "nobody", buyer_id: buyer.name })
+      take_real_step(edit real, :accept(buyer), number, now)
+    }
+    :wait => {}
   }
 }
 
-test "a provenance agrees with a plain model" (steps: List<Step>) {
-  var real = Provenance(Period { claim_id: "0", holder_id: "ann", span: years(4, none) })
-  var model = Model { slots: List.filled(first_step + steps.size + 1, none) }
-  model.fill(Slot { claim_number: 0, holder: :ann }, 4, model.slots.size)
+// Takes the steps in both, and compares them after each.
+fn compare(steps: [Step]) -> Provenance {
+  first = Slot { claim_number: 0, holder: :ann }
+  var real = Provenance(first.period(5, none))
+  var model = Model { slots: List.filled(first_year + steps.size + 1, none) }
+  model.fill(first, 5, model.slots.size)
   for index, step in steps {
     if step is :rule(_, _) and model.disputes.is_empty() { continue }
     var is_allowed = true
-    take_real_step(edit real, step, first_step + index) catch _ { is_allowed = false }
-    expect is_allowed == model.take_step(step, first_step + index)
+    take_real_step(edit real, step, index + 1, model.now) catch _ { is_allowed = false }
+    expect is_allowed == model.take_step(step, index + 1)
 
     expect real.open_disputes.map(dispute => dispute.id) == model.disputes.map(((id, _)) => "{id}")
-    for at, slot in model.slots {
-      standing = real.timeline.periods.filter(period => period.span.covers(year(at)))
-      expect standing.map(period => "{period.claim_id} {period.holder_id}").join(", ")
-        == (slot.map(held => "{held.claim_number} {held.holder.name}") else "")
-    }
+    expect real.timeline.periods == model.periods()
+    expect real.offer == model.offer.map(((seller, buyer)) => Offer {
+      seller_id: seller.name,
+      buyer_id: buyer.name,
+    })
   }
+
+  real
+}
+
+test "a provenance agrees with a plain model" (steps: List<Step>) { _ = compare(steps) }
+
+test "they agree on every ruling about a coin that was bought and sold on one day" {
+  var challenges: List<Step> = [:contest_claim(2), :contest_claim(3), :contest_claim(4)]
+  for from in 0..=4 {
+    challenges.push(:contest(from))
+    for to in 0..=from { challenges.push(:file(:ann, from, to)) }
+  }
+
+  for challenge in challenges {
+    _ = compare([:sell(:bo), :sell(:cy), :wait, challenge, :rule(0, true), :file(:bo, 2, 0)])
+  }
+}
+
+test "someone who held a coin for less than a day can be struck out by their claim's id" {
+  real = compare([:sell(:bo), :sell(:cy), :contest_claim(2), :rule(0, true)])
+  expect real.timeline.periods.map(period => period.holder_id) == ["ann", "cy"]
 }
