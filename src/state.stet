@@ -150,6 +150,15 @@ pub State is saved_state.Stored {
     )
     proved require kept_rulings
 
+    rulings_are_recorded = all_provenance_edits(before, after, (earlier, later) => {
+      earlier.open_disputes.all(
+        dispute => later.open_disputes.has(dispute) or decision_on(after, dispute.id) is not none
+      )
+    })
+
+    kept_recorded = tx.keeps_rule("a dispute ends only by a recorded ruling", rulings_are_recorded)
+    proved require kept_recorded
+
     rulings_are_final = disputes.all_old_rows(before.disputes, dispute => dispute.ruling is none)
     kept_final = tx.keeps_rule("a ruling is final", rulings_are_final)
     proved require kept_final
@@ -170,6 +179,18 @@ pub State is saved_state.Stored {
     kept_offers = tx.keeps_rule("only its holder offers a coin", offers_are_own)
     proved require kept_offers
 
+    offers_stand = all_provenance_edits(before, after, (earlier, later) => {
+      offer = earlier.offer else return true
+      is_party = tx.user_id == offer.seller_id or tx.user_id == offer.buyer_id
+      later.offer == offer or is_party or (is_registrar and later.holder_id() != offer.seller_id)
+    })
+
+    kept_standing = tx.keeps_rule(
+      "only its seller, its buyer or a ruling against the seller ends an offer",
+      offers_stand,
+    )
+    proved require kept_standing
+
     moves_are_agreed = all_provenance_edits(before, after, (earlier, later) => {
       is_sale = earlier.offer?.buyer_id == tx.user_id and later.holder_id() == tx.user_id
       is_ruling =
@@ -181,8 +202,21 @@ pub State is saved_state.Stored {
       tx.keeps_rule("a coin moves only by an accepted offer or a ruling", moves_are_agreed)
     proved require kept_moves
 
+    edits_are_upheld = not is_registrar or all_provenance_edits(before, after, (earlier, later) => {
+      later.timeline == earlier.timeline
+        or earlier.open_disputes.any(dispute => decision_on(after, dispute.id) == :upheld)
+    })
+
+    kept_upheld =
+      tx.keeps_rule("a registrar changes periods only by upholding a dispute", edits_are_upheld)
+    proved require kept_upheld
+
     quotas.enforce(before, after, edit tx)
   }
+}
+
+inline fn decision_on(state: State, dispute_id: Str) -> Decision? {
+  state.disputes.get(dispute_id)?.ruling?.decision
 }
 
 // Tests each provenance that was edited, as it was before and as it is after.

@@ -107,6 +107,20 @@ test "only a registrar ends a dispute" {
   expect not is_allowed(with_dispute(), "ann", unfreeze)
 }
 
+test "a dispute ends only by a recorded ruling" {
+  expect not is_allowed(with_dispute(), "rita", unfreeze)
+}
+
+test "a registrar changes periods only by upholding a dispute" {
+  recorded = each(Decision.all)
+  is_accepted = is_allowed(with_dispute(), "rita", state => {
+    _ = state.provenances.update("coin", provenance => provenance.rule("dispute", :upheld))
+    record_ruling(edit state, recorded)
+  })
+
+  expect is_accepted == (recorded is :upheld)
+}
+
 test "a ruling is final" {
   var ruled = with_dispute()
   dismiss(edit ruled)
@@ -133,6 +147,23 @@ fn offer_to_bo(edit state: State) {
 test "only its holder offers a coin" {
   expect is_allowed(with_coin(), "ann", offer_to_bo)
   expect not is_allowed(with_coin(), "bo", offer_to_bo)
+}
+
+fn cancel_offer(edit state: State) {
+  _ = state.provenances.update("coin", provenance => provenance.cancel_offer("ann"))
+}
+
+test "only its seller, its buyer or a ruling against the seller ends an offer" {
+  var offered = with_coin()
+  offer_to_bo(edit offered)
+  for party in ["ann", "bo"] { expect is_allowed(offered, party, cancel_offer) }
+  for other in ["cy", "rita"] { expect not is_allowed(offered, other, cancel_offer) }
+
+  open_dispute(edit offered)
+  expect not is_allowed(offered, "rita", state => {
+    dismiss(edit state)
+    cancel_offer(edit state)
+  })
 }
 
 test "a coin moves only by an accepted offer or a ruling" {
