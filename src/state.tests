@@ -3,13 +3,22 @@
 import ./provenance { Offer, Refusal }
 import ./samples { period, years }
 
-// Returns whether the rules let `user_id` make this edit. Rita is a registrar.
-fn is_allowed(before: State, user_id: Str, make_edit: fn(edit State) fails Refusal) -> Bool {
+// Returns the first rule that refuses this edit by `user_id`. Rita is a registrar.
+fn broken_rule(before: State, user_id: Str, make_edit: fn(edit State) fails Refusal) -> Text? {
   role = if user_id == "rita" { access.registrar_role } else { 0 }
   var after = copy before, tx = saved_state.fake_tx(user_id, Moment.epoch(), role)
   make_edit(edit after)
   saved_state.run_rules(before, after, edit tx)
-  tx.broken_rule is none
+  (tx.broken_rule?.text()).map(line => copy Str(line))
+}
+
+fn is_allowed(before: State, user_id: Str, make_edit: fn(edit State) fails Refusal) -> Bool {
+  broken_rule(before, user_id, make_edit) is none
+}
+
+// A test names the rule, or another that refuses the same edit could hide its loss.
+fn breaks(rule: Str, before: State, user_id: Str, make_edit: fn(edit State) fails Refusal) -> Bool {
+  broken_rule(before, user_id, make_edit) == rule
 }
 
 fn claim_by(holder_id: Str, from: Int = 1990) -> Claim {
@@ -31,26 +40,30 @@ fn with_coin() -> State {
 }
 
 test "a coin is never edited or removed" {
+  rule = "a coin is never edited or removed"
   penny = Coin { description: "penny" }
   expect is_allowed(with_coin(), "ann", state => state.coins.put("other", penny))
-  expect not is_allowed(with_coin(), "ann", state => state.coins.put("coin", penny))
-  expect not is_allowed(with_coin(), "ann", state => state.coins.remove("coin"))
+  expect breaks(rule, with_coin(), "ann", state => state.coins.put("coin", penny))
+  expect breaks(rule, with_coin(), "ann", state => state.coins.remove("coin"))
 }
 
 test "a provenance is never removed" {
-  expect not is_allowed(with_coin(), "ann", state => state.provenances.remove("coin"))
+  rule = "a provenance is never removed"
+  expect breaks(rule, with_coin(), "ann", state => state.provenances.remove("coin"))
 }
 
 test "a claim is made by its holder, and never edited" {
+  rule = "a claim is made by its holder, and never edited"
   expect is_allowed(with_coin(), "bo", state => state.claims.put("new", claim_by("bo")))
-  expect not is_allowed(with_coin(), "bo", state => state.claims.put("new", claim_by("ann")))
+  expect breaks(rule, with_coin(), "bo", state => state.claims.put("new", claim_by("ann")))
   earlier = claim_by("ann", 1980)
-  expect not is_allowed(with_coin(), "ann", state => state.claims.put("ann's claim", earlier))
+  expect breaks(rule, with_coin(), "ann", state => state.claims.put("ann's claim", earlier))
 }
 
 test "only a collector can make their name public" {
+  rule = "only a collector can make their name public"
   expect is_allowed(with_coin(), "ann", state => state.public_names.put("ann", "Ann"))
-  expect not is_allowed(with_coin(), "bo", state => state.public_names.put("ann", "Ann"))
+  expect breaks(rule, with_coin(), "bo", state => state.public_names.put("ann", "Ann"))
 }
 
 const bos_dispute = Dispute {
@@ -95,36 +108,41 @@ fn dismiss(edit state: State) {
   record_ruling(edit state, :dismissed)
 }
 
+fn uphold(edit state: State, recorded: Decision) {
+  _ = state.provenances.update("coin", provenance => provenance.rule("dispute", :upheld))
+  record_ruling(edit state, recorded)
+}
+
 test "a dispute freezes its coin until it's ruled on" {
-  expect not is_allowed(with_dispute(), "rita", state => record_ruling(edit state, :dismissed))
+  rule = "a dispute freezes its coin until it's ruled on"
+  expect breaks(rule, with_dispute(), "rita", state => record_ruling(edit state, :dismissed))
   expect is_allowed(with_coin(), "bo", open_dispute)
-  expect not is_allowed(with_coin(), "bo", state => state.disputes.put("dispute", bos_dispute))
+  expect breaks(rule, with_coin(), "bo", state => state.disputes.put("dispute", bos_dispute))
 }
 
 test "only a registrar ends a dispute" {
+  rule = "only a registrar ends a dispute"
   expect is_allowed(with_dispute(), "rita", dismiss)
-  expect not is_allowed(with_dispute(), "ann", dismiss)
-  expect not is_allowed(with_dispute(), "ann", unfreeze)
+  expect breaks(rule, with_dispute(), "ann", dismiss)
+  expect breaks(rule, with_dispute(), "ann", unfreeze)
 }
 
 test "a dispute ends only by a recorded ruling" {
-  expect not is_allowed(with_dispute(), "rita", unfreeze)
+  rule = "a dispute ends only by a recorded ruling"
+  expect breaks(rule, with_dispute(), "rita", unfreeze)
 }
 
 test "a registrar changes periods only by upholding a dispute" {
-  recorded = each(Decision.all)
-  is_accepted = is_allowed(with_dispute(), "rita", state => {
-    _ = state.provenances.update("coin", provenance => provenance.rule("dispute", :upheld))
-    record_ruling(edit state, recorded)
-  })
-
-  expect is_accepted == (recorded is :upheld)
+  rule = "a registrar changes periods only by upholding a dispute"
+  expect is_allowed(with_dispute(), "rita", state => uphold(edit state, recorded: :upheld))
+  expect breaks(rule, with_dispute(), "rita", state => uphold(edit state, recorded: :dismissed))
 }
 
 test "a ruling is final" {
+  rule = "a ruling is final"
   var ruled = with_dispute()
   dismiss(edit ruled)
-  expect not is_allowed(ruled, "rita", state => record_ruling(edit state, :upheld))
+  expect breaks(rule, ruled, "rita", state => record_ruling(edit state, :upheld))
 }
 
 // Puts the coin in Bo's hands, and keeps its dispute open if it has one.
@@ -145,8 +163,9 @@ fn offer_to_bo(edit state: State) {
 }
 
 test "only its holder offers a coin" {
+  rule = "only its holder offers a coin"
   expect is_allowed(with_coin(), "ann", offer_to_bo)
-  expect not is_allowed(with_coin(), "bo", offer_to_bo)
+  expect breaks(rule, with_coin(), "bo", offer_to_bo)
 }
 
 fn cancel_offer(edit state: State) {
@@ -154,27 +173,30 @@ fn cancel_offer(edit state: State) {
 }
 
 test "only its seller, its buyer or a ruling against the seller ends an offer" {
+  rule = "only its seller, its buyer or a ruling against the seller ends an offer"
   var offered = with_coin()
   offer_to_bo(edit offered)
   for party in ["ann", "bo"] { expect is_allowed(offered, party, cancel_offer) }
-  for other in ["cy", "rita"] { expect not is_allowed(offered, other, cancel_offer) }
+  for other in ["cy", "rita"] { expect breaks(rule, offered, other, cancel_offer) }
 
   open_dispute(edit offered)
-  expect not is_allowed(offered, "rita", state => {
+  expect breaks(rule, offered, "rita", state => {
     dismiss(edit state)
     cancel_offer(edit state)
   })
 }
 
 test "a coin moves only by an accepted offer or a ruling" {
-  expect not is_allowed(with_coin(), each("ann", "bo", "rita"), give_to_bo)
-  expect not is_allowed(with_dispute(), "rita", give_to_bo)
+  rule = "a coin moves only by an accepted offer or a ruling"
+  expect breaks(rule, with_coin(), each("ann", "bo", "rita"), give_to_bo)
+  expect breaks(rule, with_dispute(), "rita", give_to_bo)
 }
 
 test "no collector moves a disputed coin" {
+  rule = "no collector moves a disputed coin"
   var offered = with_coin()
   offer_to_bo(edit offered)
   expect is_allowed(offered, "bo", give_to_bo)
   open_dispute(edit offered)
-  expect not is_allowed(offered, "bo", give_to_bo)
+  expect breaks(rule, offered, "bo", give_to_bo)
 }
