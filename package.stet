@@ -10,3 +10,6 @@ limits src/main.stet
   // A private collector's name is only in their account.
   only src/access, src/accounts may use members.Members.get, members.Members.by_name, members.Members.list
   only src/accounts may use src/access.own_name
+
+  // Some of the rules in State.rules are proved and never run.
+  nobody may use saved_state.Tx.skip_proof

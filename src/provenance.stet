@@ -45,6 +45,8 @@ pub fn Provenance.new(first: Period) -> Provenance {
 
 pub fn Provenance.holder_id(self) -> Text? { @timeline.holder_id() }
 
+pub spec fn Provenance.struck_spans(self) -> [Span] { @struck }
+
 pub fn Provenance.is_frozen(self) -> Bool { not @open_disputes.is_empty() }
 
 pub fn Provenance.has_open(self, dispute_id: Str) -> Bool {

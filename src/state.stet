@@ -1,8 +1,10 @@
 // The stored data, and the rules that every change to it has to follow.
+import time
 import server/private_rows { Private }
 import server/saved_state { Tx }
 import server/store
 import ./access
+import ./period_rules
 import ./provenance { Decision, Provenance }
 import ./quotas
 import ./span { Span }
@@ -210,6 +212,12 @@ pub State is saved_state.Stored {
     kept_upheld =
       tx.keeps_rule("a registrar changes periods only by upholding a dispute", edits_are_upheld)
     proved require kept_upheld
+
+    if not tx.skips_proof {
+      proved require is_registrar
+        or period_rules.collector_spares_others(before, after, tx.user_id, time.date(tx.now))
+      proved require period_rules.rulings_take_effect(before, after)
+    }
 
     quotas.enforce(before, after, edit tx)
   }

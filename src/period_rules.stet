@@ -1,0 +1,58 @@
+// What a change may do to a coin's periods. These rules compare each period with every other, which
+// is too slow to do at each write, so `State.rules` has them proved and never runs them.
+import time { Date }
+import ./span { Span }
+import ./state { State }
+import ./timeline { Period }
+
+// A collector takes no period away, and adds only their own. The one exception is that the present
+// holder's period may end today, and `State.rules` says who may end it.
+pub fn spares_others(earlier: [Period], later: [Period], collector_id: Str, today: Date) -> Bool {
+  earlier.all(was => later.any(period => is_kept(was, period, today)))
+    and later.all(
+      period => period.holder_id == collector_id or earlier.any(was => is_kept(was, period, today))
+    )
+}
+
+fn is_kept(was: Period, period: Period, today: Date) -> Bool {
+  period == was
+    or (period.span.to == today
+      and was == Period { ..period, span: Span { ..period.span, to: none } })
+}
+
+pub spec fn collector_spares_others(
+  before: State,
+  after: State,
+  collector_id: Str,
+  today: Date,
+) -> Bool {
+  every coin_id: Text {
+    if after.provenances.row(coin_id) is some(later) {
+      if before.provenances.row(coin_id) is some(earlier) {
+        spares_others(earlier.timeline.periods, later.timeline.periods, collector_id, today)
+          and later.struck_spans() == earlier.struck_spans()
+      } else {
+        spares_others([], later.timeline.periods, collector_id, today)
+      }
+    }
+  }
+}
+
+// An upheld dispute changes the periods by just what it asked for, and a dismissed one not at all.
+pub spec fn rulings_take_effect(before: State, after: State) -> Bool {
+  every coin_id: Text {
+    if before.provenances.row(coin_id) is some(earlier)
+        and after.provenances.row(coin_id) is some(later) {
+      every ended in earlier.open_disputes {
+        later.has_open(ended.id) or match after.disputes.row(ended.id)?.ruling?.decision {
+          some(:upheld) => any dispute in earlier.open_disputes {
+            dispute.id == ended.id and later.is_after_upholding(earlier, dispute.issue)
+          }
+          some(:dismissed) =>
+            later.timeline == earlier.timeline and later.struck_spans() == earlier.struck_spans()
+          none => false
+        }
+      }
+    }
+  }
+}

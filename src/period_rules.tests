@@ -1,0 +1,30 @@
+// A rule that allows too much would be proved too, so these try it on changes that no route makes.
+import ./samples { period, year }
+
+// Cy held the coin in the 1950s, and Ann has since 1990. Bo makes the change, in 2020.
+fn bo_may_leave(later: [Period]) -> Bool { spares_others([cy, ann], later, "bo", year(2020)) }
+
+const cy = period("cy", 1950, 1960)
+const ann = period("ann", 1990, none)
+
+test "a collector may add a period of their own, or buy the coin today" {
+  expect bo_may_leave([cy, period("bo", 1960, 1970), ann])
+  expect bo_may_leave([cy, period("ann", 1990, 2020), period("bo", 2020, none)])
+}
+
+test "a collector can't backdate a sale" {
+  expect not bo_may_leave([cy, period("ann", 1990, 2019), period("bo", 2019, none)])
+}
+
+test "a collector can't remove, edit or add to someone else's past" {
+  expect not bo_may_leave([ann])
+  expect not bo_may_leave([cy, period("cy", 1960, 1970), ann])
+  edited = each(
+    period("bo", 1950, 1960),
+    period("cy", 1951, 1960),
+    period("cy", 1950, 2020),
+    Period { ..cy, claim_id: "another" },
+    Period { ..cy, span: Span { ..cy.span, is_approximate: true } },
+  )
+  expect not bo_may_leave([edited, ann])
+}
