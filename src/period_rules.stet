@@ -56,3 +56,28 @@ pub spec fn rulings_take_effect(before: State, after: State) -> Bool {
     }
   }
 }
+
+// Each period that's accepted or held back is part of a claim that its holder made to that coin. A
+// dispute relies on this, since it looks in the claim to see whether the holder is private.
+pub spec fn all_were_claimed(state: State) -> Bool {
+  every coin_id: Text {
+    if state.provenances.row(coin_id) is some(provenance) {
+      (every period in provenance.timeline.periods { was_claimed(state, coin_id, period) })
+        and every dispute in provenance.open_disputes {
+          if dispute.issue is :conflict(period) { was_claimed(state, coin_id, period) }
+        }
+    }
+  }
+}
+
+spec fn was_claimed(state: State, coin_id: Text, period: Period) -> Bool {
+  state.claims.row(period.claim_id) is some(row)
+    and row.coin_id == coin_id
+    and period.is_part_of(Period {
+      claim_id: period.claim_id,
+      holder_id: row.holder_id,
+      span: row.span,
+    })
+}
+
+pub proof fn all_were_claimed_at_first() { claim all_were_claimed(State {}) }

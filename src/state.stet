@@ -217,6 +217,9 @@ pub State is saved_state.Stored {
       proved require is_registrar
         or period_rules.collector_spares_others(before, after, tx.user_id, time.date(tx.now))
       proved require period_rules.rulings_take_effect(before, after)
+      proved require if period_rules.all_were_claimed(before) {
+        period_rules.all_were_claimed(after)
+      }
     }
 
     quotas.enforce(before, after, edit tx)
