@@ -24,7 +24,7 @@
 - A coin has one offer at a time, which never expires. It survives a dispute, unless a ruling takes the coin from the seller.
 - Being public or private covers all of a collector's periods, past ones too.
 - Unknown and private stretches that touch are one gap. Claiming or contesting a day can show that it's claimed, but not by whom.
-- A dispute shows its claim's id only while that claim's holder is public.
+- A dispute shows its claim's id only while that claim's holder is public. While they're private, only they can contest it by its id, and anyone else is answered as for an unknown id.
 - A description is public and can't be edited, so whoever writes one should leave private names out.
 - A registrar can't register, claim, contest or buy a coin. Accounts can't be renamed or deleted, and a collector's name can't contain @.
 - A description has up to 500 characters, and evidence or a reason up to 2,000. Evidence is required, but only judged in a dispute.

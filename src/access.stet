@@ -67,3 +67,10 @@ pub fn public_collector_named(state: State, accounts: members.Members, name: Str
   member = try accounts.by_name(name)
   if state.public_names.has(member.id) { member.id } else { none }
 }
+
+// A private holder's claim answers to its id only for them. Anyone else who kept the id from when
+// they were public could otherwise ask whether they're still in the coin's history.
+pub fn may_name_claim(state: State, collector_id: Str, claim_id: Str) -> Bool {
+  row = state.claims.get(claim_id) else return false
+  row.holder_id == collector_id or state.public_names.has(row.holder_id)
+}

@@ -8,7 +8,7 @@ import server/verbs { Verbs }
 import ./access
 import ./changes
 import ./paging { Paging }
-import ./provenance { Decision, Target }
+import ./provenance { Decision, Refusal, Target }
 import ./state { database, Dispute, State, Statement }
 
 pub fn add_routes(edit router: http.Router<Text>) {
@@ -68,8 +68,13 @@ fn contest(caller: SignedIn<Text>, request: Request, id: Str, new: NewContest) -
   database.write(request, caller, (state, tx) => {
     opener_id = access.collector(tx)
     dispute_id = tx.new_id()
-    claim_id =
-      changes.to_coin(edit state, id, provenance => provenance.contest(new.target(), dispute_id))
+    is_hidden = new.claim_id is some(named) and not access.may_name_claim(state, opener_id, named)
+    claim_id = changes.to_coin(edit state, id, provenance => {
+      target = new.target()
+      if is_hidden { fail Refusal.no_such_claim }
+      provenance.contest(target, dispute_id)
+    })
+
     dispute = Dispute {
       coin_id: id,
       claim_id,

@@ -2,8 +2,8 @@
 import server/scenarios { anonymous, Reply, TestClient }
 import server/two_worlds
 import ./scene {
-  accept, claim_years, contest_year, offer, register, registrar, rule, set_public, sign_up,
-  sign_up_in_public, with_server,
+  accept, claim_years, contest_claim, contest_year, offer, register, registrar, rule, set_public,
+  sign_up, sign_up_in_public, with_server,
 }
 
 with scenarios
@@ -78,5 +78,19 @@ test "a contest doesn't confirm that someone who turned private still holds the 
     set_public(ann, false)
     expect contest_year(bo, coin, 2027).json_at("claim") == "null"
     expect not bo.get("{coin}/disputes").contains(anns_claim)
+  })
+}
+
+test "a remembered id doesn't show whether the claim of someone who turned private still stands" {
+  with_server(() => {
+    (ann, bo) = (sign_up_in_public("ann"), sign_up("bo"))
+    coin = register(ann)
+    anns_claim = bo.get(coin).text_at("history.1.claim")
+    set_public(ann, false)
+    expect contest_claim(bo, coin, anns_claim).body == contest_claim(bo, coin, "unknown").body
+    expect not scene.is_frozen(bo, coin)
+
+    // Ann can still retract it.
+    expect contest_claim(ann, coin, anns_claim).status() == 201
   })
 }

@@ -81,6 +81,13 @@ pub fn contest_year(client: TestClient, coin: Str, year: Int) -> Reply {
   )
 }
 
+pub fn contest_claim(client: TestClient, coin: Str, claim_id: Str) -> Reply {
+  client.post(
+    "{coin}/disputes",
+    json.object().put("claim", claim_id).put("reason", "the invoice is forged").finish(),
+  )
+}
+
 pub fn rule(client: TestClient, dispute_id: Str, decision: Str) -> Reply {
   client.post(
     "/disputes/{dispute_id}/ruling",
