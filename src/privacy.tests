@@ -23,31 +23,113 @@ fn collect(holder: TestClient, bo: TestClient, rita: TestClient, bos_coin: Str) 
   holder.get(coin)
 }
 
-// Ann collects in one world and Cy in the other. Then Bo and a guest try every route, and have to
-// be sent the same bytes in both.
+// Buys two of Di's coins, sells one on to Bo the same day, and offers him the other.
+fn buy(holder: TestClient, name: Str, bo: TestClient, di: TestClient) -> Reply {
+  (coin, resold) = (register(di), register(di))
+  for bought in [coin, resold] {
+    _ = offer(di, bought, name)
+    expect accept(holder, bought).status() == 200
+    expect offer(holder, bought, "bo").status() == 204
+  }
+
+  expect accept(bo, resold).status() == 200
+  holder.get(coin)
+}
+
+// Is offered three of Di's coins. They decline one, find one frozen, and leave one waiting.
+fn be_offered(holder: TestClient, name: Str, bo: TestClient, di: TestClient) -> Reply {
+  (coin, declined, frozen) = (register(di), register(di), register(di))
+  for offered in [coin, declined, frozen] { expect offer(di, offered, name).status() == 204 }
+  expect holder.delete("{declined}/offer").status() == 204
+  _ = contest_year(bo, frozen, 1990)
+  expect accept(holder, frozen).status() == 409
+  holder.get(coin)
+}
+
+// Loses a dispute in each of the four ways. The last costs them a coin that they'd offered to Bo.
+fn lose(
+  holder: TestClient,
+  bo: TestClient,
+  di: TestClient,
+  rita: TestClient,
+  bos_coin: Str,
+) -> Reply {
+  coin = register(holder)
+  expect offer(holder, coin, "bo").status() == 204
+  _ = claim_years(holder, bos_coin, 1950, 1960)
+  rulings = [
+    (claim_years(holder, bos_coin, 1980, none).text_at("dispute"), "dismissed"),
+    (contest_year(holder, bos_coin, 1990).text_at("id"), "dismissed"),
+    (contest_year(bo, bos_coin, 1955).text_at("id"), "upheld"),
+    (claim_years(di, coin, 2000, none).text_at("dispute"), "upheld"),
+  ]
+  for (dispute, decision) in rulings { expect rule(rita, dispute, decision).status() == 200 }
+  holder.get(coin)
+}
+
+type Story = collects | buys | is_offered | loses
+
+// Bo and Di are public, and Rita is the registrar.
+data Cast { bo: TestClient, di: TestClient, rita: TestClient, bos_coin: Text }
+
+fn Story.play(self, holder: TestClient, name: Str, cast: Cast) -> Reply {
+  Cast { bo, di, rita, bos_coin } = cast
+  match self {
+    :collects => collect(holder, bo, rita, bos_coin)
+    :buys => buy(holder, name, bo, di)
+    :is_offered => be_offered(holder, name, bo, di)
+    :loses => lose(holder, bo, di, rita, bos_coin)
+  }
+}
+
+// Sends the requests whose inputs have to agree, which `two_worlds` wouldn't make up.
+fn pry(edit worlds: two_worlds.Worlds, bo: TestClient, coin: Str, bos_coin: Str) {
+  worlds.also_get(["/coins?holder=ann", "/coins?holder=cy", "/coins?q=ann", "/coins?q=invoice"])
+  for name in ["ann", "cy"] {
+    _ = offer(bo, coin, name)
+    _ = offer(bo, bos_coin, name)
+    _ = bo.delete("{bos_coin}/offer")
+  }
+
+  _ = claim_years(bo, coin, 1980, none)
+  for year in [1990, 2028] { _ = contest_year(bo, coin, year) }
+  _ = accept(bo, coin)
+}
+
+// The story is Ann's in one world and Cy's in the other. Then Bo and a guest try every route, and
+// have to be sent the same bytes in both.
 test "nobody can tell one private holder from another" {
-  set_time_limit(5m)
+  set_time_limit(10m)
+  story = each(Story.all)
   two_worlds.run(with_server, worlds => {
     (ann, cy, bo, rita) = (sign_up("ann"), sign_up("cy"), sign_up_in_public("bo"), registrar())
-    bos_coin = register(bo)
+    (di, bos_coin) = (sign_up_in_public("di"), register(bo))
+    cast = Cast { bo, di, rita, bos_coin }
     coin = worlds
       .secretly_either(
         owner: ann,
         outsiders: [bo, anonymous()],
-        () => collect(ann, bo, rita, bos_coin),
-        () => collect(cy, bo, rita, bos_coin),
+        () => story.play(ann, "ann", cast),
+        () => story.play(cy, "cy", cast),
       )
       .text_at("id")
+    pry(edit worlds, bo, "/coins/{coin}", bos_coin)
+  })
+}
 
-    worlds.also_get(["/coins?holder=ann", "/coins?holder=cy", "/coins?q=ann", "/coins?q=invoice"])
-    for name in ["ann", "cy"] {
-      _ = offer(bo, "/coins/{coin}", name)
-      _ = offer(bo, bos_coin, name)
-    }
+test "a seller can't tell whether a private buyer has sold the coin on" {
+  set_time_limit(5m)
+  two_worlds.run(with_server, worlds => {
+    (ann, cy, bo) = (sign_up("ann"), sign_up("cy"), sign_up_in_public("bo"))
+    (coin, bos_coin) = (register(bo), register(bo))
+    _ = offer(bo, coin, "ann")
+    _ = accept(ann, coin)
+    _ = worlds.secretly(owner: ann, outsiders: [bo, anonymous()], () => {
+      _ = offer(ann, coin, "cy")
+      accept(cy, coin)
+    })
 
-    _ = claim_years(bo, "/coins/{coin}", 1980, none)
-    _ = contest_year(bo, "/coins/{coin}", 1990)
-    _ = accept(bo, "/coins/{coin}")
+    pry(edit worlds, bo, coin, bos_coin)
   })
 }
 
