@@ -84,7 +84,7 @@ fn file(caller: SignedIn<Text>, request: Request, id: Str, new: NewClaim) -> Res
 }
 
 // `accepted` is what stands of the span that was `claimed`.
-data OwnClaim {
+pub data OwnClaim {
   id: Text,
   coin: Text,
   claimed: Span,
@@ -101,22 +101,19 @@ OwnClaims is Json { writes_null = true }
 fn list_own(caller: SignedIn<Text>, request: Request, paging: Paging) -> OwnClaims {
   database.read(request, state => {
     rows = state.claims.all_with_key(it => it.holder, caller.id)
-    page = rows.page(paging.cursor, paging.limit, (id, row) => {
-      provenance = state.provenances.get(row.coin_id) else panic("a claim's coin is registered")
-      OwnClaim {
-        id,
-        coin: row.coin_id,
-        claimed: row.span,
-        accepted: provenance.timeline.spans_of(id),
-        disputed: provenance.is_disputed(id),
-        evidence: if row.evidence is some(stored) {
-          access.statement(caller, stored)
-        } else {
-          none
-        },
-      }
-    })
-
+    page = rows.page(paging.cursor, paging.limit, (id, row) => own_view(state, caller, id, row))
     OwnClaims { claims: page.items, next: page.next }
   })
+}
+
+pub fn own_view(state: State, caller: SignedIn<Text>, id: Str, row: Claim) -> OwnClaim {
+  provenance = state.provenances.get(row.coin_id) else panic("a claim's coin is registered")
+  OwnClaim {
+    id,
+    coin: row.coin_id,
+    claimed: row.span,
+    accepted: provenance.timeline.spans_of(id),
+    disputed: provenance.is_disputed(id),
+    evidence: if row.evidence is some(stored) { access.statement(caller, stored) } else { none },
+  }
 }

@@ -7,7 +7,7 @@ import server/verbs { Verbs }
 import ./claims
 import ./history { Entry }
 import ./provenance { Provenance }
-import ./state { Coin, database, Description, Statement }
+import ./state { Coin, database, Description, State, Statement }
 
 pub fn add_routes(edit router: http.Router<Text>) {
   router.write("POST /coins", register)
@@ -35,18 +35,20 @@ fn register(caller: SignedIn<Text>, request: Request, new: NewCoin) -> Response 
   })
 }
 
-data PublicCoin is Json { id: Text, description: Text, frozen: Bool, history: List<Entry> }
+pub data PublicCoin is Json { id: Text, description: Text, frozen: Bool, history: List<Entry> }
+
+fn show(_: SignedIn<Text>, request: Request, id: Str) -> PublicCoin {
+  database.read(request, state => public_view(state, id))
+}
 
 // Everyone is shown the same history, so a holder sees just what a buyer would.
-fn show(_: SignedIn<Text>, request: Request, id: Str) -> PublicCoin {
-  database.read(request, state => {
-    coin = error.found(state.coins.get(id))
-    provenance = state.provenances.get(id) else panic("each coin has a provenance")
-    PublicCoin {
-      id,
-      description: coin.description,
-      frozen: provenance.is_frozen(),
-      history: history.public_history(provenance.timeline, state.public_names),
-    }
-  })
+pub fn public_view(state: State, id: Str) -> PublicCoin {
+  coin = error.found(state.coins.get(id))
+  provenance = state.provenances.get(id) else panic("each coin has a provenance")
+  PublicCoin {
+    id,
+    description: coin.description,
+    frozen: provenance.is_frozen(),
+    history: history.public_history(provenance.timeline, state.public_names),
+  }
 }

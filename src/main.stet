@@ -14,6 +14,7 @@ import ./accounts
 import ./claims
 import ./coins
 import ./disputes
+import ./privacy
 import ./registrars
 import ./search
 import ./state { database }

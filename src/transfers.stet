@@ -7,9 +7,9 @@ import ./access
 import ./changes
 import ./claims
 import ./paging { Paging }
-import ./provenance { Offer }
+import ./provenance { Offer, Provenance }
 import ./span { Span }
-import ./state { database }
+import ./state { database, State }
 
 pub fn add_routes(edit router: http.Router<Text>) {
   router.write("POST /coins/:id/offer", make_offer)
@@ -48,10 +48,10 @@ fn accept(caller: SignedIn<Text>, request: Request, id: Str) -> Response {
   })
 }
 
-type Side = seller | buyer
+pub type Side = seller | buyer
 
 // `other_party` is none if they're private, even for the seller who named them.
-data OwnOffer { coin: Text, side: Side, other_party: Text?, frozen: Bool }
+pub data OwnOffer { coin: Text, side: Side, other_party: Text?, frozen: Bool }
 OwnOffer is Json { writes_null = true }
 
 data OwnOffers { offers: List<OwnOffer>, next: Text? }
@@ -60,18 +60,23 @@ OwnOffers is Json { writes_null = true }
 fn list_own(caller: SignedIn<Text>, request: Request, paging: Paging) -> OwnOffers {
   database.read(request, state => {
     rows = state.provenances.all_with_key(it => it.offer_party, caller.id)
-    page = rows.page(paging.cursor, paging.limit, (coin, provenance) => {
-      offer = provenance.offer else panic("only a coin with an offer is in this index")
-      is_selling = offer.seller_id == caller.id
-      other_id = if is_selling { offer.buyer_id } else { offer.seller_id }
-      OwnOffer {
-        coin,
-        side: if is_selling { :seller } else { :buyer },
-        other_party: state.public_names.get(other_id),
-        frozen: provenance.is_frozen(),
-      }
-    })
-
+    page = rows.page(
+      paging.cursor,
+      paging.limit,
+      (coin, provenance) => own_view(state, caller.id, coin, provenance),
+    )
     OwnOffers { offers: page.items, next: page.next }
   })
+}
+
+pub fn own_view(state: State, caller_id: Str, coin: Str, provenance: Provenance) -> OwnOffer {
+  offer = provenance.offer else panic("only a coin with an offer is listed")
+  is_selling = offer.seller_id == caller_id
+  other_id = if is_selling { offer.buyer_id } else { offer.seller_id }
+  OwnOffer {
+    coin,
+    side: if is_selling { :seller } else { :buyer },
+    other_party: state.public_names.get(other_id),
+    frozen: provenance.is_frozen(),
+  }
 }

@@ -1,0 +1,185 @@
+// Proves that what a collector is sent doesn't depend on who the private collectors are. Each proof
+// builds one reply from two registers that differ only in that, and compares them. Nothing calls
+// this code, so add a proof here for each new route.
+import error
+import server/http { SignedIn }
+import ./claims
+import ./coins
+import ./disputes
+import ./history
+import ./period_rules
+import ./provenance { Issue, Provenance }
+import ./state { Claim, Dispute, State }
+import ./timeline { Period }
+import ./transfers
+
+// ## What's secret
+
+// Two registers, and the collector who mustn't be able to tell them apart.
+pub data Worlds { a: State, b: State, viewer: Text }
+
+// Wherever one has a private collector other than the viewer, as a holder, a claimant, a seller, a
+// buyer or the opener of a dispute, the other may have any other. So may the id of their claim
+// differ, and their evidence, and any dispute's reasons.
+spec fn Worlds.are_alike(self) -> Bool {
+  same_provenances = every id: Text {
+    match (@a.provenances.row(id), @b.provenances.row(id)) {
+      (some(x), some(y)) => @provenances_are_alike(x, y)
+      (x, y) => x is none and y is none
+    }
+  }
+
+  same_claims = every id: Text {
+    (x, y) = (@a.claims.row(id), @b.claims.row(id))
+    identical(x, y)
+      or ((x is none or @is_hidden_claim(@a, id)) and (y is none or @is_hidden_claim(@b, id)))
+  }
+
+  same_disputes = every id: Text {
+    match (@a.disputes.row(id), @b.disputes.row(id)) {
+      (some(x), some(y)) => @disputes_are_alike(x, y)
+      (x, y) => x is none and y is none
+    }
+  }
+
+  identical(@a.public_names, @b.public_names)
+    and identical(@a.coins, @b.coins)
+    and same_provenances
+    and same_claims
+    and same_disputes
+    and period_rules.all_were_claimed(@a)
+    and period_rules.all_were_claimed(@b)
+}
+
+spec fn Worlds.is_hidden(self, collector_id: Text) -> Bool {
+  collector_id != @viewer and not @a.public_names.has(collector_id)
+}
+
+spec fn Worlds.is_hidden_claim(self, state: State, claim_id: Text) -> Bool {
+  state.claims.row(claim_id) is some(row) and @is_hidden(row.holder_id)
+}
+
+spec fn Worlds.collectors_are_alike(self, x: Text, y: Text) -> Bool {
+  x == y or (@is_hidden(x) and @is_hidden(y))
+}
+
+spec fn Worlds.claim_ids_are_alike(self, x: Text, y: Text) -> Bool {
+  x == y or (@is_hidden_claim(@a, x) and @is_hidden_claim(@b, y))
+}
+
+spec fn Worlds.periods_are_alike(self, x: Period, y: Period) -> Bool {
+  x == y or (x.span == y.span and @is_hidden(x.holder_id) and @is_hidden(y.holder_id))
+}
+
+spec fn Worlds.issues_are_alike(self, x: Issue, y: Issue) -> Bool {
+  match (x, y) {
+    (:conflict(xs), :conflict(ys)) => @periods_are_alike(xs, ys)
+    (:contest(xs), :contest(ys)) => @claim_ids_are_alike(xs, ys)
+    else => false
+  }
+}
+
+spec fn Worlds.provenances_are_alike(self, x: Provenance, y: Provenance) -> Bool {
+  same_periods = x.timeline.periods.size == y.timeline.periods.size
+    and every i in 0..x.timeline.periods.size {
+      @periods_are_alike(x.timeline.periods[i], y.timeline.periods[i])
+    }
+
+  same_disputes = x.open_disputes.size == y.open_disputes.size
+    and every i in 0..x.open_disputes.size {
+      x.open_disputes[i].id == y.open_disputes[i].id
+        and @issues_are_alike(x.open_disputes[i].issue, y.open_disputes[i].issue)
+    }
+
+  same_offer = match (x.offer, y.offer) {
+    (some(xs), some(ys)) => @collectors_are_alike(xs.seller_id, ys.seller_id)
+      and @collectors_are_alike(xs.buyer_id, ys.buyer_id)
+    (xs, ys) => xs is none and ys is none
+  }
+
+  same_periods and same_disputes and same_offer and x.struck_spans() == y.struck_spans()
+}
+
+spec fn Worlds.disputes_are_alike(self, x: Dispute, y: Dispute) -> Bool {
+  x.coin_id == y.coin_id
+    and @claim_ids_are_alike(x.claim_id, y.claim_id)
+    and (x.grounds is :conflict) == (y.grounds is :conflict)
+    and @collectors_are_alike(x.opener_id, y.opener_id)
+    and x.opened_at == y.opened_at
+    and x.ruling?.decision == y.ruling?.decision
+    and x.ruling?.ruled_at == y.ruling?.ruled_at
+}
+
+// A refusal is compared too.
+type Outcome<T> = replied(T) | refused(error.Error)
+
+fn outcome<T: Owned>(reply: fn() -> T fails error.Error) -> Outcome<T> {
+  :replied(reply() catch refusal { return :refused(refusal) })
+}
+
+// ## Reads
+
+// GET /coins/:id
+pub fn coin_is_the_same(worlds: Worlds, id: Text) -> ProofOnly<Bool> fails nothing {
+  proved require worlds.are_alike()
+  claim result
+
+  in_a = outcome(() => coins.public_view(worlds.a, id))
+  in_b = outcome(() => coins.public_view(worlds.b, id))
+  proof_only(identical(in_a, in_b))
+}
+
+// An item of GET /coins/:id/disputes
+pub fn dispute_is_the_same(worlds: Worlds, id: Text) -> Bool fails nothing {
+  proved require worlds.are_alike()
+  claim result
+
+  Worlds { a, b, .. } = worlds
+  a.disputes.get(id).map(dispute => disputes.public_view(a, id, dispute))
+    == b.disputes.get(id).map(dispute => disputes.public_view(b, id, dispute))
+}
+
+// An item of GET /me/offers
+pub fn own_offer_is_the_same(worlds: Worlds, id: Text) -> Bool fails nothing {
+  proved require worlds.are_alike()
+  claim result
+
+  Worlds { a, b, viewer } = worlds
+  a.provenances.get(id).map(provenance => transfers.own_view(a, viewer, id, provenance))
+    == b.provenances.get(id).map(provenance => transfers.own_view(b, viewer, id, provenance))
+}
+
+// An item of GET /me/claims
+pub fn own_claim_is_the_same(worlds: Worlds, caller: SignedIn<Text>, id: Text) -> Bool
+    fails nothing {
+  proved require worlds.are_alike() and caller.id == worlds.viewer
+  claim result
+
+  Worlds { a, b, viewer } = worlds
+  in_a = a.claims.get(id) else return true
+  if in_a.holder_id != viewer { return true }
+  in_b = b.claims.get(id) else return false
+  proof own_claim_stands_alike(worlds, in_a.coin_id, id)
+  claims.own_view(a, caller, id, in_a) == claims.own_view(b, caller, id, in_b)
+}
+
+proof fn own_claim_stands_alike(worlds: Worlds, coin_id: Text, id: Text) {
+  require worlds.are_alike(), worlds.a.claims.row(id)?.holder_id == worlds.viewer
+  claim if worlds.a.provenances.row(coin_id) is some(x)
+      and worlds.b.provenances.row(coin_id) is some(y) {
+    x.timeline.spans_of(id) == y.timeline.spans_of(id) and x.is_disputed(id) == y.is_disputed(id)
+  }
+
+  x = worlds.a.provenances.row(coin_id) else return
+  y = worlds.b.provenances.row(coin_id) else return
+  prove worlds.provenances_are_alike(x, y)
+  prove not worlds.is_hidden_claim(worlds.a, id) and not worlds.is_hidden_claim(worlds.b, id)
+  prove agree_on_claim(x.timeline.periods, y.timeline.periods, id)
+  prove x.timeline.spans_of(id) == y.timeline.spans_of(id)
+}
+
+spec fn agree_on_claim(xs: [Period], ys: [Period], claim_id: Text) -> Bool {
+  xs.size == ys.size and every i in 0..xs.size {
+    xs[i] == ys[i] or (xs[i].claim_id != claim_id and ys[i].claim_id != claim_id)
+  }
+}
