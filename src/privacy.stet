@@ -3,12 +3,15 @@
 // this code, so add a proof here for each new route.
 import error
 import server/http { SignedIn }
+import server/members { Members }
+import ./access
 import ./claims
 import ./coins
 import ./disputes
 import ./history
 import ./period_rules
 import ./provenance { Issue, Provenance }
+import ./search { Search }
 import ./state { Claim, Dispute, State }
 import ./timeline { Period }
 import ./transfers
@@ -126,6 +129,22 @@ pub fn coin_is_the_same(worlds: Worlds, id: Text) -> ProofOnly<Bool> fails nothi
 
   in_a = outcome(() => coins.public_view(worlds.a, id))
   in_b = outcome(() => coins.public_view(worlds.b, id))
+  proof_only(identical(in_a, in_b))
+}
+
+// GET /coins, unless it asks for the coins of a public collector
+pub fn search_is_the_same(worlds: Worlds, accounts: Members, query: Search) -> ProofOnly<Bool>
+    fails nothing {
+  proved require worlds.are_alike()
+  claim result
+
+  if query.holder is some(name)
+      and access.public_collector_named(worlds.a, accounts, name) is not none {
+    return proof_only(true)
+  }
+
+  in_a = search.find(worlds.a, accounts, query)
+  in_b = search.find(worlds.b, accounts, query)
   proof_only(identical(in_a, in_b))
 }
 

@@ -24,6 +24,8 @@ pub CoinIndexes is store.Indexes<Text, Coin> {
   }
 }
 
+pub type Coins = store.Table<Text, Coin, store.InMemory, CoinIndexes>
+
 // Free text may name a private holder, so it's always stored as `Private`, under its author's id.
 pub type Statement = Text
   where not it.is_blank() and it.char_count() <= 2_000, "must have 1 to 2,000 characters"
@@ -93,7 +95,7 @@ pub type PublicNames = store.Table<Text, Text>
 // A coin and its provenance have the same key.
 pub type State {
   pub public_names: PublicNames = store.Table(),
-  pub coins: store.Table<Text, Coin, store.InMemory, CoinIndexes> = store.Table(),
+  pub coins: Coins = store.Table(),
   pub provenances: store.Table<Text, Provenance, store.InMemory, ProvenanceIndexes> = store.Table(),
   pub claims: store.Table<Text, Claim, store.InMemory, ClaimIndexes> = store.Table(),
   pub disputes: store.Table<Text, Dispute, store.InMemory, DisputeIndexes> = store.Table(),
