@@ -55,32 +55,33 @@ pub fn record(
   Period { claim_id, holder_id, span }
 }
 
-data NewClaim is Json { from: Date, to: Date?, approximate: Bool = false, evidence: Statement }
+pub data NewClaim is Json { from: Date, to: Date?, approximate: Bool = false, evidence: Statement }
 
 // It doesn't say what the claim conflicts with, since that may be a private period.
 data FiledClaim { id: Text, status: Filed, dispute: Text? }
 FiledClaim is Json { writes_null = true }
 
 fn file(caller: SignedIn<Text>, request: Request, id: Str, new: NewClaim) -> Response {
-  database.write(request, caller, (state, tx) => {
-    span = claimed_span(new.from, new.to, new.approximate, time.date(tx.now))
-    period = record(edit state, edit tx, id, span, new.evidence)
-    dispute_id = tx.new_id()
-    status =
-      changes.to_coin(edit state, id, provenance => provenance.file_claim(period, dispute_id))
-    if status is :disputed {
-      state.disputes.insert(dispute_id, Dispute {
-        coin_id: id,
-        claim_id: period.claim_id,
-        grounds: :conflict,
-        opener_id: tx.user_id,
-        opened_at: tx.now,
-      })
-    }
+  database.write(request, caller, (state, tx) => save_claim(edit state, edit tx, id, new))
+}
 
-    dispute = if status is :disputed { dispute_id } else { none }
-    Created(FiledClaim { id: period.claim_id, status, dispute }).respond()
-  })
+pub fn save_claim(edit state: State, edit tx: Tx, id: Str, new: NewClaim) -> Response {
+  span = claimed_span(new.from, new.to, new.approximate, time.date(tx.now))
+  period = record(edit state, edit tx, id, span, new.evidence)
+  dispute_id = tx.new_id()
+  status = changes.to_coin(edit state, id, provenance => provenance.file_claim(period, dispute_id))
+  if status is :disputed {
+    state.disputes.insert(dispute_id, Dispute {
+      coin_id: id,
+      claim_id: period.claim_id,
+      grounds: :conflict,
+      opener_id: tx.user_id,
+      opened_at: tx.now,
+    })
+  }
+
+  dispute = if status is :disputed { dispute_id } else { none }
+  Created(FiledClaim { id: period.claim_id, status, dispute }).respond()
 }
 
 // `accepted` is what stands of the span that was `claimed`.

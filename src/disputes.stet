@@ -4,6 +4,7 @@ import json { Json }
 import time { Date }
 import server/http { Created, Reply, Request, Response, SignedIn }
 import server/private_rows { Private }
+import server/saved_state { Tx }
 import server/verbs { Verbs }
 import ./access
 import ./changes
@@ -53,7 +54,7 @@ pub fn public_view(state: State, id: Str, dispute: Dispute) -> PublicDispute {
   }
 }
 
-data NewContest { claim_id: Text?, day: Date?, reason: Statement }
+pub data NewContest { claim_id: Text?, day: Date?, reason: Statement }
 NewContest is Json { claim_id as "claim" }
 
 fn NewContest.target(self) -> Target {
@@ -65,27 +66,29 @@ fn NewContest.target(self) -> Target {
 }
 
 fn contest(caller: SignedIn<Text>, request: Request, id: Str, new: NewContest) -> Response {
-  database.write(request, caller, (state, tx) => {
-    opener_id = access.collector(tx)
-    dispute_id = tx.new_id()
-    is_hidden = new.claim_id is some(named) and not access.may_name_claim(state, opener_id, named)
-    claim_id = changes.to_coin(edit state, id, provenance => {
-      target = new.target()
-      if is_hidden { fail Refusal.no_such_claim }
-      provenance.contest(target, dispute_id)
-    })
+  database.write(request, caller, (state, tx) => save_contest(edit state, edit tx, id, new))
+}
 
-    dispute = Dispute {
-      coin_id: id,
-      claim_id,
-      grounds: :contest(Private(opener_id, new.reason)),
-      opener_id,
-      opened_at: tx.now,
-    }
-
-    state.disputes.insert(dispute_id, dispute)
-    Created(public_view(state, dispute_id, dispute)).respond()
+pub fn save_contest(edit state: State, edit tx: Tx, id: Str, new: NewContest) -> Response {
+  opener_id = access.collector(tx)
+  dispute_id = tx.new_id()
+  is_hidden = new.claim_id is some(named) and not access.may_name_claim(state, opener_id, named)
+  claim_id = changes.to_coin(edit state, id, provenance => {
+    target = new.target()
+    if is_hidden { fail Refusal.no_such_claim }
+    provenance.contest(target, dispute_id)
   })
+
+  dispute = Dispute {
+    coin_id: id,
+    claim_id,
+    grounds: :contest(Private(opener_id, new.reason)),
+    opener_id,
+    opened_at: tx.now,
+  }
+
+  state.disputes.insert(dispute_id, dispute)
+  Created(public_view(state, dispute_id, dispute)).respond()
 }
 
 pub data Disputes { disputes: List<PublicDispute>, next: Text? }

@@ -1,9 +1,12 @@
 // Proves that what a collector is sent doesn't depend on who the private collectors are. Each proof
 // builds one reply from two registers that differ only in that, and compares them. Nothing calls
 // this code, so add a proof here for each new route.
+part proofs/privacy
+
 import error
-import server/http { SignedIn }
+import server/http { Response, SignedIn }
 import server/members { Members }
+import server/saved_state { Tx }
 import ./access
 import ./claims
 import ./coins
@@ -12,6 +15,7 @@ import ./history
 import ./period_rules
 import ./provenance { Issue, Provenance }
 import ./search { Search }
+import ./span { Span }
 import ./state { Claim, Dispute, State }
 import ./timeline { Period }
 import ./transfers
@@ -83,6 +87,7 @@ spec fn Worlds.issues_are_alike(self, x: Issue, y: Issue) -> Bool {
 }
 
 spec fn Worlds.provenances_are_alike(self, x: Provenance, y: Provenance) -> Bool {
+  opaque
   same_periods = x.timeline.periods.size == y.timeline.periods.size
     and every i in 0..x.timeline.periods.size {
       @periods_are_alike(x.timeline.periods[i], y.timeline.periods[i])
@@ -116,7 +121,7 @@ spec fn Worlds.disputes_are_alike(self, x: Dispute, y: Dispute) -> Bool {
 // A refusal is compared too.
 type Outcome<T> = replied(T) | refused(error.Error)
 
-fn outcome<T: Owned>(reply: fn() -> T fails error.Error) -> Outcome<T> {
+inline fn outcome<T: Owned>(reply: fn() -> T fails error.Error) -> Outcome<T> {
   :replied(reply() catch refusal { return :refused(refusal) })
 }
 
@@ -127,6 +132,7 @@ pub fn coin_is_the_same(worlds: Worlds, id: Text) -> ProofOnly<Bool> fails nothi
   proved require worlds.are_alike()
   claim result
 
+  proof history_is_alike(worlds, id)
   in_a = outcome(() => coins.public_view(worlds.a, id))
   in_b = outcome(() => coins.public_view(worlds.b, id))
   proof_only(identical(in_a, in_b))
@@ -182,23 +188,76 @@ pub fn own_claim_is_the_same(worlds: Worlds, caller: SignedIn<Text>, id: Text) -
   claims.own_view(a, caller, id, in_a) == claims.own_view(b, caller, id, in_b)
 }
 
-proof fn own_claim_stands_alike(worlds: Worlds, coin_id: Text, id: Text) {
-  require worlds.are_alike(), worlds.a.claims.row(id)?.holder_id == worlds.viewer
-  claim if worlds.a.provenances.row(coin_id) is some(x)
-      and worlds.b.provenances.row(coin_id) is some(y) {
-    x.timeline.spans_of(id) == y.timeline.spans_of(id) and x.is_disputed(id) == y.is_disputed(id)
-  }
+// ## Writes
 
-  x = worlds.a.provenances.row(coin_id) else return
-  y = worlds.b.provenances.row(coin_id) else return
-  prove worlds.provenances_are_alike(x, y)
-  prove not worlds.is_hidden_claim(worlds.a, id) and not worlds.is_hidden_claim(worlds.b, id)
-  prove agree_on_claim(x.timeline.periods, y.timeline.periods, id)
-  prove x.timeline.spans_of(id) == y.timeline.spans_of(id)
+// The viewer's change in each of the two worlds. Both have the same time, accounts and new ids.
+pub data Changes { worlds: Worlds, tx_a: Tx, tx_b: Tx }
+
+spec fn Changes.are_alike(self) -> Bool {
+  @worlds.are_alike() and identical(@tx_a, @tx_b) and @tx_a.user_id == @worlds.viewer
 }
 
-spec fn agree_on_claim(xs: [Period], ys: [Period], claim_id: Text) -> Bool {
-  xs.size == ys.size and every i in 0..xs.size {
-    xs[i] == ys[i] or (xs[i].claim_id != claim_id and ys[i].claim_id != claim_id)
-  }
+inline fn Changes.answer_alike(
+  edit self,
+  write: fn(edit State, edit Tx) -> Response fails error.Error,
+) -> ProofOnly<Bool> {
+  in_a = outcome(() => write(edit @worlds.a, edit @tx_a))
+  in_b = outcome(() => write(edit @worlds.b, edit @tx_b))
+  proof_only(identical(in_a, in_b))
+}
+
+// POST /coins/:id/claims
+pub fn claim_is_answered_alike(
+  edit changes: Changes,
+  id: Text,
+  new: claims.NewClaim,
+) -> ProofOnly<Bool> fails nothing {
+  proved require changes.are_alike()
+  claim result
+
+  proof conflicts_are_alike(changes.worlds, id)
+  changes.answer_alike((state, tx) => claims.save_claim(edit state, edit tx, id, new))
+}
+
+// POST /coins/:id/disputes
+pub fn contest_is_answered_alike(
+  edit changes: Changes,
+  id: Text,
+  new: disputes.NewContest,
+) -> ProofOnly<Bool> fails nothing {
+  proved require changes.are_alike()
+  claim result
+
+  changes.answer_alike((state, tx) => disputes.save_contest(edit state, edit tx, id, new))
+}
+
+// POST /coins/:id/offer
+pub fn offer_is_answered_alike(
+  edit changes: Changes,
+  id: Text,
+  new: transfers.NewOffer,
+) -> ProofOnly<Bool> fails nothing {
+  proved require changes.are_alike()
+  claim result
+
+  proof sale_stands_alike(changes.worlds, id)
+  changes.answer_alike((state, tx) => transfers.save_offer(edit state, edit tx, id, new))
+}
+
+// DELETE /coins/:id/offer
+pub fn cancel_is_answered_alike(edit changes: Changes, id: Text) -> ProofOnly<Bool> fails nothing {
+  proved require changes.are_alike()
+  claim result
+
+  proof sale_stands_alike(changes.worlds, id)
+  changes.answer_alike((state, tx) => transfers.remove_offer(edit state, edit tx, id))
+}
+
+// POST /coins/:id/offer/accept
+pub fn accept_is_answered_alike(edit changes: Changes, id: Text) -> ProofOnly<Bool> fails nothing {
+  proved require changes.are_alike()
+  claim result
+
+  proof sale_stands_alike(changes.worlds, id)
+  changes.answer_alike((state, tx) => transfers.save_sale(edit state, edit tx, id))
 }

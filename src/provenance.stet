@@ -72,7 +72,7 @@ fn OpenDispute.held_back(self) -> Period? {
 // A claim to hold the coin now always conflicts, so that the coin never changes hands on a
 // collector's word alone. So does a claim to days that were struck out, or the loser of a dispute
 // could undo the ruling by filing again.
-fn Provenance.conflicts_with(self, span: Span) -> Bool {
+pub fn Provenance.conflicts_with(self, span: Span) -> Bool {
   claim result
     == (span.to is none
       or @struck.any(struck => struck.overlaps(span))
@@ -223,6 +223,7 @@ pub fn Provenance.cancel_offer(edit self, collector_id: Str) {
   claim succeeds
     == (old @offer is some(offer)
       and (collector_id == offer.seller_id or collector_id == offer.buyer_id))
+  claim succeeds or fails Refusal.no_offer
   claim @offer == if succeeds { none } else { old @offer }
   claim @differs_only_in_offer(old self)
 

@@ -2,6 +2,7 @@
 import json { Json }
 import time
 import server/http { Request, Response, SignedIn }
+import server/saved_state { Tx }
 import server/verbs { Verbs }
 import ./access
 import ./changes
@@ -18,34 +19,40 @@ pub fn add_routes(edit router: http.Router<Text>) {
   router.read("GET /me/offers", list_own)
 }
 
-data NewOffer is Json { buyer: Text }
+pub data NewOffer is Json { buyer: Text }
 
 fn make_offer(caller: SignedIn<Text>, request: Request, id: Str, new: NewOffer) -> Response {
-  database.write(request, caller, (state, tx) => {
-    offer = Offer { seller_id: access.collector(tx), buyer_id: access.buyer_named(tx, new.buyer) }
-    changes.to_coin(edit state, id, provenance => provenance.make_offer(offer))
-    http.empty(204)
-  })
+  database.write(request, caller, (state, tx) => save_offer(edit state, edit tx, id, new))
+}
+
+pub fn save_offer(edit state: State, edit tx: Tx, id: Str, new: NewOffer) -> Response {
+  offer = Offer { seller_id: access.collector(tx), buyer_id: access.buyer_named(tx, new.buyer) }
+  changes.to_coin(edit state, id, provenance => provenance.make_offer(offer))
+  http.empty(204)
 }
 
 fn cancel(caller: SignedIn<Text>, request: Request, id: Str) -> Response {
-  database.write(request, caller, (state, tx) => {
-    collector_id = access.collector(tx)
-    changes.to_coin(edit state, id, provenance => provenance.cancel_offer(collector_id))
-    http.empty(204)
-  })
+  database.write(request, caller, (state, tx) => remove_offer(edit state, edit tx, id))
+}
+
+pub fn remove_offer(edit state: State, edit tx: Tx, id: Str) -> Response {
+  collector_id = access.collector(tx)
+  changes.to_coin(edit state, id, provenance => provenance.cancel_offer(collector_id))
+  http.empty(204)
 }
 
 data Bought { claim_id: Text }
 Bought is Json { claim_id as "claim" }
 
 fn accept(caller: SignedIn<Text>, request: Request, id: Str) -> Response {
-  database.write(request, caller, (state, tx) => {
-    from_today = Span { from: time.date(tx.now), to: none }
-    bought = claims.record(edit state, edit tx, id, from_today, none)
-    changes.to_coin(edit state, id, provenance => provenance.accept_offer(bought))
-    http.json_of(200, Bought { claim_id: bought.claim_id })
-  })
+  database.write(request, caller, (state, tx) => save_sale(edit state, edit tx, id))
+}
+
+pub fn save_sale(edit state: State, edit tx: Tx, id: Str) -> Response {
+  from_today = Span { from: time.date(tx.now), to: none }
+  bought = claims.record(edit state, edit tx, id, from_today, none)
+  changes.to_coin(edit state, id, provenance => provenance.accept_offer(bought))
+  http.json_of(200, Bought { claim_id: bought.claim_id })
 }
 
 pub type Side = seller | buyer
