@@ -62,6 +62,13 @@ pub fn Provenance.rivals(self, span: Span) -> List<Period> {
     + held_back.filter(period => period.span.overlaps(span))
 }
 
+pub fn OpenDispute.claim_id(self) -> Text {
+  match @issue {
+    :conflict(period) => period.claim_id
+    :contest(claim_id) => claim_id
+  }
+}
+
 fn OpenDispute.held_back(self) -> Period? {
   match @issue {
     :conflict(period) => period

@@ -215,6 +215,23 @@ pub State is saved_state.Stored {
       tx.keeps_rule("a registrar changes periods only by upholding a dispute", edits_are_upheld)
     proved require kept_upheld
 
+    // Without its record, a dispute would freeze a coin where no registrar could find it.
+    disputes_are_recorded = provenances.all_changes(before.provenances, (coin_id, old_row, row) => {
+      later = row else return true
+      later.open_disputes.all(dispute => {
+        if old_row is some(earlier) and earlier.open_disputes.has(dispute) { return true }
+        record = disputes.get(dispute.id) else return false
+        record.coin_id == coin_id
+          and record.claim_id == dispute.claim_id()
+          and record.opener_id == tx.user_id
+          and record.ruling is none
+      })
+    })
+
+    kept_records =
+      tx.keeps_rule("a new dispute is recorded for the registrars", disputes_are_recorded)
+    proved require kept_records
+
     if not tx.skips_proof {
       proved require is_registrar
         or period_rules.collector_spares_others(before, after, tx.user_id, time.date(tx.now))

@@ -120,6 +120,20 @@ test "a dispute freezes its coin until it's ruled on" {
   expect breaks(rule, with_coin(), "bo", state => state.disputes.put("dispute", bos_dispute))
 }
 
+test "a new dispute is recorded for the registrars" {
+  rule = "a new dispute is recorded for the registrars"
+  expect breaks(rule, with_coin(), "cy", open_dispute)
+  expect breaks(rule, with_coin(), "bo", state => {
+    open_dispute(edit state)
+    state.disputes.remove("dispute")
+  })
+
+  expect breaks(rule, with_coin(), "bo", state => {
+    open_dispute(edit state)
+    state.disputes.put("dispute", Dispute { ..bos_dispute, claim_id: "ann's claim" })
+  })
+}
+
 test "only a registrar ends a dispute" {
   rule = "only a registrar ends a dispute"
   expect is_allowed(with_dispute(), "rita", dismiss)
