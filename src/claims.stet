@@ -24,7 +24,10 @@ pub fn add_routes(edit router: http.Router<Text>) {
 pub fn claimed_span(from: Date, to: Date?, is_approximate: Bool, today: Date) -> Span {
   claim succeeds == (from <= today and (if to is some(end) { from < end <= today } else { true }))
   claim if succeeds {
-    result.from == from and result.to == to and result.has_days()
+    result.from == from
+      and result.to == to
+      and result.is_approximate == is_approximate
+      and result.has_days()
   }
 
   error.check((to else from) <= today, "A date can't be in the future.", code: "bad_dates")
@@ -57,6 +60,13 @@ pub fn record(
 
 pub data NewClaim is Json { from: Date, to: Date?, approximate: Bool = false, evidence: Statement }
 
+spec fn NewClaim.asks_for(self, period: Period, collector_id: Text) -> Bool {
+  period.holder_id == collector_id
+    and period.span.from == @from
+    and period.span.to == @to
+    and period.span.is_approximate == @approximate
+}
+
 // It doesn't say what the claim conflicts with, since that may be a private period.
 data FiledClaim { id: Text, status: Filed, dispute: Text? }
 FiledClaim is Json { writes_null = true }
@@ -66,6 +76,22 @@ fn file(caller: SignedIn<Text>, request: Request, id: Str, new: NewClaim) -> Res
 }
 
 pub fn save_claim(edit state: State, edit tx: Tx, id: Str, new: NewClaim) -> Response {
+  spec today = time.date((old tx).now)
+  spec has_past_days = if new.to is some(end) { new.from < end <= today } else { new.from <= today }
+  claim succeeds
+    == (has_past_days
+      and not access.is_registrar((old tx).role)
+      and (old state).provenances.has(id))
+
+  // The dates that were sent are either accepted or held back, in the caller's name.
+  claim if succeeds {
+    state.provenances.row(id) is some(later)
+      and (later.timeline.periods.any(period => new.asks_for(period, tx.user_id))
+        or later.open_disputes.any(
+          dispute => dispute.issue is :conflict(period) and new.asks_for(period, tx.user_id)
+        ))
+  }
+
   span = claimed_span(new.from, new.to, new.approximate, time.date(tx.now))
   period = record(edit state, edit tx, id, span, new.evidence)
   dispute_id = tx.new_id()

@@ -36,6 +36,11 @@ fn cancel(caller: SignedIn<Text>, request: Request, id: Str) -> Response {
 }
 
 pub fn remove_offer(edit state: State, edit tx: Tx, id: Str) -> Response {
+  spec offer = (old state).provenances.row(id)?.offer
+  spec is_party = offer?.seller_id == (old tx).user_id or offer?.buyer_id == (old tx).user_id
+  claim succeeds == (is_party and not access.is_registrar(tx.role))
+  claim if succeeds { state.provenances.row(id)?.offer is none }
+
   collector_id = access.collector(tx)
   changes.to_coin(edit state, id, provenance => provenance.cancel_offer(collector_id))
   http.empty(204)
@@ -49,6 +54,14 @@ fn accept(caller: SignedIn<Text>, request: Request, id: Str) -> Response {
 }
 
 pub fn save_sale(edit state: State, edit tx: Tx, id: Str) -> Response {
+  claim succeeds
+    == (not access.is_registrar(tx.role)
+      and (old state).provenances.row(id) is some(earlier)
+      and earlier.offer?.buyer_id == tx.user_id
+      and earlier.open_disputes.is_empty()
+      and earlier.timeline.periods.all(period => period.span.from <= time.date(tx.now)))
+  claim if succeeds { state.provenances.row(id)?.holder_id() == tx.user_id }
+
   from_today = Span { from: time.date(tx.now), to: none }
   bought = claims.record(edit state, edit tx, id, from_today, none)
   changes.to_coin(edit state, id, provenance => provenance.accept_offer(bought))
