@@ -10,3 +10,14 @@ test "nobody can sign up as an email address, since sellers would trust it" {
     expect anonymous().post("/login", login).status() == 401
   })
 }
+
+test "logging out ends that session, and no other" {
+  with_server(() => {
+    (leaving, staying) = (scene.sign_up("ann"), scene.log_in("ann"))
+    coin = scene.register(leaving)
+    expect leaving.post("/logout", "").status() == 204
+    expect leaving.get(coin).status() == 401
+    expect scene.offer(leaving, coin, "bo").status() == 401
+    expect staying.get(coin).status() == 200
+  })
+}

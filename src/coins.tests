@@ -47,3 +47,16 @@ test "a history is for anyone who's signed in" {
     expect anonymous().get(coin).status() == 401
   })
 }
+
+test "a description has up to 500 characters, and evidence up to 2,000" {
+  with_server(() => {
+    ann = sign_up("ann")
+    for (description, evidence, status) in [(500, 2_000, 201), (501, 1, 400), (1, 2_001, 400)] {
+      body = json.object()
+        .put("description", "é".repeat(description))
+        .put("held_since", "1990-01-01")
+        .put("evidence", "é".repeat(evidence))
+      expect ann.post("/coins", body.finish()).status() == status
+    }
+  })
+}

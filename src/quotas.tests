@@ -84,3 +84,15 @@ test "a coin that's full of claims can still be contested, ruled on and sold" {
   sold.accept_offer(period("bo", 2020, none))
   expect fits(before, with_provenance(sold))
 }
+
+test "transfers can bring a coin to 2,000 periods" {
+  var sold = Provenance(period("0", 1990, none))
+  first = with_provenance(sold)
+  for sale in 1..=2_000 {
+    sold.make_offer(Offer { seller_id: "{sale - 1}", buyer_id: "{sale}" })
+    sold.accept_offer(period("{sale}", 2020, none))
+    if sale == 1_999 { expect fits(first, with_provenance(sold)) }
+  }
+
+  expect not fits(first, with_provenance(sold))
+}

@@ -94,3 +94,34 @@ test "a sale that races with a rival's claim comes wholly before it, or is refus
     }
   })
 }
+
+test "a private dealer who sells on the same day leaves a gap, and an approximate date stays marked" {
+  with_server(() => {
+    (ann, bo, cy) = (sign_up_in_public("ann"), sign_up("bo"), sign_up_in_public("cy"))
+    new =
+      `{"description":"penny","held_since":"1990-01-01","approximate":true,"evidence":"a diary"}`
+    coin = "/coins/{ann.post("/coins", new).text_at("id")}"
+    _ = offer(ann, coin, "bo")
+    _ = scene.accept(bo, coin)
+    _ = offer(bo, coin, "cy")
+    _ = scene.accept(cy, coin)
+    expect history(cy, coin)
+      == "gap ..1990-01-01, ann 1990-01-01..2027-03-01, gap 2027-03-01..2027-03-01, cy 2027-03-01.."
+    expect cy.get(coin).json_at("history.1.approximate") == "true"
+    expect cy.get(coin).json_at("history.3.approximate") == "false"
+  })
+}
+
+test "a sale waits while the server's date is before the seller's period began" {
+  with_server(() => {
+    (ann, bo) = (sign_up("ann"), sign_up("bo"))
+    coin = "/coins/{ann.post("/coins", scene.new_coin("penny", "2027-03-01")).text_at("id")}"
+    _ = offer(ann, coin, "bo")
+    move_clock(day * -1)
+    expect refusal(scene.accept(bo, coin)) == "409 clock_is_behind"
+    expect bo.get("/me/claims").int_at("claims.size") == 0
+
+    move_clock(day)
+    expect scene.accept(bo, coin).status() == 200
+  })
+}
