@@ -3,6 +3,8 @@
 ## Open questions about the spec
 - **Whose periods may a collector add?** Only their own. Naming someone else as a holder could expose a private one, so an owner who never had an account is a gap.
 - **May a seller know who bought their coin?** A seller names the buyer, so they know who took it from them. The register never shows them a private buyer's name, or whether that buyer still holds it.
+- **May a coin's limit show how many periods its gaps hide?** It does today. Someone with ten accounts can fill a coin with claims, and count how many fit. That names nobody, but a seller could infer whether their private buyer has sold it on.
+- **How is a private holder of less than a day contested?** Only by that holder. Their period covers no day, and its id is hidden from everyone else.
 - **Does a ruling count as changing hands?** No. It corrects the record, so it may change the holder while another dispute is still open.
 - **What makes two registrations the same coin?** Nothing here can tell. A coin that's registered twice has two histories, and a dispute freezes only one.
 - **May someone contest a claim again after losing?** Yes, up to their limits, so a persistent collector can keep a coin frozen. The spec has no way to ban anyone.
@@ -14,6 +16,8 @@
 4. I lose my coin only if I offer it and that buyer accepts, or a registrar rules against me.
 5. Unless I make my name public, nothing that another collector is shown says that I held a coin.
 6. A public history hides no stretch of time: what's unknown or private is marked as a gap.
+7. No other collector can change my past periods, and a ruling takes only the days or the claim that it's about.
+8. Only its seller or its buyer ends an offer, unless a ruling takes the coin from the seller.
 
 ## Other rules
 - Dates are whole days in UTC, in the years 0 to 9999, and can't be in the future. `approximate` is shown to readers, but the dates are compared as they're given.

@@ -52,23 +52,45 @@ NOTES.md has the rules for dates, rulings and limits.
 
 ## What's proved
 
-These hold for every route, and all but the first are also checked at each write:
-- A coin's accepted periods never overlap.
+The proofs trust the server library's sign-in and store, and say nothing of a request that panics.
+
+### For every route
+A coin's accepted periods never overlap. These are proved, and also checked at each write:
 - While a coin has an open dispute, no collector's request changes its holder.
-- Only a registrar ends a dispute, and a ruling is never edited.
-- Only a coin's holder can offer it. Its holder changes only by a request from the buyer in that offer, or by a registrar's request that ends one of its disputes.
+- Each dispute is recorded when it's opened. Only a registrar ends one, by a ruling that's recorded and never edited.
+- A registrar changes a coin's periods only by upholding one of its disputes.
+- Only a coin's holder can offer it. An offer is ended only by its seller, its buyer, or a ruling that takes the coin from the seller.
+- A coin's holder changes only by a request from the buyer in its offer, or by a registrar's request that ends one of its disputes.
 - Only a collector's own request switches them between public and private.
 
-These hold for the functions that the routes call, though a limit can still refuse the write:
-- A claim that overlaps an accepted period is held as a dispute, and one that conflicts with nothing is accepted. Neither takes a period from anyone.
-- A buyer can accept an offer exactly when no dispute is open, unless the server's date is before the seller's period began.
-- A public history leaves no time out. It shows all the periods of public holders and no others, and would be the same if the private periods had other private holders or other dates.
+These are proved and never run, since they'd slow each write (src/period_rules.stet):
+- A collector's request removes or edits no accepted period, and adds only their own. The one exception is that the present holder's period may end today, as in a sale.
+- An upheld conflict gives the claimant just the days that they claimed, and every other day stays with the claim that had it. An upheld contest removes that claim's periods and no others. A dismissal changes none.
+- Each period is within the dates that its holder claimed or bought the coin for. That's proved from an empty register on, and data that an earlier version saved isn't checked.
+
+### For the functions that the routes call
+A limit can still refuse any of these writes.
+- A collector's claim to past days of a registered coin is saved with the dates that were sent. If it overlaps an accepted period it's held as a dispute, and if it conflicts with nothing it's accepted.
+- A buyer can accept an offer exactly when no dispute is open, unless the server's date is before the seller's period began. Either party can always cancel it.
+- A public history leaves no time out. It shows all the periods of public holders and no others, in order, with their dates and `approximate` as they're stored.
+- Each private period is inside a gap. Two holders stand side by side only if no accepted period lies between them, even one of less than a day. Gaps never touch, and the history would be the same if the private periods had other private holders or other dates.
 - Evidence and reasons can be read only with their author's sign-in or a registrar's.
 
-The proofs trust the server library's sign-in and store.
+### Private collectors
+src/privacy.stet takes any two registers that differ only in which private collectors hold, claim, sell, are offered or dispute the coins, and in those collectors' claim ids and the private texts. In both, any other collector gets the same:
+- coin and history
+- result of a search, unless it asks for a public holder's coins
+- item for each dispute of a coin, and for each of their own offers and claims
+- reply or refusal when they claim, contest, offer, cancel or accept
+
+That proof is about one request at a time. It covers only the functions that it names, and trusts each handler to pass them the real caller and send what they return. Outside a history it doesn't hide a private period's dates, which a claim or a contest can find out.
+
+## What's only checked at run time
+The limits in NOTES.md are checked at each write, and tested.
 
 ## What's only tested
-- That searches, offers, disputes and errors give away no private holder. A test sends every route to two servers that differ only in who the holder is, and compares the replies. It doesn't compare how long they take.
-- What an upheld dispute does to the periods, against a plain year-by-year model.
+- The rest of privacy: which items a list has and its cursors, a search for a public holder's coins, the replies to registering a coin and to the account routes, and that no write copies a private identity into something public. A test sends every route to two servers that differ only in a private collector, and compares the replies. In its stories that collector claims, sells, buys, is offered coins, and wins and loses disputes. Nothing compares how long replies take, or the refusals at a limit.
+- Whole runs of claims, rulings and sales, including several sales on one day, against a plain model.
+- That a direct sale between public holders shows no gap.
 - That acknowledged writes survive crashes and disk faults, and that simultaneous claims, sales and rulings agree.
-- Search results, paging and the limits. test/largest.stet runs a full record through the built server.
+- Search results, paging, and a registrar's queue and case files. test/largest.stet runs a full record through the built server.
