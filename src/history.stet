@@ -78,6 +78,11 @@ pub proof fn private_periods_make_no_difference(a: Timeline, b: Timeline, names:
   }
 
   claim public_history(a, names) == public_history(b, names)
+
+  prove identical(
+    a.periods.map(period => if_public(period, names)),
+    b.periods.map(period => if_public(period, names)),
+  )
 }
 
 fn if_public(period: Period, names: PublicNames) -> Held? {

@@ -13,7 +13,7 @@ import ./coins
 import ./disputes
 import ./history
 import ./period_rules
-import ./provenance { Issue, Provenance }
+import ./provenance { Issue, Provenance, Target }
 import ./search { Search }
 import ./span { Span }
 import ./state { Claim, Dispute, State }
@@ -227,6 +227,14 @@ pub fn contest_is_answered_alike(
 ) -> ProofOnly<Bool> fails nothing {
   proved require changes.are_alike()
   claim result
+
+  proof {
+    if new.day is some(day) { targets_are_alike(changes.worlds, id, :covering(day)) }
+    if new.claim_id is some(named)
+        and access.may_name_claim(changes.worlds.a, changes.worlds.viewer, named) {
+      targets_are_alike(changes.worlds, id, :with_id(named))
+    }
+  }
 
   changes.answer_alike((state, tx) => disputes.save_contest(edit state, edit tx, id, new))
 }

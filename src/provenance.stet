@@ -154,7 +154,7 @@ pub fn Provenance.contest(edit self, target: Target, dispute_id: Str) -> Text {
   period.claim_id
 }
 
-fn Target.matches(self, period: Period) -> Bool {
+pub fn Target.matches(self, period: Period) -> Bool {
   match self {
     :with_id(claim_id) => period.claim_id == claim_id
     :covering(day) => period.span.covers(day)

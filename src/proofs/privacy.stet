@@ -27,6 +27,28 @@ proof fn conflicts_are_alike(worlds: Worlds, coin_id: Text) {
   prove worlds.provenances_are_alike(x, y)
 }
 
+// A contest finds a claim in both worlds or in neither, and what it finds is alike.
+proof fn targets_are_alike(worlds: Worlds, coin_id: Text, target: Target) {
+  require worlds.are_alike()
+  require if target is :with_id(id) { access.may_name_claim(worlds.a, worlds.viewer, id) }
+  claim if worlds.a.provenances.row(coin_id) is some(x)
+      and worlds.b.provenances.row(coin_id) is some(y) {
+    x.timeline.periods.any(period => target.matches(period))
+        == y.timeline.periods.any(period => target.matches(period))
+      and every in_x in x.timeline.periods {
+        every in_y in y.timeline.periods {
+          if target.matches(in_x) and target.matches(in_y) {
+            worlds.claim_ids_are_alike(in_x.claim_id, in_y.claim_id)
+          }
+        }
+      }
+  }
+
+  x = worlds.a.provenances.row(coin_id) else return
+  y = worlds.b.provenances.row(coin_id) else return
+  prove worlds.provenances_are_alike(x, y)
+}
+
 proof fn sale_stands_alike(worlds: Worlds, coin_id: Text) {
   require worlds.are_alike()
   claim if worlds.a.provenances.row(coin_id) is some(x)
