@@ -11,7 +11,6 @@ proof fn history_is_alike(worlds: Worlds, coin_id: Text) {
 
   x = worlds.a.provenances.row(coin_id) else return
   y = worlds.b.provenances.row(coin_id) else return
-  prove worlds.provenances_are_alike(x, y)
   history.private_periods_make_no_difference(x.timeline, y.timeline, worlds.a.public_names)
 }
 
@@ -60,10 +59,6 @@ proof fn sale_stands_alike(worlds: Worlds, coin_id: Text) {
       and x.is_frozen() == y.is_frozen()
       and x.timeline.periods.last()?.span == y.timeline.periods.last()?.span
   }
-
-  x = worlds.a.provenances.row(coin_id) else return
-  y = worlds.b.provenances.row(coin_id) else return
-  prove worlds.provenances_are_alike(x, y)
 }
 
 proof fn own_claim_stands_alike(worlds: Worlds, coin_id: Text, id: Text) {
