@@ -57,13 +57,15 @@ The proofs trust the server library's sign-in and store, and say nothing of a re
 ### For every route
 A coin's accepted periods never overlap. These are proved, and also checked at each write:
 - While a coin has an open dispute, no collector's request changes its holder.
-- Each dispute is recorded when it's opened. Only a registrar ends one, by a ruling that's recorded and never edited.
+- Only a registrar ends a dispute, by a ruling that's recorded and never edited.
 - A registrar changes a coin's periods only by upholding one of its disputes.
-- Only a coin's holder can offer it. An offer is ended only by its seller, its buyer, or a ruling that takes the coin from the seller.
+- Only a coin's holder can offer it.
 - A coin's holder changes only by a request from the buyer in its offer, or by a registrar's request that ends one of its disputes.
 - Only a collector's own request switches them between public and private.
 
-These are proved and never run, since they'd slow each write (src/period_rules.stet):
+These are proved and never run, since they'd slow each write (src/proved_rules.stet):
+- An offer is ended only by its seller, its buyer, or a ruling that takes the coin from the seller.
+- Each dispute is recorded when it's opened, with its coin, its claim and who opened it.
 - A collector's request removes or edits no accepted period, and adds only their own. The one exception is that the present holder's period may end today, as in a sale.
 - An upheld conflict gives the claimant just the days that they claimed, and every other day stays with the claim that had it. An upheld contest removes that claim's periods and no others. A dismissal changes none.
 - Each period is within the dates that its holder claimed or bought the coin for. That's proved from an empty register on, and data that an earlier version saved isn't checked.

@@ -12,7 +12,7 @@ import ./claims
 import ./coins
 import ./disputes
 import ./history
-import ./period_rules
+import ./proved_rules
 import ./provenance { Issue, Provenance, Target }
 import ./search { Search }
 import ./span { Span }
@@ -54,8 +54,8 @@ spec fn Worlds.are_alike(self) -> Bool {
     and same_provenances
     and same_claims
     and same_disputes
-    and period_rules.all_were_claimed(@a)
-    and period_rules.all_were_claimed(@b)
+    and proved_rules.all_were_claimed(@a)
+    and proved_rules.all_were_claimed(@b)
 }
 
 spec fn Worlds.is_hidden(self, collector_id: Text) -> Bool {

@@ -186,6 +186,12 @@ pub fn Provenance.rule(edit self, dispute_id: Str, decision: Decision) {
     }
   }
 
+  // Nobody is given time that they didn't claim.
+  claim every period in @timeline.periods {
+    (any was in old @timeline.periods { period.is_part_of(was) })
+      or any dispute in old @open_disputes { dispute.issue == :conflict(period) }
+  }
+
   ended = @open_disputes.first_where(dispute => dispute.id == dispute_id)
     else panic("only an open dispute is ruled on")
   @open_disputes.retain(dispute => dispute.id != dispute_id)
@@ -255,6 +261,10 @@ pub fn Provenance.accept_offer(edit self, bought: Period) {
       and @timeline.is_after_handover(old @timeline, bought)
   } else {
     self == old self
+  }
+
+  claim every period in @timeline.periods {
+    period == bought or any was in old @timeline.periods { period.is_part_of(was) }
   }
 
   if @offer?.buyer_id != bought.holder_id { fail Refusal.no_offer }

@@ -4,7 +4,7 @@ import server/private_rows { Private }
 import server/saved_state { Tx }
 import server/store
 import ./access
-import ./period_rules
+import ./proved_rules
 import ./provenance { Decision, Provenance }
 import ./quotas
 import ./span { Span }
@@ -154,11 +154,13 @@ pub State is saved_state.Stored {
     )
     proved require kept_rulings
 
-    rulings_are_recorded = all_provenance_edits(before, after, (earlier, later) => {
-      earlier.open_disputes.all(
-        dispute => later.open_disputes.has(dispute) or decision_on(after, dispute.id) is not none
-      )
-    })
+    // The rule above leaves only a registrar to check.
+    rulings_are_recorded = not is_registrar
+      or all_provenance_edits(before, after, (earlier, later) => {
+        earlier.open_disputes.all(
+          dispute => later.open_disputes.has(dispute) or decision_on(after, dispute.id) is not none
+        )
+      })
 
     kept_recorded = tx.keeps_rule("a dispute ends only by a recorded ruling", rulings_are_recorded)
     proved require kept_recorded
@@ -183,18 +185,6 @@ pub State is saved_state.Stored {
     kept_offers = tx.keeps_rule("only its holder offers a coin", offers_are_own)
     proved require kept_offers
 
-    offers_stand = all_provenance_edits(before, after, (earlier, later) => {
-      offer = earlier.offer else return true
-      is_party = tx.user_id == offer.seller_id or tx.user_id == offer.buyer_id
-      later.offer == offer or is_party or (is_registrar and later.holder_id() != offer.seller_id)
-    })
-
-    kept_standing = tx.keeps_rule(
-      "only its seller, its buyer or a ruling against the seller ends an offer",
-      offers_stand,
-    )
-    proved require kept_standing
-
     moves_are_agreed = all_provenance_edits(before, after, (earlier, later) => {
       is_sale = earlier.offer?.buyer_id == tx.user_id and later.holder_id() == tx.user_id
       is_ruling =
@@ -215,29 +205,14 @@ pub State is saved_state.Stored {
       tx.keeps_rule("a registrar changes periods only by upholding a dispute", edits_are_upheld)
     proved require kept_upheld
 
-    // Without its record, a dispute would freeze a coin where no registrar could find it.
-    disputes_are_recorded = provenances.all_changes(before.provenances, (coin_id, old_row, row) => {
-      later = row else return true
-      later.open_disputes.all(dispute => {
-        if old_row is some(earlier) and earlier.open_disputes.has(dispute) { return true }
-        record = disputes.get(dispute.id) else return false
-        record.coin_id == coin_id
-          and record.claim_id == dispute.claim_id()
-          and record.opener_id == tx.user_id
-          and record.ruling is none
-      })
-    })
-
-    kept_records =
-      tx.keeps_rule("a new dispute is recorded for the registrars", disputes_are_recorded)
-    proved require kept_records
-
     if not tx.skips_proof {
+      proved require proved_rules.offers_stand(before, after, tx.user_id, is_registrar)
+      proved require proved_rules.disputes_are_recorded(before, after, tx.user_id)
       proved require is_registrar
-        or period_rules.collector_spares_others(before, after, tx.user_id, time.date(tx.now))
-      proved require period_rules.rulings_take_effect(before, after)
-      proved require if period_rules.all_were_claimed(before) {
-        period_rules.all_were_claimed(after)
+        or proved_rules.collector_spares_others(before, after, tx.user_id, time.date(tx.now))
+      proved require proved_rules.rulings_take_effect(before, after)
+      proved require if proved_rules.all_were_claimed(before) {
+        proved_rules.all_were_claimed(after)
       }
     }
 

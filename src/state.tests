@@ -120,20 +120,6 @@ test "a dispute freezes its coin until it's ruled on" {
   expect breaks(rule, with_coin(), "bo", state => state.disputes.put("dispute", bos_dispute))
 }
 
-test "a new dispute is recorded for the registrars" {
-  rule = "a new dispute is recorded for the registrars"
-  expect breaks(rule, with_coin(), "cy", open_dispute)
-  expect breaks(rule, with_coin(), "bo", state => {
-    open_dispute(edit state)
-    state.disputes.remove("dispute")
-  })
-
-  expect breaks(rule, with_coin(), "bo", state => {
-    open_dispute(edit state)
-    state.disputes.put("dispute", Dispute { ..bos_dispute, claim_id: "ann's claim" })
-  })
-}
-
 test "only a registrar ends a dispute" {
   rule = "only a registrar ends a dispute"
   expect is_allowed(with_dispute(), "rita", dismiss)
@@ -180,24 +166,6 @@ test "only its holder offers a coin" {
   rule = "only its holder offers a coin"
   expect is_allowed(with_coin(), "ann", offer_to_bo)
   expect breaks(rule, with_coin(), "bo", offer_to_bo)
-}
-
-fn cancel_offer(edit state: State) {
-  _ = state.provenances.update("coin", provenance => provenance.cancel_offer("ann"))
-}
-
-test "only its seller, its buyer or a ruling against the seller ends an offer" {
-  rule = "only its seller, its buyer or a ruling against the seller ends an offer"
-  var offered = with_coin()
-  offer_to_bo(edit offered)
-  for party in ["ann", "bo"] { expect is_allowed(offered, party, cancel_offer) }
-  for other in ["cy", "rita"] { expect breaks(rule, offered, other, cancel_offer) }
-
-  open_dispute(edit offered)
-  expect breaks(rule, offered, "rita", state => {
-    dismiss(edit state)
-    cancel_offer(edit state)
-  })
 }
 
 test "a coin moves only by an accepted offer or a ruling" {

@@ -1,6 +1,34 @@
 // A rule that allows too much would be proved too, so these try it on changes that no route makes.
 import ./samples { period, year }
 
+test "only its seller, its buyer or a ruling against the seller ends an offer" {
+  offer = Offer { seller_id: "ann", buyer_id: "bo" }
+  for party in ["ann", "bo"] {
+    expect may_end(offer, party, is_registrar: false, holder_after: "ann")
+  }
+
+  expect not may_end(offer, "cy", is_registrar: false, holder_after: "ann")
+  expect not may_end(offer, "cy", is_registrar: false, holder_after: "cy")
+  expect not may_end(offer, "rita", is_registrar: true, holder_after: "ann")
+  expect may_end(offer, "rita", is_registrar: true, holder_after: none)
+}
+
+test "a dispute's record names its coin, its claim and who opened it" {
+  record = Dispute {
+    coin_id: "coin",
+    claim_id: "bo's claim",
+    grounds: :conflict,
+    opener_id: "bo",
+    opened_at: Moment.epoch(),
+  }
+
+  dispute = OpenDispute { id: "dispute", issue: :conflict(period("bo", 1980, none)) }
+  expect is_record_of(record, dispute, "coin", "bo")
+  expect not is_record_of(record, dispute, "another coin", "bo")
+  expect not is_record_of(record, dispute, "coin", "cy")
+  expect not is_record_of(Dispute { ..record, claim_id: "ann's claim" }, dispute, "coin", "bo")
+}
+
 // Cy held the coin in the 1950s, and Ann has since 1990. Bo makes the change, in 2020.
 fn bo_may_leave(later: [Period]) -> Bool { spares_others([cy, ann], later, "bo", year(2020)) }
 

@@ -1,9 +1,50 @@
-// What a change may do to a coin's periods. These rules compare each period with every other, which
-// is too slow to do at each write, so `State.rules` has them proved and never runs them.
+// Rules that `State.rules` has proved for every route, and never runs. Each would take another pass
+// over a coin's provenance at every write, and some compare each period with every other.
 import time { Date }
+import ./provenance { Offer, OpenDispute }
 import ./span { Span }
-import ./state { State }
+import ./state { Dispute, State }
 import ./timeline { Period }
+
+// ## Offers and disputes
+
+// Only its seller, its buyer or a ruling against the seller ends an offer.
+pub fn may_end(offer: Offer, user_id: Str, is_registrar: Bool, holder_after: Text?) -> Bool {
+  user_id == offer.seller_id
+    or user_id == offer.buyer_id
+    or (is_registrar and holder_after != offer.seller_id)
+}
+
+pub spec fn offers_stand(before: State, after: State, user_id: Str, is_registrar: Bool) -> Bool {
+  every coin_id: Text {
+    if before.provenances.row(coin_id)?.offer is some(offer)
+        and after.provenances.row(coin_id) is some(later) {
+      later.offer == offer or may_end(offer, user_id, is_registrar, later.holder_id())
+    }
+  }
+}
+
+// Without its record, a new dispute would freeze a coin where no registrar could find it.
+pub spec fn disputes_are_recorded(before: State, after: State, user_id: Str) -> Bool {
+  every coin_id: Text {
+    if after.provenances.row(coin_id) is some(later) {
+      every dispute in later.open_disputes {
+        (before.provenances.row(coin_id) is some(earlier) and earlier.open_disputes.has(dispute))
+          or (after.disputes.row(dispute.id) is some(record)
+            and is_record_of(record, dispute, coin_id, user_id))
+      }
+    }
+  }
+}
+
+pub fn is_record_of(record: Dispute, dispute: OpenDispute, coin_id: Str, opener_id: Str) -> Bool {
+  record.coin_id == coin_id
+    and record.claim_id == dispute.claim_id()
+    and record.opener_id == opener_id
+    and record.ruling is none
+}
+
+// ## Periods
 
 // A collector takes no period away, and adds only their own. The one exception is that the present
 // holder's period may end today, and `State.rules` says who may end it.
