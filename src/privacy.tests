@@ -133,6 +133,38 @@ test "a seller can't tell whether a private buyer has sold the coin on" {
   })
 }
 
+// Claims one year after another until the coin has no room, and returns how many were accepted.
+fn fill_with_claims(coin: Str, claimants: [TestClient]) -> Int {
+  var count = 0
+  loop {
+    reply = claim_years(claimants[count % claimants.size], coin, 100 + count, 101 + count)
+    if reply.status() != 201 {
+      expect reply.text_at("message") == "This coin's record has no room for that."
+      return count
+    }
+
+    count += 1
+  }
+}
+
+test "filling a coin with claims doesn't show whether its private buyer has sold it on" {
+  set_time_limit(5m)
+  with_server(() => {
+    (ann, cy, bo) = (sign_up("ann"), sign_up("cy"), sign_up_in_public("bo"))
+    (kept, resold) = (register(bo), register(bo))
+    for coin in [kept, resold] {
+      _ = offer(bo, coin, "ann")
+      expect accept(ann, coin).status() == 200
+    }
+
+    _ = offer(ann, resold, "cy")
+    expect accept(cy, resold).status() == 200
+
+    bos_accounts = List.filled_by(10, i => sign_up("bo{i}"))
+    expect fill_with_claims(kept, bos_accounts) == fill_with_claims(resold, bos_accounts)
+  })
+}
+
 test "a holder who turns private leaves no name, evidence or reason in what others read" {
   with_server(() => {
     (holder, bo) = (sign_up_in_public("annabel"), sign_up_in_public("bo"))

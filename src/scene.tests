@@ -64,8 +64,8 @@ pub fn history(client: TestClient, coin: Str) -> Text {
 
 // Claims the coin from the start of one year to the start of another, or up to now.
 pub fn claim_years(client: TestClient, coin: Str, from: Int, to: Int?) -> Reply {
-  var body = json.object().put("from", "{from}-01-01").put("evidence", "a sale catalog")
-  if to is some(end) { body = body.put("to", "{end}-01-01") }
+  var body = json.object().put("from", "{from.zero_pad(4)}-01-01").put("evidence", "a sale catalog")
+  if to is some(end) { body = body.put("to", "{end.zero_pad(4)}-01-01") }
   client.post("{coin}/claims", body.finish())
 }
 
