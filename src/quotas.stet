@@ -4,11 +4,12 @@ import server/saved_state { Tx }
 import ./access
 import ./state { State }
 
-pub fn enforce(before: State, after: State, edit tx: Tx) {
+// Tests pass a small `max_periods`, so that a few steps reach it.
+pub fn enforce(before: State, after: State, edit tx: Tx, max_periods: Int = 1_000) {
   if access.is_registrar(tx.role) { return }
 
   limit_collector(before, after, edit tx)
-  limit_coins(before, after, edit tx)
+  limit_coins(before, after, edit tx, max_periods)
 }
 
 // The limits for one coin keep a single collector from using up all of that coin's room.
@@ -40,13 +41,13 @@ fn limit_collector(before: State, after: State, edit tx: Tx) {
 }
 
 // Each change rewrites a coin's whole provenance, so that has to stay small.
-fn limit_coins(before: State, after: State, edit tx: Tx) {
+fn limit_coins(before: State, after: State, edit tx: Tx, max_periods: Int) {
   has_room = after.provenances.all_changes(before.provenances, (_, old_row, row) => {
     (some(earlier), some(later)) = (old_row, row) else return true
 
     // Transfers have room of their own, so that strangers' claims can't block a sale.
-    max_periods = if later.holder_id() == earlier.holder_id() { 1_000 } else { 2_000 }
-    later.timeline.periods.size <= max(max_periods, earlier.timeline.periods.size)
+    room = if later.holder_id() == earlier.holder_id() { max_periods } else { 2 * max_periods }
+    later.timeline.periods.size <= max(room, earlier.timeline.periods.size)
       and later.open_disputes.size <= 100
   })
 

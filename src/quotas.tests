@@ -1,6 +1,12 @@
+import error
+import ./changes
+import ./claims { NewClaim }
+import ./coins
+import ./disputes { NewContest }
 import ./provenance { Offer, Provenance }
-import ./samples { period, years }
-import ./state { Claim, Dispute }
+import ./samples { period, year, years }
+import ./state { Claim, Coin, Dispute }
+import ./transfers
 
 fn fits(before: State, after: State, role: Int = 0) -> Bool {
   var tx = saved_state.fake_tx("bo", Moment.epoch(), role)
@@ -95,4 +101,72 @@ test "transfers can bring a coin to 2,000 periods" {
   }
 
   expect not fits(first, with_provenance(sold))
+}
+
+// ## What a limit shows
+
+type Year = Int where 1980 <= it <= 2010
+
+// Bo sends the claims and contests. A resale is from one private collector to another.
+type Step = claim_year(Year) | contest_year(Year) | dismiss_all | resell
+
+// Makes a collector's change under a limit of three periods, and returns what refused it.
+fn refusal_of(
+  edit state: State,
+  user_id: Str,
+  now: Moment,
+  change: fn(edit State, edit Tx) fails error.Error,
+) -> Text? {
+  var after = copy state, tx = saved_state.fake_tx(user_id, now, 0)
+  change(edit after, edit tx) catch e { return "{e}" }
+  enforce(state, after, edit tx, max_periods: 3)
+  if tx.broken_rule is some(rule) { return copy Str(rule.text()) }
+  state = after
+  none
+}
+
+fn take_step(edit state: State, step: Step, number: Int) -> Text? {
+  now = Moment.epoch() + 24h * 366 * (35 + number)  // a year for each step, from 2005 on
+  match step {
+    :claim_year(from) => refusal_of(edit state, "bo", now, (after, tx) => {
+      new = NewClaim { from: year(from), to: year(from + 1), evidence: "a diary" }
+      _ = claims.save_claim(edit after, edit tx, "coin", new)
+    })
+    :contest_year(held_in) => refusal_of(edit state, "bo", now, (after, tx) => {
+      new = NewContest { claim_id: none, day: year(held_in), reason: "it was lost" }
+      _ = disputes.save_contest(edit after, edit tx, "coin", new)
+    })
+    :dismiss_all => {
+      changes.to_coin(edit state, "coin", provenance => {
+        for dispute in copy provenance.open_disputes { provenance.rule(dispute.id, :dismissed) }
+      })
+
+      none
+    }
+    :resell => refusal_of(edit state, "buyer {number}", now, (after, tx) => {
+      changes.to_coin(edit after, "coin", provenance => {
+        seller_id = provenance.holder_id() else panic("nobody is struck out here")
+        provenance.make_offer(Offer { seller_id, buyer_id: tx.user_id })
+      })
+
+      _ = transfers.save_sale(edit after, edit tx, "coin")
+    })
+  }
+}
+
+test "no refusal shows whether one private collector has sold to another" (steps: List<Step>) {
+  var kept = State {}
+  _ = refusal_of(edit kept, "ann", Moment.epoch(), (after, tx) => {
+    first = claims.record(edit after, edit tx, "coin", years(2000, none), "an invoice")
+    after.provenances.insert("coin", Provenance(first))
+    after.coins.insert("coin", Coin { description: "penny" })
+  })
+
+  kept.public_names.put("bo", "bo")
+  var resold = copy kept
+  for number, step in steps {
+    refusal = take_step(edit resold, step, number)
+    if step is not :resell { expect take_step(edit kept, step, number) == refusal }
+    expect coins.public_view(kept, "coin") == coins.public_view(resold, "coin")
+  }
 }
