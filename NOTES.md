@@ -3,7 +3,7 @@
 ## Open questions about the spec
 - **Whose periods may a collector add?** Only their own. Naming someone else as a holder could expose a private one, so an owner who never had an account is a gap.
 - **May a seller know who bought their coin?** A seller names the buyer, so they know who took it from them. The register never shows them a private buyer's name, or whether that buyer still holds it.
-- **May a coin's limit show how many periods its gaps hide?** It does today. Someone with ten accounts can fill a coin with claims, and count how many fit. That names nobody, but a seller could infer whether their private buyer has sold it on.
+- **May a coin's limit show how many claimed periods its gaps hide?** It does today, to someone who fills the coin with claims from ten accounts. That names nobody, and sales aren't in the count.
 - **How is a private holder of less than a day contested?** Only by that holder. Their period covers no day, and its id is hidden from everyone else.
 - **Does a ruling count as changing hands?** No. It corrects the record, so it may change the holder while another dispute is still open.
 - **What makes two registrations the same coin?** Nothing here can tell. A coin that's registered twice has two histories, and a dispute freezes only one.
@@ -33,4 +33,4 @@
 - A registrar can't register, claim, contest or buy a coin. Accounts can't be renamed or deleted, and a collector's name can't contain @.
 - A description has up to 500 characters, and evidence or a reason up to 2,000. Evidence is required, but only judged in a dispute.
 - A collector can have 10,000 claims, counting registrations and purchases, and 100 to one coin. They can open 10,000 disputes, and 10 at a time about one coin.
-- A coin can have 100 open disputes. Claims can bring it to 1,000 periods, and transfers to 2,000. No limit blocks a ruling.
+- A coin can have 100 open disputes. It can have 1,000 periods that were claimed, counting its registration, and 1,000 that were bought. No limit blocks a ruling.

@@ -91,7 +91,8 @@ That proof is about one request at a time. It covers only the functions that it 
 The limits in NOTES.md are checked at each write, and tested.
 
 ## What's only tested
-- The rest of privacy: which items a list has and its cursors, a search for a public holder's coins, the replies to registering a coin and to the account routes, and that no write copies a private identity into something public. A test sends every route to two servers that differ only in a private collector, and compares the replies. In its stories that collector claims, sells, buys, is offered coins, and wins and loses disputes. Nothing compares how long replies take, or the refusals at a limit.
+- The rest of privacy: which items a list has and its cursors, a search for a public holder's coins, the replies to registering a coin and to the account routes, and that no write copies a private identity into something public. A test sends every route to two servers that differ only in a private collector, and compares the replies. In its stories that collector claims, sells, buys, is offered coins, and wins and loses disputes. Nothing compares how long replies take.
+- That nothing shows whether one private collector has sold to another, even a refusal at a coin's limit.
 - Whole runs of claims, rulings and sales, including several sales on one day, against a plain model.
 - That a direct sale between public holders shows no gap.
 - That acknowledged writes survive crashes and disk faults, and that simultaneous claims, sales and rulings agree.

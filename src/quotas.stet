@@ -2,6 +2,7 @@
 // them ever blocks a ruling.
 import server/saved_state { Tx }
 import ./access
+import ./provenance { Provenance }
 import ./state { State }
 
 // Tests pass a small `max_periods`, so that a few steps reach it.
@@ -44,11 +45,7 @@ fn limit_collector(before: State, after: State, edit tx: Tx) {
 fn limit_coins(before: State, after: State, edit tx: Tx, max_periods: Int) {
   has_room = after.provenances.all_changes(before.provenances, (_, old_row, row) => {
     (some(earlier), some(later)) = (old_row, row) else return true
-
-    // Transfers have room of their own, so that strangers' claims can't block a sale.
-    room = if later.holder_id() == earlier.holder_id() { max_periods } else { 2 * max_periods }
-    later.timeline.periods.size <= max(room, earlier.timeline.periods.size)
-      and later.open_disputes.size <= 100
+    has_room_for_periods(after, earlier, later, max_periods) and later.open_disputes.size <= 100
   })
 
   tx.guard_rule(
@@ -56,4 +53,23 @@ fn limit_coins(before: State, after: State, edit tx: Tx, max_periods: Int) {
     has_room,
     message: "This coin's record has no room for that.",
   )
+}
+
+// Periods that were bought and periods that were claimed are counted apart. So strangers' claims
+// can't block a sale, and how many of them fit doesn't show how often private holders have sold.
+fn has_room_for_periods(
+  state: State,
+  earlier: Provenance,
+  later: Provenance,
+  max_periods: Int,
+) -> Bool {
+  periods = later.timeline.periods[..]
+  if periods.size <= max(max_periods, earlier.timeline.periods.size) { return true }
+
+  is_sale = later.holder_id() != earlier.holder_id()
+  periods.count(period => was_bought(state, period.claim_id) == is_sale) <= max_periods
+}
+
+fn was_bought(state: State, claim_id: Str) -> Bool {
+  state.claims.read(claim_id, row => row.evidence is none) else panic("a claim is never removed")
 }

@@ -1,11 +1,13 @@
 import error
+import server/private_rows { Private }
 import ./changes
 import ./claims { NewClaim }
 import ./coins
 import ./disputes { NewContest }
-import ./provenance { Offer, Provenance }
+import ./provenance { Offer }
 import ./samples { period, year, years }
-import ./state { Claim, Coin, Dispute }
+import ./state { Claim, Coin, Dispute, Statement }
+import ./timeline { Period }
 import ./transfers
 
 fn fits(before: State, after: State, role: Int = 0) -> Bool {
@@ -44,10 +46,27 @@ fn with_disputes(count: Int, coins: Int) -> State {
   state
 }
 
+// Those whose names begin with "buyer" bought the coin, and the others claimed it.
 fn with_provenance(provenance: Provenance) -> State {
   var state = State {}
   state.provenances.put("coin", provenance)
+  for Period { claim_id, holder_id, span } in provenance.timeline.periods {
+    evidence = Private<Statement>(holder_id, "an invoice")
+    state.claims.put(claim_id, Claim {
+      coin_id: "coin",
+      holder_id,
+      span,
+      evidence: if holder_id.starts_with("buyer") { none } else { evidence },
+    })
+  }
+
   state
+}
+
+fn sell(edit provenance: Provenance, buyer_id: Str) {
+  seller_id = provenance.holder_id() else panic("the coin has a holder")
+  provenance.make_offer(Offer { seller_id, buyer_id })
+  provenance.accept_offer(period(buyer_id, 2020, none))
 }
 
 test "a collector's claims are limited in all, and for one coin" {
@@ -86,21 +105,25 @@ test "a coin that's full of claims can still be contested, ruled on and sold" {
   _ = contested.contest(:with_id("cy's claim"), "dispute")
   expect fits(before, with_provenance(contested))
 
-  sold.make_offer(Offer { seller_id: "ann", buyer_id: "bo" })
-  sold.accept_offer(period("bo", 2020, none))
+  sell(edit sold, "buyer")
   expect fits(before, with_provenance(sold))
 }
 
-test "transfers can bring a coin to 2,000 periods" {
-  var sold = Provenance(period("0", 1990, none))
+test "a coin can be sold 1,000 times, and still has all its room for claims" {
+  var sold = Provenance(period("ann", 1990, none))
   first = with_provenance(sold)
-  for sale in 1..=2_000 {
-    sold.make_offer(Offer { seller_id: "{sale - 1}", buyer_id: "{sale}" })
-    sold.accept_offer(period("{sale}", 2020, none))
-    if sale == 1_999 { expect fits(first, with_provenance(sold)) }
-  }
+  for sale in 1..=1_000 { sell(edit sold, "buyer {sale}") }
+  before = with_provenance(sold)
+  expect fits(first, before)
 
-  expect not fits(first, with_provenance(sold))
+  var claimed = copy sold
+  for year in 1..1_000 { _ = claimed.file_claim(period("cy", year, year + 1), "") }
+  expect fits(before, with_provenance(claimed))
+  _ = claimed.file_claim(period("cy", 1500, 1501), "")
+  expect not fits(before, with_provenance(claimed))
+
+  sell(edit sold, "buyer 1,001")
+  expect not fits(before, with_provenance(sold))
 }
 
 // ## What a limit shows
