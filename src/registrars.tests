@@ -109,3 +109,19 @@ test "a case shows private names and evidence, to a registrar alone" {
       and ruled.text_at("ruling_reason") == "the papers settle it"
   })
 }
+
+test "a case doesn't list the buyers of a coin as their seller's rivals" {
+  with_server(() => {
+    (ann, bo, cy, rita) = (sign_up("ann"), sign_up("bo"), sign_up("cy"), registrar())
+    coin = register(ann)
+    _ = scene.offer(ann, coin, "bo")
+    expect scene.accept(bo, coin).status() == 200
+
+    contest = contest_year(cy, coin, 1995).text_at("id")
+    expect rita.get("/disputes/{contest}").json_at("rivals") == "[]"
+
+    _ = claim_years(cy, coin, 1995, 2000)
+    case = rita.get("/disputes/{contest}")
+    expect case.int_at("rivals.size") == 1 and case.text_at("rivals.0.holder") == "cy"
+  })
+}
