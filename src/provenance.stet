@@ -62,6 +62,32 @@ pub fn Provenance.rivals(self, span: Span) -> List<Period> {
     + held_back.filter(period => period.span.overlaps(span))
 }
 
+// The periods of the other claims that have, or are waiting for, some of this claim's days.
+pub fn Provenance.rivals_of(self, claim_id: Str, claimed: Span) -> List<Period> {
+  // Two claims that both stand, such as a seller's and a buyer's, are never rivals.
+  claim every rival in result { @holds_back(claim_id) or @holds_back(rival.claim_id) }
+
+  // Whoever would lose days to this claim is listed, and so is whoever would take its days.
+  claim every dispute in @open_disputes {
+    every accepted in @timeline.periods {
+      if dispute.issue is :conflict(waiting)
+          and waiting.claim_id != accepted.claim_id
+          and waiting.span.overlaps(accepted.span) {
+        (waiting.claim_id != claim_id or result.has(accepted))
+          and (accepted.claim_id != claim_id or result.has(waiting))
+      }
+    }
+  }
+
+  @rivals(claimed).filter(period => period.claim_id != claim_id)
+}
+
+spec fn Provenance.holds_back(self, claim_id: Text) -> Bool {
+  any dispute in @open_disputes {
+    dispute.issue is :conflict(period) and period.claim_id == claim_id
+  }
+}
+
 pub fn OpenDispute.claim_id(self) -> Text {
   match @issue {
     :conflict(period) => period.claim_id

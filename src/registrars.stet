@@ -60,8 +60,8 @@ fn show_case(caller: Staff<Text>, request: Request, id: Str) -> Case {
     found = error.found(state.disputes.get(id))
     provenance = state.provenances.get(found.coin_id) else panic("a dispute's coin is registered")
     subject = standing(state, provenance, found.claim_id)
-    var rival_ids = Set.of(provenance.rivals(subject.row.span).map(period => period.claim_id))
-    rival_ids.retain(claim_id => claim_id != subject.id)
+    rival_periods = provenance.rivals_of(subject.id, subject.row.span)
+    rival_ids = Set.of(rival_periods.map(period => period.claim_id))
     others = rival_ids.map(claim_id => standing(state, provenance, claim_id))
     (found, disputes.public_view(state, id, found), subject, others)
   })
