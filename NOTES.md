@@ -24,6 +24,7 @@
 - A period may begin on the day that another ends, and that day is the new holder's. A claimed period has at least one day, but a coin can be bought and sold on the same day.
 - A claim also conflicts if it runs up to the present, or overlaps a claim that's waiting for a ruling, days that were struck out, or the claimant's own period.
 - An upheld conflicting claim takes just its own days from other periods. An upheld contest strikes out the whole claim, and leaves later buyers' periods alone. If that leaves no holder, the coin can't be sold until a claim to it is upheld.
+- A case shows the coin as it is now. Its rivals are the claims that have or await days that the disputed claim has or awaits, or asked for if it was dismissed.
 - A claim can't be edited or withdrawn. To retract an accepted one, contest it.
 - A coin has one offer at a time, which never expires. It survives a dispute, unless a ruling takes the coin from the seller.
 - Being public or private covers all of a collector's periods, past ones too.

@@ -62,8 +62,8 @@ pub fn Provenance.rivals(self, span: Span) -> List<Period> {
     + held_back.filter(period => period.span.overlaps(span))
 }
 
-// The periods of the other claims that have, or are waiting for, some of this claim's days.
-pub fn Provenance.rivals_of(self, claim_id: Str, claimed: Span) -> List<Period> {
+// The periods of other claims that have, or are waiting for, days that this one has or waits for.
+pub fn Provenance.rivals_of(self, claim_id: Str) -> List<Period> {
   // Two claims that both stand, such as a seller's and a buyer's, are never rivals.
   claim every rival in result { @holds_back(claim_id) or @holds_back(rival.claim_id) }
 
@@ -79,7 +79,19 @@ pub fn Provenance.rivals_of(self, claim_id: Str, claimed: Span) -> List<Period> 
     }
   }
 
-  @rivals(claimed).filter(period => period.claim_id != claim_id)
+  periods = @timeline.periods + @open_disputes.filter_map(dispute => dispute.held_back())
+  prove every period in periods {
+    @timeline.periods.has(period) or @holds_back(period.claim_id)
+  }
+
+  prove every a in @timeline.periods {
+    every b in @timeline.periods { a == b or not a.span.overlaps(b.span) }
+  }
+
+  own = periods.filter(period => period.claim_id == claim_id)
+  periods.filter(
+    period => period.claim_id != claim_id and own.any(mine => mine.span.overlaps(period.span))
+  )
 }
 
 spec fn Provenance.holds_back(self, claim_id: Text) -> Bool {

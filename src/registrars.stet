@@ -60,7 +60,14 @@ fn show_case(caller: Staff<Text>, request: Request, id: Str) -> Case {
     found = error.found(state.disputes.get(id))
     provenance = state.provenances.get(found.coin_id) else panic("a dispute's coin is registered")
     subject = standing(state, provenance, found.claim_id)
-    rival_periods = provenance.rivals_of(subject.id, subject.row.span)
+
+    // A dismissed claim has no days left, so it's compared by the ones that it asked for.
+    rival_periods = if found.grounds is :conflict and found.ruling?.decision == :dismissed {
+      provenance.rivals(subject.row.span)
+    } else {
+      provenance.rivals_of(subject.id)
+    }
+
     rival_ids = Set.of(rival_periods.map(period => period.claim_id))
     others = rival_ids.map(claim_id => standing(state, provenance, claim_id))
     (found, disputes.public_view(state, id, found), subject, others)

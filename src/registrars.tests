@@ -100,6 +100,9 @@ test "a case shows private names and evidence, to a registrar alone" {
     expect case.text_at("rivals.0.holder") == "ann"
       and case.text_at("rivals.0.evidence") == "an invoice"
 
+    _ = scene.rule(rita, conflict, "dismissed")
+    expect rita.get("/disputes/{conflict}").json_at("rivals") == case.json_at("rivals")
+
     contest = contest_year(bo, coin, 1990).text_at("id")
     _ = scene.rule(rita, contest, "dismissed")
     ruled = rita.get("/disputes/{contest}")
