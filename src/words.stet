@@ -16,3 +16,6 @@ pub fn of(text: Str) -> Set<Text> {
 }
 
 expect of("ÉCU, Louis-d'or  1640").keys() == ["écu", "louis", "d", "or", "1640"]
+
+// ᾴ as one character, as ᾳ with an accent, and as α with its two marks in either order.
+expect of(each("ᾳ\u{301}δω", "α\u{301}\u{345}δω", "α\u{345}\u{301}δω")) == of("\u{1fb4}δω")
