@@ -3,7 +3,8 @@ import unicode
 
 // Case, punctuation and the way that accents are encoded make no difference.
 pub fn of(text: Str) -> Set<Text> {
-  folded = unicode.nfc(unicode.fold_full(text))
+  // Folding turns one Greek mark into a letter, so the marks have to be put in order first.
+  folded = unicode.nfc(unicode.fold_full(unicode.nfd(text)))
   var found = Set<Text>()
   for word in unicode.split_where(
     folded,
