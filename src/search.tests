@@ -1,3 +1,4 @@
+import tasks
 import server/scenarios { TestClient }
 import ./scene { claim_years, register, set_public, sign_up, sign_up_in_public, with_server }
 
@@ -40,5 +41,21 @@ test "a search by holder finds only accepted periods of public holders" {
 
     set_public(bo, false)
     expect found(ann, "holder=bo").is_empty()
+  })
+}
+
+test "a rare word keeps a search quick, however common the other is" {
+  var coins: Coins = store.Table()
+  for lot in 0..5_000 {
+    coins.insert("{lot}", Coin { description: "Silver denarius, lot {lot}" })
+  }
+
+  // This takes a few milliseconds, and many seconds if each search reads every denarius.
+  tasks.isolated(limits: tasks.Limits { cpu: :total(2s) }, () => {
+    for lot in 0..1_000 {
+      query = Search { q: "denarius {lot}", holder: none }
+      expect by_words(coins, words.of("denarius {lot}"), query).items.map(coin => coin.id)
+        == ["{lot}"]
+    }
   })
 }
