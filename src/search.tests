@@ -59,3 +59,45 @@ test "a rare word keeps a search quick, however common the other is" {
     }
   })
 }
+
+// Of different lengths, so that neither a word's length nor its place says how rare it is.
+type Word = of | gold | crown | sovereign | tetradrachm
+
+fn text_of(chosen: [Word]) -> Text { "coin " + chosen.map(word => word.name).join(" ") }
+
+test "a search costs no more than its rarest word does" (rare: Word, others: List<Word>) {
+  var coins: Coins = store.Table()
+  common = text_of(Word.all.filter(word => word != rare))
+  for lot in 0..300 { coins.insert("{lot}", Coin { description: common }) }
+  coins.insert("rare", Coin { description: text_of(Word.all) })
+
+  query = Search { q: text_of(others.first_items(5) + [rare]), holder: none }
+  tasks.isolated(limits: tasks.Limits { cpu: :total(50ms) }, () => {
+    for _ in 0..100 {
+      expect by_words(coins, words.of(query.q else ""), query).items.size == 1
+    }
+  })
+}
+
+// A coin is registered between each two pages, which may change what the rarest word is.
+test "a search's pages have each match once, in order" (first: List<Word>, added: List<Word>) {
+  var coins: Coins = store.Table()
+  for word in first {
+    for chosen in [text_of([word]), text_of([:gold, :crown])] { add_coin(edit coins, chosen) }
+  }
+
+  var query = Search { q: "gold crown", holder: none, limit: 1 }, listed = List<Text>()
+  loop {
+    page = by_words(coins, words.of("gold crown"), query)
+    listed.append(page.items.map(coin => coin.id))
+    query.cursor = page.next else break
+    if added.get(listed.size - 1) is some(word) { add_coin(edit coins, text_of([word])) }
+    expect listed.size < first.size
+  }
+
+  expect listed == List.filled_by(first.size, i => (2 * i + 1).zero_pad(6))
+}
+
+fn add_coin(edit coins: Coins, description: Description) {
+  coins.insert(coins.size().zero_pad(6), Coin { description })
+}
