@@ -41,13 +41,17 @@ pub fn find(state: State, accounts: Members, query: Search) -> Page<Match> {
 }
 
 fn by_words(coins: Coins, wanted: Set<Text>, query: Search) -> Page<Match> {
-  // The longest word is likely to be the rarest, and unlike the rarest, it's the same for each
-  // page.
   candidates = wanted.keys()
-  if candidates.max_by(word => word.size) is some(longest) {
-    return coins
-      .all_with_key(it => it.word, longest)
-      .page(query.cursor, query.limit, (id, coin) => if_matches(id, coin, wanted))
+  if candidates.min_by(word => coins.count_by(it => it.word, word)) is some(rarest) {
+    // Another word may be the rarest by the next page, and the store's own cursor would then start
+    // again. So this one is the id of the page's last coin.
+    last_id: Text? = if coins.has(query.cursor) { query.cursor } else { none }
+    var page = coins
+      .all_with_key(it => it.word, rarest)
+      .after(last_id)
+      .page("", query.limit, (id, coin) => if_matches(id, coin, wanted))
+    if page.next is not none { page.next = page.items[page.items.size - 1].id }
+    return page
   }
 
   coins.all()
