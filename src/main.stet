@@ -22,6 +22,7 @@ import ./transfers
 
 // Evidence and reasons can be read only through the functions listed here.
 claim never uses private_rows.read_as except [access.statement, access.statement_for_registrar]
+claim never uses private_rows.Private.read_for_index  // Any route could search that index.
 
 fn add_routes(edit router: http.Router<Text>) {
   accounts.add_routes(edit router)
