@@ -7,7 +7,7 @@ An HTTP register of coins and their ownership histories. Collectors register coi
     stet build
     REGISTRAR_NAME=rita REGISTRAR_PASSWORD='a long password' tmp/main
 
-It listens on `HOST` (127.0.0.1) and `PORT` (8080), and keeps its data in the folder `DATA` (data). Starting it with a new `REGISTRAR_NAME` adds another registrar. Everyone who signs up is a collector, and is private until they say otherwise.
+It listens on `HOST` (127.0.0.1) and `PORT` (8080), and keeps its data in the folder `DATA` (data). Starting it with a new `REGISTRAR_NAME` adds another registrar, unless someone already has that name, which the log warns of. Everyone who signs up is a collector, and is private until they say otherwise.
 
     field() { python3 -c "import json, sys; print(json.load(sys.stdin)['$1'])"; }
     api() { curl -s -H "Authorization: Bearer $1" "127.0.0.1:8080$2" "${@:3}"; }
@@ -39,7 +39,7 @@ Bodies are JSON, and a `?` marks an optional field. Every route but `/join`, `/l
 | `POST /coins` | collector | `description`, `held_since`, `evidence`, `approximate?` | Registers a coin that you hold |
 | `POST /coins/:id/claims` | collector | `from`, `to?`, `evidence`, `approximate?` | Claims a period, which is `accepted` or `disputed` |
 | `GET /me/claims` | collector | | Your claims, and what stands of each |
-| `POST /coins/:id/disputes` | collector | `reason`, and `claim` or `day` | Contests an accepted claim. Use `day` for one that a gap hides |
+| `POST /coins/:id/disputes` | collector | `reason`, and `claim` or `day` | Contests an accepted claim. Use `day` for one that a gap hides, if it lasted a day or more |
 | `POST /coins/:id/offer` | holder | `buyer` | Offers the coin to a collector, by name |
 | `POST /coins/:id/offer/accept` | buyer | | Takes the coin from today |
 | `DELETE /coins/:id/offer` | either | | Withdraws or declines the offer |
@@ -61,7 +61,7 @@ A coin's accepted periods never overlap. These are proved, and also checked at e
 - A registrar changes a coin's periods only by upholding one of its disputes.
 - Only a coin's holder can offer it.
 - A coin's holder changes only by a request from the buyer in its offer, or by a registrar's request that ends one of its disputes.
-- Only a collector's own request switches them between public and private.
+- Nobody else's request switches a collector between public and private.
 
 These are proved and never run, since they'd slow each write (src/proved_rules.stet):
 - An offer is ended only by its seller, its buyer, or a ruling that takes the coin from the seller.
@@ -76,6 +76,7 @@ A limit can still refuse any of these writes.
 - A buyer can accept an offer exactly when no dispute is open, unless the server's date is before the seller's period began. Either party can always cancel it.
 - A public history leaves no time out. It shows all the periods of public holders and no others, in order, with their dates and `approximate` as they're stored.
 - Each private period is inside a gap. Two holders stand side by side only if no accepted period lies between them, even one of less than a day. Gaps never touch, and the history would be the same if the private periods had other private holders or other dates.
+- In an open case, the disputed claim's rivals include each accepted claim that it would take days from, and each waiting claim that would take its days. Two accepted claims are never rivals.
 - Evidence and reasons can be read only with their author's sign-in or a registrar's.
 
 ### Private collectors
@@ -93,7 +94,8 @@ The limits in NOTES.md are checked at each write, and tested.
 ## What's only tested
 - The rest of privacy: which items a list has and its cursors, a search for a public holder's coins, the replies to registering a coin and to the account routes, and that no write copies a private identity into something public. A test sends every route to two servers that differ only in a private collector, and compares the replies. In its stories that collector claims, sells, buys, is offered coins, and wins and loses disputes. Nothing compares how long replies take.
 - That nothing shows whether one private collector has sold to another, even a refusal at a coin's limit.
+- That a collector turns public only by asking to, and that a ruling has the decision that the registrar sent.
 - Whole runs of claims, rulings and sales, including several sales on one day, against a plain model.
 - That a direct sale between public holders shows no gap.
 - That acknowledged writes survive crashes and disk faults, and that simultaneous claims, sales and rulings agree.
-- Search results, paging, and a registrar's queue and case files. test/largest.stet runs a full record through the built server.
+- Search results, paging, a registrar's queue and the rest of a case file. A search by words alone reads only the coins that have its rarest word. test/largest.stet runs a full record through the built server.
