@@ -50,6 +50,10 @@ Bodies are JSON, and a `?` marks an optional field. Every route but `/join`, `/l
 
 NOTES.md has the rules for dates, rulings and limits.
 
+## What it can't stop
+- Sign-up is open, so a new account escapes a collector's limits.
+- The register can't recognize a coin that's registered twice, so a new registration escapes a freeze.
+
 ## What's proved
 
 The proofs trust the server library's sign-in and store, and say nothing of a request that panics.
