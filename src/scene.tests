@@ -9,16 +9,27 @@ pub fn with_server(scene: fn()) {
   scenarios.run(main.main, settings: settings, scene)
 }
 
-fn login(name: Str) -> Text {
-  json.object().put("name", name).put("password", "{name} password").finish()
+pub fn login(name: Str, password: Str) -> Text {
+  json.object().put("name", name).put("password", password).finish()
 }
 
-pub fn sign_up(name: Str) -> TestClient {
-  as_user(name).with_login(anonymous().post("/join", login(name)))
+pub fn try_sign_up(name: Str) -> Reply { anonymous().post("/join", login(name, "{name} password")) }
+
+pub fn try_log_in(name: Str, password: Str) -> Reply {
+  anonymous().post("/login", login(name, password))
 }
+
+pub fn sign_up(name: Str) -> TestClient { as_user(name).with_login(try_sign_up(name)) }
 
 pub fn log_in(name: Str) -> TestClient {
-  as_user(name).with_login(anonymous().post("/login", login(name)))
+  as_user(name).with_login(try_log_in(name, "{name} password"))
+}
+
+pub fn change_password(client: TestClient, old_password: Str, new_password: Str) -> Reply {
+  client.post(
+    "/me/password",
+    json.object().put("old_password", old_password).put("new_password", new_password).finish(),
+  )
 }
 
 pub fn registrar() -> TestClient { log_in("rita") }
