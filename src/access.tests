@@ -1,5 +1,6 @@
 // Tests that access can be taken back.
-import server/scenarios { as_user, kill, start, TestClient }
+import json
+import server/scenarios { anonymous, as_user, Call, kill, power_loss, Reply, start, TestClient }
 import ./scene { change_password, log_in, refusal, sign_up, try_log_in, try_sign_up, with_server }
 
 with scenarios
@@ -58,5 +59,86 @@ test "the server won't start if it's told to retire someone who isn't a registra
 
     start([])
     expect read_status(ann) == 200 and read_status(rita) == 200
+  })
+}
+
+// ## Against a plain model
+
+type Person = ann | rita | sam
+type Step = log_in(Person) | change_password(Person) | retire_rita | restart
+type Steps = List<Step> where it.size <= 8  // So nobody reaches the limit of 20 sessions.
+
+// A request that was given a token, under a password that may since have been replaced.
+data Entry { person: Person, password: Text, request: Call, client: TestClient }
+
+data Model { entries: List<Entry> = [], is_rita_retired: Bool = false }
+
+fn Model.latest(self, person: Person) -> Entry {
+  @entries.last_where(entry => entry.person == person) else panic("everyone has logged in")
+}
+
+fn Model.admits(self, entry: Entry) -> Bool {
+  entry.password == @latest(entry.person).password
+    and not (entry.person is :rita and @is_rita_retired)
+}
+
+// The request has an idempotency key, so the server may keep its reply.
+fn Model.enter(edit self, person: Person, password: Str, sender: TestClient, path: Str, body: Str) {
+  request = sender.with_header("idempotency-key", "{@entries.size}").new_request("POST", path, body)
+  client = as_user(person.name).with_login(request.send())
+  @entries.push(Entry { person, password, request, client })
+}
+
+fn Model.take_step(edit self, step: Step) {
+  match step {
+    :log_in(person) => {
+      last = @latest(person)
+      if not @admits(last) { return }
+      @enter(person, last.password, anonymous(), "/login", scene.login(person.name, last.password))
+    }
+    :change_password(person) => {
+      (last, password) = (@latest(person), "password number {@entries.size}")
+      if not @admits(last) { return }
+      body = json.object().put("old_password", last.password).put("new_password", password)
+      @enter(person, password, last.client, "/me/password", body.finish())
+    }
+    :retire_rita => {
+      start(["RETIRE_REGISTRAR=rita"])
+      @is_rita_retired = true
+    }
+    :restart => {
+      power_loss()
+      start(["RETIRE_REGISTRAR=", "REGISTRAR_NAME=rita", "REGISTRAR_PASSWORD=rita password"])
+    }
+  }
+}
+
+fn gives_access(reply: Reply) -> Bool {
+  reply.status() < 300 and read_status(anonymous().with_login(reply)) == 200
+}
+
+test "a password and its tokens work just until it's replaced or its owner is retired" (
+  steps: Steps,
+) {
+  set_time_limit(2m)
+  with_server(() => {
+    start(["REGISTRAR_NAME=sam", "REGISTRAR_PASSWORD=sam password"])
+    var model = Model {}
+    for person in Person.all {
+      (path, password) = (if person is :ann { "/join" } else { "/login" }, "{person.name} password")
+      model.enter(person, password, anonymous(), path, scene.login(person.name, password))
+    }
+
+    for step in steps {
+      model.take_step(step)
+      for entry in model.entries {
+        expect read_status(entry.client) == if model.admits(entry) { 200 } else { 401 }
+      }
+    }
+
+    for entry in model.entries {
+      expect gives_access(try_log_in(entry.person.name, entry.password)) == model.admits(entry)
+      if not model.admits(entry) { expect not gives_access(entry.request.send()) }
+    }
   })
 }
