@@ -4,7 +4,6 @@
 - **May someone contest a claim again after losing?** Yes, up to their limits, so a persistent collector can keep a coin frozen. The spec has no way to ban anyone.
 - **Should a case show the coin's other disputes?** It doesn't today. A claim to days that were struck out has no rivals and no sign of why it's held, and a registrar who upholds a contested holder's second claim leaves the contest nothing to strike. They have to look in the coin's list of disputes.
 - **Should anyone be able to sign up under any name?** They can today. A name may look just like another, as with a Cyrillic а.
-- **How does a registrar lose access?** They can't today, and no password can be changed. A registrar who leaves, or whose password leaks, can still rule and read private names.
 
 ## Rules that must always hold
 1. Two accepted periods of one coin never overlap. A claim that conflicts is held as a dispute.
@@ -15,6 +14,7 @@
 6. A public history hides no stretch of time: what's unknown or private is marked as a gap.
 7. No other collector can change my past periods, and a ruling takes only the days or the claim that it's about.
 8. Only its seller or its buyer ends an offer, unless a ruling takes the coin from the seller.
+9. A retired registrar, a replaced password and its old tokens get nobody in.
 
 ## Other rules
 - Dates are whole days in UTC, in the years 0 to 9999, and can't be in the future. `approximate` is shown to readers, but the dates are compared as they're given.
@@ -36,6 +36,9 @@
 - Sign-up is open to anyone, at 600 an hour from one address.
 - The register can't recognize a coin that's registered twice. Each registration has its own history and disputes.
 - A registrar can't register, claim, contest or buy a coin. Accounts can't be renamed or deleted, and a collector's name can't contain @.
+- A password has 8 to 4,096 characters, and can't be a well-known one. A change gets 400 `bad_password` if the new one breaks that rule, and 403 `bad_password` if the old one is wrong. A forgotten password can't be reset.
+- A retired registrar's login gets 403 `shut_out`. The last registrar can be retired too, and disputes then wait for a new one.
+- A start retires before it adds, so `RETIRE_REGISTRAR` has to name a registrar from an earlier start. If it doesn't, the server exits with 2 and adds nobody.
 - A description has up to 500 characters, and evidence or a reason up to 2,000. Evidence is required, but only judged in a dispute.
 - A collector can have 10,000 claims, counting registrations and purchases, and 100 to one coin. They can open 10,000 disputes, and 10 at a time about one coin.
 - A coin can have 100 open disputes. It can have 1,000 periods that were claimed, counting its registration, and 1,000 that were bought. No limit blocks a ruling.

@@ -9,6 +9,10 @@ An HTTP register of coins and their ownership histories. Collectors register coi
 
 It listens on `HOST` (127.0.0.1) and `PORT` (8080), and keeps its data in the folder `DATA` (data). Starting it with a new `REGISTRAR_NAME` adds another registrar, unless someone already has that name, which the log warns of. Everyone who signs up is a collector, and is private until they say otherwise.
 
+Starting it with `RETIRE_REGISTRAR` set to a registrar's name retires them for good, before any request is served. Their tokens stop working and they can't log in, but their name stays taken and their rulings still name them. If that name is no registrar's, the server says so and exits with a failure.
+
+Here's a sale that a dispute holds up:
+
     field() { python3 -c "import json, sys; print(json.load(sys.stdin)['$1'])"; }
     api() { curl -s -H "Authorization: Bearer $1" "127.0.0.1:8080$2" "${@:3}"; }
     ann=$(curl -s 127.0.0.1:8080/join --json '{"name": "ann", "password": "a long password"}' | field token)
@@ -32,6 +36,7 @@ Bodies are JSON, and a `?` marks an optional field. Every route but `/join`, `/l
 |-|-|-|-|
 | `POST /join`, `POST /login` | anyone | `name`, `password` | Returns a `token` |
 | `POST /logout` | signed in | | Ends the session |
+| `POST /me/password` | signed in | `old_password`, `new_password` | Ends all your sessions, and returns a new `token`. If the reply is lost, log in with the new password |
 | `GET /coins` | signed in | `q?`, `holder?` | Finds coins with all the words of `q`, that the public collector `holder` has held |
 | `GET /coins/:id` | signed in | | The description, whether it's `frozen`, and the public `history` |
 | `GET /coins/:id/disputes` | signed in | | Its disputes and their decisions, without names or reasons |
@@ -100,6 +105,7 @@ The limits in NOTES.md are checked at each write, and tested.
 - That nothing shows whether one private collector has sold to another, even a refusal at a coin's limit.
 - That a collector turns public only by asking to, and that a ruling has the decision that the registrar sent.
 - Whole runs of claims, rulings and sales, including several sales on one day, against a plain model.
+- That a retired registrar, a replaced password and its old tokens get nobody in, even after a power failure. The compiler checks that no code enables or removes an account.
 - That a direct sale between public holders shows no gap.
 - That acknowledged writes survive crashes and disk faults, and that simultaneous claims, sales and rulings agree.
 - Search results, paging, a registrar's queue and the rest of a case file. A search by words alone reads only the coins that have its rarest word. test/largest.stet runs a full record through the built server.

@@ -60,6 +60,12 @@ pub fn buyer_named(tx: Tx, name: Str) -> Text {
   fail error.new(404, "No collector has that name.", code: "no_such_buyer")
 }
 
+// Finds a registrar's id, even if they've been retired.
+pub fn registrar_named(accounts: members.Members, name: Str) -> Text? {
+  member = try accounts.by_name(name)
+  if is_registrar(member.role) { member.id } else { none }
+}
+
 // Returns none for a private collector, just as for a name that nobody has.
 pub fn public_collector_named(state: State, accounts: members.Members, name: Str) -> Text? {
   claim if result is some(id) { state.public_names.has(id) }

@@ -1,11 +1,16 @@
 // Tests that access can be taken back.
 import json
+import tasks
 import server/scenarios { anonymous, as_user, Call, kill, power_loss, Reply, start, TestClient }
 import ./scene { change_password, log_in, refusal, sign_up, try_log_in, try_sign_up, with_server }
 
 with scenarios
 
 fn read_status(client: TestClient) -> Int { client.get("/coins").status() }
+
+fn gives_access(reply: Reply) -> Bool {
+  reply.status() < 300 and read_status(anonymous().with_login(reply)) == 200
+}
 
 test "a new password ends the old one and all of its sessions" {
   name: Text = each("ann", "rita")
@@ -45,6 +50,31 @@ test "a retired registrar stays out, and their name and rulings stand" {
     start(["RETIRE_REGISTRAR=", "REGISTRAR_NAME=rita", "REGISTRAR_PASSWORD=rita password"])
     expect read_status(rita) == 401
     expect refusal(try_log_in("rita", "rita password")) == "403 shut_out"
+  })
+}
+
+test "a registrar can be retired whatever their name is" {
+  name: Text = each("sam@example.com", "Иван")
+  with_server(() => {
+    start(["REGISTRAR_NAME={name}", "REGISTRAR_PASSWORD={name} password"])
+    leaver = log_in(name)
+    start(["RETIRE_REGISTRAR={name}"])
+    expect read_status(leaver) == 401
+  })
+}
+
+test "a thief who logs in while the password is being changed is left with no access" {
+  with_server(() => {
+    ann = sign_up("ann")
+    (changed, stolen) = simulate(
+      only: [],
+      () => tasks.all(
+        () => change_password(ann, "ann password", "a new password"),
+        () => try_log_in("ann", "ann password"),
+      ),
+    )
+
+    expect gives_access(changed) and not gives_access(stolen)
   })
 }
 
@@ -111,10 +141,6 @@ fn Model.take_step(edit self, step: Step) {
       start(["RETIRE_REGISTRAR=", "REGISTRAR_NAME=rita", "REGISTRAR_PASSWORD=rita password"])
     }
   }
-}
-
-fn gives_access(reply: Reply) -> Bool {
-  reply.status() < 300 and read_status(anonymous().with_login(reply)) == 200
 }
 
 test "a password and its tokens work just until it's replaced or its owner is retired" (

@@ -1,9 +1,12 @@
-// Signing up, signing in and choosing whether to be public. An account can't be deleted, since
-// histories refer to it.
+// Signing up, signing in, taking access back and choosing whether to be public. An account can't be
+// deleted, since histories and rulings refer to it.
 import error
 import json { Json }
+import settings
+import server/account { Password }
 import server/http { Anyone, NoLimit, Request, Response, SignedIn }
 import server/members
+import server/rules
 import server/verbs { Verbs }
 import ./access
 import ./state { database }
@@ -17,6 +20,7 @@ pub fn add_routes(edit router: http.Router<Text>) {
   router.with(members.slow, group => {
     group.write("POST /join", join)
     group.write("POST /login", log_in)
+    group.write("POST /me/password", change_password)
   })
 }
 
@@ -36,6 +40,27 @@ fn log_in(_: Anyone<NoLimit>, request: Request) -> Response {
 
 fn log_out(caller: SignedIn<Text>, request: Request) -> Response {
   members.log_out(request, caller, database)
+}
+
+data PasswordChange is Json { old_password: Password, new_password: Password }
+
+// This ends all of the caller's sessions, and the reply has the token of a new one.
+fn change_password(caller: SignedIn<Text>, request: Request, change: PasswordChange) -> Response {
+  PasswordChange { old_password, new_password } = change
+  members.new_password(request, caller, old_password, new_password, database, (_, member) => {
+    member.to_response()
+  })
+}
+
+// Shuts a registrar out for good. Their account stays, so that their rulings still name them.
+pub fn retire_registrar(name: Str) {
+  id = access.registrar_named(database.members(), name)
+    else fail settings.invalid("RETIRE_REGISTRAR", "no registrar has that name")
+  permission = members.allowed_by_app()
+  database.change(rules.no_caller(), (_, tx) => {
+    tx.allow_when_full()
+    members.disable(edit tx, id, permission, database)
+  })
 }
 
 data Visibility is Json { public: Bool }

@@ -24,6 +24,10 @@ import ./transfers
 claim never uses private_rows.read_as except [access.statement, access.statement_for_registrar]
 claim never uses private_rows.Private.read_for_index  // Any route could search that index.
 
+// Nothing lets a retired registrar back in, or frees their name.
+claim never uses members.enable
+claim never uses members.remove_account
+
 fn add_routes(edit router: http.Router<Text>) {
   accounts.add_routes(edit router)
   coins.add_routes(edit router)
@@ -43,6 +47,7 @@ pub fn main() {
   system.private_file_modes()  // so that this machine's other users can't read what it saves
   host = settings.host("HOST") else "127.0.0.1"
   port = settings.port("PORT") else 8080
+  retiring = settings.text("RETIRE_REGISTRAR")
   http_config = http.Config {
     max_body: 65_536,
     staff_role: access.registrar_role,
@@ -52,6 +57,8 @@ pub fn main() {
   // Check the settings first, since opening the data may upgrade it, and that can't be undone.
   http_config.validate(host)
   with saved_state.Store = database.open() {
+    // This comes first, so that a start that fails for a wrong name adds nobody.
+    if retiring is some(name) { accounts.retire_registrar(name) }
     members.add_admin_from_env(
       "REGISTRAR_NAME",
       "REGISTRAR_PASSWORD",

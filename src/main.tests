@@ -14,7 +14,8 @@ with scenarios
 // and one that's on offer.
 fn set_up_customer(name: Str) -> Customer {
   partner_name = "{name}-partner"
-  (owner, partner) = (sign_up_in_public(name), sign_up_in_public(partner_name))
+  _ = scene.change_password(sign_up_in_public(name), "{name} password", "{name} password")
+  (owner, partner) = (log_in(name), sign_up_in_public(partner_name))
   (spare, rita) = (log_in(name), registrar())
 
   sold = register(owner, "{name} crown")
@@ -26,6 +27,7 @@ fn set_up_customer(name: Str) -> Customer {
   _ = rule(rita, contest_year(partner, disputed, 1990).text_at("id"), "dismissed")
 
   _ = offer(owner, register(owner, "{name} penny"), partner_name)
+  _ = offer(partner, register(partner, "{name} groat"), name)
   Customer {
     people: [owner, partner],
     staff: [rita],
