@@ -1,7 +1,7 @@
 import server/scenarios
 import ./scene {
-  claim_years, contest_year, history, is_frozen, refusal, register, registrar, sign_up,
-  sign_up_in_public, with_server,
+  accept, claim_years, contest_year, history, is_frozen, offer, refusal, register, registrar, rule,
+  sign_up, sign_up_in_public, with_server,
 }
 
 with scenarios
@@ -65,7 +65,48 @@ test "a collector's eleventh open dispute about a coin waits for a ruling" {
     (coin, bo) = (register(sign_up("ann")), sign_up("bo"))
     ids = List.filled_by(10, _ => contest_year(bo, coin, 1990).text_at("id"))
     expect refusal(contest_year(bo, coin, 1990)) == "409 conflict"
-    _ = scene.rule(registrar(), ids[0], "dismissed")
+    _ = rule(registrar(), ids[0], "dismissed")
     expect contest_year(bo, coin, 1990).status() == 201
+  })
+}
+
+test "after three dismissals, a collector can't freeze that coin again" {
+  with_server(() => {
+    (ann, bo, cy, rita) = (sign_up("ann"), sign_up("bo"), sign_up("cy"), registrar())
+    coin = register(ann)
+    _ = offer(ann, coin, "bo")
+    for _ in 0..2 {
+      _ = rule(rita, contest_year(cy, coin, 2000).text_at("id"), "dismissed")
+    }
+
+    _ = rule(rita, claim_years(cy, coin, 1985, 1995).text_at("dispute"), "dismissed")
+
+    expect refusal(contest_year(cy, coin, 2000)) == "409 too_many_dismissed"
+    expect refusal(claim_years(cy, coin, 1985, 1995)) == "409 too_many_dismissed"
+    expect not is_frozen(cy, coin)
+    expect cy.get("{coin}/disputes").int_at("disputes.size") == 3
+    expect cy.get("/me/claims").int_at("claims.size") == 1
+
+    // None of these opens a dispute about that coin.
+    expect refusal(contest_year(cy, coin, 1975)) == "404 no_such_claim"
+    expect claim_years(cy, coin, 1970, 1980).text_at("status") == "accepted"
+    expect accept(bo, coin).status() == 200
+    expect contest_year(cy, register(ann), 2000).status() == 201
+  })
+}
+
+test "three dismissals don't end an open dispute, or bind the coin's holder" {
+  with_server(() => {
+    (ann, cy, rita) = (sign_up("ann"), sign_up("cy"), registrar())
+    coin = register(ann)
+    ids = List.filled_by(4, _ => contest_year(cy, coin, 2000).text_at("id"))
+    for id in ids[..3] { _ = rule(rita, id, "dismissed") }
+    expect is_frozen(cy, coin)
+    expect refusal(contest_year(cy, coin, 2000)) == "409 too_many_dismissed"
+
+    expect rule(rita, ids[3], "dismissed").status() == 200
+    _ = offer(ann, coin, "cy")
+    expect accept(cy, coin).status() == 200
+    expect contest_year(cy, coin, 2000).status() == 201
   })
 }
