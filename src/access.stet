@@ -80,3 +80,41 @@ pub fn may_name_claim(state: State, collector_id: Str, claim_id: Str) -> Bool {
   row = state.claims.get(claim_id) else return false
   row.holder_id == collector_id or state.public_names.has(row.holder_id)
 }
+
+// A dispute freezes its coin, so someone who keeps losing could otherwise block a sale for good.
+pub fn may_open_dispute(state: State, collector_id: Str, coin_id: Str) -> Bool {
+  claim result
+    == (state.provenances.row(coin_id)?.holder_id() == collector_id
+      or not has_lost_three(state, collector_id, coin_id))
+
+  spec lost = state.disputes.rows_with(it => it.lost_by, (collector_id, coin_id)).keys()
+  prove if lost.size >= 3 {
+    lost[0] != lost[1]
+      and lost[1] != lost[2]
+      and lost[0] != lost[2]
+      and has_lost(state, collector_id, coin_id, lost[0])
+      and has_lost(state, collector_id, coin_id, lost[1])
+      and has_lost(state, collector_id, coin_id, lost[2])
+  }
+
+  state.disputes.count_by(it => it.lost_by, (collector_id, coin_id)) < 3
+    or state.provenances.get(coin_id)?.holder_id() == collector_id
+}
+
+spec fn has_lost_three(state: State, collector_id: Str, coin_id: Str) -> Bool {
+  any a: Text, b: Text, c: Text {
+    a != b
+      and b != c
+      and a != c
+      and has_lost(state, collector_id, coin_id, a)
+      and has_lost(state, collector_id, coin_id, b)
+      and has_lost(state, collector_id, coin_id, c)
+  }
+}
+
+spec fn has_lost(state: State, collector_id: Str, coin_id: Str, dispute_id: Text) -> Bool {
+  state.disputes.row(dispute_id) is some(dispute)
+    and dispute.opener_id == collector_id
+    and dispute.coin_id == coin_id
+    and dispute.ruling?.decision == :dismissed
+}

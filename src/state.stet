@@ -63,6 +63,7 @@ pub data DisputeIndexes {
   opener: store.Index<Text>,
   status: store.Index<Text>,              // "open", or nothing
   awaited_by: store.Index<(Text, Text)>,  // an open dispute's opener and coin
+  lost_by: store.Index<(Text, Text)>,     // a dismissed dispute's opener and coin
 }
 
 pub DisputeIndexes is store.Indexes<Text, Dispute> {
@@ -73,6 +74,8 @@ pub DisputeIndexes is store.Indexes<Text, Dispute> {
       @status.add("open")
       @awaited_by.add((dispute.opener_id, dispute.coin_id))
     }
+
+    if dispute.ruling?.decision == :dismissed { @lost_by.add((dispute.opener_id, dispute.coin_id)) }
   }
 }
 
@@ -168,6 +171,15 @@ pub State is saved_state.Stored {
     rulings_are_final = disputes.all_old_rows(before.disputes, dispute => dispute.ruling is none)
     kept_final = tx.keeps_rule("a ruling is final", rulings_are_final)
     proved require kept_final
+
+    losers_open_nothing = disputes.all_changes(before.disputes, (_, old_row, row) => {
+      (none, some(opened)) = (old_row, row) else return true
+      access.may_open_dispute(before, opened.opener_id, opened.coin_id)
+    })
+
+    kept_losers =
+      tx.keeps_rule("only its holder disputes a coin after three dismissals", losers_open_nothing)
+    proved require kept_losers
 
     frozen_coins_stay = all_provenance_edits(before, after, (earlier, later) => {
       earlier.open_disputes.is_empty() or later.holder_id() == earlier.holder_id()

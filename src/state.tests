@@ -93,14 +93,18 @@ fn unfreeze(edit state: State) {
   _ = state.provenances.update("coin", provenance => provenance.rule("dispute", :dismissed))
 }
 
-fn record_ruling(edit state: State, decision: Decision) {
+fn ruled_dispute(decision: Decision) -> Dispute {
   ruling = Ruling {
     decision,
     reason: Private<Statement>("rita", "no proof"),
     ruled_at: Moment.epoch(),
   }
 
-  state.disputes.put("dispute", Dispute { ..bos_dispute, ruling })
+  Dispute { ..bos_dispute, ruling }
+}
+
+fn record_ruling(edit state: State, decision: Decision) {
+  state.disputes.put("dispute", ruled_dispute(decision))
 }
 
 fn dismiss(edit state: State) {
@@ -143,6 +147,19 @@ test "a ruling is final" {
   var ruled = with_dispute()
   dismiss(edit ruled)
   expect breaks(rule, ruled, "rita", state => record_ruling(edit state, :upheld))
+}
+
+test "only its holder disputes a coin after three dismissals" {
+  rule = "only its holder disputes a coin after three dismissals"
+  var state = with_coin()
+  for count in 0..3 {
+    expect is_allowed(state, "bo", open_dispute)
+    state.disputes.put("lost {count}", ruled_dispute(:dismissed))
+  }
+
+  expect breaks(rule, state, "bo", open_dispute)
+  give_to_bo(edit state)
+  expect is_allowed(state, "bo", open_dispute)
 }
 
 // Puts the coin in Bo's hands, and keeps its dispute open if it has one.
