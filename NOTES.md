@@ -1,12 +1,11 @@
 # Notes
 
 ## Open questions about the spec
-- **May someone contest a claim again after losing?** Yes, up to their limits, so a persistent collector can keep a coin frozen. The spec has no way to ban anyone.
 - **Should a case show the coin's other disputes?** It doesn't today. A claim to days that were struck out has no rivals and no sign of why it's held, and a registrar who upholds a contested holder's second claim leaves the contest nothing to strike. They have to look in the coin's list of disputes.
 - **Should anyone be able to sign up under any name?** They can today. A name may look just like another, as with a Cyrillic а.
 
 ## Rules that must always hold
-1. Two accepted periods of one coin never overlap. A claim that conflicts is held as a dispute.
+1. Two accepted periods of one coin never overlap. A claim that conflicts is held as a dispute, unless rule 10 or a limit refuses it.
 2. While any dispute is open, a coin can't change hands, even by an offer that was made earlier. A ruling corrects the record, so it may change the holder while another dispute is open.
 3. Only a registrar ends a dispute.
 4. I lose my coin only if I offer it and that buyer accepts, or a registrar rules against me.
@@ -15,6 +14,7 @@
 7. No other collector can change my past periods, and a ruling takes only the days or the claim that it's about.
 8. Only its seller or its buyer ends an offer, unless a ruling takes the coin from the seller.
 9. A retired registrar, a replaced password and its old tokens get nobody in.
+10. After three dismissals about my coin, that collector can't open another dispute about it.
 
 ## Other rules
 - Dates are whole days in UTC, in the years 0 to 9999, and can't be in the future. `approximate` is shown to readers, but the dates are compared as they're given.
@@ -25,6 +25,7 @@
 - A case shows the coin as it is now. Its rivals are the claims that have or await days that the disputed claim has or awaits, or asked for if it was dismissed.
 - A claim can't be edited or withdrawn. To retract an accepted one, contest it.
 - A dismissed claim that's filed again is judged afresh. If its days are free by then, it's accepted with no ruling.
+- Once three of a collector's contests or conflicting claims about a coin have been dismissed, at any time, another gets 409 `too_many_dismissed` and saves nothing, unless they hold the coin now. Their open disputes still await rulings, and a claim that conflicts with nothing is still accepted.
 - A seller knows whom they sold to, since they name the buyer. The register never shows them a private buyer's name, or whether that buyer still holds the coin.
 - A coin has one offer at a time, which never expires. It survives a dispute, unless a ruling takes the coin from the seller.
 - Being public or private covers all of a collector's periods, past ones too.

@@ -53,10 +53,10 @@ Bodies are JSON, and a `?` marks an optional field. Every route but `/join`, `/l
 | `GET /disputes/:id` | registrar | | The claim and its rivals, with names and evidence |
 | `POST /disputes/:id/ruling` | registrar | `decision`, `reason` | `upheld` if whoever opened it wins, or `dismissed` |
 
-NOTES.md has the rules for dates, rulings and limits.
+After three of a collector's disputes about a coin have been dismissed, a contest or a conflicting claim of theirs gets 409 `too_many_dismissed`, unless they hold the coin. NOTES.md has the rules for dates, rulings and limits.
 
 ## What it can't stop
-- Sign-up is open, so a new account escapes a collector's limits.
+- Sign-up is open, so a new account escapes a collector's limits, including that of three dismissals.
 - The register can't recognize a coin that's registered twice, so a new registration escapes a freeze.
 
 ## What's proved
@@ -67,6 +67,7 @@ The proofs trust the server library's sign-in and store, and say nothing of a re
 A coin's accepted periods never overlap. These are proved, and also checked at each write:
 - While a coin has an open dispute, no collector's request changes its holder.
 - Only a registrar ends a dispute, by a ruling that's recorded and never edited.
+- Once three of a collector's disputes about a coin have been dismissed, they open no other about it unless they hold it.
 - A registrar changes a coin's periods only by upholding one of its disputes.
 - Only a coin's holder can offer it.
 - A coin's holder changes only by a request from the buyer in its offer, or by a registrar's request that ends one of its disputes.
@@ -81,7 +82,7 @@ These are proved and never run, since they'd slow each write (src/proved_rules.s
 
 ### For the functions that the routes call
 A limit can still refuse any of these writes.
-- A collector's claim to past days of a registered coin is saved with the dates that were sent. If it overlaps an accepted period it's held as a dispute, and if it conflicts with nothing it's accepted.
+- A collector's claim to past days of a registered coin is saved with the dates that were sent. If it overlaps an accepted period it's held as a dispute, and if it conflicts with nothing it's accepted. It's refused just when it conflicts and three dismissals bar them.
 - A buyer can accept an offer exactly when no dispute is open, unless the server's date is before the seller's period began. Either party can always cancel it.
 - A public history leaves no time out. It shows all the periods of public holders and no others, in order, with their dates and `approximate` as they're stored.
 - Each private period is inside a gap. Two holders stand side by side only if no accepted period lies between them, even one of less than a day. Gaps never touch, and the history would be the same if the private periods had other private holders or other dates.
@@ -106,6 +107,7 @@ The limits in NOTES.md are checked at each write, and tested.
 - That a collector turns public only by asking to, and that a ruling has the decision that the registrar sent.
 - Whole runs of claims, rulings and sales, including several sales on one day, against a plain model.
 - That a retired registrar, a replaced password and its old tokens get nobody in, even after a power failure. The compiler checks that no code enables or removes an account.
+- That a contest isn't refused before three dismissals, and that the refusal after them is `too_many_dismissed`.
 - That a direct sale between public holders shows no gap.
 - That acknowledged writes survive crashes and disk faults, and that simultaneous claims, sales and rulings agree.
 - Search results, paging, a registrar's queue and the rest of a case file. A search by words alone reads only the coins that have its rarest word. test/largest.stet runs a full record through the built server.

@@ -102,6 +102,7 @@ pub fn may_open_dispute(state: State, collector_id: Str, coin_id: Str) -> Bool {
 }
 
 spec fn has_lost_three(state: State, collector_id: Str, coin_id: Str) -> Bool {
+  opaque
   any a: Text, b: Text, c: Text {
     a != b
       and b != c

@@ -9,7 +9,7 @@ import server/verbs { Verbs }
 import ./access
 import ./changes
 import ./paging { Paging }
-import ./provenance { Filed }
+import ./provenance { Filed, Refusal }
 import ./span { Span }
 import ./state { Claim, database, Dispute, State, Statement }
 import ./timeline { Period }
@@ -81,7 +81,13 @@ pub fn save_claim(edit state: State, edit tx: Tx, id: Str, new: NewClaim) -> Res
   claim succeeds
     == (has_past_days
       and not access.is_registrar((old tx).role)
-      and (old state).provenances.has(id))
+      and (old state).provenances.row(id) is some(earlier)
+      and (access.may_open_dispute(old state, (old tx).user_id, id)
+        or not earlier.conflicts_with(Span {
+          from: new.from,
+          to: new.to,
+          is_approximate: new.approximate,
+        })))
 
   // The dates that were sent are either accepted or held back, in the caller's name.
   claim if succeeds {
@@ -93,9 +99,14 @@ pub fn save_claim(edit state: State, edit tx: Tx, id: Str, new: NewClaim) -> Res
   }
 
   span = claimed_span(new.from, new.to, new.approximate, time.date(tx.now))
+  may_dispute = access.may_open_dispute(state, tx.user_id, id)
   period = record(edit state, edit tx, id, span, new.evidence)
   dispute_id = tx.new_id()
-  status = changes.to_coin(edit state, id, provenance => provenance.file_claim(period, dispute_id))
+  status = changes.to_coin(edit state, id, provenance => {
+    if not may_dispute and provenance.conflicts_with(span) { fail Refusal.too_many_dismissed }
+    provenance.file_claim(period, dispute_id)
+  })
+
   if status is :disputed {
     state.disputes.insert(dispute_id, Dispute {
       coin_id: id,

@@ -73,10 +73,13 @@ pub fn save_contest(edit state: State, edit tx: Tx, id: Str, new: NewContest) ->
   opener_id = access.collector(tx)
   dispute_id = tx.new_id()
   is_hidden = new.claim_id is some(named) and not access.may_name_claim(state, opener_id, named)
+  may_dispute = access.may_open_dispute(state, opener_id, id)
   claim_id = changes.to_coin(edit state, id, provenance => {
     target = new.target()
     if is_hidden { fail Refusal.no_such_claim }
-    provenance.contest(target, dispute_id)
+    contested_id = provenance.contest(target, dispute_id)
+    if not may_dispute { fail Refusal.too_many_dismissed }
+    contested_id
   })
 
   dispute = Dispute {

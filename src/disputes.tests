@@ -1,3 +1,4 @@
+import tasks
 import server/scenarios
 import ./scene {
   accept, claim_years, contest_year, history, is_frozen, offer, refusal, register, registrar, rule,
@@ -108,5 +109,25 @@ test "three dismissals don't end an open dispute, or bind the coin's holder" {
     _ = offer(ann, coin, "cy")
     expect accept(cy, coin).status() == 200
     expect contest_year(cy, coin, 2000).status() == 201
+  })
+}
+
+test "a contest that's sent during a third dismissal either comes before it or is refused" {
+  with_server(() => {
+    (coin, cy, rita) = (register(sign_up("ann")), sign_up("cy"), registrar())
+    ids = List.filled_by(3, _ => contest_year(cy, coin, 2000).text_at("id"))
+    for id in ids[..2] { _ = rule(rita, id, "dismissed") }
+    (_, fourth) = simulate(
+      only: [],
+      () => tasks.all(() => rule(rita, ids[2], "dismissed"), () => contest_year(cy, coin, 2000)),
+    )
+
+    if is_frozen(cy, coin) {
+      expect fourth.status() == 201
+    } else {
+      expect refusal(fourth) == "409 too_many_dismissed"
+    }
+
+    expect refusal(contest_year(cy, coin, 2000)) == "409 too_many_dismissed"
   })
 }

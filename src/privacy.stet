@@ -216,6 +216,7 @@ pub fn claim_is_answered_alike(
   claim result
 
   proof conflicts_are_alike(changes.worlds, id)
+  proof losses_are_alike(changes.worlds, id)
   changes.answer_alike((state, tx) => claims.save_claim(edit state, edit tx, id, new))
 }
 
@@ -229,6 +230,7 @@ pub fn contest_is_answered_alike(
   claim result
 
   proof {
+    losses_are_alike(changes.worlds, id)
     if new.day is some(day) { targets_are_alike(changes.worlds, id, :covering(day)) }
     if new.claim_id is some(named)
         and access.may_name_claim(changes.worlds.a, changes.worlds.viewer, named) {

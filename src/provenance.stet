@@ -27,6 +27,7 @@ pub Provenance is Equal
 
 pub type Refusal =
   | no_such_claim
+  | too_many_dismissed
   | not_holder
   | offer_to_self
   | already_offered

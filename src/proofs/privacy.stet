@@ -48,6 +48,15 @@ proof fn targets_are_alike(worlds: Worlds, coin_id: Text, target: Target) {
   prove worlds.provenances_are_alike(x, y)
 }
 
+// The viewer's own dismissals bar them in both worlds or in neither.
+proof fn losses_are_alike(worlds: Worlds, coin_id: Text) {
+  require worlds.are_alike()
+  claim access.may_open_dispute(worlds.a, worlds.viewer, coin_id)
+    == access.may_open_dispute(worlds.b, worlds.viewer, coin_id)
+
+  sale_stands_alike(worlds, coin_id)
+}
+
 proof fn sale_stands_alike(worlds: Worlds, coin_id: Text) {
   require worlds.are_alike()
   claim if worlds.a.provenances.row(coin_id) is some(x)
