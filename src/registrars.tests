@@ -128,3 +128,27 @@ test "a case doesn't list the buyers of a coin as their seller's rivals" {
     expect case.int_at("rivals.size") == 1 and case.text_at("rivals.0.holder") == "cy"
   })
 }
+
+test "a case shows the days that were struck out, and the coin's other open disputes" {
+  with_server(() => {
+    (ann, bo, cy, rita) = (sign_up("ann"), sign_up("bo"), sign_up("cy"), registrar())
+    coin = register(ann)
+    _ = claim_years(cy, coin, 1950, 1960)
+    a = contest_year(ann, coin, 1955).text_at("id")
+    _ = scene.rule(rita, a, "upheld")
+    b = claim_years(cy, coin, 1955, 1965).text_at("dispute")
+    c = contest_year(bo, coin, 2000).text_at("id")
+
+    (case_a, case_b, case_c) =
+      (rita.get("/disputes/{a}"), rita.get("/disputes/{b}"), rita.get("/disputes/{c}"))
+    expect case_b.json_at("rivals") == "[]"
+    expect case_b.json_at("struck")
+      == `[{"from":"1950-01-01","to":"1960-01-01","dispute":"A"}]`.replace("A", a)
+    expect case_b.json_at("other_open") == json.encode([c])
+    expect case_c.json_at("struck") == "[]" and case_c.json_at("other_open") == json.encode([b])
+    expect case_a.json_at("struck") == "[]" and case_a.json_at("other_open") == json.encode([b, c])
+
+    _ = scene.rule(rita, c, "dismissed")
+    expect rita.get("/disputes/{b}").json_at("other_open") == "[]"
+  })
+}
