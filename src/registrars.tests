@@ -1,5 +1,7 @@
 import tasks
-import server/scenarios
+import time { Date }
+import server/scenarios { Reply, TestClient }
+import ./samples { year }
 import ./scene {
   claim_years, contest_year, history, is_frozen, refusal, register, registrar, sign_up,
   sign_up_in_public, with_server,
@@ -151,4 +153,109 @@ test "a case shows the days that were struck out, and the coin's other open disp
     _ = scene.rule(rita, c, "dismissed")
     expect rita.get("/disputes/{b}").json_at("other_open") == "[]"
   })
+}
+
+// ## Every case, against a plain record of the rulings
+
+type Year = Int where 1985 <= it <= 1993
+
+// A claim that doesn't end after it begins runs up to the present.
+type Action = file(from: Year, to: Year) | contest(Year)
+
+// After the request, Rita may rule on any one of the open disputes.
+data Step { action: Action, ruling: (u8, Decision)? }
+type Steps = List<Step> where it.size <= 12
+
+data Stretch { from: Date, to: Date?, dispute: Text? }
+Stretch is Json { writes_null = true }
+
+fn Stretch.years(self) -> Set<Int> {
+  var years = Set<Int>()
+  for number in 1985..=1993 {
+    if @from <= year(number) < (@to else year(1994)) { years.add(number) }
+  }
+
+  years
+}
+
+fn stretches(list: Str) -> List<Stretch> { json.decode<List<Stretch>>(list) }
+
+// The stretches by which a case's rivals are found.
+fn days_at_stake(case: Reply) -> List<Stretch> {
+  if case.text_at("dispute.kind") == "conflict" and case.json_at("dispute.decision") != `"upheld"` {
+    stretches("[{case.json_at("claim.claimed")}]")
+  } else {
+    stretches(case.json_at("claim.accepted"))
+  }
+}
+
+data Docket { all_ids: List<Text> = [], open_ids: List<Text> = [], struck: List<Stretch> = [] }
+
+fn Docket.send(edit self, action: Action, collector: TestClient, rita: TestClient, coin: Str) {
+  opened = match action {
+    :file(from, to) => json.parse(
+      claim_years(collector, coin, from, if from < to { to } else { none }).body
+    )
+      .at("dispute")
+      .opt_text()
+    :contest(held_in) => json.parse(contest_year(collector, coin, held_in).body).at("id").opt_text()
+  }
+
+  id: Text = opened else return
+  @all_ids.push(id)
+  @open_ids.push(id)
+
+  // Nothing is held back for a reason that its case doesn't show.
+  if action is :file(from, to) and from < to {
+    case = rita.get("/disputes/{id}")
+    expect case.int_at("rivals.size") > 0 or case.int_at("struck.size") > 0
+  }
+}
+
+fn Docket.decide(edit self, rita: TestClient, pick: Int, decision: Decision) {
+  if @open_ids.is_empty() { return }
+  id = @open_ids.remove(pick % @open_ids.size)
+  case = rita.get("/disputes/{id}")
+  expect scene.rule(rita, id, decision.name).status() == 200
+  if case.text_at("dispute.kind") == "contest" and decision is :upheld {
+    for lost in days_at_stake(case).sorted_by(stretch => stretch.from) {
+      @struck.push(Stretch { ..lost, dispute: id })
+    }
+  }
+}
+
+fn check_cases(steps: [Step]) {
+  with_server(() => {
+    (coin, rita) = (register(sign_up("ann")), registrar())
+    var docket = Docket {}
+    for number, step in steps {
+      docket.send(step.action, sign_up("collector{number}"), rita, coin)
+      if step.ruling is some((pick, decision)) { docket.decide(rita, pick, decision) }
+    }
+
+    for id in docket.all_ids {
+      case = rita.get("/disputes/{id}")
+      days = days_at_stake(case)
+      struck = docket.struck.filter(lost => days.any(own => own.years().has_any(lost.years())))
+      expect case.json_at("struck") == json.encode(struck)
+      expect case.json_at("other_open") == json.encode(docket.open_ids.filter(other => other != id))
+    }
+  })
+}
+
+test "every case lists just the strikes on its days, and the other open disputes" (steps: Steps) {
+  set_time_limit(2m)
+  check_cases(steps)
+}
+
+test "a claim that was split and then struck out is listed by its parts, before later strikes" {
+  upheld: (u8, Decision) = (0, :upheld)
+  check_cases([
+    Step { action: :file(1985, 1987), ruling: none },
+    Step { action: :file(1991, 1992), ruling: upheld },
+    Step { action: :contest(1990), ruling: upheld },
+    Step { action: :contest(1985), ruling: upheld },
+    Step { action: :file(1991, 1992), ruling: (0, :dismissed) },
+    Step { action: :file(1986, 1993), ruling: each(none, upheld, (0, :dismissed)) },
+  ])
 }
