@@ -1,7 +1,6 @@
 # Notes
 
 ## Open questions about the spec
-- **Should a case show the coin's other disputes?** It doesn't today. A claim to days that were struck out has no rivals and no sign of why it's held, and a registrar who upholds a contested holder's second claim leaves the contest nothing to strike. They have to look in the coin's list of disputes.
 - **Should anyone be able to sign up under any name?** They can today. A name may look just like another, as with a Cyrillic а.
 
 ## Rules that must always hold
@@ -23,6 +22,7 @@
 - A claim also conflicts if it runs up to the present, or overlaps a claim that's waiting for a ruling, days that were struck out, or the claimant's own period.
 - An upheld conflicting claim takes just its own days from other periods. An upheld contest strikes out the whole claim, and leaves later buyers' periods alone. If that leaves no holder, the coin can't be sold until a claim to it is upheld.
 - A case shows the coin as it is now. Its rivals are the claims that have or await days that the disputed claim has or awaits, or asked for if it was dismissed.
+- A case's `struck` has each struck-out stretch that overlaps the days by which its rivals are found, so it's empty once the disputed claim is itself struck out. Each is whole, and they're in the order of their rulings and then by date. One's `dispute` is null if it was struck before those ids were kept.
 - A claim can't be edited or withdrawn. To retract an accepted one, contest it.
 - A dismissed claim that's filed again is judged afresh. If its days are free by then, it's accepted with no ruling.
 - Once three of a collector's contests or conflicting claims about a coin have been dismissed, at any time, another gets 409 `too_many_dismissed` and saves nothing, unless they hold the coin now. Their open disputes still await rulings, and a claim that conflicts with nothing is still accepted.

@@ -50,7 +50,7 @@ Bodies are JSON, and a `?` marks an optional field. Every route but `/join`, `/l
 | `DELETE /coins/:id/offer` | either | | Withdraws or declines the offer |
 | `GET /me/offers` | collector | | Offers that you've made or been made |
 | `GET /disputes` | registrar | | The open disputes, oldest first |
-| `GET /disputes/:id` | registrar | | The claim and its rivals, with names and evidence |
+| `GET /disputes/:id` | registrar | | The claim and its rivals, with names and evidence. `struck` has what was struck out on its days, as `from`, `to` and `dispute`. `other_open` has the ids of the coin's other open disputes, oldest first |
 | `POST /disputes/:id/ruling` | registrar | `decision`, `reason` | `upheld` if whoever opened it wins, or `dismissed` |
 
 After three of a collector's disputes about a coin have been dismissed, a contest or a conflicting claim of theirs gets 409 `too_many_dismissed`, unless they hold the coin. NOTES.md has the rules for dates, rulings and limits.
@@ -110,4 +110,4 @@ The limits in NOTES.md are checked at each write, and tested.
 - That a contest isn't refused before three dismissals, and that the refusal after them is `too_many_dismissed`.
 - That a direct sale between public holders shows no gap.
 - That acknowledged writes survive crashes and disk faults, and that simultaneous claims, sales and rulings agree.
-- Search results, paging, a registrar's queue and the rest of a case file. A search by words alone reads only the coins that have its rarest word. test/largest.stet runs a full record through the built server.
+- Search results, paging, a registrar's queue and the rest of a case file, including `struck` and `other_open`. A search by words alone reads only the coins that have its rarest word. test/largest.stet runs a full record through the built server.

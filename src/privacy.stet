@@ -105,7 +105,10 @@ spec fn Worlds.provenances_are_alike(self, x: Provenance, y: Provenance) -> Bool
     (xs, ys) => xs is none and ys is none
   }
 
-  same_periods and same_disputes and same_offer and x.struck_spans() == y.struck_spans()
+  same_strikes = x.struck.size == y.struck.size
+    and every i in 0..x.struck.size { x.struck[i].span == y.struck[i].span }
+
+  same_periods and same_disputes and same_offer and same_strikes
 }
 
 spec fn Worlds.disputes_are_alike(self, x: Dispute, y: Dispute) -> Bool {

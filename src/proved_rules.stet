@@ -71,7 +71,7 @@ pub spec fn collector_spares_others(
     if after.provenances.row(coin_id) is some(later) {
       if before.provenances.row(coin_id) is some(earlier) {
         spares_others(earlier.timeline.periods, later.timeline.periods, collector_id, today)
-          and later.struck_spans() == earlier.struck_spans()
+          and later.struck == earlier.struck
       } else {
         spares_others([], later.timeline.periods, collector_id, today)
       }
@@ -87,10 +87,9 @@ pub spec fn rulings_take_effect(before: State, after: State) -> Bool {
       every ended in earlier.open_disputes {
         later.has_open(ended.id) or match after.disputes.row(ended.id)?.ruling?.decision {
           some(:upheld) => any dispute in earlier.open_disputes {
-            dispute.id == ended.id and later.is_after_upholding(earlier, dispute.issue)
+            dispute.id == ended.id and later.is_after_upholding(earlier, dispute)
           }
-          some(:dismissed) =>
-            later.timeline == earlier.timeline and later.struck_spans() == earlier.struck_spans()
+          some(:dismissed) => later.timeline == earlier.timeline and later.struck == earlier.struck
           none => false
         }
       }

@@ -13,10 +13,19 @@ pub data OpenDispute { id: Text, issue: Issue }
 
 pub data Offer { seller_id: Text, buyer_id: Text }
 
+// A span that a registrar struck out, and the contest that asked for it.
+pub data Strike { span: Span, dispute_id: Text? }
+
+// At first only the span was saved.
+pub Strike is store.Row {
+  version = 2
+  fn upgrade(take old: Span) -> Strike { Strike { span: old, dispute_id: none } }
+}
+
 pub type Provenance {
   pub readonly timeline: Timeline,
   pub readonly open_disputes: List<OpenDispute> = [],
-  struck: List<Span> = [],  // the spans of the claims that a registrar has struck out
+  pub readonly struck: List<Strike> = [],  // in the order of their rulings, and then by date
   pub readonly offer: Offer? = none,
 }
   // An offer ends as soon as its seller no longer holds the coin.
@@ -45,8 +54,6 @@ pub fn Provenance.new(first: Period) -> Provenance {
 }
 
 pub fn Provenance.holder_id(self) -> Text? { @timeline.holder_id() }
-
-pub spec fn Provenance.struck_spans(self) -> [Span] { @struck }
 
 pub fn Provenance.is_frozen(self) -> Bool { not @open_disputes.is_empty() }
 
@@ -80,7 +87,7 @@ pub fn Provenance.rivals_of(self, claim_id: Str) -> List<Period> {
     }
   }
 
-  periods = @timeline.periods + @open_disputes.filter_map(dispute => dispute.held_back())
+  periods = @accepted_and_held_back()
   prove every period in periods {
     @timeline.periods.has(period) or @holds_back(period.claim_id)
   }
@@ -93,6 +100,19 @@ pub fn Provenance.rivals_of(self, claim_id: Str) -> List<Period> {
   periods.filter(
     period => period.claim_id != claim_id and own.any(mine => mine.span.overlaps(period.span))
   )
+}
+
+// The spans that this claim has, or is waiting for.
+pub fn Provenance.spans_at_stake(self, claim_id: Str) -> List<Span> {
+  @accepted_and_held_back().filter(period => period.claim_id == claim_id).map(period => period.span)
+}
+
+fn Provenance.accepted_and_held_back(self) -> List<Period> {
+  @timeline.periods + @open_disputes.filter_map(dispute => dispute.held_back())
+}
+
+pub fn Provenance.strikes_on(self, spans: [Span]) -> List<Strike> {
+  @struck.filter(strike => spans.any(span => strike.span.overlaps(span)))
 }
 
 spec fn Provenance.holds_back(self, claim_id: Text) -> Bool {
@@ -121,13 +141,15 @@ fn OpenDispute.held_back(self) -> Period? {
 pub fn Provenance.conflicts_with(self, span: Span) -> Bool {
   claim result
     == (span.to is none
-      or @struck.any(struck => struck.overlaps(span))
+      or @struck.any(strike => strike.span.overlaps(span))
       or @timeline.periods.any(period => period.span.overlaps(span))
       or @open_disputes.any(
         dispute => dispute.issue is :conflict(period) and period.span.overlaps(span)
       ))
 
-  span.to is none or @struck.any(struck => struck.overlaps(span)) or not @rivals(span).is_empty()
+  span.to is none
+    or @struck.any(strike => strike.span.overlaps(span))
+    or not @rivals(span).is_empty()
 }
 
 // Whether a ruling that's still to come could change what stands of this claim.
@@ -203,14 +225,16 @@ pub fn Target.matches(self, period: Period) -> Bool {
 // A dispute is upheld if whoever opened it wins.
 pub type Decision = upheld | dismissed
 
-// Whether the periods are those of `earlier`, changed by just what this issue asked for.
-pub spec fn Provenance.is_after_upholding(self, earlier: Provenance, issue: Issue) -> Bool {
-  match issue {
+// Whether the periods are those of `earlier`, changed by just what this dispute asked for.
+pub spec fn Provenance.is_after_upholding(self, earlier: Provenance, dispute: OpenDispute) -> Bool {
+  match dispute.issue {
     :conflict(period) =>
       @timeline.is_after_award(earlier.timeline, period) and @struck == earlier.struck
     :contest(claim_id) => @timeline.periods
         == earlier.timeline.periods.filter(period => period.claim_id != claim_id)
-      and @struck == earlier.struck + earlier.timeline.spans_of(claim_id)
+      and @struck
+        == earlier.struck
+          + earlier.timeline.spans_of(claim_id).map(span => Strike { span, dispute_id: dispute.id })
   }
 }
 
@@ -221,7 +245,7 @@ pub fn Provenance.rule(edit self, dispute_id: Str, decision: Decision) {
   claim match decision {
     :dismissed => @timeline == old @timeline and @struck == old @struck
     :upheld => any dispute in old @open_disputes {
-      dispute.id == dispute_id and @is_after_upholding(old self, dispute.issue)
+      dispute.id == dispute_id and @is_after_upholding(old self, dispute)
     }
   }
 
@@ -239,7 +263,8 @@ pub fn Provenance.rule(edit self, dispute_id: Str, decision: Decision) {
   match ended.issue {
     :conflict(period) => @timeline.award(period)
     :contest(claim_id) => {
-      @struck.append(@timeline.spans_of(claim_id))
+      @struck.append(@timeline.spans_of(claim_id)
+        .map(span => Strike { span, dispute_id: ended.id }))
       @timeline.strike(claim_id)
     }
   }

@@ -1,6 +1,7 @@
 // The routes that only a registrar may use.
 import error
 import json { Json }
+import time { Date }
 import server/http { Request, Response, Staff }
 import server/private_rows { Private }
 import server/verbs { Verbs }
@@ -39,13 +40,19 @@ data Standing { id: Text, row: Claim, accepted: List<Span> }
 data ClaimInCase { id: Text, holder: Text, claimed: Span, accepted: List<Span>, evidence: Text? }
 ClaimInCase is Json { writes_null = true }
 
+data StrikeInCase { from: Date, to: Date?, dispute: Text? }
+StrikeInCase is Json { writes_null = true }
+
 // `rivals` are the other claims that have, or are waiting for, some of the disputed claim's days.
+// `struck` is what was struck out on those same days, and `other_open` is oldest first.
 data Case {
   dispute: PublicDispute,
   opened_by: Text,
   contest_reason: Text?,
   disputed_claim: ClaimInCase,
   rivals: List<ClaimInCase>,
+  struck: List<StrikeInCase>,
+  other_open: List<Text>,
   ruled_by: Text?,
   ruling_reason: Text?,
 }
@@ -56,21 +63,24 @@ Case is Json {
 }
 
 fn show_case(caller: Staff<Text>, request: Request, id: Str) -> Case {
-  (dispute, view, disputed, rivals) = database.read(request, state => {
+  (dispute, view, disputed, rivals, strikes, other_open) = database.read(request, state => {
     found = error.found(state.disputes.get(id))
     provenance = state.provenances.get(found.coin_id) else panic("a dispute's coin is registered")
     subject = standing(state, provenance, found.claim_id)
 
     // A dismissed claim has no days left, so it's compared by the ones that it asked for.
-    rival_periods = if found.grounds is :conflict and found.ruling?.decision == :dismissed {
-      provenance.rivals(subject.row.span)
+    was_dismissed = found.grounds is :conflict and found.ruling?.decision == :dismissed
+    (rival_periods, struck) = if was_dismissed {
+      (provenance.rivals(subject.row.span), provenance.strikes_on([subject.row.span]))
     } else {
-      provenance.rivals_of(subject.id)
+      spans = provenance.spans_at_stake(subject.id)
+      (provenance.rivals_of(subject.id), provenance.strikes_on(spans))
     }
 
     rival_ids = Set.of(rival_periods.map(period => period.claim_id))
     others = rival_ids.map(claim_id => standing(state, provenance, claim_id))
-    (found, disputes.public_view(state, id, found), subject, others)
+    open_ids = provenance.open_disputes.map(other => other.id).filter(other_id => other_id != id)
+    (found, disputes.public_view(state, id, found), subject, others, struck, open_ids)
   })
 
   Case {
@@ -82,6 +92,12 @@ fn show_case(caller: Staff<Text>, request: Request, id: Str) -> Case {
     },
     disputed_claim: disputed.in_case(caller),
     rivals: rivals.map(rival => rival.in_case(caller)),
+    struck: strikes.map(strike => StrikeInCase {
+      from: strike.span.from,
+      to: strike.span.to,
+      dispute: strike.dispute_id,
+    }),
+    other_open,
     ruled_by: dispute.ruling.map(ruling => access.name_for_registrar(caller, ruling.reason.owner)),
     ruling_reason: dispute.ruling.map(
       ruling => access.statement_for_registrar(caller, ruling.reason)
