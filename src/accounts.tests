@@ -1,5 +1,5 @@
 import server/scenarios { anonymous }
-import ./scene { refusal, with_server }
+import ./scene { refusal, try_sign_up, with_server }
 
 with scenarios
 
@@ -19,5 +19,21 @@ test "logging out ends that session, and no other" {
     expect leaving.get(coin).status() == 401
     expect scene.offer(leaving, coin, "bo").status() == 401
     expect staying.get(coin).status() == 200
+  })
+}
+
+test "nobody can join under a name that passes for another in a different script or spacing" {
+  with_server(() => {
+    for name in ["ann", "a b", "Kim"] { _ = scene.sign_up(name) }
+
+    // A Cyrillic a, full-width letters, two spaces and the kelvin sign.
+    for name in ["\u{430}nn", "ａｎｎ", "a  b", "\u{212a}im"] {
+      reply = try_sign_up(name)
+      expect reply.status() == 400 and reply.text_at("error") == "bad_name"
+    }
+
+    for name in ["Müller", "Łukasz", "O'Neil-Smith Jr.", "A & B", "Re\u{301}my"] {
+      expect try_sign_up(name).status() == 201
+    }
   })
 }
