@@ -1,3 +1,4 @@
+import unicode
 import server/scenarios { anonymous }
 import ./scene { refusal, try_sign_up, with_server }
 
@@ -34,6 +35,48 @@ test "nobody can join under a name that passes for another in a different script
 
     for name in ["Müller", "Łukasz", "O'Neil-Smith Jr.", "A & B", "Re\u{301}my"] {
       expect try_sign_up(name).status() == 201
+    }
+  })
+}
+
+// Every character that a name may have, written out.
+const alphabet = """
+  ABCDEFGHIJKLMNOPQRSTUVWXYZabcdefghijklmnopqrstuvwxyz0123456789 .'-_&
+  ÀÁÂÃÄÅÆÇÈÉÊËÌÍÎÏÐÑÒÓÔÕÖØÙÚÛÜÝÞßàáâãäåæçèéêëìíîïðñòóôõöøùúûüýþÿ
+  ĀāĂăĄąĆćĈĉĊċČčĎďĐđĒēĔĕĖėĘęĚěĜĝĞğĠġĢģĤĥĦħĨĩĪīĬĭĮįİıĲĳĴĵĶķĸĹĺĻļĽľĿ
+  ŀŁłŃńŅņŇňŉŊŋŌōŎŏŐőŒœŔŕŖŗŘřŚśŜŝŞşŠšŢţŤťŦŧŨũŪūŬŭŮůŰűŲųŴŵŶŷŸŹźŻżŽžſ
+  """.replace("\n", "")
+
+// The digits keep an accent from finding a letter, and a capital from taking its small one's name.
+fn check_character(c: Char) {
+  reply = try_sign_up("{Int(c)}{c}0")
+  expect reply.status() == if alphabet.contains("{c}") { 201 } else { 400 }
+  if reply.status() == 400 { expect reply.text_at("error") == "bad_name" }
+}
+
+test "a new name may have just the characters of the alphabet" (c: Char) {
+  with_server(() => check_character(c))
+}
+
+test "each character in or near the alphabet is judged rightly" {
+  with_server(() => {
+    for code in 0..0x190 {
+      check_character(Char.of(u32(code)) else panic("that's a character"))
+    }
+  })
+}
+
+test "a letter with a separate accent is the same as the combined one" {
+  with_server(() => {
+    for c in alphabet.chars {
+      name = "{Int(c)}{c}0"
+      expect try_sign_up(unicode.nfd(name)).status() == 201
+      expect refusal(try_sign_up(name)) == "409 taken"
+    }
+
+    // These combine into no letter, or into one that's outside the alphabet.
+    for name in ["q\u{301}", "e\u{301}\u{301}", "u\u{308}\u{304}", "s\u{326}", "\u{301}e"] {
+      expect refusal(try_sign_up(name)) == "400 bad_name"
     }
   })
 }
