@@ -1,7 +1,7 @@
 # Notes
 
 ## Open questions about the spec
-- **Should anyone be able to sign up under any name?** They can today. A name may look just like another, as with a Cyrillic а.
+- **Should three dismissals stop a past holder from defending or retracting their own period?** They do today, since only the present holder is exempt. If a ruling gives their days to someone else, they can't contest that claim.
 
 ## Rules that must always hold
 1. Two accepted periods of one coin never overlap. A claim that conflicts is held as a dispute, unless rule 10 or a limit refuses it.
@@ -36,7 +36,8 @@
 - A search matches whole words, and ignores case, punctuation and symbols. So £5 finds $5, and a search with no words finds every coin.
 - Sign-up is open to anyone, at 600 an hour from one address.
 - The register can't recognize a coin that's registered twice. Each registration has its own history and disputes.
-- A registrar can't register, claim, contest or buy a coin. Accounts can't be renamed or deleted, and a collector's name can't contain @.
+- A registrar can't register, claim, contest or buy a coin. Accounts can't be renamed or deleted.
+- A new collector's name is saved with its accents and letters combined. It then has up to 64 bytes, can't begin or end with a space, and can't be `.` or `..`. Names that differ only in case are the same name. A registrar's name isn't held to the alphabet in README.md.
 - A password has 8 to 4,096 characters, and can't be a well-known one. A change gets 400 `bad_password` if the new one breaks that rule, and 403 `bad_password` if the old one is wrong. A forgotten password can't be reset.
 - A retired registrar's login gets 403 `shut_out`. The last registrar can be retired too, and disputes then wait for a new one.
 - A start retires before it adds, so `RETIRE_REGISTRAR` has to name a registrar from an earlier start. If it doesn't, the server exits with 2 and adds nobody.

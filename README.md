@@ -55,7 +55,11 @@ Bodies are JSON, and a `?` marks an optional field. Every route but `/join`, `/l
 
 After three of a collector's disputes about a coin have been dismissed, a contest or a conflicting claim of theirs gets 409 `too_many_dismissed`, unless they hold the coin. NOTES.md has the rules for dates, rulings and limits.
 
+## Names
+A new collector's name may have only A to Z, a to z, the letters from U+00C0 to U+017F, 0 to 9, single spaces, and the marks `. ' - _ &`. A letter typed with a separate accent counts as the combined letter. Anything else, including × and ÷, gets 400 `bad_name`. Accounts from before this rule work as they did.
+
 ## What it can't stop
+- Names can still look alike, as with l and I.
 - Sign-up is open, so a new account escapes a collector's limits, including that of three dismissals.
 - The register can't recognize a coin that's registered twice, so a new registration escapes a freeze.
 
@@ -108,6 +112,7 @@ The limits in NOTES.md are checked at each write, and tested.
 - Whole runs of claims, rulings and sales, including several sales on one day, against a plain model.
 - That a retired registrar, a replaced password and its old tokens get nobody in, even after a power failure. The compiler checks that no code enables or removes an account.
 - That a contest isn't refused before three dismissals, and that the refusal after them is `too_many_dismissed`.
+- Which names a new collector may take.
 - That a direct sale between public holders shows no gap.
 - That acknowledged writes survive crashes and disk faults, and that simultaneous claims, sales and rulings agree.
 - Search results, paging, a registrar's queue and the rest of a case file, including `struck` and `other_open`. A search by words alone reads only the coins that have its rarest word. test/largest.stet runs a full record through the built server.

@@ -9,6 +9,7 @@ import server/members
 import server/rules
 import server/verbs { Verbs }
 import ./access
+import ./names
 import ./state { database }
 
 pub fn add_routes(edit router: http.Router<Text>) {
@@ -26,10 +27,13 @@ pub fn add_routes(edit router: http.Router<Text>) {
 
 // server/members limits how often these two are called.
 fn join(_: Anyone<NoLimit>, request: Request) -> Response {
-  login = members.login_in(request, "name")
+  var login = members.login_in(request, "name")
+  login.name = names.for_new_collector(login.name) else fail error.bad_request(
+    "A name can have only A to Z, a to z, the letters À to ſ, digits, single spaces and . ' - _ &",
+    code: "bad_name",
+  )
+
   members.sign_up_and_log_in(request, login, database, (_, member) => {
-    // Sellers find buyers by name, and nothing here could confirm whose an email address is.
-    error.check(not member.name.contains("@"), "A name can't contain @.", code: "bad_name")
     member.to_member().to_response(201)
   })
 }

@@ -74,6 +74,11 @@ test "a letter with a separate accent is the same as the combined one" {
       expect refusal(try_sign_up(name)) == "409 taken"
     }
 
+    // This fits in 64 bytes only once it's combined.
+    longest = "e\u{301}".repeat(32)
+    expect try_sign_up(longest).text_at("name") == "é".repeat(32)
+    expect scene.try_log_in(longest, "{longest} password").status() == 200
+
     // These combine into no letter, or into one that's outside the alphabet.
     for name in ["q\u{301}", "e\u{301}\u{301}", "u\u{308}\u{304}", "s\u{326}", "\u{301}e"] {
       expect refusal(try_sign_up(name)) == "400 bad_name"

@@ -1,0 +1,37 @@
+// The names that a new collector may take. The alphabet is small, so that one name can't easily
+// pass for another. It has no @, since sellers would trust an email address that nobody has
+// confirmed.
+import unicode
+
+// Returns the name with its accents and letters combined, or none if it isn't allowed.
+pub fn for_new_collector(typed: Str) -> Text? {
+  var name = ""
+  for c in combine_accents(typed) {
+    if not is_in_alphabet(c) { return none }
+    name.push_char(c)
+  }
+
+  if name.contains("  ") { none } else { name }
+}
+
+table is_in_alphabet(c: Char) -> Bool {
+  'A'..='Z' or 'a'..='z' or '0'..='9'     => true
+  ' ' or '.' or '\'' or '-' or '_' or '&' => true
+  '×' or '÷'                              => false
+  '\u{c0}'..='\u{17f}'                    => true
+  else                                    => false
+}
+
+// `unicode.nfc` would also turn signs into letters, such as the kelvin sign into K.
+fn combine_accents(text: Str) -> List<Char> {
+  var chars = List<Char>()
+  for c in text.chars {
+    if chars.last() is some(letter) and unicode.compose_chars(letter, c) is some(combined) {
+      chars[chars.size - 1] = combined
+    } else {
+      chars.push(c)
+    }
+  }
+
+  chars
+}
