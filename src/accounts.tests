@@ -1,5 +1,7 @@
 import unicode
+import server/saved_state
 import server/scenarios { anonymous }
+import ./main
 import ./scene { refusal, try_sign_up, with_server }
 
 with scenarios
@@ -83,5 +85,35 @@ test "a letter with a separate accent is the same as the combined one" {
     for name in ["q\u{301}", "e\u{301}\u{301}", "u\u{308}\u{304}", "s\u{326}", "\u{301}e"] {
       expect refusal(try_sign_up(name)) == "400 bad_name"
     }
+  })
+}
+
+// Adds a collector whom /join would now refuse, as an earlier build could.
+fn add_ivan() {
+  with saved_state.Store = database.open() {
+    password = members.hash_password("Иван password", database)
+    database.change(rules.no_caller(), (_, tx) => {
+      _ = members.add_account(edit tx, "Иван", password, database)
+    })
+  }
+}
+
+fn either_build() -> u8 {
+  if Env.get("BUILD") != "old" { return main.main() }
+  add_ivan() catch _ { return 1 }
+  0
+}
+
+test "a collector whose name is older than the alphabet can still log in and buy a coin" {
+  scenarios.run(either_build, () => {
+    scenarios.send_sigterm()
+    expect scenarios.run_command("BUILD=old").exit_code == 0
+    scenarios.start([])
+
+    (ann, ivan) = (scene.sign_up("ann"), scene.log_in("Иван"))
+    coin = scene.register(ann)
+    expect scene.offer(ann, coin, "Иван").status() == 204
+    expect scene.accept(ivan, coin).status() == 200
+    expect refusal(try_sign_up("Иван")) == "400 bad_name"
   })
 }
