@@ -75,7 +75,8 @@ fn main() {
     .put("description", description)
     .put("held_since", "2000-01-01")
     .put("evidence", longest_statement())
-  coin = collectors[0].post_json<Saved>("/coins", new_coin.finish()).id
+    .finish()
+  coin = collectors[0].post_json<Saved>("/coins", new_coin).id
 
   // With the first, that's 1,000 periods by claims, 1,000 by transfers, and 100 open disputes.
   for year in 1_001..2_000 { file_claim(collectors[year % 22], coin, year, year + 1) }
@@ -97,11 +98,28 @@ fn main() {
   _ = read_list(collectors[0], "/me/claims?limit=100", "claims", 96)
   dispute = read_list(rita, "/disputes?limit=100", "disputes", 100)[0].at("id").text()
   _ = read_list(rita, "/disputes/{dispute}", "rivals", 1_099)
+  _ = read_list(rita, "/disputes/{dispute}", "other_open", 99)
 
   // The upheld claim takes the place of the 999 that it covers.
   ruling = json.object().put("decision", "upheld").put("reason", longest_statement()).finish()
   send(rita, "POST", "/disputes/{dispute}/ruling", ruling)
   _ = read_list(rita, "/coins/{coin}", "history", 1_003)
+
+  // On a second coin, 999 claims are struck out, and one more then covers all of their days.
+  forged = collectors[0].post_json<Saved>("/coins", new_coin).id
+  for year in 1_001..2_000 {
+    file_claim(collectors[year % 22], forged, year, year + 1)
+    contest = json.object().put("day", "{year}-01-01").put("reason", longest_statement()).finish()
+    id = collectors[0].post_json<Saved>("/coins/{forged}/disputes", contest).id
+    send(rita, "POST", "/disputes/{id}/ruling", ruling)
+  }
+
+  file_claim(collectors[1], forged, 1_000, 2_000)
+  refiled = read_list(rita, "/disputes?limit=100", "disputes", 100)[99].at("id").text()
+  _ = read_list(rita, "/disputes/{refiled}", "struck", 999)
+
+  change = json.object().put("old_password", password).put("new_password", "𝔈 ab ".repeat(512))
+  send(rita, "POST", "/me/password", change.finish())
 
   if exec.stop(server, :term, 10s) is not :exited(0) { panic("the server didn't stop cleanly") }
 }
