@@ -86,7 +86,7 @@ These are proved and never run, since they'd slow each write (src/proved_rules.s
 
 ### For the functions that the routes call
 A limit can still refuse any of these writes.
-- A collector's claim to past days of a registered coin is saved with the dates that were sent. If it overlaps an accepted period it's held as a dispute, and if it conflicts with nothing it's accepted. It's refused just when it conflicts and three dismissals bar them.
+- A collector's claim to past days of a registered coin is saved with the dates that were sent, unless it conflicts and three dismissals bar them. If a saved claim overlaps an accepted period it's held as a dispute, and if it conflicts with nothing it's accepted.
 - A buyer can accept an offer exactly when no dispute is open, unless the server's date is before the seller's period began. Either party can always cancel it.
 - A public history leaves no time out. It shows all the periods of public holders and no others, in order, with their dates and `approximate` as they're stored.
 - Each private period is inside a gap. Two holders stand side by side only if no accepted period lies between them, even one of less than a day. Gaps never touch, and the history would be the same if the private periods had other private holders or other dates.

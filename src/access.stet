@@ -87,6 +87,7 @@ pub fn may_open_dispute(state: State, collector_id: Str, coin_id: Str) -> Bool {
     == (state.provenances.row(coin_id)?.holder_id() == collector_id
       or not has_lost_three(state, collector_id, coin_id))
 
+  // If the index counts three, its first three keys are the disputes that were lost.
   spec lost = state.disputes.rows_with(it => it.lost_by, (collector_id, coin_id)).keys()
   prove if lost.size >= 3 {
     lost[0] != lost[1]
