@@ -1,24 +1,31 @@
 # Notes
 
 ## Open questions about the spec
-- **Should three dismissals stop a past holder from defending or retracting their own period?** They do today, since only the present holder is exempt. If a ruling gives their days to someone else, they can't contest that claim.
+- **Should a registrar be warned when someone has joined under a waiting citation's name?** They aren't today, since joining later changes nothing about a citation. If the newcomer really is that owner, and is private, only the registrar's check keeps their name out of the history. Once it's there, it takes an upheld contest to remove it.
 
 ## Rules that must always hold
-1. Two accepted periods of one coin never overlap. A claim that conflicts is held as a dispute, unless rule 10 or a limit refuses it.
+1. Two accepted periods of one coin never overlap, whether cited or claimed. A claim or an approved citation that conflicts is held as a dispute, unless rule 10 or a limit refuses it.
 2. While any dispute is open, a coin can't change hands, even by an offer that was made earlier. A ruling corrects the record, so it may change the holder while another dispute is open.
 3. Only a registrar ends a dispute.
 4. I lose my coin only if I offer it and that buyer accepts, or a registrar rules against me.
-5. Unless I make my name public, nothing that another collector is shown says that I held a coin.
+5. Unless I make my name public, nothing that another collector is shown says that I held a coin. For a citation's text, that rests on the registrar who reviews it.
 6. A public history hides no stretch of time: what's unknown or private is marked as a gap.
 7. No other collector can change my past periods, and a ruling takes only the days or the claim that it's about.
 8. Only its seller or its buyer ends an offer, unless a ruling takes the coin from the seller.
 9. A retired registrar, a replaced password and its old tokens get nobody in.
-10. After three dismissals about my coin, that collector can't open another dispute about it.
+10. After three dismissals about my coin, that collector can't open another dispute about it. That bars a past holder too, even from defending or retracting their own period.
+11. No other collector learns a citation's owner or source unless a registrar has approved it.
+12. A citation never changes who holds a coin now.
+13. Nothing that another collector is shown says who sent a citation.
 
 ## Other rules
 - Dates are whole days in UTC, in the years 0 to 9999, and can't be in the future. `approximate` is shown to readers, but the dates are compared as they're given.
+- In a claim, a citation or `held_since`, a date may be a four-digit year ("1954") or a month ("1954-02"). It stands for its first day, even as a `to`, and makes the period approximate whatever `approximate` says. A contest's `day` is a whole date.
 - A period may begin on the day that another ends, and that day is the new holder's. A claimed period has at least one day, but a coin can be bought and sold on the same day.
-- A collector claims only their own periods, so an owner who never had an account is a gap.
+- A collector claims only their own periods, so an owner who never had an account is a gap until a citation of them is accepted.
+- A citation's `owner` can't be any account's name when it's sent, even a retired registrar's, ignoring case and outer spaces. Its texts are kept and shown as they were sent.
+- A waiting citation freezes nothing, and nothing conflicts with it. It can't be edited or withdrawn, and its review is final.
+- An approved citation is judged as a claim that its sender filed at that moment, so its dispute counts toward their dismissals and limits. If three dismissals or a limit on disputes or periods refuses it, it still waits. It stays "approved" whatever a ruling later does to it.
 - A claim also conflicts if it runs up to the present, or overlaps a claim that's waiting for a ruling, days that were struck out, or the claimant's own period.
 - An upheld conflicting claim takes just its own days from other periods. An upheld contest strikes out the whole claim, and leaves later buyers' periods alone. If that leaves no holder, the coin can't be sold until a claim to it is upheld.
 - A case shows the coin as it is now. Its rivals are the claims that have or await days that the disputed claim has or awaits, or asked for if it was dismissed.
@@ -30,10 +37,11 @@
 - A coin has one offer at a time, which never expires. It survives a dispute, unless a ruling takes the coin from the seller.
 - Being public or private covers all of a collector's periods, past ones too.
 - Unknown and private stretches that touch are one gap. Claiming or contesting a day can show that it's claimed, but not by whom.
-- A dispute shows its claim's id only while that claim's holder is public. While they're private, only they can contest it by its id, and anyone else is answered as for an unknown id.
+- A dispute shows its claim's id only while that claim's holder is public. While they're private, only they can contest it by its id, and anyone else is answered as for an unknown id. A dispute about a citation always shows its id, and anyone can contest an accepted one by it.
 - A private period of less than a day can be contested only by its holder. Contesting that day contests the next holder.
 - A description is public and can't be edited, so whoever writes one should leave private names out.
 - A search matches whole words, and ignores case, punctuation and symbols. So £5 finds $5, and a search with no words finds every coin.
+- A search's `owner` has to match within one cited item that's in the history now. With no words, even as an empty `owner=`, any cited item will do. `q` and `holder` don't look at citations.
 - Sign-up is open to anyone, at 600 an hour from one address.
 - The register can't recognize a coin that's registered twice. Each registration has its own history and disputes.
 - A registrar can't register, claim, contest or buy a coin. Accounts can't be renamed or deleted.
@@ -41,7 +49,7 @@
 - A password has at least 8 characters and at most 4,096 bytes, and can't be a well-known one. A change gets 400 `bad_password` if the new one breaks that rule, and 403 `bad_password` if the old one is wrong. A forgotten password can't be reset.
 - A retired registrar's login gets 403 `shut_out`. The last registrar can be retired too, and disputes then wait for a new one.
 - A start retires before it adds, so `RETIRE_REGISTRAR` has to name a registrar from an earlier start. If it doesn't, the server exits with 2 and adds nobody.
-- A description has up to 500 characters, and evidence or a reason up to 2,000. Evidence is required, but only judged in a dispute.
-- A collector can have 10,000 claims, counting registrations and purchases, and 100 to one coin. They can open 10,000 disputes, and 10 at a time about one coin.
-- A coin can have 100 open disputes. It can have 1,000 periods that were claimed, counting its registration, and 1,000 that were bought. No limit blocks a ruling.
+- A description has up to 500 characters, and evidence or a reason up to 2,000. Evidence is required, but only judged in a dispute. A citation's `owner` has up to 100 characters, and its `source` up to 500.
+- A collector can have 10,000 claims, counting registrations, purchases and every citation that they've sent, even a rejected one, and 100 to one coin. They can open 10,000 disputes, and 10 at a time about one coin.
+- A coin can have 100 open disputes. It can have 1,000 periods that were claimed or cited, counting its registration, and 1,000 that were bought. No limit blocks a ruling or a rejection.
 - A coin's limit may show how many claimed periods are hidden. That names nobody, and sales aren't in the count.
