@@ -8,6 +8,7 @@ import server/saved_state { Tx }
 import server/verbs { Verbs }
 import ./access
 import ./changes
+import ./dates { GivenDate }
 import ./paging { Paging }
 import ./provenance { Filed, Refusal }
 import ./span { Span }
@@ -21,21 +22,33 @@ pub fn add_routes(edit router: http.Router<Text>) {
 
 // Checks the dates that a collector sent. A span that ended has to have a day in it, or anyone
 // could slip in between a seller and a buyer without a conflict.
-pub fn claimed_span(from: Date, to: Date?, is_approximate: Bool, today: Date) -> Span {
-  claim succeeds == (from <= today and (if to is some(end) { from < end <= today } else { true }))
+pub fn claimed_span(from: GivenDate, to: GivenDate?, is_approximate: Bool, today: Date) -> Span {
+  claim succeeds == has_past_days(from, to, today)
   claim if succeeds {
-    result.from == from
-      and result.to == to
-      and result.is_approximate == is_approximate
-      and result.has_days()
+    is_as_given(result, from, to, is_approximate) and result.has_days()
   }
 
-  error.check((to else from) <= today, "A date can't be in the future.", code: "bad_dates")
+  error.check((to?.day else from.day) <= today, "A date can't be in the future.", code: "bad_dates")
   if to is some(end) {
-    error.check(from < end, "`to` has to be after `from`.", code: "bad_dates")
+    error.check(from.day < end.day, "`to` has to be after `from`.", code: "bad_dates")
   }
 
-  Span { from, to, is_approximate }
+  Span {
+    from: from.day,
+    to: to?.day,
+    is_approximate: is_approximate or from.is_approximate() or to?.is_approximate() == true,
+  }
+}
+
+pub spec fn has_past_days(from: GivenDate, to: GivenDate?, today: Date) -> Bool {
+  if to is some(end) { from.day < end.day <= today } else { from.day <= today }
+}
+
+pub spec fn is_as_given(span: Span, from: GivenDate, to: GivenDate?, is_approximate: Bool) -> Bool {
+  span.from == from.day
+    and span.to == to?.day
+    and span.is_approximate
+      == (is_approximate or from.is_approximate() or (to is some(end) and end.is_approximate()))
 }
 
 // Saves a claim by the caller, and returns the period that it asks for.
@@ -58,13 +71,15 @@ pub fn record(
   Period { claim_id, holder_id, span }
 }
 
-pub data NewClaim is Json { from: Date, to: Date?, approximate: Bool = false, evidence: Statement }
+pub data NewClaim is Json {
+  from: GivenDate,
+  to: GivenDate?,
+  approximate: Bool = false,
+  evidence: Statement,
+}
 
 spec fn NewClaim.asks_for(self, period: Period, collector_id: Text) -> Bool {
-  period.holder_id == collector_id
-    and period.span.from == @from
-    and period.span.to == @to
-    and period.span.is_approximate == @approximate
+  period.holder_id == collector_id and is_as_given(period.span, @from, @to, @approximate)
 }
 
 // It doesn't say what the claim conflicts with, since that may be a private period.
@@ -76,18 +91,12 @@ fn file(caller: SignedIn<Text>, request: Request, id: Str, new: NewClaim) -> Res
 }
 
 pub fn save_claim(edit state: State, edit tx: Tx, id: Str, new: NewClaim) -> Response {
-  spec today = time.date((old tx).now)
-  spec has_past_days = if new.to is some(end) { new.from < end <= today } else { new.from <= today }
   claim succeeds
-    == (has_past_days
+    == (has_past_days(new.from, new.to, time.date((old tx).now))
       and not access.is_registrar((old tx).role)
       and (old state).provenances.row(id) is some(earlier)
       and (access.may_open_dispute(old state, (old tx).user_id, id)
-        or not earlier.conflicts_with(Span {
-          from: new.from,
-          to: new.to,
-          is_approximate: new.approximate,
-        })))
+        or not earlier.conflicts_with(Span { from: new.from.day, to: new.to?.day })))
 
   // The dates that were sent are either accepted or held back, in the caller's name.
   claim if succeeds {

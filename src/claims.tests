@@ -80,3 +80,18 @@ test "of three claims to the same days at once, one is accepted" {
       == ["accepted", "disputed", "disputed"]
   })
 }
+
+test "a year or a month at either end makes a claim approximate" {
+  (from, to, approximate) = each(
+    ("1950", "1960-02-01", "true"),
+    ("1950-01-01", "1960-02", "true"),
+    ("1950-01-01", "1960-02-01", "false"),
+  )
+  with_server(() => {
+    (coin, bo) = (register(sign_up("ann")), sign_up("bo"))
+    body = json.object().put("from", from).put("to", to).put("evidence", "a diary")
+    expect bo.post("{coin}/claims", body.finish()).status() == 201
+    expect bo.get("/me/claims").json_at("claims.0.claimed")
+      == `{"from":"1950-01-01","to":"1960-02-01","approximate":A}`.replace("A", approximate)
+  })
+}

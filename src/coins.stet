@@ -1,10 +1,11 @@
 // The routes that register coins and show them.
 import error
 import json { Json }
-import time { Date }
+import time
 import server/http { Created, Reply, Request, Response, SignedIn }
 import server/verbs { Verbs }
 import ./claims
+import ./dates { GivenDate }
 import ./history { Entry }
 import ./provenance { Provenance }
 import ./state { Coin, database, Description, State, Statement }
@@ -17,7 +18,7 @@ pub fn add_routes(edit router: http.Router<Text>) {
 // Registering a coin is also a claim to hold it now.
 data NewCoin is Json {
   description: Description,
-  held_since: Date,
+  held_since: GivenDate,
   approximate: Bool = false,
   evidence: Statement,
 }

@@ -60,3 +60,14 @@ test "a description has up to 500 characters, and evidence up to 2,000" {
     }
   })
 }
+
+test "a coin that's held since a year is approximate, but a contest needs a whole date" {
+  with_server(() => {
+    ann = scene.sign_up_in_public("ann")
+    body = `{"description":"penny","held_since":"1950","approximate":false,"evidence":"a diary"}`
+    coin = "/coins/{ann.post("/coins", body).text_at("id")}"
+    expect scene.history(ann, coin) == "gap ..1950-01-01, ann 1950-01-01.."
+    expect ann.get(coin).json_at("history.1.approximate") == "true"
+    expect ann.post("{coin}/disputes", `{"day":"1995","reason":"no"}`).status() == 400
+  })
+}

@@ -5,7 +5,7 @@ import ./claims { NewClaim }
 import ./coins
 import ./disputes { NewContest }
 import ./provenance { Offer }
-import ./samples { period, year, years }
+import ./samples { given, period, year, years }
 import ./state { Claim, Coin, Dispute, Statement }
 import ./timeline { Period }
 import ./transfers
@@ -152,7 +152,7 @@ fn take_step(edit state: State, step: Step, number: Int) -> Text? {
   now = Moment.epoch() + 24h * 366 * (35 + number)  // a year for each step, from 2005 on
   match step {
     :claim_year(from) => refusal_of(edit state, "bo", now, (after, tx) => {
-      new = NewClaim { from: year(from), to: year(from + 1), evidence: "a diary" }
+      new = NewClaim { from: given(year(from)), to: given(year(from + 1)), evidence: "a diary" }
       _ = claims.save_claim(edit after, edit tx, "coin", new)
     })
     :contest_year(held_in) => refusal_of(edit state, "bo", now, (after, tx) => {

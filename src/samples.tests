@@ -1,9 +1,12 @@
 // Short ways to write dates and periods in tests.
 import time { Date }
+import ./dates { GivenDate }
 import ./span { Span }
 import ./timeline { Period }
 
 pub fn year(number: Int) -> Date { Date.of(number, 1, 1) else panic("that's a year") }
+
+pub fn given(day: Date) -> GivenDate { GivenDate.read("{day}") else panic("that's a date") }
 
 pub fn years(from: Int, to: Int?) -> Span { Span { from: year(from), to: to.map(n => year(n)) } }
 
