@@ -1,10 +1,11 @@
 // Who may do what. Handlers don't test a caller's role themselves.
 import error
+import unicode
 import server/http
 import server/members
 import server/private_rows { Private }
 import server/saved_state { Tx }
-import ./state { database, State, Statement }
+import ./state { database, State }
 
 // Collectors have role 0.
 pub const registrar_role = 1
@@ -32,15 +33,15 @@ pub fn collector(tx: Tx) -> Text {
   tx.user_id
 }
 
-// Returns the text of some evidence or a reason, or none if the caller may not see it.
-pub fn statement(caller: http.SignedIn<Text>, stored: Private<Statement>) -> Text? {
+// Returns some evidence, a reason or a citation, or none if the caller may not see it.
+pub fn statement<T: Copy>(caller: http.SignedIn<Text>, stored: Private<T>) -> T? {
   claim (result is not none) == (caller.id == stored.owner)
 
   try stored.read(private_rows.read_as(caller.id))
 }
 
 // A registrar may read whatever anyone has written.
-pub fn statement_for_registrar(_: http.Staff<Text>, stored: Private<Statement>) -> Text {
+pub fn statement_for_registrar<T: Copy>(_: http.Staff<Text>, stored: Private<T>) -> T {
   stored.read(private_rows.read_as(stored.owner)) else panic("an owner can read their own row")
 }
 
@@ -60,6 +61,9 @@ pub fn buyer_named(tx: Tx, name: Str) -> Text {
   fail error.new(404, "No collector has that name.", code: "no_such_buyer")
 }
 
+// Whether anyone has this name, ignoring case and outer spaces.
+pub fn has_account(tx: Tx, name: Str) -> Bool { tx.members.by_name(unicode.trim(name)) is not none }
+
 // Finds a registrar's id, even if they've been retired.
 pub fn registrar_named(accounts: members.Members, name: Str) -> Text? {
   member = try accounts.by_name(name)
@@ -78,7 +82,7 @@ pub fn public_collector_named(state: State, accounts: members.Members, name: Str
 // they were public could otherwise ask whether they're still in the coin's history.
 pub fn may_name_claim(state: State, collector_id: Str, claim_id: Str) -> Bool {
   row = state.claims.get(claim_id) else return false
-  row.holder_id == collector_id or state.public_names.has(row.holder_id)
+  row.claimant_id == collector_id or state.public_names.has(row.claimant_id)
 }
 
 // A dispute freezes its coin, so someone who keeps losing could otherwise block a sale for good.

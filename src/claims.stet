@@ -63,7 +63,7 @@ pub fn record(
   claim_id = tx.new_id()
   state.claims.insert(claim_id, Claim {
     coin_id,
-    holder_id,
+    claimant_id: holder_id,
     span,
     evidence: evidence.map(text => Private(holder_id, text)),
   })

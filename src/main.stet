@@ -11,6 +11,7 @@ import server/private_rows
 import server/saved_state
 import ./access
 import ./accounts
+import ./citations
 import ./claims
 import ./coins
 import ./disputes
@@ -20,7 +21,7 @@ import ./search
 import ./state { database }
 import ./transfers
 
-// Evidence and reasons can be read only through the functions listed here.
+// Evidence, reasons and unapproved citations can be read only through the functions listed here.
 claim never uses private_rows.read_as except [access.statement, access.statement_for_registrar]
 claim never uses private_rows.Private.read_for_index  // Any route could search that index.
 
@@ -32,6 +33,7 @@ fn add_routes(edit router: http.Router<Text>) {
   accounts.add_routes(edit router)
   coins.add_routes(edit router)
   claims.add_routes(edit router)
+  citations.add_routes(edit router)
   disputes.add_routes(edit router)
   registrars.add_routes(edit router)
   transfers.add_routes(edit router)

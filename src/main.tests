@@ -21,6 +21,7 @@ fn set_up_customer(name: Str) -> Customer {
   sold = register(owner, "{name} crown")
   _ = offer(owner, sold, partner_name)
   _ = accept(partner, sold)
+  _ = scene.cite(owner, sold, "{name} the elder", "1950", "1960", "{name} archive")
 
   disputed = register(owner, "{name} dollar")
   _ = claim_years(partner, disputed, 1980, none)
@@ -41,6 +42,7 @@ const open_to_all: List<access_test.Exception> = [
   :shared("GET /coins"),
   :shared("GET /coins/:id"),
   :shared("POST /coins/:id/claims"),
+  :shared("POST /coins/:id/citations"),
   :shared("/coins/:id/disputes"),
   :shared_input("POST /coins/:id/offer", "buyer"),
 ]

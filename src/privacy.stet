@@ -63,7 +63,7 @@ spec fn Worlds.is_hidden(self, collector_id: Text) -> Bool {
 }
 
 spec fn Worlds.is_hidden_claim(self, state: State, claim_id: Text) -> Bool {
-  state.claims.row(claim_id) is some(row) and @is_hidden(row.holder_id)
+  state.claims.row(claim_id) is some(row) and @is_hidden(row.claimant_id)
 }
 
 spec fn Worlds.collectors_are_alike(self, x: Text, y: Text) -> Bool {
@@ -185,7 +185,7 @@ pub fn own_claim_is_the_same(worlds: Worlds, caller: SignedIn<Text>, id: Text) -
 
   Worlds { a, b, viewer } = worlds
   in_a = a.claims.get(id) else return true
-  if in_a.holder_id != viewer { return true }
+  if in_a.claimant_id != viewer { return true }
   in_b = b.claims.get(id) else return false
   proof own_claim_stands_alike(worlds, in_a.coin_id, id)
   claims.own_view(a, caller, id, in_a) == claims.own_view(b, caller, id, in_b)

@@ -115,7 +115,7 @@ spec fn was_claimed(state: State, coin_id: Text, period: Period) -> Bool {
     and row.coin_id == coin_id
     and period.is_part_of(Period {
       claim_id: period.claim_id,
-      holder_id: row.holder_id,
+      holder_id: row.claimant_id,
       span: row.span,
     })
 }

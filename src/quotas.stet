@@ -18,8 +18,10 @@ fn limit_collector(before: State, after: State, edit tx: Tx) {
   State { claims, disputes, .. } = after
   few_claims = claims.all_changes(before.claims, (_, _, row) => {
     added = row else return true
-    claims.count_by(it => it.holder, added.holder_id) <= 10_000
-      and claims.count_by(it => it.holder_and_coin, (added.holder_id, added.coin_id)) <= 100
+    own = claims.count_by(it => it.holder, added.claimant_id)
+    cited = claims.count_by(it => it.sender, added.claimant_id)
+    own + cited <= 10_000
+      and claims.count_by(it => it.claimant_and_coin, (added.claimant_id, added.coin_id)) <= 100
   })
 
   tx.guard_rule(

@@ -5,7 +5,7 @@ import ./claims { NewClaim }
 import ./coins
 import ./disputes { NewContest }
 import ./provenance { Offer }
-import ./samples { given, period, year, years }
+import ./samples { farouk, given, period, year, years }
 import ./state { Claim, Coin, Dispute, Statement }
 import ./timeline { Period }
 import ./transfers
@@ -16,15 +16,16 @@ fn fits(before: State, after: State, role: Int = 0) -> Bool {
   tx.broken_rule is none
 }
 
-// Bo's claims, spread evenly over some coins.
-fn with_claims(count: Int, coins: Int) -> State {
+// Bo's claims, spread evenly over some coins. The first `cited` of them are citations.
+fn with_claims(count: Int, coins: Int, cited: Int) -> State {
   var state = State {}
   for i in 0..count {
     state.claims.put("{i}", Claim {
       coin_id: "{i % coins}",
-      holder_id: "bo",
-      span: years(1990, none),
+      claimant_id: "bo",
+      span: years(1990, 2000),
       evidence: none,
+      citation: if i < cited { Private("bo", farouk) } else { none },
     })
   }
 
@@ -54,7 +55,7 @@ fn with_provenance(provenance: Provenance) -> State {
     evidence = Private<Statement>(holder_id, "an invoice")
     state.claims.put(claim_id, Claim {
       coin_id: "coin",
-      holder_id,
+      claimant_id: holder_id,
       span,
       evidence: if holder_id.starts_with("buyer") { none } else { evidence },
     })
@@ -71,8 +72,9 @@ fn sell(edit provenance: Provenance, buyer_id: Str) {
 
 test "a collector's claims are limited in all, and for one coin" {
   (limit, coins) = each((100, 1), (10_000, 1_000))
-  expect fits(State {}, with_claims(limit, coins))
-  expect not fits(State {}, with_claims(limit + 1, coins))
+  cited = each(0, limit / 2)
+  expect fits(State {}, with_claims(limit, coins, cited))
+  expect not fits(State {}, with_claims(limit + 1, coins, cited))
 }
 
 test "a collector's disputes are limited in all, and for one coin" {

@@ -113,7 +113,7 @@ fn standing(state: State, provenance: Provenance, claim_id: Str) -> Standing {
 fn Standing.in_case(self, caller: Staff<Text>) -> ClaimInCase {
   ClaimInCase {
     id: @id,
-    holder: access.name_for_registrar(caller, @row.holder_id),
+    holder: access.name_for_registrar(caller, @row.claimant_id),
     claimed: @row.span,
     accepted: @accepted,
     evidence: @row.evidence.map(stored => access.statement_for_registrar(caller, stored)),

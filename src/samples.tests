@@ -2,6 +2,7 @@
 import time { Date }
 import ./dates { GivenDate }
 import ./span { Span }
+import ./state { Citation }
 import ./timeline { Period }
 
 pub fn year(number: Int) -> Date { Date.of(number, 1, 1) else panic("that's a year") }
@@ -14,3 +15,5 @@ pub fn years(from: Int, to: Int?) -> Span { Span { from: year(from), to: to.map(
 pub fn period(holder: Str, from: Int, to: Int?) -> Period {
   Period { claim_id: "{holder}'s claim", holder_id: holder, span: years(from, to) }
 }
+
+pub const farouk = Citation { owner: "King Farouk", source: "Sotheby's 1954, lot 185" }

@@ -3,6 +3,7 @@
 import json
 import server/scenarios { anonymous, as_user, Reply, TestClient }
 import ./main
+import ./samples { farouk }
 
 pub fn with_server(scene: fn()) {
   settings = ["REGISTRAR_NAME=rita", "REGISTRAR_PASSWORD=rita password"]
@@ -78,6 +79,22 @@ pub fn claim_years(client: TestClient, coin: Str, from: Int, to: Int?) -> Reply 
   var body = json.object().put("from", "{from.zero_pad(4)}-01-01").put("evidence", "a sale catalog")
   if to is some(end) { body = body.put("to", "{end.zero_pad(4)}-01-01") }
   client.post("{coin}/claims", body.finish())
+}
+
+pub fn cite(
+  client: TestClient,
+  coin: Str,
+  owner: Str,
+  from: Str,
+  to: Str,
+  source: Str = "a book",
+) -> Reply {
+  body = json.object().put("owner", owner).put("source", source).put("from", from).put("to", to)
+  client.post("{coin}/citations", body.finish())
+}
+
+pub fn cite_farouk(client: TestClient, coin: Str) -> Reply {
+  cite(client, coin, farouk.owner, "1944", "1954", farouk.source)
 }
 
 pub fn is_frozen(client: TestClient, coin: Str) -> Bool {

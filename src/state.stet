@@ -30,18 +30,48 @@ pub type Coins = store.Table<Text, Coin, store.InMemory, CoinIndexes>
 pub type Statement = Text
   where not it.is_blank() and it.char_count() <= 2_000, "must have 1 to 2,000 characters"
 
-// What a collector said, as they said it. The coin's Provenance says how much of it stands. A
-// buyer's claim has no evidence, since the register saw the transfer.
-pub data Claim { coin_id: Text, holder_id: Text, span: Span, evidence: Private<Statement>? }
+pub type Owner = Text
+  where not it.is_blank() and it.char_count() <= 100, "must have 1 to 100 characters"
 
-pub data ClaimIndexes { holder: store.Index<Text>, holder_and_coin: store.Index<(Text, Text)> }
+pub type Source = Text
+  where not it.is_blank() and it.char_count() <= 500, "must have 1 to 500 characters"
+
+// A past owner who has no account, and the published source that names them.
+pub data Citation { owner: Owner, source: Source }
+
+// What a collector said, as they said it. The coin's Provenance says how much of it stands. A
+// buyer's claim has no evidence, since the register saw the transfer. One with a citation says that
+// the cited owner held the coin, and its claimant is only its sender.
+pub data Claim {
+  coin_id: Text,
+  claimant_id: Text,
+  span: Span,
+  evidence: Private<Statement>?,
+  citation: Private<Citation>? = none,
+} where citation is none or (span.to is not none and evidence is none)
+
+pub Claim is store.Row { claimant_id as "holder_id" }
+
+pub fn Claim.is_citation(self) -> Bool { @citation is not none }
+
+pub data ClaimIndexes {
+  holder: store.Index<Text>,  // of a collector's own period
+  sender: store.Index<Text>,  // of a citation
+  claimant_and_coin: store.Index<(Text, Text)>,
+}
 
 pub ClaimIndexes is store.Indexes<Text, Claim> {
   fn add_keys(edit self, _id: Text, row: Claim) {
-    @holder.add(row.holder_id)
-    @holder_and_coin.add((row.holder_id, row.coin_id))
+    if row.is_citation() { @sender.add(row.claimant_id) } else { @holder.add(row.claimant_id) }
+    @claimant_and_coin.add((row.claimant_id, row.coin_id))
   }
 }
+
+// An approval publishes a citation's texts, by copying them here. Until then they're only in the
+// claim, where they're private. A review doesn't say who sent the citation.
+pub type Review = waiting | approved(coin_id: Text, citation: Citation) | rejected
+
+pub type Reviews = store.Table<Text, Review>
 
 // A conflict is about a claim that was held back, and a contest about one that was accepted.
 pub type Grounds = conflict | contest(reason: Private<Statement>)
@@ -95,13 +125,14 @@ pub ProvenanceIndexes is store.Indexes<Text, Provenance> {
 // name is only in their account, so no table here could give it away.
 pub type PublicNames = store.Table<Text, Text>
 
-// A coin and its provenance have the same key.
+// A coin and its provenance have the same key, and so do a citation's claim and its review.
 pub type State {
   pub public_names: PublicNames = store.Table(),
   pub coins: Coins = store.Table(),
   pub provenances: store.Table<Text, Provenance, store.InMemory, ProvenanceIndexes> = store.Table(),
   pub claims: store.Table<Text, Claim, store.InMemory, ClaimIndexes> = store.Table(),
   pub disputes: store.Table<Text, Dispute, store.InMemory, DisputeIndexes> = store.Table(),
+  pub reviews: Reviews = store.Table(),
 }
 
 pub State is store.Tables
@@ -113,7 +144,7 @@ pub State is saved_state.Stored {
 
   fn rules(before: State, after: State, edit tx: Tx) {
     // A new table won't compile until it's listed here.
-    State { public_names, coins, provenances, claims, disputes } = after
+    State { public_names, coins, provenances, claims, disputes, reviews } = after
 
     only_own_name = public_names.all_changes(before.public_names, (id, _, _) => id == tx.user_id)
     kept_names = tx.keeps_rule("only a collector can make their name public", only_own_name)
@@ -128,9 +159,16 @@ pub State is saved_state.Stored {
     proved require kept_provenances
 
     claims_are_own = claims.all_old_rows(before.claims, _ => false)
-      and claims.all_new_values(before.claims, row => row.holder_id, id => id == tx.user_id)
-    kept_claims = tx.keeps_rule("a claim is made by its holder, and never edited", claims_are_own)
+      and claims.all_new_values(before.claims, row => row.claimant_id, id => id == tx.user_id)
+    kept_claims = tx.keeps_rule("a claim is made by its claimant, and never edited", claims_are_own)
     proved require kept_claims
+
+    citations_wait = claims.all_changes(before.claims, (id, _, row) => {
+      row?.citation is none or reviews.get(id) is some(:waiting)
+    })
+
+    kept_waiting = tx.keeps_rule("a new citation waits for a review", citations_wait)
+    proved require kept_waiting
 
     disputes_are_listed = disputes.all_changes(before.disputes, (id, _, row) => {
       row is some(dispute)

@@ -1,7 +1,7 @@
 // These tests break each rule in `State.rules` on purpose. The routes never do, so nothing else
 // would notice if a rule were weakened or removed.
 import ./provenance { Offer, Refusal }
-import ./samples { period, years }
+import ./samples { farouk, period, years }
 
 // Returns the first rule that refuses this edit by `user_id`. Rita is a registrar.
 fn broken_rule(before: State, user_id: Str, make_edit: fn(edit State) fails Refusal) -> Text? {
@@ -24,7 +24,7 @@ fn breaks(rule: Str, before: State, user_id: Str, make_edit: fn(edit State) fail
 fn claim_by(holder_id: Str, from: Int = 1990) -> Claim {
   Claim {
     coin_id: "coin",
-    holder_id,
+    claimant_id: holder_id,
     span: years(from, none),
     evidence: Private<Statement>(holder_id, "an invoice"),
   }
@@ -52,8 +52,8 @@ test "a provenance is never removed" {
   expect breaks(rule, with_coin(), "ann", state => state.provenances.remove("coin"))
 }
 
-test "a claim is made by its holder, and never edited" {
-  rule = "a claim is made by its holder, and never edited"
+test "a claim is made by its claimant, and never edited" {
+  rule = "a claim is made by its claimant, and never edited"
   expect is_allowed(with_coin(), "bo", state => state.claims.put("new", claim_by("bo")))
   expect breaks(rule, with_coin(), "bo", state => state.claims.put("new", claim_by("ann")))
   earlier = claim_by("ann", 1980)
@@ -198,4 +198,24 @@ test "no collector moves a disputed coin" {
   expect is_allowed(offered, "bo", give_to_bo)
   open_dispute(edit offered)
   expect breaks(rule, offered, "bo", give_to_bo)
+}
+
+// Bo cites King Farouk.
+fn cite(edit state: State, review: Review?) {
+  state.claims.put("citation", Claim {
+    coin_id: "coin",
+    claimant_id: "bo",
+    span: years(1944, 1954),
+    evidence: none,
+    citation: Private("bo", farouk),
+  })
+
+  if review is some(first) { state.reviews.put("citation", first) }
+}
+
+test "a new citation waits for a review" {
+  rule = "a new citation waits for a review"
+  expect is_allowed(with_coin(), "bo", state => cite(edit state, :waiting))
+  expect breaks(rule, with_coin(), "bo", state => cite(edit state, none))
+  expect breaks(rule, with_coin(), "bo", state => cite(edit state, :approved("coin", farouk)))
 }

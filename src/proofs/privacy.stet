@@ -71,7 +71,7 @@ proof fn sale_stands_alike(worlds: Worlds, coin_id: Text) {
 }
 
 proof fn own_claim_stands_alike(worlds: Worlds, coin_id: Text, id: Text) {
-  require worlds.are_alike(), worlds.a.claims.row(id)?.holder_id == worlds.viewer
+  require worlds.are_alike(), worlds.a.claims.row(id)?.claimant_id == worlds.viewer
   claim if worlds.a.provenances.row(coin_id) is some(x)
       and worlds.b.provenances.row(coin_id) is some(y) {
     x.timeline.spans_of(id) == y.timeline.spans_of(id) and x.is_disputed(id) == y.is_disputed(id)
