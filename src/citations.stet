@@ -20,7 +20,7 @@ pub fn add_routes(edit router: http.Router<Text>) {
 
 pub type Status = waiting | approved | rejected
 
-pub table status_of(review: Review) -> Status {
+table status_of(review: Review) -> Status {
   :waiting        => :waiting
   :approved(_, _) => :approved
   :rejected       => :rejected
@@ -78,6 +78,7 @@ pub data CitationView is Json {
   claimed: Span,
   accepted: List<Span>,
   disputed: Bool,
+  sent_by: Text? = none,  // left out, except for a registrar
 }
 
 pub data Citations { citations: List<CitationView>, next: Text? }

@@ -94,9 +94,7 @@ pub fn save_claim(edit state: State, edit tx: Tx, id: Str, new: NewClaim) -> Res
   claim succeeds
     == (has_past_days(new.from, new.to, time.date((old tx).now))
       and not access.is_registrar((old tx).role)
-      and (old state).provenances.row(id) is some(earlier)
-      and (access.may_open_dispute(old state, (old tx).user_id, id)
-        or not earlier.conflicts_with(Span { from: new.from.day, to: new.to?.day })))
+      and may_file(old state, (old tx).user_id, id, Span { from: new.from.day, to: new.to?.day }))
 
   // The dates that were sent are either accepted or held back, in the caller's name.
   claim if succeeds {
@@ -108,26 +106,47 @@ pub fn save_claim(edit state: State, edit tx: Tx, id: Str, new: NewClaim) -> Res
   }
 
   span = claimed_span(new.from, new.to, new.approximate, time.date(tx.now))
-  may_dispute = access.may_open_dispute(state, tx.user_id, id)
   period = record(edit state, edit tx, id, span, new.evidence)
+  dispute = judge(edit state, edit tx, id, tx.user_id, period)
+  status: Filed = if dispute is none { :accepted } else { :disputed }
+  Created(FiledClaim { id: period.claim_id, status, dispute }).respond()
+}
+
+// Accepts a claimed or cited period, or holds it back in a dispute that its claimant opens, and
+// returns that dispute's id.
+pub fn judge(
+  edit state: State,
+  edit tx: Tx,
+  coin_id: Str,
+  claimant_id: Str,
+  period: Period,
+) -> Text? {
+  may_dispute = access.may_open_dispute(state, claimant_id, coin_id)
   dispute_id = tx.new_id()
-  status = changes.to_coin(edit state, id, provenance => {
-    if not may_dispute and provenance.conflicts_with(span) { fail Refusal.too_many_dismissed }
+  status = changes.to_coin(edit state, coin_id, provenance => {
+    if not may_dispute and provenance.conflicts_with(period.span) {
+      fail Refusal.too_many_dismissed
+    }
+
     provenance.file_claim(period, dispute_id)
   })
 
-  if status is :disputed {
-    state.disputes.insert(dispute_id, Dispute {
-      coin_id: id,
-      claim_id: period.claim_id,
-      grounds: :conflict,
-      opener_id: tx.user_id,
-      opened_at: tx.now,
-    })
-  }
+  if status is :accepted { return none }
+  state.disputes.insert(dispute_id, Dispute {
+    coin_id,
+    claim_id: period.claim_id,
+    grounds: :conflict,
+    opener_id: claimant_id,
+    opened_at: tx.now,
+  })
 
-  dispute = if status is :disputed { dispute_id } else { none }
-  Created(FiledClaim { id: period.claim_id, status, dispute }).respond()
+  dispute_id
+}
+
+pub spec fn may_file(state: State, claimant_id: Str, coin_id: Str, span: Span) -> Bool {
+  state.provenances.row(coin_id) is some(provenance)
+    and (access.may_open_dispute(state, claimant_id, coin_id)
+      or not provenance.conflicts_with(span))
 }
 
 // `accepted` is what stands of the span that was `claimed`.

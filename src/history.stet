@@ -26,7 +26,7 @@ pub fn public_history(timeline: Timeline, names: PublicNames) -> List<Entry> {
 
   // It shows each public holder's periods as they are, and no others.
   claim every period in timeline.periods {
-    if names.has(period.holder_id) {
+    if is_public(period, names) {
       any entry in result { entry is :held(held) and describes(held, period, names) }
     }
   }
@@ -53,7 +53,7 @@ pub fn public_history(timeline: Timeline, names: PublicNames) -> List<Entry> {
 
   // Each private period is inside a gap, and gaps never touch, so they can't be counted.
   claim every period in timeline.periods {
-    names.has(period.holder_id) or is_in_a_gap(result, period.span)
+    is_public(period, names) or is_in_a_gap(result, period.span)
   }
 
   claim no_gaps_touch(result)
@@ -74,7 +74,7 @@ pub proof fn private_periods_make_no_difference(a: Timeline, b: Timeline, names:
   require a.periods.size == b.periods.size
   require every i in 0..a.periods.size {
     a.periods[i] == b.periods[i]
-      or (not names.has(a.periods[i].holder_id) and not names.has(b.periods[i].holder_id))
+      or (not is_public(a.periods[i], names) and not is_public(b.periods[i], names))
   }
 
   claim public_history(a, names) == public_history(b, names)
@@ -90,7 +90,7 @@ fn if_public(period: Period, names: PublicNames) -> Held? {
     from: period.span.from,
     to: period.span.to,
     approximate: period.span.is_approximate,
-    holder: try names.get(period.holder_id),
+    holder: try names.get(try period.holder_id),
     claim_id: period.claim_id,
   }
 }
@@ -194,11 +194,16 @@ spec fn is_in_a_gap(entries: [Entry], span: Span) -> Bool {
   }
 }
 
+spec fn is_public(period: Period, names: PublicNames) -> Bool {
+  period.holder_id is some(id) and names.has(id)
+}
+
 spec fn describes(held: Held, period: Period, names: PublicNames) -> Bool {
   held.from == period.span.from
     and held.to == period.span.to
     and held.approximate == period.span.is_approximate
-    and names.get(period.holder_id) == held.holder
+    and period.holder_id is some(id)
+    and names.get(id) == held.holder
     and held.claim_id == period.claim_id
 }
 

@@ -17,6 +17,7 @@ import ./coins
 import ./disputes
 import ./privacy
 import ./registrars
+import ./reviews
 import ./search
 import ./state { database }
 import ./transfers
@@ -36,6 +37,7 @@ fn add_routes(edit router: http.Router<Text>) {
   citations.add_routes(edit router)
   disputes.add_routes(edit router)
   registrars.add_routes(edit router)
+  reviews.add_routes(edit router)
   transfers.add_routes(edit router)
   search.add_routes(edit router)
   router.health("/healthz", () => true)

@@ -22,6 +22,7 @@ fn set_up_customer(name: Str) -> Customer {
   _ = offer(owner, sold, partner_name)
   _ = accept(partner, sold)
   _ = scene.cite(owner, sold, "{name} the elder", "1950", "1960", "{name} archive")
+  _ = scene.approve(rita, scene.cite_farouk(owner, sold))
 
   disputed = register(owner, "{name} dollar")
   _ = claim_years(partner, disputed, 1980, none)
@@ -32,7 +33,7 @@ fn set_up_customer(name: Str) -> Customer {
   Customer {
     people: [owner, partner],
     staff: [rita],
-    staff_only: ["/disputes/*"],
+    staff_only: ["/disputes/*", "/citations/*"],
     leavers: [(spare, spare.new_request("POST", "/logout", ""))],
   }
 }

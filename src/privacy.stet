@@ -75,7 +75,11 @@ spec fn Worlds.claim_ids_are_alike(self, x: Text, y: Text) -> Bool {
 }
 
 spec fn Worlds.periods_are_alike(self, x: Period, y: Period) -> Bool {
-  x == y or (x.span == y.span and @is_hidden(x.holder_id) and @is_hidden(y.holder_id))
+  x == y or (x.span == y.span and @is_hidden_period(x) and @is_hidden_period(y))
+}
+
+spec fn Worlds.is_hidden_period(self, period: Period) -> Bool {
+  period.holder_id is some(holder_id) and @is_hidden(holder_id)
 }
 
 spec fn Worlds.issues_are_alike(self, x: Issue, y: Issue) -> Bool {

@@ -31,9 +31,19 @@ pub spec fn disputes_are_recorded(before: State, after: State, user_id: Str) -> 
       every dispute in later.open_disputes {
         (before.provenances.row(coin_id) is some(earlier) and earlier.open_disputes.has(dispute))
           or (after.disputes.row(dispute.id) is some(record)
-            and is_record_of(record, dispute, coin_id, user_id))
+            and opener_of(before, after, record.claim_id, user_id) is some(opener_id)
+            and is_record_of(record, dispute, coin_id, opener_id))
       }
     }
+  }
+}
+
+// An approval opens its dispute in the name of the citation's sender.
+spec fn opener_of(before: State, after: State, claim_id: Str, user_id: Text) -> Text? {
+  if is_newly_approved(before, after, claim_id) {
+    after.claims.row(claim_id)?.claimant_id
+  } else {
+    user_id
   }
 }
 
@@ -97,8 +107,9 @@ pub spec fn rulings_take_effect(before: State, after: State) -> Bool {
   }
 }
 
-// Each period that's accepted or held back is part of a claim that its holder made to that coin. A
-// dispute relies on this, since it looks in the claim to see whether the holder is private.
+// Each period that's accepted or held back is part of a claim that its holder made to that coin, or
+// of an approved citation of it. A dispute relies on this, since it looks in the claim to see
+// whether the holder is private.
 pub spec fn all_were_claimed(state: State) -> Bool {
   every coin_id: Text {
     if state.provenances.row(coin_id) is some(provenance) {
@@ -113,11 +124,46 @@ pub spec fn all_were_claimed(state: State) -> Bool {
 spec fn was_claimed(state: State, coin_id: Text, period: Period) -> Bool {
   state.claims.row(period.claim_id) is some(row)
     and row.coin_id == coin_id
-    and period.is_part_of(Period {
-      claim_id: period.claim_id,
-      holder_id: row.claimant_id,
-      span: row.span,
-    })
+    and period.is_part_of(row.period(period.claim_id))
+    and (not row.is_citation()
+      or (state.reviews.row(period.claim_id) is some(:approved(cited_id, _))
+        and cited_id == coin_id))
 }
 
 pub proof fn all_were_claimed_at_first() { claim all_were_claimed(State {}) }
+
+// ## Citations
+
+pub inline fn is_newly_approved(before: State, after: State, claim_id: Str) -> Bool {
+  before.reviews.get(claim_id) is some(:waiting)
+    and after.reviews.get(claim_id) is some(:approved(_, _))
+}
+
+// Unless they end a dispute, a registrar takes no period away, and adds only what they approve.
+pub spec fn approvals_only_add(before: State, after: State) -> Bool {
+  every coin_id: Text {
+    if before.provenances.row(coin_id) is some(earlier)
+        and after.provenances.row(coin_id) is some(later)
+        and earlier.open_disputes.all(dispute => later.has_open(dispute.id)) {
+      later.struck == earlier.struck
+        and (every was in earlier.timeline.periods { later.timeline.periods.has(was) })
+        and every period in later.timeline.periods {
+          earlier.timeline.periods.has(period) or is_newly_approved(before, after, period.claim_id)
+        }
+    }
+  }
+}
+
+// No coin changes hands as a citation is sent or reviewed, or by a ruling about one.
+pub spec fn citations_move_no_coin(before: State, after: State, is_registrar: Bool) -> Bool {
+  every coin_id: Text {
+    if before.provenances.row(coin_id) is some(earlier)
+        and after.provenances.row(coin_id) is some(later)
+        and later.holder_id() != earlier.holder_id() {
+      identical(after.reviews, before.reviews)
+        and (not is_registrar or any ended in earlier.open_disputes {
+          not later.has_open(ended.id) and before.claims.row(ended.claim_id())?.citation is none
+        })
+    }
+  }
+}

@@ -1,5 +1,5 @@
 // Limits on what can be stored. A request that would pass one gets 409, and saves nothing. None of
-// them ever blocks a ruling.
+// them ever blocks a ruling. An approval meets the limits that its sender's claim would.
 import server/saved_state { Tx }
 import ./access
 import ./provenance { Provenance }
@@ -7,7 +7,8 @@ import ./state { State }
 
 // Tests pass a small `max_periods`, so that a few steps reach it.
 pub fn enforce(before: State, after: State, edit tx: Tx, max_periods: Int = 1_000) {
-  if access.is_registrar(tx.role) { return }
+  reviews_nothing = after.reviews.all_old_rows(before.reviews, _ => false)
+  if access.is_registrar(tx.role) and reviews_nothing { return }
 
   limit_collector(before, after, edit tx)
   limit_coins(before, after, edit tx, max_periods)
@@ -73,5 +74,6 @@ fn has_room_for_periods(
 }
 
 fn was_bought(state: State, claim_id: Str) -> Bool {
-  state.claims.read(claim_id, row => row.evidence is none) else panic("a claim is never removed")
+  state.claims.read(claim_id, row => row.evidence is none and not row.is_citation())
+    else panic("a claim is never removed")
 }

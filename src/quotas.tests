@@ -1,6 +1,7 @@
 import error
 import server/private_rows { Private }
 import ./changes
+import ./citations { NewCitation }
 import ./claims { NewClaim }
 import ./coins
 import ./disputes { NewContest }
@@ -51,7 +52,8 @@ fn with_disputes(count: Int, coins: Int) -> State {
 fn with_provenance(provenance: Provenance) -> State {
   var state = State {}
   state.provenances.put("coin", provenance)
-  for Period { claim_id, holder_id, span } in provenance.timeline.periods {
+  for Period { claim_id, holder_id: held_by, span } in provenance.timeline.periods {
+    holder_id = held_by else panic("nobody is cited here")
     evidence = Private<Statement>(holder_id, "an invoice")
     state.claims.put(claim_id, Claim {
       coin_id: "coin",
@@ -135,14 +137,15 @@ type Year = Int where 1980 <= it <= 2010
 // Bo sends the claims and contests. A resale is from one private collector to another.
 type Step = claim_year(Year) | contest_year(Year) | dismiss_all | resell
 
-// Makes a collector's change under a limit of three periods, and returns what refused it.
+// Makes a change under a limit of three periods, and returns what refused it. Rita is a registrar.
 fn refusal_of(
   edit state: State,
   user_id: Str,
   now: Moment,
   change: fn(edit State, edit Tx) fails error.Error,
 ) -> Text? {
-  var after = copy state, tx = saved_state.fake_tx(user_id, now, 0)
+  role = if user_id == "rita" { access.registrar_role } else { 0 }
+  var after = copy state, tx = saved_state.fake_tx(user_id, now, role)
   change(edit after, edit tx) catch e { return "{e}" }
   enforce(state, after, edit tx, max_periods: 3)
   if tx.broken_rule is some(rule) { return copy Str(rule.text()) }
@@ -194,4 +197,36 @@ test "no refusal shows whether one private collector has sold to another" (steps
     if step is not :resell { expect take_step(edit kept, step, number) == refusal }
     expect coins.public_view(kept, "coin") == coins.public_view(resold, "coin")
   }
+}
+
+test "cited periods share a coin's room with claimed ones" {
+  now = year(2020).start_of_day()
+  var state = with_provenance(Provenance(period("ann", 2000, none)))
+  state.coins.put("coin", Coin { description: "penny" })
+  for from in 1950..1953 {
+    new = NewCitation {
+      owner: "Mehl",
+      source: "a book",
+      from: given(year(from)),
+      to: given(year(from + 1)),
+    }
+
+    _ = refusal_of(edit state, "bo", now + 1s * from, (after, tx) => {
+      _ = citations.save_citation(edit after, edit tx, "coin", new)
+    })
+  }
+
+  var refusals = List<Text?>()
+  for id in state.reviews.all().keys() {
+    row = state.claims.get(id) else panic("each review has a claim")
+    refusals.push(refusal_of(edit state, "rita", now, (after, tx) => {
+      _ = claims.judge(edit after, edit tx, "coin", "bo", row.period(id))
+      after.reviews.put(id, :approved("coin", farouk))
+    }))
+  }
+
+  no_room: Text = "This coin's record has no room for that."
+  expect refusals == [none, none, some(no_room)]
+  expect take_step(edit state, :claim_year(1980), 0) == no_room
+  expect take_step(edit state, :resell, 1) is none
 }

@@ -97,6 +97,16 @@ pub fn cite_farouk(client: TestClient, coin: Str) -> Reply {
   cite(client, coin, farouk.owner, "1944", "1954", farouk.source)
 }
 
+// Reviews the citation that `sent` is the reply to.
+pub fn review(client: TestClient, sent: Reply, decision: Str) -> Reply {
+  client.post(
+    "/citations/{sent.text_at("id")}/review",
+    json.object().put("decision", decision).finish(),
+  )
+}
+
+pub fn approve(client: TestClient, sent: Reply) -> Reply { review(client, sent, "approved") }
+
 pub fn is_frozen(client: TestClient, coin: Str) -> Bool {
   client.get(coin).json_at("frozen") == "true"
 }

@@ -8,6 +8,7 @@ import ./proved_rules
 import ./provenance { Decision, Provenance }
 import ./quotas
 import ./span { Span }
+import ./timeline { Period }
 import ./words
 
 pub type Description = Text
@@ -54,6 +55,11 @@ pub Claim is store.Row { claimant_id as "holder_id" }
 
 pub fn Claim.is_citation(self) -> Bool { @citation is not none }
 
+// The period that this claim asks for.
+pub fn Claim.period(self, claim_id: Str) -> Period {
+  Period { claim_id, holder_id: if @is_citation() { none } else { @claimant_id }, span: @span }
+}
+
 pub data ClaimIndexes {
   holder: store.Index<Text>,  // of a collector's own period
   sender: store.Index<Text>,  // of a citation
@@ -71,7 +77,15 @@ pub ClaimIndexes is store.Indexes<Text, Claim> {
 // claim, where they're private. A review doesn't say who sent the citation.
 pub type Review = waiting | approved(coin_id: Text, citation: Citation) | rejected
 
-pub type Reviews = store.Table<Text, Review>
+pub data ReviewIndexes { status: store.Index<Text> }  // "waiting", or nothing
+
+pub ReviewIndexes is store.Indexes<Text, Review> {
+  fn add_keys(edit self, _id: Text, review: Review) {
+    if review is :waiting { @status.add("waiting") }
+  }
+}
+
+pub type Reviews = store.Table<Text, Review, store.InMemory, ReviewIndexes>
 
 // A conflict is about a claim that was held back, and a contest about one that was accepted.
 pub type Grounds = conflict | contest(reason: Private<Statement>)
@@ -113,7 +127,10 @@ pub data ProvenanceIndexes { holder: store.Index<Text>, offer_party: store.Index
 
 pub ProvenanceIndexes is store.Indexes<Text, Provenance> {
   fn add_keys(edit self, _coin_id: Text, provenance: Provenance) {
-    for period in provenance.timeline.periods { @holder.add(period.holder_id) }
+    for period in provenance.timeline.periods {
+      if period.holder_id is some(holder_id) { @holder.add(holder_id) }
+    }
+
     if provenance.offer is some(offer) {
       @offer_party.add(offer.seller_id)
       @offer_party.add(offer.buyer_id)
@@ -181,6 +198,18 @@ pub State is saved_state.Stored {
     proved require kept_listed
 
     is_registrar = access.is_registrar(tx.role)
+    reviews_are_in_order = reviews.all_changes(
+      before.reviews,
+      (id, old_row, row) => match (old_row, row) {
+        (none, some(:waiting)) => claims.get(id)?.citation is not none
+        (some(:waiting), some(_)) => is_registrar
+        else => false
+      },
+    )
+
+    kept_reviews = tx.keeps_rule("only a registrar reviews a citation, once", reviews_are_in_order)
+    proved require kept_reviews
+
     nothing_is_ruled = disputes.all_changes(before.disputes, (_, old_row, row) => {
       old_row is none and row?.ruling is none
     })
@@ -249,10 +278,13 @@ pub State is saved_state.Stored {
     edits_are_upheld = not is_registrar or all_provenance_edits(before, after, (earlier, later) => {
       later.timeline == earlier.timeline
         or earlier.open_disputes.any(dispute => decision_on(after, dispute.id) == :upheld)
+        or later.timeline.periods.any(
+          period => proved_rules.is_newly_approved(before, after, period.claim_id)
+        )
     })
 
     kept_upheld =
-      tx.keeps_rule("a registrar changes periods only by upholding a dispute", edits_are_upheld)
+      tx.keeps_rule("a registrar changes periods only by upholding or approving", edits_are_upheld)
     proved require kept_upheld
 
     if not tx.skips_proof {
@@ -260,9 +292,11 @@ pub State is saved_state.Stored {
       proved require proved_rules.disputes_are_recorded(before, after, tx.user_id)
       proved require is_registrar
         or proved_rules.collector_spares_others(before, after, tx.user_id, time.date(tx.now))
+      proved require not is_registrar or proved_rules.approvals_only_add(before, after)
       proved require proved_rules.rulings_take_effect(before, after)
       proved require if proved_rules.all_were_claimed(before) {
         proved_rules.all_were_claimed(after)
+          and proved_rules.citations_move_no_coin(before, after, is_registrar)
       }
     }
 

@@ -136,8 +136,8 @@ test "a dispute ends only by a recorded ruling" {
   expect breaks(rule, with_dispute(), "rita", unfreeze)
 }
 
-test "a registrar changes periods only by upholding a dispute" {
-  rule = "a registrar changes periods only by upholding a dispute"
+test "a registrar changes periods only by upholding or approving" {
+  rule = "a registrar changes periods only by upholding or approving"
   expect is_allowed(with_dispute(), "rita", state => uphold(edit state, recorded: :upheld))
   expect breaks(rule, with_dispute(), "rita", state => uphold(edit state, recorded: :dismissed))
 }
@@ -218,4 +218,39 @@ test "a new citation waits for a review" {
   expect is_allowed(with_coin(), "bo", state => cite(edit state, :waiting))
   expect breaks(rule, with_coin(), "bo", state => cite(edit state, none))
   expect breaks(rule, with_coin(), "bo", state => cite(edit state, :approved("coin", farouk)))
+}
+
+fn with_citation(review: Review) -> State {
+  var state = with_coin()
+  cite(edit state, review)
+  state
+}
+
+test "only a registrar reviews a citation, once" {
+  rule = "only a registrar reviews a citation, once"
+  review: Review = each(:approved("coin", farouk), :rejected)
+  (waiting, reviewed) = (with_citation(:waiting), with_citation(review))
+  expect is_allowed(waiting, "rita", state => state.reviews.put("citation", review))
+  expect breaks(rule, waiting, "bo", state => state.reviews.put("citation", review))
+  expect breaks(rule, waiting, "rita", state => state.reviews.remove("citation"))
+  expect breaks(rule, reviewed, "rita", state => state.reviews.put("citation", :waiting))
+  expect breaks(rule, with_coin(), "ann", state => state.reviews.put("ann's claim", :waiting))
+}
+
+fn accept_citation(edit state: State, review: Review) {
+  cited = Period { claim_id: "citation", holder_id: none, span: years(1944, 1954) }
+  _ = state.provenances.update("coin", provenance => { _ = provenance.file_claim(cited, "") })
+  state.reviews.put("citation", review)
+}
+
+test "a registrar adds a cited period only by approving it" {
+  rule = "a registrar changes periods only by upholding or approving"
+  waiting = with_citation(:waiting)
+  expect is_allowed(
+    waiting,
+    "rita",
+    state => accept_citation(edit state, :approved("coin", farouk)),
+  )
+  review: Review = each(:waiting, :rejected)
+  expect breaks(rule, waiting, "rita", state => accept_citation(edit state, review))
 }

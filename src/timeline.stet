@@ -3,8 +3,9 @@ import time { Date }
 import server/store
 import ./span { Span }
 
-// A span for which a claim stands. A ruling may leave one claim with several periods, or none.
-pub data Period { claim_id: Text, holder_id: Text, span: Span }
+// A span for which a claim stands. A ruling may leave one claim with several periods, or none. A
+// cited period has no holder, since its owner has no account and its sender never held the coin.
+pub data Period { claim_id: Text, holder_id: Text?, span: Span }
 
 // The same claim, for some or all of its time.
 pub spec fn Period.is_part_of(self, whole: Period) -> Bool {
