@@ -1,7 +1,7 @@
 import server/scenarios { kill, start }
 import ./scene {
-  cite, cite_farouk, claim_years, history, is_frozen, refusal, register, registrar, sign_up,
-  sign_up_in_public, with_server,
+  approve, cite, cite_farouk, claim_years, history, is_frozen, refusal, register, registrar,
+  sign_up, sign_up_in_public, with_server,
 }
 
 with scenarios
@@ -97,5 +97,63 @@ test "citations count toward a collector's 100 claims to a coin" {
     for _ in 0..100 { expect cite_farouk(bo, coin).status() == 201 }
     expect refusal(cite_farouk(bo, coin)) == "409 conflict"
     expect refusal(claim_years(bo, coin, 1960, 1970)) == "409 conflict"
+  })
+}
+
+// ## In the record
+
+const with_farouk = "gap ..1944-01-01, King Farouk 1944-01-01..1954-01-01, "
+  + "gap 1954-01-01..1990-01-01, ann 1990-01-01.."
+
+test "a history shows an approved citation, whether or not its sender is public" {
+  with_server(() => {
+    (ann, bo, rita) = (sign_up_in_public("ann"), sign_up_in_public("bo"), registrar())
+    coin = register(ann)
+    sent = cite_farouk(bo, coin)
+    _ = approve(rita, sent)
+    _ = scene.review(rita, cite(bo, coin, "Mehl", "1970", "1980"), "rejected")
+    expect history(ann, coin) == with_farouk
+
+    shown = ann.get(coin)
+    expect shown.json_at("history.1")
+      == json.object()
+        .put("kind", "cited")
+        .put("from", "1944-01-01")
+        .put("to", "1954-01-01")
+        .put("approximate", true)
+        .put("owner", "King Farouk")
+        .put("source", "Sotheby's 1954, lot 185")
+        .put("claim", sent.text_at("id"))
+        .finish()
+    expect bo.get("/me/claims").json_at("claims") == "[]"
+
+    scene.set_public(bo, false)
+    expect ann.get(coin).body == shown.body
+    kill()
+    start([])
+    expect ann.get(coin).body == shown.body
+  })
+}
+
+test "cited owners can meet with no gap, and joining under a cited name changes nothing" {
+  with_server(() => {
+    (ann, bo, cy, rita) = (sign_up("ann"), sign_up_in_public("bo"), sign_up("cy"), registrar())
+    coin = register(ann)
+    _ = approve(rita, cite_farouk(bo, coin))
+    mehl = cite(cy, coin, "B. Max Mehl", "1943-06", "1944")
+    namesakes = ["King Farouk", "B. Max Mehl"].map(name => sign_up_in_public(name))
+    expect approve(rita, mehl).status() == 200
+    expect history(ann, coin)
+      == "gap ..1943-06-01, B. Max Mehl 1943-06-01..1944-01-01, "
+        + "King Farouk 1944-01-01..1954-01-01, gap 1954-01-01.."
+    for namesake in namesakes {
+      for list in ["claims", "citations"] {
+        expect namesake.get("/me/{list}").json_at(list) == "[]"
+      }
+    }
+
+    for holder in ["bo", "King+Farouk"] {
+      expect ann.get("/coins?holder={holder}").json_at("coins") == "[]"
+    }
   })
 }

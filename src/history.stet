@@ -1,8 +1,9 @@
-// A coin's public history: the periods whose holders are public, and gaps for the rest of time.
+// A coin's public history: the periods that are cited or whose holders are public, and gaps for the
+// rest of time.
 import json { Json }
 import time { Date }
 import ./span { Span }
-import ./state { PublicNames }
+import ./state { PublicNames, Reviews }
 import ./timeline { Period, Timeline }
 
 pub data Held { from: Date, to: Date?, approximate: Bool, holder: Text, claim_id: Text }
@@ -12,53 +13,79 @@ pub Held is Json {
   writes_null = true
 }
 
+// It doesn't say who sent the citation.
+pub data Cited {
+  from: Date,
+  to: Date?,
+  approximate: Bool,
+  owner: Text,
+  source: Text,
+  claim_id: Text,
+}
+
+pub Cited is Json { claim_id as "claim" }
+
 // A gap doesn't say whether it's unknown or private, or how many holders it hides. The first one
 // has no `from`, and one that reaches the present has no `to`.
 pub data Gap { from: Date?, to: Date? }
 pub Gap is Json { writes_null = true }
 
-pub type Entry = held(Held) | gap(Gap)
+pub type Entry = held(Held) | cited(Cited) | gap(Gap)
 pub Entry is Json { tag = :member("kind") }
 
-pub fn public_history(timeline: Timeline, names: PublicNames) -> List<Entry> {
+fn Entry.from(self) -> Date? {
+  match self {
+    :held(held) => held.from
+    :cited(cited) => cited.from
+    :gap(gap) => gap.from
+  }
+}
+
+fn Entry.to(self) -> Date? {
+  match self {
+    :held(held) => held.to
+    :cited(cited) => cited.to
+    :gap(gap) => gap.to
+  }
+}
+
+pub fn public_history(timeline: Timeline, names: PublicNames, reviews: Reviews) -> List<Entry> {
   // It leaves no time out.
   claim is_unbroken(result) and result[result.size - 1].to() is none
 
-  // It shows each public holder's periods as they are, and no others.
+  // It shows the periods of public holders and approved citations as they are, and no others.
   claim every period in timeline.periods {
-    if is_public(period, names) {
-      any entry in result { entry is :held(held) and describes(held, period, names) }
+    if is_public(period, names, reviews) {
+      any entry in result { describes(entry, period, names, reviews) }
     }
   }
 
   claim every entry in result {
-    if entry is :held(held) {
-      any period in timeline.periods { describes(held, period, names) }
-    }
+    entry is :gap(_) or any period in timeline.periods { describes(entry, period, names, reviews) }
   }
 
   // Each comes once, and in order.
   claim shown_in(result)
-    == timeline.periods.map(period => if_public(period, names)).filter_map(held => held)
+    == timeline.periods.map(period => if_public(period, names, reviews)).filter_map(entry => entry)
 
-  // Two holders stand side by side only if nobody had the coin in between, even for part of a day.
+  // Two owners stand side by side only if nobody had the coin in between, even for part of a day.
   claim every i in 1..result.size {
-    if result[i - 1] is :held(seller) and result[i] is :held(buyer) {
+    if result[i - 1] is not :gap(_) and result[i] is not :gap(_) {
       any at in 1..timeline.periods.size {
-        describes(seller, timeline.periods[at - 1], names)
-          and describes(buyer, timeline.periods[at], names)
+        describes(result[i - 1], timeline.periods[at - 1], names, reviews)
+          and describes(result[i], timeline.periods[at], names, reviews)
       }
     }
   }
 
   // Each private period is inside a gap, and gaps never touch, so they can't be counted.
   claim every period in timeline.periods {
-    is_public(period, names) or is_in_a_gap(result, period.span)
+    is_public(period, names, reviews) or is_in_a_gap(result, period.span)
   }
 
   claim no_gaps_touch(result)
 
-  periods = timeline.periods.map(period => if_public(period, names))
+  periods = timeline.periods.map(period => if_public(period, names, reviews))
   entries = with_gaps(periods)
   prove every at in 0..periods.size {
     if has_gap_for(entries, periods, at) { is_in_a_gap(entries, timeline.periods[at].span) }
@@ -70,46 +97,54 @@ pub fn public_history(timeline: Timeline, names: PublicNames) -> List<Entry> {
 }
 
 // Changing who the private holders are, or their dates, makes no difference to the history.
-pub proof fn private_periods_make_no_difference(a: Timeline, b: Timeline, names: PublicNames) {
+pub proof fn private_periods_make_no_difference(
+  a: Timeline,
+  b: Timeline,
+  names: PublicNames,
+  reviews: Reviews,
+) {
   require a.periods.size == b.periods.size
   require every i in 0..a.periods.size {
     a.periods[i] == b.periods[i]
-      or (not is_public(a.periods[i], names) and not is_public(b.periods[i], names))
+      or (not is_public(a.periods[i], names, reviews)
+        and not is_public(b.periods[i], names, reviews))
   }
 
-  claim public_history(a, names) == public_history(b, names)
+  claim public_history(a, names, reviews) == public_history(b, names, reviews)
 
   prove identical(
-    a.periods.map(period => if_public(period, names)),
-    b.periods.map(period => if_public(period, names)),
+    a.periods.map(period => if_public(period, names, reviews)),
+    b.periods.map(period => if_public(period, names, reviews)),
   )
 }
 
-fn if_public(period: Period, names: PublicNames) -> Held? {
-  Held {
-    from: period.span.from,
-    to: period.span.to,
-    approximate: period.span.is_approximate,
-    holder: try names.get(try period.holder_id),
-    claim_id: period.claim_id,
+fn if_public(period: Period, names: PublicNames, reviews: Reviews) -> Entry? {
+  claim (result is not none) == is_public(period, names, reviews)
+  claim if result is some(entry) { describes(entry, period, names, reviews) }
+
+  Period { claim_id, holder_id, span: Span { from, to, is_approximate: approximate } } = period
+  if holder_id is some(id) {
+    return :held(Held { from, to, approximate, holder: try names.get(id), claim_id })
   }
+
+  some(:approved(_, citation)) = reviews.get(claim_id) else return none
+  :cited(Cited { from, to, approximate, owner: citation.owner, source: citation.source, claim_id })
 }
 
 // A private period is a none here. It leaves a gap even if it lasted less than a day, so that a
 // history never suggests a direct sale where there wasn't one.
-fn with_gaps(periods: [Held?]) -> List<Entry> {
+fn with_gaps(periods: [Entry?]) -> List<Entry> {
+  proved require every period in periods { period is not some(:gap(_)) }
   proved require every at in 1..periods.size {
-    if periods[at - 1] is some(held) { held.to is not none }
+    if periods[at - 1] is some(entry) { entry.to() is not none }
   }
 
   claim is_unbroken(result) and result[result.size - 1].to() is none
   claim every period in periods {
-    if period is some(held) { result.has(:held(held)) }
+    if period is some(entry) { result.has(entry) }
   }
 
-  claim every entry in result {
-    if entry is :held(held) { periods.has(held) }
-  }
+  claim every entry in result { entry is :gap(_) or periods.has(entry) }
 
   claim shown_in(result) == periods.filter_map(period => period)
   claim skips_nobody(result, periods) and no_gaps_touch(result)
@@ -123,7 +158,7 @@ fn with_gaps(periods: [Held?]) -> List<Entry> {
     invariant if shown == 0 {
       entries.is_empty()
     } else {
-      entries.last() is some(:held(last)) and periods[shown - 1] == last
+      entries.last() is some(last) and periods[shown - 1] == last
     }
 
     invariant shown_in(entries) == periods[..at].filter_map(done => done)
@@ -135,13 +170,13 @@ fn with_gaps(periods: [Held?]) -> List<Entry> {
       is_unbroken(entries) and entries[entries.size - 1].to() == reached
     }
 
-    if period is some(held) {
-      if is_after_private or reached != held.from {
-        entries.push(:gap(Gap { from: reached, to: held.from }))
+    if period is some(entry) {
+      if is_after_private or reached != entry.from() {
+        entries.push(:gap(Gap { from: reached, to: entry.from() }))
       }
 
-      entries.push(:held(held))
-      reached = held.to
+      entries.push(entry)
+      reached = entry.to()
       spec shown = at + 1
     }
 
@@ -157,20 +192,6 @@ fn with_gaps(periods: [Held?]) -> List<Entry> {
 
 // ## The terms of the claims
 
-spec fn Entry.from(self) -> Date? {
-  match self {
-    :held(held) => held.from
-    :gap(gap) => gap.from
-  }
-}
-
-spec fn Entry.to(self) -> Date? {
-  match self {
-    :held(held) => held.to
-    :gap(gap) => gap.to
-  }
-}
-
 // The entries start at the beginning of time, and each begins where the one before it ended.
 spec fn is_unbroken(entries: [Entry]) -> Bool {
   entries.size > 0 and entries[0].from() is none and every i in 1..entries.size {
@@ -178,12 +199,12 @@ spec fn is_unbroken(entries: [Entry]) -> Bool {
   }
 }
 
-spec fn shown_in(entries: [Entry]) -> [Held] {
-  entries.filter_map(entry => if entry is :held(held) { held } else { none })
+spec fn shown_in(entries: [Entry]) -> [Entry] {
+  entries.filter_map(entry => if entry is :gap(_) { none } else { entry })
 }
 
 spec fn no_gaps_touch(entries: [Entry]) -> Bool {
-  every i in 1..entries.size { entries[i - 1] is :held(_) or entries[i] is :held(_) }
+  every i in 1..entries.size { entries[i - 1] is not :gap(_) or entries[i] is not :gap(_) }
 }
 
 spec fn is_in_a_gap(entries: [Entry], span: Span) -> Bool {
@@ -194,44 +215,56 @@ spec fn is_in_a_gap(entries: [Entry], span: Span) -> Bool {
   }
 }
 
-spec fn is_public(period: Period, names: PublicNames) -> Bool {
-  period.holder_id is some(id) and names.has(id)
+spec fn is_public(period: Period, names: PublicNames, reviews: Reviews) -> Bool {
+  match period.holder_id {
+    some(id) => names.has(id)
+    none => reviews.row(period.claim_id) is some(:approved(_, _))
+  }
 }
 
-spec fn describes(held: Held, period: Period, names: PublicNames) -> Bool {
-  held.from == period.span.from
-    and held.to == period.span.to
-    and held.approximate == period.span.is_approximate
-    and period.holder_id is some(id)
-    and names.get(id) == held.holder
-    and held.claim_id == period.claim_id
+spec fn describes(entry: Entry, period: Period, names: PublicNames, reviews: Reviews) -> Bool {
+  entry.from() == period.span.from and entry.to() == period.span.to and match entry {
+    :held(held) => held.approximate == period.span.is_approximate
+      and held.claim_id == period.claim_id
+      and period.holder_id is some(id)
+      and names.get(id) == held.holder
+    :cited(cited) => cited.approximate == period.span.is_approximate
+      and cited.claim_id == period.claim_id
+      and period.holder_id is none
+      and reviews.row(period.claim_id) is some(:approved(_, citation))
+      and cited.owner == citation.owner
+      and cited.source == citation.source
+    :gap(_) => false
+  }
 }
 
 // ## What the proof needs to know of `with_gaps`
 
-spec fn skips_nobody(entries: [Entry], periods: [Held?]) -> Bool {
+spec fn skips_nobody(entries: [Entry], periods: [Entry?]) -> Bool {
   every i in 1..entries.size {
-    if entries[i - 1] is :held(seller) and entries[i] is :held(buyer) {
-      any at in 1..periods.size { periods[at - 1] == seller and periods[at] == buyer }
+    if entries[i - 1] is not :gap(_) and entries[i] is not :gap(_) {
+      any at in 1..periods.size {
+        periods[at - 1] == entries[i - 1] and periods[at] == entries[i]
+      }
     }
   }
 }
 
-spec fn has_gap_for(entries: [Entry], periods: [Held?], at: Int) -> Bool {
+spec fn has_gap_for(entries: [Entry], periods: [Entry?], at: Int) -> Bool {
   any entry in entries { entry is :gap(gap) and is_around(gap, periods, at) }
 }
 
 // Whether the gap begins before the period at this position, and ends after it.
-spec fn is_around(gap: Gap, periods: [Held?], at: Int) -> Bool {
-  (gap.from is none or any i in 0..periods.size { i < at and periods[i]?.to == gap.from })
-    and (gap.to is none or any i in 0..periods.size { i > at and periods[i]?.from == gap.to })
+spec fn is_around(gap: Gap, periods: [Entry?], at: Int) -> Bool {
+  (gap.from is none or any i in 0..periods.size { i < at and periods[i]?.to() == gap.from })
+    and (gap.to is none or any i in 0..periods.size { i > at and periods[i]?.from() == gap.to })
 }
 
-proof fn gap_covers_period(timeline: Timeline, periods: [Held?], entries: [Entry], at: Int) {
+proof fn gap_covers_period(timeline: Timeline, periods: [Entry?], entries: [Entry], at: Int) {
   require 0 <= at < periods.size and periods.size == timeline.periods.size
   require every i in 0..periods.size {
-    if periods[i] is some(held) {
-      held.from == timeline.periods[i].span.from and held.to == timeline.periods[i].span.to
+    if periods[i] is some(entry) {
+      entry.from() == timeline.periods[i].span.from and entry.to() == timeline.periods[i].span.to
     }
   }
 

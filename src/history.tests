@@ -11,9 +11,10 @@ fn history_of(periods: [Period]) -> Text {
 fn describe(timeline: Timeline) -> Text {
   var names: PublicNames = store.Table()
   for name in ["ann", "bo"] { names.put(name, name) }
-  public_history(timeline, names)
+  public_history(timeline, names, store.Table())
     .map(entry => match entry {
       :held(held) => "{held.holder} {year_of(held.from)}-{year_of(held.to)}"
+      :cited(_) => panic("nobody is cited here")
       :gap(gap) => "gap {year_of(gap.from)}-{year_of(gap.to)}"
     })
     .join(", ")

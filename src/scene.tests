@@ -67,7 +67,9 @@ pub fn history(client: TestClient, coin: Str) -> Text {
   reply = json.parse(client.get(coin).body)
   var entries = List<Text>()
   for entry in reply.at("history").items() {
-    who = entry.at("holder").opt_text() else entry.at("kind").text()
+    who = entry.at("holder").opt_text()
+      else entry.at("owner").opt_text()
+      else entry.at("kind").text()
     entries.push("{who} {entry.at("from").opt_text() else ""}..{entry.at("to").opt_text() else ""}")
   }
 
