@@ -5,7 +5,7 @@ import server/http
 import server/members
 import server/private_rows { Private }
 import server/saved_state { Tx }
-import ./state { database, State }
+import ./state { Claim, database, State }
 
 // Collectors have role 0.
 pub const registrar_role = 1
@@ -82,7 +82,12 @@ pub fn public_collector_named(state: State, accounts: members.Members, name: Str
 // they were public could otherwise ask whether they're still in the coin's history.
 pub fn may_name_claim(state: State, collector_id: Str, claim_id: Str) -> Bool {
   row = state.claims.get(claim_id) else return false
-  row.claimant_id == collector_id or state.public_names.has(row.claimant_id)
+  row.claimant_id == collector_id or has_public_id(state, row)
+}
+
+// If a citation's id came and went with its sender's name, that would show who sent it.
+pub fn has_public_id(state: State, row: Claim) -> Bool {
+  row.is_citation() or state.public_names.has(row.claimant_id)
 }
 
 // A dispute freezes its coin, so someone who keeps losing could otherwise block a sale for good.

@@ -1,7 +1,7 @@
 import server/scenarios { kill, start }
 import ./scene {
-  approve, cite, cite_farouk, claim_years, history, is_frozen, refusal, register, registrar,
-  sign_up, sign_up_in_public, with_server,
+  accept, contest_claim, contest_year, rule, approve, cite, cite_farouk, claim_years, history,
+  is_frozen, refusal, register, registrar, sign_up, sign_up_in_public, with_server,
 }
 
 with scenarios
@@ -155,5 +155,93 @@ test "cited owners can meet with no gap, and joining under a cited name changes 
     for holder in ["bo", "King+Farouk"] {
       expect ann.get("/coins?holder={holder}").json_at("coins") == "[]"
     }
+  })
+}
+
+test "a conflicting citation is held as its sender's dispute, and freezes the coin" {
+  with_server(() => {
+    (ann, bo, cy) = (sign_up_in_public("ann"), sign_up_in_public("bo"), sign_up("cy"))
+    (coin, rita) = (register(ann), registrar())
+    sent = cite_farouk(bo, coin)
+    cys_claim = claim_years(cy, coin, 1950, 1960)
+    expect cys_claim.text_at("status") == "accepted"
+    expect scene.offer(ann, coin, "bo").status() == 204
+
+    reviewed = approve(rita, sent)
+    expect reviewed.text_at("status") == "approved"
+    expect history(ann, coin) == "gap ..1990-01-01, ann 1990-01-01.."
+    expect refusal(accept(bo, coin)) == "409 frozen"
+    expect bo.get("/me/citations").json_at("citations.0.disputed") == "true"
+
+    case = rita.get("/disputes/{reviewed.text_at("dispute")}")
+    expect case.text_at("opened_by") == "bo" and case.text_at("claim.sent_by") == "bo"
+    expect case.text_at("claim.owner") == "King Farouk"
+    expect case.text_at("claim.source") == "Sotheby's 1954, lot 185"
+    expect case.json_at("claim.holder") == "null" and case.json_at("claim.evidence") == "null"
+    expect case.int_at("rivals.size") == 1
+      and case.text_at("rivals.0.id") == cys_claim.text_at("id")
+    expect not case.json_at("rivals.0").contains("sent_by")
+
+    _ = rule(rita, reviewed.text_at("dispute"), "upheld")
+    expect history(ann, coin) == with_farouk
+    expect cy.get("/me/claims").json_at("claims.0.accepted")
+      == `[{"from":"1954-01-01","to":"1960-01-01","approximate":false}]`
+    expect accept(bo, coin).status() == 200
+  })
+}
+
+test "a citation can be split and struck out, and sending it again needs a ruling" {
+  with_server(() => {
+    (ann, bo, cy) = (sign_up_in_public("ann"), sign_up_in_public("bo"), sign_up("cy"))
+    (coin, rita) = (register(ann), registrar())
+    sent = cite_farouk(bo, coin)
+    id = sent.text_at("id")
+    expect refusal(contest_claim(ann, coin, id)) == "404 no_such_claim"
+    _ = approve(rita, sent)
+
+    cys_claim = cy.post("{coin}/claims", `{"from":"1948","to":"1950","evidence":"a diary"}`)
+    case = rita.get("/disputes/{cys_claim.text_at("dispute")}")
+    expect case.text_at("rivals.0.sent_by") == "bo" and case.json_at("rivals.0.holder") == "null"
+    _ = rule(rita, cys_claim.text_at("dispute"), "upheld")
+    expect history(ann, coin) == with_farouk.replace(
+      "..1954-01-01",
+      "..1948-01-01, gap 1948-01-01..1950-01-01, King Farouk 1950-01-01..1954-01-01",
+    )
+    for at in [1, 3] { expect ann.get(coin).text_at("history.{at}.claim") == id }
+
+    scene.set_public(bo, false)
+    contest = if each(true, false) {
+      contest_claim(ann, coin, id)
+    } else {
+      contest_year(ann, coin, 1951)
+    }
+
+    expect contest.status() == 201 and contest.text_at("claim") == id
+    _ = rule(rita, contest.text_at("id"), "upheld")
+    expect history(ann, coin) == "gap ..1990-01-01, ann 1990-01-01.."
+    own = bo.get("/me/citations")
+    expect own.text_at("citations.0.status") == "approved"
+      and own.json_at("citations.0.accepted") == "[]"
+
+    resent = cite_farouk(bo, coin)
+    again = rita.get("/disputes/{approve(rita, resent).text_at("dispute")}")
+    expect again.int_at("rivals.size") == 1 and again.text_at("rivals.0.holder") == "cy"
+    expect again.int_at("struck.size") == 2
+    expect ann.get("{coin}/disputes").text_at("disputes.2.claim") == resent.text_at("id")
+  })
+}
+
+test "an upheld citation of all the holder's past days leaves them the coin and their offer" {
+  with_server(() => {
+    (ann, bo, rita) = (sign_up_in_public("ann"), sign_up("bo"), registrar())
+    coin = register(ann)
+    _ = scene.offer(ann, coin, "bo")
+    _ = rule(
+      rita,
+      approve(rita, cite(bo, coin, "Mehl", "1980", "2027-03")).text_at("dispute"),
+      "upheld",
+    )
+    expect history(ann, coin) == "gap ..1980-01-01, Mehl 1980-01-01..2027-03-01, ann 2027-03-01.."
+    expect accept(bo, coin).status() == 200
   })
 }

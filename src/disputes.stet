@@ -46,7 +46,7 @@ pub fn public_view(state: State, id: Str, dispute: Dispute) -> PublicDispute {
   PublicDispute {
     id,
     coin: dispute.coin_id,
-    claim_id: if state.public_names.has(disputed.claimant_id) { dispute.claim_id } else { none },
+    claim_id: if access.has_public_id(state, disputed) { dispute.claim_id } else { none },
     kind,
     opened_at: dispute.opened_at,
     decision: dispute.ruling?.decision,

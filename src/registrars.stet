@@ -37,7 +37,18 @@ fn list_open(_: Staff<Text>, request: Request, paging: Paging) -> Disputes {
 // A claim, and the spans for which it stands now.
 data Standing { id: Text, row: Claim, accepted: List<Span> }
 
-data ClaimInCase { id: Text, holder: Text, claimed: Span, accepted: List<Span>, evidence: Text? }
+// A citation has a null `holder`, and its last three fields are left out of any other claim.
+data ClaimInCase {
+  id: Text,
+  holder: Text?,
+  claimed: Span,
+  accepted: List<Span>,
+  evidence: Text?,
+  owner: Text?? = none,
+  source: Text?? = none,
+  sent_by: Text?? = none,
+}
+
 ClaimInCase is Json { writes_null = true }
 
 data StrikeInCase { from: Date, to: Date?, dispute: Text? }
@@ -111,12 +122,22 @@ fn standing(state: State, provenance: Provenance, claim_id: Str) -> Standing {
 }
 
 fn Standing.in_case(self, caller: Staff<Text>) -> ClaimInCase {
-  ClaimInCase {
+  claimant = access.name_for_registrar(caller, @row.claimant_id)
+  shown = ClaimInCase {
     id: @id,
-    holder: access.name_for_registrar(caller, @row.claimant_id),
+    holder: claimant,
     claimed: @row.span,
     accepted: @accepted,
     evidence: @row.evidence.map(stored => access.statement_for_registrar(caller, stored)),
+  }
+
+  citation = access.statement_for_registrar(caller, @row.citation else return shown)
+  ClaimInCase {
+    ..shown,
+    holder: none,
+    owner: some(citation.owner),
+    source: some(citation.source),
+    sent_by: some(claimant),
   }
 }
 
