@@ -1,6 +1,9 @@
 import tasks
 import server/scenarios { TestClient }
-import ./scene { claim_years, register, set_public, sign_up, sign_up_in_public, with_server }
+import ./scene {
+  approve, cite, cite_farouk, registrar, rule, claim_years, register, set_public, sign_up,
+  sign_up_in_public, with_server,
+}
 
 with scenarios
 
@@ -100,4 +103,76 @@ test "a search's pages have each match once, in order" (first: List<Word>, added
 
 fn add_coin(edit coins: Coins, description: Description) {
   coins.insert(coins.size().zero_pad(6), Coin { description })
+}
+
+// ## By a cited owner
+
+test "a search by owner needs all its words in one cited item, and combines with the others" {
+  with_server(() => {
+    (ann, bo, rita) = (sign_up_in_public("ann"), sign_up_in_public("bo"), registrar())
+    (eagle, _) = (register(ann, "1933 double eagle"), register(ann, "penny"))
+    _ = approve(rita, cite_farouk(bo, eagle))
+    _ = approve(rita, cite(sign_up("cy"), eagle, "B. Max Mehl", "1943-06", "1944"))
+    for owner in ["FAROUK+king", "---", "+", "", "mehl&holder=ann&q=eagle", "&holder=ann"] {
+      expect found(ann, "owner={owner}") == ["1933 double eagle"]
+    }
+
+    for owner in [
+      "mehl+farouk", "farouk&q=penny", "farouk&holder=bo", "faro", "lot", "lot&holder=ann",
+    ] {
+      expect found(ann, "owner={owner}").is_empty()
+    }
+
+    expect found(ann, "q=farouk").is_empty()
+  })
+}
+
+type Fate = waits | rejected | accepted | held_back | struck_out
+type Cited = List<(Word, Word, Fate)> where it.size <= 3
+
+fn cite_with_fate(
+  sender: TestClient,
+  rita: TestClient,
+  coin: Str,
+  owner: Str,
+  at: Int,
+  fate: Fate,
+) {
+  from = at + if fate is :held_back { 2000 } else { 1950 }
+  sent = cite(sender, coin, owner, "{from}", "{from + 1}")
+  if fate is :waits { return }
+  expect scene.review(rita, sent, if fate is :rejected { "rejected" } else { "approved" }).status()
+    == 200
+  if fate is :struck_out {
+    _ = rule(rita, scene.contest_year(sender, coin, from).text_at("id"), "upheld")
+  }
+}
+
+test "a search by owner finds just the coins where such a citation stands, once each and in order" (
+  coins: [Cited; 4],
+) {
+  set_time_limit(2m)
+  with_server(() => {
+    (ann, rita) = (sign_up("ann"), registrar())
+    for number, cited in coins {
+      coin = register(ann, "{number}")
+      for at, (first, second, fate) in cited {
+        cite_with_fate(ann, rita, coin, text_of([first, second]), at, fate)
+      }
+    }
+
+    searches: List<List<Word>> = [[], [:gold], [:crown, :of]]
+    for wanted in searches {
+      var expected = List<Text>()
+      for number, cited in coins {
+        if cited.any(
+          ((a, b, fate)) => fate is :accepted and wanted.all(word => word == a or word == b)
+        ) {
+          expected.push("{number}")
+        }
+      }
+
+      expect found(ann, "owner={wanted.map(word => word.name).join("+")}") == expected
+    }
+  })
 }
