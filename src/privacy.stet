@@ -1,4 +1,5 @@
-// Proves that what a collector is sent doesn't depend on who the private collectors are. Each proof
+// Proves that what a collector is sent doesn't depend on who the private collectors are, on who
+// sent a citation, or on what an unapproved one says. Each proof
 // builds one reply from two registers that differ only in that, and compares them. Nothing calls
 // this code, so add a proof here for each new route.
 part proofs/privacy
@@ -8,6 +9,7 @@ import server/http { Response, SignedIn }
 import server/members { Members }
 import server/saved_state { Tx }
 import ./access
+import ./citations
 import ./claims
 import ./coins
 import ./disputes
@@ -27,7 +29,8 @@ pub data Worlds { a: State, b: State, viewer: Text }
 
 // Wherever one has a private collector other than the viewer, as a holder, a claimant, a seller, a
 // buyer or the opener of a dispute, the other may have any other. So may the id of their claim
-// differ, and their evidence, and any dispute's reasons.
+// differ, and their evidence, and any dispute's reasons. A citation that the viewer didn't send may
+// have any other sender, public or not, and any other texts until an approval publishes them.
 spec fn Worlds.are_alike(self) -> Bool {
   same_provenances = every id: Text {
     match (@a.provenances.row(id), @b.provenances.row(id)) {
@@ -39,6 +42,7 @@ spec fn Worlds.are_alike(self) -> Bool {
   same_claims = every id: Text {
     (x, y) = (@a.claims.row(id), @b.claims.row(id))
     identical(x, y)
+      or (x is some(in_a) and y is some(in_b) and @citations_are_alike(in_a, in_b))
       or ((x is none or @is_hidden_claim(@a, id)) and (y is none or @is_hidden_claim(@b, id)))
   }
 
@@ -64,7 +68,11 @@ spec fn Worlds.is_hidden(self, collector_id: Text) -> Bool {
 }
 
 spec fn Worlds.is_hidden_claim(self, state: State, claim_id: Text) -> Bool {
-  state.claims.row(claim_id) is some(row) and @is_hidden(row.claimant_id)
+  state.claims.row(claim_id) is some(row) and not row.is_citation() and @is_hidden(row.claimant_id)
+}
+
+spec fn Worlds.citations_are_alike(self, x: Claim, y: Claim) -> Bool {
+  x.is_citation() and y.is_citation() and x.claimant_id != @viewer and y.claimant_id != @viewer
 }
 
 spec fn Worlds.collectors_are_alike(self, x: Text, y: Text) -> Bool {
@@ -120,7 +128,7 @@ spec fn Worlds.disputes_are_alike(self, x: Dispute, y: Dispute) -> Bool {
   x.coin_id == y.coin_id
     and @claim_ids_are_alike(x.claim_id, y.claim_id)
     and (x.grounds is :conflict) == (y.grounds is :conflict)
-    and @collectors_are_alike(x.opener_id, y.opener_id)
+    and (x.opener_id == @viewer) == (y.opener_id == @viewer)
     and x.opened_at == y.opened_at
     and x.ruling?.decision == y.ruling?.decision
     and x.ruling?.ruled_at == y.ruling?.ruled_at
@@ -146,12 +154,13 @@ pub fn coin_is_the_same(worlds: Worlds, id: Text) -> ProofOnly<Bool> fails nothi
   proof_only(identical(in_a, in_b))
 }
 
-// GET /coins, unless it asks for the coins of a public collector
+// GET /coins, unless it asks for the coins of a public collector or a cited owner
 pub fn search_is_the_same(worlds: Worlds, accounts: Members, query: Search) -> ProofOnly<Bool>
     fails nothing {
   proved require worlds.are_alike()
   claim result
 
+  if query.owner is not none { return proof_only(true) }
   if query.holder is some(name)
       and access.public_collector_named(worlds.a, accounts, name) is not none {
     return proof_only(true)
@@ -160,6 +169,19 @@ pub fn search_is_the_same(worlds: Worlds, accounts: Members, query: Search) -> P
   in_a = search.find(worlds.a, accounts, query)
   in_b = search.find(worlds.b, accounts, query)
   proof_only(identical(in_a, in_b))
+}
+
+// Whether a coin matches the `owner` of GET /coins
+pub fn owner_matches_alike(worlds: Worlds, id: Text, owner_words: Set<Text>) -> Bool fails nothing {
+  proved require worlds.are_alike()
+  claim result
+
+  Worlds { a, b, .. } = worlds
+  prove if a.provenances.row(id) is some(x) and b.provenances.row(id) is some(y) {
+    worlds.provenances_are_alike(x, y)
+  }
+
+  search.has_cited_owner(a, id, owner_words) == search.has_cited_owner(b, id, owner_words)
 }
 
 // An item of GET /coins/:id/disputes
@@ -196,6 +218,20 @@ pub fn own_claim_is_the_same(worlds: Worlds, caller: SignedIn<Text>, id: Text) -
   claims.own_view(a, caller, id, in_a) == claims.own_view(b, caller, id, in_b)
 }
 
+// An item of GET /me/citations
+pub fn own_citation_is_the_same(worlds: Worlds, caller: SignedIn<Text>, id: Text) -> Bool
+    fails nothing {
+  proved require worlds.are_alike() and caller.id == worlds.viewer
+  claim result
+
+  Worlds { a, b, viewer } = worlds
+  in_a = a.claims.get(id) else return true
+  if in_a.claimant_id != viewer { return true }
+  in_b = b.claims.get(id) else return false
+  proof own_claim_stands_alike(worlds, in_a.coin_id, id)
+  citations.own_view(a, caller, id, in_a) == citations.own_view(b, caller, id, in_b)
+}
+
 // ## Writes
 
 // The viewer's change in each of the two worlds. Both have the same time, accounts and new ids.
@@ -226,6 +262,18 @@ pub fn claim_is_answered_alike(
   proof conflicts_are_alike(changes.worlds, id)
   proof losses_are_alike(changes.worlds, id)
   changes.answer_alike((state, tx) => claims.save_claim(edit state, edit tx, id, new))
+}
+
+// POST /coins/:id/citations
+pub fn citation_is_answered_alike(
+  edit changes: Changes,
+  id: Text,
+  new: citations.NewCitation,
+) -> ProofOnly<Bool> fails nothing {
+  proved require changes.are_alike()
+  claim result
+
+  changes.answer_alike((state, tx) => citations.save_citation(edit state, edit tx, id, new))
 }
 
 // POST /coins/:id/disputes

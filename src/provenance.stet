@@ -255,6 +255,16 @@ pub fn Provenance.rule(edit self, dispute_id: Str, decision: Decision) {
       or any dispute in old @open_disputes { dispute.issue == :conflict(period) }
   }
 
+  // The coin moves only by a ruling about a period that runs up to the present.
+  claim @holder_id() == (old self).holder_id() or any dispute in old @open_disputes {
+    dispute.id == dispute_id and match dispute.issue {
+      :conflict(period) => period.span.to is none
+      :contest(claim_id) => any period in old @timeline.periods {
+        period.claim_id == claim_id and period.span.to is none
+      }
+    }
+  }
+
   ended = @open_disputes.first_where(dispute => dispute.id == dispute_id)
     else panic("only an open dispute is ruled on")
   @open_disputes.retain(dispute => dispute.id != dispute_id)

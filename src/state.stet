@@ -305,7 +305,10 @@ pub State is saved_state.Stored {
       proved require proved_rules.rulings_take_effect(before, after)
       proved require if proved_rules.all_were_claimed(before) {
         proved_rules.all_were_claimed(after)
-          and proved_rules.citations_move_no_coin(before, after, is_registrar)
+      }
+
+      proved require if proved_rules.all_were_claimed(before) {
+        proved_rules.citations_move_no_coin(before, after, is_registrar)
       }
     }
 
