@@ -1,6 +1,6 @@
 # Coin provenance register
 
-An HTTP register of coins and their ownership histories. Collectors register coins, claim the periods in which they held them, and transfer them. A conflicting or contested claim becomes a dispute, which freezes the coin until a registrar rules. Public histories show unknown and private stretches as gaps.
+An HTTP register of coins and their ownership histories. Collectors register coins, claim the periods in which they held them, and transfer them. They can also cite past owners from published sources, and a registrar checks each citation before buyers see it. A conflicting or contested claim becomes a dispute, which freezes the coin until a registrar rules. Public histories show unknown and private stretches as gaps.
 
 ## Running it
 
@@ -37,23 +37,32 @@ Bodies are JSON, and a `?` marks an optional field. Every route but `/join`, `/l
 | `POST /join`, `POST /login` | anyone | `name`, `password` | Returns a `token` |
 | `POST /logout` | signed in | | Ends the session |
 | `POST /me/password` | signed in | `old_password`, `new_password` | Ends all your sessions, and returns a new `token`. If the reply is lost, log in with the new password |
-| `GET /coins` | signed in | `q?`, `holder?` | Finds coins with all the words of `q`, that the public collector `holder` has held |
-| `GET /coins/:id` | signed in | | The description, whether it's `frozen`, and the public `history` |
+| `GET /coins` | signed in | `q?`, `holder?`, `owner?` | Finds coins with all the words of `q`, that the public collector `holder` has held, and with a cited item that has all the words of `owner` |
+| `GET /coins/:id` | signed in | | The description, whether it's `frozen`, and the public `history`, whose items have the `kind` `held`, `cited` or `gap` |
 | `GET /coins/:id/disputes` | signed in | | Its disputes and their decisions, without names or reasons |
 | `GET`, `PUT /me/visibility` | collector | `public` | Whether your name is shown |
 | `POST /coins` | collector | `description`, `held_since`, `evidence`, `approximate?` | Registers a coin that you hold |
 | `POST /coins/:id/claims` | collector | `from`, `to?`, `evidence`, `approximate?` | Claims a period, which is `accepted` or `disputed` |
 | `GET /me/claims` | collector | | Your claims, and what stands of each |
-| `POST /coins/:id/disputes` | collector | `reason`, and `claim` or `day` | Contests an accepted claim. Use `day` for one that a gap hides, if it lasted a day or more |
+| `POST /coins/:id/citations` | collector | `owner`, `source`, `from`, `to`, `approximate?` | Cites a past owner, and waits for a review. An account's name gets 409 `owner_has_account` |
+| `GET /me/citations` | collector | | Your `citations`, oldest first, each with its `status` and what stands of it |
+| `POST /coins/:id/disputes` | collector | `reason`, and `claim` or `day` | Contests an accepted claim or citation. Use `day` for one that a gap hides, if it lasted a day or more |
 | `POST /coins/:id/offer` | holder | `buyer` | Offers the coin to a collector, by name |
 | `POST /coins/:id/offer/accept` | buyer | | Takes the coin from today |
 | `DELETE /coins/:id/offer` | either | | Withdraws or declines the offer |
 | `GET /me/offers` | collector | | Offers that you've made or been made |
+| `GET /citations` | registrar | | The waiting `citations`, oldest first, each with `sent_by` |
+| `POST /citations/:id/review` | registrar | `decision` | `approved` or `rejected`, once. Returns the `status`, and the `dispute` that an approval opened, or null |
 | `GET /disputes` | registrar | | The open disputes, oldest first |
-| `GET /disputes/:id` | registrar | | The claim and its rivals, with names and evidence. `struck` has what was struck out on its days, as `from`, `to` and `dispute`. `other_open` has the ids of the coin's other open disputes, oldest first |
+| `GET /disputes/:id` | registrar | | The claim and its rivals, with names and evidence, or for a citation `owner`, `source` and `sent_by`. `struck` has what was struck out on its days, as `from`, `to` and `dispute`. `other_open` has the ids of the coin's other open disputes, oldest first |
 | `POST /disputes/:id/ruling` | registrar | `decision`, `reason` | `upheld` if whoever opened it wins, or `dismissed` |
 
-After three of a collector's disputes about a coin have been dismissed, a contest or a conflicting claim of theirs gets 409 `too_many_dismissed`, unless they hold the coin. NOTES.md has the rules for dates, rulings and limits.
+After three of a collector's disputes about a coin have been dismissed, a contest or a conflicting claim of theirs gets 409 `too_many_dismissed`, unless they hold the coin. A `from`, `to` or `held_since` may be a year ("1954") or a month ("1954-02"), which stands for its first day and makes the period approximate. NOTES.md has the rules for dates, rulings and limits.
+
+## Reviewing citations
+**Registrars: reject any citation whose text could identify a private collector.** Read both `owner` and `source`, since an approval can show them to everyone who's signed in. The server refuses only an `owner` that was an account's name when it was sent. It can't notice a real name, another spelling, a hint such as "the present owner's father", or a source that gives away the sender.
+
+An approved citation is judged as a claim that its sender filed at that moment. It's accepted or, if it conflicts, held as a dispute that the sender opened. If three dismissals or a limit would refuse that claim, the review gets that 409 and the citation still waits, so approve it later or reject it. A review is final, but an accepted citation can be contested like any claim.
 
 ## Names
 A new collector's name may have only A to Z, a to z, the letters from U+00C0 to U+017F, 0 to 9, single spaces, and the marks `. ' - _ &`. A letter typed with a separate accent counts as the combined letter. Anything else, including × and ÷, gets 400 `bad_name`. Accounts from before this rule work as they did.
@@ -68,37 +77,41 @@ A new collector's name may have only A to Z, a to z, the letters from U+00C0 to 
 The proofs trust the server library's sign-in and store, and say nothing of a request that panics.
 
 ### For every route
-A coin's accepted periods never overlap. These are proved, and also checked at each write:
+A coin's accepted periods never overlap, whether cited or claimed. These are proved, and also checked at each write:
 - While a coin has an open dispute, no collector's request changes its holder.
 - Only a registrar ends a dispute, by a ruling that's recorded and never edited.
 - Once three of a collector's disputes about a coin have been dismissed, they open no other about it unless they hold it.
-- A registrar changes a coin's periods only by upholding one of its disputes.
+- A registrar changes a coin's periods only by upholding one of its disputes or approving a citation.
+- A new citation waits, and only a registrar approves or rejects it, once.
 - Only a coin's holder can offer it.
 - A coin's holder changes only by a request from the buyer in its offer, or by a registrar's request that ends one of its disputes.
 - Nobody else's request switches a collector between public and private.
 
 These are proved and never run, since they'd slow each write (src/proved_rules.stet):
 - An offer is ended only by its seller, its buyer, or a ruling that takes the coin from the seller.
-- Each dispute is recorded when it's opened, with its coin, its claim and who opened it.
+- Each dispute is recorded when it's opened, with its coin, its claim and who opened it. For an approved citation, that's its sender.
+- An approval removes or edits no accepted period, and adds only that citation's.
 - A collector's request removes or edits no accepted period, and adds only their own. The one exception is that the present holder's period may end today, as in a sale.
 - An upheld conflict gives the claimant just the days that they claimed, and every other day stays with the claim that had it. An upheld contest removes that claim's periods and no others. A dismissal changes none.
-- Each period is within the dates that its holder claimed or bought the coin for. That's proved from an empty register on, and data that an earlier version saved isn't checked.
+- Each period is within the dates that its holder claimed or bought the coin for, or those of an approved citation. No coin changes hands when a citation is sent or reviewed, or by a ruling on a dispute about one. Both are proved from an empty register on, and data that an earlier version saved isn't checked.
 
 ### For the functions that the routes call
 A limit can still refuse any of these writes.
 - A collector's claim to past days of a registered coin is saved with the dates that were sent, unless it conflicts and three dismissals bar them. If a saved claim overlaps an accepted period it's held as a dispute, and if it conflicts with nothing it's accepted.
+- Sending or rejecting a citation changes no coin's periods, open disputes or offer. A registrar can always reject a waiting one, and can approve it unless it conflicts and three dismissals bar its sender. Its stored dates are then held as a dispute if they conflict, and otherwise accepted.
 - A buyer can accept an offer exactly when no dispute is open, unless the server's date is before the seller's period began. Either party can always cancel it.
-- A public history leaves no time out. It shows all the periods of public holders and no others, in order, with their dates and `approximate` as they're stored.
-- Each private period is inside a gap. Two holders stand side by side only if no accepted period lies between them, even one of less than a day. Gaps never touch, and the history would be the same if the private periods had other private holders or other dates.
+- A public history leaves no time out. It shows all the accepted periods of public holders and approved citations, and no others, in order, with their dates, `approximate`, `owner` and `source` as they're stored.
+- Each private period is inside a gap. Two owners stand side by side only if no accepted period lies between them, even one of less than a day. Gaps never touch, and the history would be the same if the private periods had other private holders or other dates.
 - In an open case, the disputed claim's rivals include each accepted claim that it would take days from, and each waiting claim that would take its days. Two accepted claims are never rivals.
-- Evidence and reasons can be read only with their author's sign-in or a registrar's.
+- Evidence, reasons and the texts that are stored when a citation is sent can be read only with their author's sign-in or a registrar's.
 
 ### Private collectors
-src/privacy.stet takes any two registers that differ only in which private collectors hold, claim, sell, are offered or dispute the coins, and in those collectors' claim ids and the private texts. In both, any other collector gets the same:
+src/privacy.stet takes any two registers that differ only in which private collectors hold, claim, sell, are offered or dispute the coins, and in those collectors' claim ids and the private texts. They may also differ in who sent each citation, public or not, and in what the unapproved ones say. In both, any other collector gets the same:
 - coin and history
-- result of a search, unless it asks for a public holder's coins
-- item for each dispute of a coin, and for each of their own offers and claims
-- reply or refusal when they claim, contest, offer, cancel or accept
+- result of a search, unless it asks for a public holder's coins or has an `owner`
+- answer to whether a coin matches an `owner`
+- item for each dispute of a coin, and for each of their own offers, claims and citations
+- reply or refusal when they claim, cite, contest, offer, cancel or accept
 
 That proof is about one request at a time. It covers only the functions that it names, and trusts each handler to pass them the real caller and send what they return. Outside a history it doesn't hide a private period's dates, which a claim or a contest can find out.
 
@@ -106,13 +119,14 @@ That proof is about one request at a time. It covers only the functions that it 
 The limits in NOTES.md are checked at each write, and tested.
 
 ## What's only tested
-- The rest of privacy: which items a list has and its cursors, a search for a public holder's coins, the replies to registering a coin and to the account routes, and that no write copies a private identity into something public. A test sends every route to two servers that differ only in a private collector, and compares the replies. In its stories that collector claims, sells, buys, is offered coins, and wins and loses disputes. Nothing compares how long replies take.
+- The rest of privacy: which items a list has and its cursors, a search for a public holder's coins, the pages of a search by `owner`, the replies to registering a coin and to the account routes, and that no write copies a private identity or an unapproved citation into something public. A test sends every route to two servers that differ only in a private collector, and compares the replies. In its stories that collector claims, sells, buys, is offered coins, and wins and loses disputes. Two more such tests differ in who sent some citations, and in whether unapproved ones were sent at all. Nothing compares how long replies take.
 - That nothing shows whether one private collector has sold to another, even a refusal at a coin's limit.
-- That a collector turns public only by asking to, and that a ruling has the decision that the registrar sent.
-- Whole runs of claims, rulings and sales, including several sales on one day, against a plain model.
+- That a collector turns public only by asking to, and that a ruling or a review has the decision that the registrar sent.
+- That a citation is saved and published with the texts and dates that were sent, that an account's name can't be cited, and how a year or a month is read.
+- Whole runs of claims, approved citations, rulings and sales, including several sales on one day, against a plain model.
 - That a retired registrar, a replaced password and its old tokens get nobody in, even after a power failure. The compiler checks that no code enables or removes an account.
 - That a contest isn't refused before three dismissals, and that the refusal after them is `too_many_dismissed`.
 - Which names a new collector may take.
 - That a direct sale between public holders shows no gap.
-- That acknowledged writes survive crashes and disk faults, and that simultaneous claims, sales and rulings agree.
-- Search results, paging, a registrar's queue and the rest of a case file, including `struck` and `other_open`. A search by words alone reads only the coins that have its rarest word. test/largest.stet runs a full record through the built server.
+- That acknowledged writes survive crashes and disk faults, and that simultaneous claims, reviews, sales and rulings agree.
+- Search results, paging, a registrar's queues and the rest of a case file, including `struck` and `other_open`. A search by words alone reads only the coins that have its rarest word. test/largest.stet runs a full record through the built server.
