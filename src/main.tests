@@ -81,3 +81,20 @@ test "whatever fails, an acknowledged sale or dispute is kept, and a retry doesn
     expect bo.get("/me/claims").int_at("claims.size") == 2
   })
 }
+
+test "whatever fails, a citation is approved along with its dispute, or still waits" {
+  set_time_limit(2m)
+  with_server(() => {
+    (coin, bo) = (register(sign_up("ann")), sign_up("bo"))
+    sent = scene.cite(bo, coin, "Mehl", "1985", "1995")
+    rita = registrar().with_header("idempotency-key", "a")
+    review = simulate(() => scene.approve(rita, sent))
+
+    is_approved = bo.get("/me/citations").text_at("citations.0.status") == "approved"
+    if review.end is :status(200) { expect is_approved }
+    expect is_frozen(bo, coin) == is_approved
+
+    expect scene.approve(rita, sent).status() == 200
+    expect bo.get("{coin}/disputes").int_at("disputes.size") == 1
+  })
+}

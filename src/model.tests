@@ -10,6 +10,8 @@ type YearsAgo = Int where 0 <= it <= 6
 // the first day of a year, and all on the same day until a `wait`.
 type Step =
   | file(Person, from: YearsAgo, to: YearsAgo)
+  // an approved citation, which is skipped unless it has ended
+  | cite(from: YearsAgo, to: YearsAgo)
   | contest(YearsAgo)
   | contest_claim(steps_ago: u8)
   | rule(u8, is_upheld: Bool)
@@ -21,7 +23,7 @@ type Step =
 
 const first_year = 7
 
-data Slot { claim_number: Int, holder: Person }
+data Slot { claim_number: Int, holder: Person? }
 type Question = award(Slot, from: Int, to: Int) | strike(claim_number: Int)
 
 // The last slot stands for the present.
@@ -52,16 +54,19 @@ fn Model.fill(edit self, slot: Slot, from: Int, to: Int) {
   @same_day_holders.retain(((at, _)) => at <= from or at >= to)
 }
 
+fn Model.file(edit self, number: Int, holder: Person?, began: YearsAgo, ended: YearsAgo) {
+  slot = Slot { claim_number: number, holder }
+  (from, to) = (@now - began, if ended < began { @now - ended } else { @slots.size })
+  var is_free = true
+  for at in from..to { is_free = is_free and @is_free(at) }
+  if is_free { @fill(slot, from, to) } else { @disputes.push((number, :award(slot, from, to))) }
+}
+
 // Returns whether the step is allowed. `number` names its claim or dispute.
 fn Model.take_step(edit self, step: Step, number: Int) -> Bool {
   match step {
-    :file(holder, began, ended) => {
-      slot = Slot { claim_number: number, holder }
-      (from, to) = (@now - began, if ended < began { @now - ended } else { @slots.size })
-      var is_free = true
-      for at in from..to { is_free = is_free and @is_free(at) }
-      if is_free { @fill(slot, from, to) } else { @disputes.push((number, :award(slot, from, to))) }
-    }
+    :file(holder, began, ended) => @file(number, holder, began, ended)
+    :cite(began, ended) => @file(number, none, began, ended)
     :contest(ago) =>
       @disputes.push((number, :strike(@slots[@now - ago]?.claim_number else return false)))
     :contest_claim(ago) => {
@@ -139,7 +144,11 @@ fn Model.periods(self) -> List<Period> {
 }
 
 fn Slot.period(self, from: Int, to: Int?) -> Period {
-  Period { claim_id: "{@claim_number}", holder_id: @holder.name, span: years(from, to) }
+  Period {
+    claim_id: "{@claim_number}",
+    holder_id: @holder.map(holder => copy holder.name),
+    span: years(from, to),
+  }
 }
 
 fn take_real_step(edit real: Provenance, step: Step, number: Int, now: Int) {
@@ -147,6 +156,10 @@ fn take_real_step(edit real: Provenance, step: Step, number: Int, now: Int) {
     :file(holder, from, to) => {
       span = years(now - from, if to < from { now - to } else { none })
       _ = real.file_claim(Period { claim_id: "{number}", holder_id: holder.name, span }, "{number}")
+    }
+    :cite(from, to) => {
+      span = years(now - from, now - to)
+      _ = real.file_claim(Period { claim_id: "{number}", holder_id: none, span }, "{number}")
     }
     :contest(ago) => _ = real.contest(:covering(year(now - ago)), "{number}")
     :contest_claim(ago) => _ = real.contest(:with_id("{number - ago}"), "{number}")
@@ -177,6 +190,7 @@ fn compare(steps: [Step]) -> Provenance {
   model.fill(first, 5, model.slots.size)
   for index, step in steps {
     if step is :rule(_, _) and model.disputes.is_empty() { continue }
+    if step is :cite(from, to) and to >= from { continue }
     var is_allowed = true
     take_real_step(edit real, step, index + 1, model.now) catch _ { is_allowed = false }
     expect is_allowed == model.take_step(step, index + 1)

@@ -1,9 +1,10 @@
-// Tests that nothing a collector is sent says who a private holder is.
+// Tests that nothing a collector is sent says who a private holder is, who sent a citation, or
+// what an unapproved one says.
 import server/scenarios { anonymous, Reply, TestClient }
 import server/two_worlds
 import ./scene {
-  accept, claim_years, contest_claim, contest_year, offer, register, registrar, rule, set_public,
-  sign_up, sign_up_in_public, with_server,
+  accept, approve, cite, cite_farouk, claim_years, contest_claim, contest_year, offer, register,
+  registrar, rule, set_public, sign_up, sign_up_in_public, with_server,
 }
 
 with scenarios
@@ -206,5 +207,59 @@ test "a remembered id doesn't show whether the claim of someone who turned priva
 
     // Ann can still retract it.
     expect contest_claim(ann, coin, anns_claim).status() == 201
+  })
+}
+
+// ## Citations
+
+test "nobody else can tell that a citation is waiting, or was rejected" {
+  set_time_limit(5m)
+  two_worlds.run(with_server, worlds => {
+    (ann, bo, rita) = (sign_up_in_public("ann"), sign_up_in_public("bo"), registrar())
+    coin = register(bo)
+    _ = worlds.secretly(owner: ann, outsiders: [bo, anonymous()], () => {
+      _ = scene.review(rita, cite(ann, coin, "Mehl", "1985", "1995"), "rejected")
+      cite_farouk(ann, coin)
+    })
+
+    worlds.also_get(["/coins?owner=farouk", "/coins?owner=mehl", "/coins?owner=&holder=bo"])
+    _ = contest_year(bo, coin, 1950)
+    _ = cite_farouk(bo, coin)
+    _ = claim_years(bo, coin, 1940, 1990)
+  })
+}
+
+// One citation stands, one is struck out, and three conflict, of which one still awaits a ruling.
+fn cite_owners(sender: TestClient, bo: TestClient, rita: TestClient, coin: Str) -> Reply {
+  standing = cite_farouk(sender, coin)
+  _ = approve(rita, standing)
+  _ = approve(rita, cite(sender, coin, "Mehl", "1960", "1970"))
+  _ = rule(rita, contest_year(bo, coin, 1965).text_at("id"), "upheld")
+  disputes = List.filled_by(
+    3,
+    _ => approve(rita, cite(sender, coin, "Mehl", "1995", "2000")).text_at("dispute"),
+  )
+  for at, decision in ["upheld", "dismissed"] {
+    expect rule(rita, disputes[at], decision).status() == 200
+  }
+
+  standing
+}
+
+test "nobody can tell whether a public or a private collector sent a citation" {
+  set_time_limit(5m)
+  two_worlds.run(with_server, worlds => {
+    (ann, cy, bo) = (sign_up_in_public("ann"), sign_up("cy"), sign_up_in_public("bo"))
+    (coin, rita) = (register(bo), registrar())
+    standing = worlds.secretly_either(
+      owner: ann,
+      outsiders: [bo, anonymous()],
+      () => cite_owners(ann, bo, rita, coin),
+      () => cite_owners(cy, bo, rita, coin),
+    )
+    worlds.also_get(["/coins?owner=farouk", "/coins?owner=&holder=ann"])
+    _ = contest_claim(bo, coin, standing.text_at("id"))
+    _ = contest_year(bo, coin, 1950)
+    pry(edit worlds, bo, coin, coin)
   })
 }
