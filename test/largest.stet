@@ -65,6 +65,38 @@ fn read_list(client: web.Client, path: Url, field: Str, size: Int) -> List<json.
   items
 }
 
+fn cite(sender: web.Client, coin: Str, owner: Str, from: Int, to: Int) -> Text {
+  body = json.object()
+    .put("owner", owner)
+    .put("source", "𝔈".repeat(500))
+    .put("from", "{from}")
+    .put("to", "{to}")
+  sender.post_json<Saved>("/coins/{coin}/citations", body.finish()).id
+}
+
+fn approve(registrar: web.Client, id: Str) {
+  send(registrar, "POST", "/citations/{id}/review", `{"decision":"approved"}`)
+}
+
+// Gives a new coin 999 cited periods, and then 100 citations that conflict with them all.
+fn fill_with_citations(collectors: [web.Client], rita: web.Client, coin: Str) {
+  name = List.filled_by(32, i => "{10 + i} ").join("")
+  for year in 1_001..2_000 {
+    approve(rita, cite(collectors[year % 22], coin, "{name}{year}", year, year + 1))
+  }
+
+  ids = List.filled_by(100, i => cite(collectors[i % 22], coin, "𝔈".repeat(100), 1_000, 2_001))
+  _ = read_list(rita, "/citations?limit=100", "citations", 100)
+  for id in ids { approve(rita, id) }
+
+  _ = read_list(rita, "/coins/{coin}", "history", 1_001)
+  _ = read_list(rita, "/coins?owner={name}1999", "coins", 1)
+  _ = read_list(rita, "/coins?owner={name}2000&holder=collector0", "coins", 0)
+  _ = read_list(collectors[0], "/me/citations?limit=100", "citations", 50)
+  dispute = read_list(rita, "/coins/{coin}/disputes?limit=100", "disputes", 100)[0].at("id").text()
+  _ = read_list(rita, "/disputes/{dispute}", "rivals", 1_099)
+}
+
 fn main() {
   var server = start()
   collectors = List.filled_by(22, i => sign_in("/join", "collector{i}"))
@@ -117,6 +149,8 @@ fn main() {
   file_claim(collectors[1], forged, 1_000, 2_000)
   refiled = read_list(rita, "/disputes?limit=100", "disputes", 100)[99].at("id").text()
   _ = read_list(rita, "/disputes/{refiled}", "struck", 999)
+
+  fill_with_citations(collectors, rita, collectors[0].post_json<Saved>("/coins", new_coin).id)
 
   change = json.object().put("old_password", password).put("new_password", "𝔈 ab ".repeat(512))
   send(rita, "POST", "/me/password", change.finish())
