@@ -90,7 +90,7 @@ A coin's accepted periods never overlap, whether cited or claimed. These are pro
 These are proved and never run, since they'd slow each write (src/proved_rules.stet):
 - An offer is ended only by its seller, its buyer, or a ruling that takes the coin from the seller.
 - Each dispute is recorded when it's opened, with its coin, its claim and who opened it. For an approved citation, that's its sender.
-- An approval removes or edits no accepted period, and adds only that citation's.
+- A registrar's request that ends none of a coin's disputes, such as a review, removes or edits none of its periods, and adds only that of a citation which it approves.
 - A collector's request removes or edits no accepted period, and adds only their own. The one exception is that the present holder's period may end today, as in a sale.
 - An upheld conflict gives the claimant just the days that they claimed, and every other day stays with the claim that had it. An upheld contest removes that claim's periods and no others. A dismissal changes none.
 - Each period is within the dates that its holder claimed or bought the coin for, or those of an approved citation. No coin changes hands when a citation is sent or reviewed, or by a ruling on a dispute about one. Both are proved from an empty register on, and data that an earlier version saved isn't checked.

@@ -33,19 +33,11 @@ pub Gap is Json { writes_null = true }
 pub type Entry = held(Held) | cited(Cited) | gap(Gap)
 pub Entry is Json { tag = :member("kind") }
 
-fn Entry.from(self) -> Date? {
+fn Entry.dates(self) -> (Date?, Date?) {
   match self {
-    :held(held) => held.from
-    :cited(cited) => cited.from
-    :gap(gap) => gap.from
-  }
-}
-
-fn Entry.to(self) -> Date? {
-  match self {
-    :held(held) => held.to
-    :cited(cited) => cited.to
-    :gap(gap) => gap.to
+    :held(held) => (held.from, held.to)
+    :cited(cited) => (cited.from, cited.to)
+    :gap(gap) => (gap.from, gap.to)
   }
 }
 
@@ -171,12 +163,11 @@ fn with_gaps(periods: [Entry?]) -> List<Entry> {
     }
 
     if period is some(entry) {
-      if is_after_private or reached != entry.from() {
-        entries.push(:gap(Gap { from: reached, to: entry.from() }))
-      }
+      (from, to) = entry.dates()
+      if is_after_private or reached != from { entries.push(:gap(Gap { from: reached, to: from })) }
 
       entries.push(entry)
-      reached = entry.to()
+      reached = to
       spec shown = at + 1
     }
 
@@ -191,6 +182,22 @@ fn with_gaps(periods: [Entry?]) -> List<Entry> {
 }
 
 // ## The terms of the claims
+
+spec fn Entry.from(self) -> Date? {
+  match self {
+    :held(held) => held.from
+    :cited(cited) => cited.from
+    :gap(gap) => gap.from
+  }
+}
+
+spec fn Entry.to(self) -> Date? {
+  match self {
+    :held(held) => held.to
+    :cited(cited) => cited.to
+    :gap(gap) => gap.to
+  }
+}
 
 // The entries start at the beginning of time, and each begins where the one before it ended.
 spec fn is_unbroken(entries: [Entry]) -> Bool {
