@@ -1,7 +1,7 @@
 # Notes
 
 ## Open questions about the spec
-- **Should a registrar be warned when someone has joined under a waiting citation's name?** They aren't today, since joining later changes nothing about a citation. If the newcomer really is that owner, and is private, only the registrar's check keeps their name out of the history. Once it's there, it takes an upheld contest to remove it.
+None.
 
 ## Rules that must always hold
 1. Two accepted periods of one coin never overlap, whether cited or claimed. A claim or an approved citation that conflicts is held as a dispute, unless rule 10 or a limit refuses it.
@@ -17,6 +17,8 @@
 11. No other collector learns a citation's owner or source unless a registrar has approved it.
 12. A citation never changes who holds a coin now.
 13. Nothing that another collector is shown says who sent a citation.
+14. A claim is marked as bought here exactly when its holder got it by accepting an offer.
+15. `bought_from` never names anyone but the seller in that very sale.
 
 ## Other rules
 - Dates are whole days in UTC, in the years 0 to 9999, and can't be in the future. `approximate` is shown to readers, but the dates are compared as they're given.
@@ -24,6 +26,7 @@
 - A period may begin on the day that another ends, and that day is the new holder's. A claimed period has at least one day, but a coin can be bought and sold on the same day.
 - A collector claims only their own periods, so an owner who never had an account is a gap until a citation of them is accepted.
 - A citation's `owner` can't be any account's name when it's sent, even a retired registrar's, ignoring case and outer spaces. Its texts are kept and shown as they were sent.
+- A registrar isn't warned when someone has joined under a waiting citation's name.
 - A waiting citation freezes nothing, and nothing conflicts with it. It can't be edited or withdrawn, and its review is final.
 - An approved citation is judged as a claim that its sender filed at that moment, so its dispute counts toward their dismissals and limits. If three dismissals or a limit on disputes or periods refuses it, it still waits. It stays "approved" whatever a ruling later does to it.
 - A claim also conflicts if it runs up to the present, or overlaps a claim that's waiting for a ruling, days that were struck out, or the claimant's own period.
@@ -34,9 +37,11 @@
 - A dismissed claim that's filed again is judged afresh. If its days are free by then, it's accepted with no ruling.
 - Once three of a collector's contests or conflicting claims about a coin have been dismissed, at any time, another gets 409 `too_many_dismissed` and saves nothing, unless they hold the coin now. Their open disputes still await rulings, and a claim that conflicts with nothing is still accepted.
 - A seller knows whom they sold to, since they name the buyer. The register never shows them a private buyer's name, or whether that buyer still holds the coin.
+- By rule 5, `bought_from` is null while the seller is private, in a history and even in the buyer's own claims. What counts is whether they're public now, not at the sale. A registrar's case names a private seller too.
+- A sale has no `bought_from` if it was accepted before sellers were kept. An offer from that time that's accepted now has one.
 - A coin has one offer at a time, which never expires. It survives a dispute, unless a ruling takes the coin from the seller.
 - Being public or private covers all of a collector's periods, past ones too.
-- Unknown and private stretches that touch are one gap. Claiming or contesting a day can show that it's claimed, but not by whom.
+- Unknown and private stretches that touch are one gap. Claiming or contesting a day can show that it's claimed, and a purchase after a gap shows that a collector sold the coin, but neither names a private holder.
 - A dispute shows its claim's id only while that claim's holder is public. While they're private, only they can contest it by its id, and anyone else is answered as for an unknown id. A dispute about a citation always shows its id, and anyone can contest an accepted one by it.
 - A private period of less than a day can be contested only by its holder. Contesting that day contests the next holder.
 - A description is public and can't be edited, so whoever writes one should leave private names out.
