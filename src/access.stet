@@ -78,6 +78,11 @@ pub fn public_collector_named(state: State, accounts: members.Members, name: Str
   if state.public_names.has(member.id) { member.id } else { none }
 }
 
+// A seller held the coin, so a private one's name is kept from every collector, even the buyer.
+pub fn public_seller(state: State, row: Claim) -> Text? {
+  state.public_names.get(try row.seller_id)
+}
+
 // A private holder's claim answers to its id only for them. Anyone else who kept the id from when
 // they were public could otherwise ask whether they're still in the coin's history.
 pub fn may_name_claim(state: State, collector_id: Str, claim_id: Str) -> Bool {

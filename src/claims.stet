@@ -58,6 +58,7 @@ pub fn record(
   coin_id: Str,
   span: Span,
   evidence: Statement?,
+  seller_id: Text? = none,
 ) -> Period {
   holder_id = access.collector(tx)
   claim_id = tx.new_id()
@@ -66,6 +67,7 @@ pub fn record(
     claimant_id: holder_id,
     span,
     evidence: evidence.map(text => Private(holder_id, text)),
+    seller_id,
   })
 
   Period { claim_id, holder_id, span }
@@ -157,6 +159,8 @@ pub data OwnClaim {
   accepted: List<Span>,
   disputed: Bool,
   evidence: Text?,
+  bought_here: Bool,
+  bought_from: Text?,
 }
 
 OwnClaim is Json { writes_null = true }
@@ -181,5 +185,7 @@ pub fn own_view(state: State, caller: SignedIn<Text>, id: Str, row: Claim) -> Ow
     accepted: provenance.timeline.spans_of(id),
     disputed: provenance.is_disputed(id),
     evidence: if row.evidence is some(stored) { access.statement(caller, stored) } else { none },
+    bought_here: row.is_purchase(),
+    bought_from: access.public_seller(state, row),
   }
 }

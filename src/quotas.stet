@@ -74,6 +74,5 @@ fn has_room_for_periods(
 }
 
 fn was_bought(state: State, claim_id: Str) -> Bool {
-  state.claims.read(claim_id, row => row.evidence is none and not row.is_citation())
-    else panic("a claim is never removed")
+  state.claims.read(claim_id, row => row.is_purchase()) else panic("a claim is never removed")
 }

@@ -140,3 +140,26 @@ pub fn offer(client: TestClient, coin: Str, buyer: Str) -> Reply {
 }
 
 pub fn accept(client: TestClient, coin: Str) -> Reply { client.post("{coin}/offer/accept", "") }
+
+pub fn sell(seller: TestClient, coin: Str, buyer: TestClient) {
+  expect offer(seller, coin, buyer.name).status() == 204
+  expect accept(buyer, coin).status() == 200
+}
+
+// The `bought_here` and `bought_from` of an item, as in `(true, "ann")`, or "-" if it has neither.
+pub fn purchase(item: Str) -> Text {
+  fields = json.decode<Map<Text, json.RawJson>>(item)
+  match (fields.get("bought_here"), fields.get("bought_from")) {
+    (some(here), some(from)) => "({here.text()}, {from.text()})"
+    (none, none) => "-"
+    else => panic("an item has just one of the two fields")
+  }
+}
+
+pub fn purchases(reply: Reply, list: Str) -> Text {
+  List
+    .filled_by(reply.int_at("{list}.size"), at => purchase(reply.json_at("{list}.{at}")))
+    .join(" ")
+}
+
+pub fn own_purchases(client: TestClient) -> Text { purchases(client.get("/me/claims"), "claims") }

@@ -49,11 +49,16 @@ pub data Claim {
   span: Span,
   evidence: Private<Statement>?,
   citation: Private<Citation>? = none,
-} where citation is none or (span.to is not none and evidence is none)
+  seller_id: Text? = none,  // of a purchase, unless it was made before sellers were kept
+}
+  where (citation is none or (span.to is not none and evidence is none))
+    and (seller_id is none or (evidence is none and citation is none))
 
 pub Claim is store.Row { claimant_id as "holder_id" }
 
 pub fn Claim.is_citation(self) -> Bool { @citation is not none }
+
+pub fn Claim.is_purchase(self) -> Bool { @evidence is none and not @is_citation() }
 
 // The period that this claim asks for.
 pub fn Claim.period(self, claim_id: Str) -> Period {
