@@ -50,6 +50,6 @@ pub fn public_view(state: State, id: Str) -> PublicCoin {
     id,
     description: coin.description,
     frozen: provenance.is_frozen(),
-    history: history.public_history(provenance.timeline, state.public_names, state.reviews),
+    history: history.public_history(provenance.timeline, state),
   }
 }

@@ -2,11 +2,20 @@
 // rest of time.
 import json { Json }
 import time { Date }
+import ./access
 import ./span { Span }
-import ./state { PublicNames, Reviews }
+import ./state { State }
 import ./timeline { Period, Timeline }
 
-pub data Held { from: Date, to: Date?, approximate: Bool, holder: Text, claim_id: Text }
+pub data Held {
+  from: Date,
+  to: Date?,
+  approximate: Bool,
+  holder: Text,
+  claim_id: Text,
+  bought_here: Bool,
+  bought_from: Text?,
+}
 
 pub Held is Json {
   claim_id as "claim"
@@ -41,43 +50,43 @@ fn Entry.dates(self) -> (Date?, Date?) {
   }
 }
 
-pub fn public_history(timeline: Timeline, names: PublicNames, reviews: Reviews) -> List<Entry> {
+pub fn public_history(timeline: Timeline, state: State) -> List<Entry> {
   // It leaves no time out.
   claim is_unbroken(result) and result[result.size - 1].to() is none
 
   // It shows the periods of public holders and approved citations as they are, and no others.
   claim every period in timeline.periods {
-    if is_public(period, names, reviews) {
-      any entry in result { describes(entry, period, names, reviews) }
+    if is_public(period, state) {
+      any entry in result { describes(entry, period, state) }
     }
   }
 
   claim every entry in result {
-    entry is :gap(_) or any period in timeline.periods { describes(entry, period, names, reviews) }
+    entry is :gap(_) or any period in timeline.periods { describes(entry, period, state) }
   }
 
   // Each comes once, and in order.
   claim shown_in(result)
-    == timeline.periods.map(period => if_public(period, names, reviews)).filter_map(entry => entry)
+    == timeline.periods.map(period => if_public(period, state)).filter_map(entry => entry)
 
   // Two owners stand side by side only if nobody had the coin in between, even for part of a day.
   claim every i in 1..result.size {
     if result[i - 1] is not :gap(_) and result[i] is not :gap(_) {
       any at in 1..timeline.periods.size {
-        describes(result[i - 1], timeline.periods[at - 1], names, reviews)
-          and describes(result[i], timeline.periods[at], names, reviews)
+        describes(result[i - 1], timeline.periods[at - 1], state)
+          and describes(result[i], timeline.periods[at], state)
       }
     }
   }
 
   // Each private period is inside a gap, and gaps never touch, so they can't be counted.
   claim every period in timeline.periods {
-    is_public(period, names, reviews) or is_in_a_gap(result, period.span)
+    is_public(period, state) or is_in_a_gap(result, period.span)
   }
 
   claim no_gaps_touch(result)
 
-  periods = timeline.periods.map(period => if_public(period, names, reviews))
+  periods = timeline.periods.map(period => if_public(period, state))
   entries = with_gaps(periods)
   prove every at in 0..periods.size {
     if has_gap_for(entries, periods, at) { is_in_a_gap(entries, timeline.periods[at].span) }
@@ -89,37 +98,36 @@ pub fn public_history(timeline: Timeline, names: PublicNames, reviews: Reviews) 
 }
 
 // Changing who the private holders are, or their dates, makes no difference to the history.
-pub proof fn private_periods_make_no_difference(
-  a: Timeline,
-  b: Timeline,
-  names: PublicNames,
-  reviews: Reviews,
-) {
+pub proof fn private_periods_make_no_difference(a: Timeline, b: Timeline, state: State) {
   require a.periods.size == b.periods.size
   require every i in 0..a.periods.size {
     a.periods[i] == b.periods[i]
-      or (not is_public(a.periods[i], names, reviews)
-        and not is_public(b.periods[i], names, reviews))
+      or (not is_public(a.periods[i], state) and not is_public(b.periods[i], state))
   }
 
-  claim public_history(a, names, reviews) == public_history(b, names, reviews)
+  claim public_history(a, state) == public_history(b, state)
 
   prove identical(
-    a.periods.map(period => if_public(period, names, reviews)),
-    b.periods.map(period => if_public(period, names, reviews)),
+    a.periods.map(period => if_public(period, state)),
+    b.periods.map(period => if_public(period, state)),
   )
 }
 
-fn if_public(period: Period, names: PublicNames, reviews: Reviews) -> Entry? {
-  claim (result is not none) == is_public(period, names, reviews)
-  claim if result is some(entry) { describes(entry, period, names, reviews) }
+fn if_public(period: Period, state: State) -> Entry? {
+  claim (result is not none) == is_public(period, state)
+  claim if result is some(entry) { describes(entry, period, state) }
 
   Period { claim_id, holder_id, span: Span { from, to, is_approximate: approximate } } = period
   if holder_id is some(id) {
-    return :held(Held { from, to, approximate, holder: try names.get(id), claim_id })
+    holder = try state.public_names.get(id)
+    (bought_here, bought_from) = state.claims.read(
+      claim_id,
+      row => (row.is_purchase(), access.public_seller(state, row)),
+    ) else panic("a claim is never removed")
+    return :held(Held { from, to, approximate, holder, claim_id, bought_here, bought_from })
   }
 
-  some(:approved(_, citation)) = reviews.get(claim_id) else return none
+  some(:approved(_, citation)) = state.reviews.get(claim_id) else return none
   :cited(Cited { from, to, approximate, owner: citation.owner, source: citation.source, claim_id })
 }
 
@@ -222,23 +230,25 @@ spec fn is_in_a_gap(entries: [Entry], span: Span) -> Bool {
   }
 }
 
-spec fn is_public(period: Period, names: PublicNames, reviews: Reviews) -> Bool {
+spec fn is_public(period: Period, state: State) -> Bool {
   match period.holder_id {
-    some(id) => names.has(id)
-    none => reviews.row(period.claim_id) is some(:approved(_, _))
+    some(id) => state.public_names.has(id)
+    none => state.reviews.row(period.claim_id) is some(:approved(_, _))
   }
 }
 
-spec fn describes(entry: Entry, period: Period, names: PublicNames, reviews: Reviews) -> Bool {
+spec fn describes(entry: Entry, period: Period, state: State) -> Bool {
   entry.from() == period.span.from and entry.to() == period.span.to and match entry {
     :held(held) => held.approximate == period.span.is_approximate
       and held.claim_id == period.claim_id
       and period.holder_id is some(id)
-      and names.get(id) == held.holder
+      and state.public_names.get(id) == held.holder
+      and state.claims.row(period.claim_id) is some(row)
+      and (held.bought_here, held.bought_from) == row.shown_purchase(state)
     :cited(cited) => cited.approximate == period.span.is_approximate
       and cited.claim_id == period.claim_id
       and period.holder_id is none
-      and reviews.row(period.claim_id) is some(:approved(_, citation))
+      and state.reviews.row(period.claim_id) is some(:approved(_, citation))
       and cited.owner == citation.owner
       and cited.source == citation.source
     :gap(_) => false

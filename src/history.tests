@@ -1,5 +1,5 @@
-import server/store
 import ./samples { period }
+import ./state { Claim }
 
 fn history_of(periods: [Period]) -> Text {
   var timeline = Timeline.of(periods[0])
@@ -9,9 +9,14 @@ fn history_of(periods: [Period]) -> Text {
 
 // Describes a history by its years, where Ann and Bo are public.
 fn describe(timeline: Timeline) -> Text {
-  var names: PublicNames = store.Table()
-  for name in ["ann", "bo"] { names.put(name, name) }
-  public_history(timeline, names, store.Table())
+  var state = State {}
+  for name in ["ann", "bo"] { state.public_names.put(name, name) }
+  for Period { claim_id, holder_id, span } in timeline.periods {
+    claimant_id = holder_id else panic("nobody is cited here")
+    state.claims.put(claim_id, Claim { coin_id: "coin", claimant_id, span, evidence: none })
+  }
+
+  public_history(timeline, state)
     .map(entry => match entry {
       :held(held) => "{held.holder} {year_of(held.from)}-{year_of(held.to)}"
       :cited(_) => panic("nobody is cited here")

@@ -1,7 +1,8 @@
 // Tests of `bought_here` and `bought_from`, in each reply that has them.
-import server/scenarios { kill, start, TestClient }
+import server/scenarios { day, kill, move_clock, start, TestClient }
 import ./scene {
-  offer, own_purchases, register, registrar, sell, set_public, sign_up_in_public, with_server,
+  approve, cite_farouk, claim_years, contest_year, history, offer, own_purchases, purchases,
+  register, registrar, rule, sell, set_public, sign_up_in_public, with_server,
 }
 
 with scenarios
@@ -14,9 +15,12 @@ fn set_up() -> Cast {
   Cast { ann, bo, di, rita: registrar(), coin: register(ann) }
 }
 
+fn in_history(client: TestClient, coin: Str) -> Text { purchases(client.get(coin), "history") }
+
 test "an accepted offer makes a purchase, which outlasts a restart, and a declined one doesn't" {
   with_server(() => {
     Cast { ann, bo, di, coin, .. } = set_up()
+    expect in_history(di, coin) == "- (false, null)"
     expect own_purchases(ann) == "(false, null)"
 
     _ = offer(ann, coin, "di")
@@ -27,6 +31,8 @@ test "an accepted offer makes a purchase, which outlasts a restart, and a declin
       start([])
     }
 
+    expect history(di, coin) == "gap ..1990-01-01, ann 1990-01-01..2027-03-01, bo 2027-03-01.."
+    expect in_history(di, coin) == `- (false, null) (true, "ann")`
     expect own_purchases(bo) == `(true, "ann")`
     expect own_purchases(di) == ""
   })
@@ -38,20 +44,89 @@ test "each sale of one day has its own seller" {
     sell(ann, coin, bo)
     sell(bo, coin, di)
     sell(di, coin, ann)
+    expect in_history(di, coin) == `- (false, null) (true, "ann") (true, "bo") (true, "di")`
     expect own_purchases(ann) == `(false, null) (true, "di")`
   })
 }
 
 test "collectors are shown a seller's name only while it's public" {
   with_server(() => {
-    Cast { ann, bo, coin, .. } = set_up()
+    Cast { ann, bo, di, rita, coin } = set_up()
     set_public(ann, each(false, true))
     sell(ann, coin, bo)
 
     set_public(ann, false)
+    for reader in [ann, bo, di, rita] { expect in_history(reader, coin) == "- (true, null)" }
     expect own_purchases(bo) == "(true, null)"
 
     set_public(ann, true)
+    expect in_history(di, coin) == `- (false, null) (true, "ann")`
     expect own_purchases(bo) == `(true, "ann")`
+  })
+}
+
+test "a private buyer's purchase is a plain gap, and is in their own claims" {
+  with_server(() => {
+    Cast { ann, bo, di, coin, .. } = set_up()
+    set_public(bo, false)
+    sell(ann, coin, bo)
+    expect in_history(ann, coin) == "- (false, null) -"
+    expect own_purchases(bo) == `(true, "ann")`
+
+    sell(bo, coin, di)
+    expect in_history(ann, coin) == "- (false, null) - (true, null)"
+  })
+}
+
+test "a filed claim is no purchase, whatever its evidence says, and a cited item has neither field" {
+  with_server(() => {
+    Cast { bo, di, rita, coin, .. } = set_up()
+    _ = bo.post(
+      "{coin}/claims",
+      `{"from":"1980-01-01","to":"1990-01-01","evidence":"Bought from di, and sold to ann"}`,
+    )
+    _ = approve(rita, cite_farouk(di, coin))
+    expect history(di, coin)
+      == "gap ..1944-01-01, King Farouk 1944-01-01..1954-01-01, gap 1954-01-01..1980-01-01, "
+        + "bo 1980-01-01..1990-01-01, ann 1990-01-01.."
+    expect in_history(di, coin) == "- - - (false, null) (false, null)"
+  })
+}
+
+test "a purchase keeps a seller who was struck out, and a search doesn't find them by it" {
+  with_server(() => {
+    Cast { ann, bo, di, rita, coin } = set_up()
+    sell(ann, coin, bo)
+    _ = rule(rita, contest_year(di, coin, 1990).text_at("id"), "upheld")
+    expect history(di, coin) == "gap ..2027-03-01, bo 2027-03-01.."
+    expect in_history(di, coin) == `- (true, "ann")`
+    expect di.get("/coins?holder=ann").int_at("coins.size") == 0
+    expect di.get("/coins?holder=bo").int_at("coins.size") == 1
+
+    set_public(ann, false)
+    expect in_history(di, coin) == "- (true, null)"
+  })
+}
+
+test "whoever is awarded the days before a sale doesn't become its seller" {
+  with_server(() => {
+    Cast { ann, bo, di, rita, coin } = set_up()
+    sell(ann, coin, bo)
+    filed = di.post("{coin}/claims", `{"from":"2000-01-01","to":"2027-03-01","evidence":"a diary"}`)
+    _ = rule(rita, filed.text_at("dispute"), "upheld")
+    expect history(di, coin)
+      == "gap ..1990-01-01, ann 1990-01-01..2000-01-01, di 2000-01-01..2027-03-01, bo 2027-03-01.."
+    expect in_history(di, coin) == `- (false, null) (false, null) (true, "ann")`
+  })
+}
+
+test "each part of a purchase that a ruling splits has both fields" {
+  with_server(() => {
+    Cast { ann, bo, di, rita, coin } = set_up()
+    sell(ann, coin, bo)
+    move_clock(day * 3)
+    filed = di.post("{coin}/claims", `{"from":"2027-03-02","to":"2027-03-03","evidence":"a diary"}`)
+    _ = rule(rita, filed.text_at("dispute"), "upheld")
+    expect in_history(di, coin) == `- (false, null) (true, "ann") (false, null) (true, "ann")`
   })
 }

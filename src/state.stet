@@ -60,6 +60,11 @@ pub fn Claim.is_citation(self) -> Bool { @citation is not none }
 
 pub fn Claim.is_purchase(self) -> Bool { @evidence is none and not @is_citation() }
 
+// The `bought_here` and `bought_from` that a collector should be shown.
+pub spec fn Claim.shown_purchase(self, state: State) -> (Bool, Text?) {
+  (@is_purchase(), if @seller_id is some(id) { state.public_names.row(id) } else { none })
+}
+
 // The period that this claim asks for.
 pub fn Claim.period(self, claim_id: Str) -> Period {
   Period { claim_id, holder_id: if @is_citation() { none } else { @claimant_id }, span: @span }

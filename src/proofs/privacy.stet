@@ -5,15 +5,12 @@ proof fn history_is_alike(worlds: Worlds, coin_id: Text) {
   require worlds.are_alike()
   claim if worlds.a.provenances.row(coin_id) is some(x)
       and worlds.b.provenances.row(coin_id) is some(y) {
-    history.public_history(x.timeline, worlds.a.public_names, worlds.a.reviews)
-      == history.public_history(y.timeline, worlds.b.public_names, worlds.b.reviews)
+    history.public_history(x.timeline, worlds.a) == history.public_history(y.timeline, worlds.b)
   }
 
   x = worlds.a.provenances.row(coin_id) else return
   y = worlds.b.provenances.row(coin_id) else return
-  history.private_periods_make_no_difference(
-    x.timeline, y.timeline, worlds.a.public_names, worlds.a.reviews,
-  )
+  history.private_periods_make_no_difference(x.timeline, y.timeline, worlds.a)
 }
 
 proof fn conflicts_are_alike(worlds: Worlds, coin_id: Text) {
