@@ -1,8 +1,8 @@
 // Tests of `bought_here` and `bought_from`, in each reply that has them.
 import server/scenarios { day, kill, move_clock, start, TestClient }
 import ./scene {
-  approve, cite_farouk, claim_years, contest_year, history, offer, own_purchases, purchases,
-  register, registrar, rule, sell, set_public, sign_up_in_public, with_server,
+  approve, cite_farouk, claim_years, contest_year, history, offer, own_purchases, purchase,
+  purchases, register, registrar, rule, sell, set_public, sign_up_in_public, with_server,
 }
 
 with scenarios
@@ -128,5 +128,45 @@ test "each part of a purchase that a ruling splits has both fields" {
     filed = di.post("{coin}/claims", `{"from":"2027-03-02","to":"2027-03-03","evidence":"a diary"}`)
     _ = rule(rita, filed.text_at("dispute"), "upheld")
     expect in_history(di, coin) == `- (false, null) (true, "ann") (false, null) (true, "ann")`
+  })
+}
+
+test "a case marks purchases, and one that loses all its days is still a purchase" {
+  with_server(() => {
+    Cast { ann, bo, di, rita, coin } = set_up()
+    sell(ann, coin, bo)
+    dispute = claim_years(di, coin, 2000, none).text_at("dispute")
+    case = rita.get("/disputes/{dispute}")
+    expect purchase(case.json_at("claim")) == "(false, null)"
+    expect case.text_at("rivals.0.holder") == "ann" and case.text_at("rivals.1.holder") == "bo"
+    expect purchases(case, "rivals") == `(false, null) (true, "ann")`
+
+    _ = rule(rita, dispute, "upheld")
+    expect history(di, coin) == "gap ..1990-01-01, ann 1990-01-01..2000-01-01, di 2000-01-01.."
+    expect in_history(di, coin) == "- (false, null) (false, null)"
+    expect own_purchases(bo) == `(true, "ann")`
+    expect bo.get("/me/claims").json_at("claims.0.accepted") == "[]"
+  })
+}
+
+test "a case names a private seller" {
+  with_server(() => {
+    Cast { ann, bo, di, rita, coin } = set_up()
+    set_public(ann, false)
+    sell(ann, coin, bo)
+    contest = rita.get("/disputes/{contest_year(di, coin, 2028).text_at("id")}")
+    expect purchase(contest.json_at("claim")) == `(true, "ann")`
+
+    conflict = rita.get("/disputes/{claim_years(di, coin, 2000, none).text_at("dispute")}")
+    expect purchases(conflict, "rivals") == `(false, null) (true, "ann")`
+  })
+}
+
+test "a citation has neither field in a case, as its claim or as a rival" {
+  with_server(() => {
+    Cast { bo, di, rita, coin, .. } = set_up()
+    _ = approve(rita, cite_farouk(bo, coin))
+    case = rita.get("/disputes/{approve(rita, cite_farouk(di, coin)).text_at("dispute")}")
+    expect purchase(case.json_at("claim")) == "-" and purchases(case, "rivals") == "-"
   })
 }

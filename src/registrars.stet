@@ -37,13 +37,16 @@ fn list_open(_: Staff<Text>, request: Request, paging: Paging) -> Disputes {
 // A claim, and the spans for which it stands now.
 data Standing { id: Text, row: Claim, accepted: List<Span> }
 
-// A citation has a null `holder`, and its last three fields are left out of any other claim.
+// A citation has a null `holder`, and no `bought_here` or `bought_from`. Its last three fields are
+// left out of any other claim.
 data ClaimInCase {
   id: Text,
   holder: Text?,
   claimed: Span,
   accepted: List<Span>,
   evidence: Text?,
+  bought_here: Bool?? = none,
+  bought_from: Text?? = none,
   owner: Text?? = none,
   source: Text?? = none,
   sent_by: Text?? = none,
@@ -131,7 +134,12 @@ fn Standing.in_case(self, caller: Staff<Text>) -> ClaimInCase {
     evidence: @row.evidence.map(stored => access.statement_for_registrar(caller, stored)),
   }
 
-  citation = access.statement_for_registrar(caller, @row.citation else return shown)
+  cited = @row.citation else {
+    seller = @row.seller_id.map(id => access.name_for_registrar(caller, id))
+    return ClaimInCase { ..shown, bought_here: some(@row.is_purchase()), bought_from: some(seller) }
+  }
+
+  citation = access.statement_for_registrar(caller, cited)
   ClaimInCase {
     ..shown,
     holder: none,
