@@ -1,7 +1,8 @@
 // Tests of `bought_here` and `bought_from`, in each reply that has them.
 import server/scenarios { day, kill, move_clock, start, TestClient }
+import ./main
 import ./scene {
-  approve, cite_farouk, claim_years, contest_year, history, offer, own_purchases, purchase,
+  approve, cite_farouk, claim_years, contest_year, history, log_in, offer, own_purchases, purchase,
   purchases, register, registrar, rule, sell, set_public, sign_up_in_public, with_server,
 }
 
@@ -168,5 +169,31 @@ test "a citation has neither field in a case, as its claim or as a rival" {
     _ = approve(rita, cite_farouk(bo, coin))
     case = rita.get("/disputes/{approve(rita, cite_farouk(di, coin)).text_at("dispute")}")
     expect purchase(case.json_at("claim")) == "-" and purchases(case, "rivals") == "-"
+  })
+}
+
+// The last build that kept no sellers wrote these files, in a scene so that their passwords work.
+// After `set_up`, Ann sold her dollar to Bo, and offered a penny to Di.
+const old_data = embed "old_data/"
+
+test "a sale from before sellers were kept has none, and a later sale does" {
+  scenarios.run(main.main, autostart: false, () => {
+    for (name, contents) in old_data { scenarios.write_file("data/{name}", contents) }
+    move_clock(day)
+    start([])
+    (bo, di, rita) = (log_in("bo"), log_in("di"), registrar())
+    coin = "/coins/{di.get("/coins?q=dollar").text_at("coins.0.id")}"
+    expect history(di, coin) == "gap ..1990-01-01, ann 1990-01-01..2027-03-01, bo 2027-03-01.."
+    expect in_history(di, coin) == "- (false, null) (true, null)"
+    expect own_purchases(bo) == "(true, null)"
+
+    sell(bo, coin, di)
+    expect in_history(di, coin) == `- (false, null) (true, null) (true, "bo")`
+    case = rita.get("/disputes/{claim_years(bo, coin, 2000, none).text_at("dispute")}")
+    expect purchases(case, "rivals") == `(false, null) (true, null) (true, "bo")`
+
+    penny = "/coins/{di.get("/me/offers").text_at("offers.0.coin")}"
+    expect scene.accept(di, penny).status() == 200
+    expect in_history(di, penny) == `- (false, null) (true, "ann")`
   })
 }

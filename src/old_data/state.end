@@ -1,0 +1,2 @@
+
+277102774 9151 17 2 4521
