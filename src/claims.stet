@@ -177,6 +177,8 @@ fn list_own(caller: SignedIn<Text>, request: Request, paging: Paging) -> OwnClai
 }
 
 pub fn own_view(state: State, caller: SignedIn<Text>, id: Str, row: Claim) -> OwnClaim {
+  claim (result.bought_here, result.bought_from) == row.shown_purchase(state)
+
   provenance = state.provenances.get(row.coin_id) else panic("a claim's coin is registered")
   OwnClaim {
     id,

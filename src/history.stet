@@ -97,19 +97,27 @@ pub fn public_history(timeline: Timeline, state: State) -> List<Entry> {
   entries
 }
 
-// Changing who the private holders are, or their dates, makes no difference to the history.
-pub proof fn private_periods_make_no_difference(a: Timeline, b: Timeline, state: State) {
+// Changing who the private holders and sellers are, or their dates, makes no difference to the
+// history.
+pub proof fn private_periods_make_no_difference(
+  a: Timeline,
+  b: Timeline,
+  in_a: State,
+  in_b: State,
+) {
+  require identical(in_a.public_names, in_b.public_names) and identical(in_a.reviews, in_b.reviews)
   require a.periods.size == b.periods.size
   require every i in 0..a.periods.size {
-    a.periods[i] == b.periods[i]
-      or (not is_public(a.periods[i], state) and not is_public(b.periods[i], state))
+    (a.periods[i] == b.periods[i]
+        and purchase_of(a.periods[i], in_a) == purchase_of(b.periods[i], in_b))
+      or (not is_public(a.periods[i], in_a) and not is_public(b.periods[i], in_b))
   }
 
-  claim public_history(a, state) == public_history(b, state)
+  claim if public_history(a, in_a) returns x and public_history(b, in_b) returns y { x == y }
 
   prove identical(
-    a.periods.map(period => if_public(period, state)),
-    b.periods.map(period => if_public(period, state)),
+    a.periods.map(period => if_public(period, in_a)),
+    b.periods.map(period => if_public(period, in_b)),
   )
 }
 
@@ -237,14 +245,17 @@ spec fn is_public(period: Period, state: State) -> Bool {
   }
 }
 
+spec fn purchase_of(period: Period, state: State) -> (Bool, Text?)? {
+  state.claims.row(period.claim_id)?.shown_purchase(state)
+}
+
 spec fn describes(entry: Entry, period: Period, state: State) -> Bool {
   entry.from() == period.span.from and entry.to() == period.span.to and match entry {
     :held(held) => held.approximate == period.span.is_approximate
       and held.claim_id == period.claim_id
       and period.holder_id is some(id)
       and state.public_names.get(id) == held.holder
-      and state.claims.row(period.claim_id) is some(row)
-      and (held.bought_here, held.bought_from) == row.shown_purchase(state)
+      and purchase_of(period, state) == (held.bought_here, held.bought_from)
     :cited(cited) => cited.approximate == period.span.is_approximate
       and cited.claim_id == period.claim_id
       and period.holder_id is none

@@ -30,7 +30,8 @@ pub data Worlds { a: State, b: State, viewer: Text }
 // Wherever one has a private collector other than the viewer, as a holder, a claimant, a seller, a
 // buyer or the opener of a dispute, the other may have any other. So may the id of their claim
 // differ, and their evidence, and any dispute's reasons. A citation that the viewer didn't send may
-// have any other sender, public or not, and any other texts until an approval publishes them.
+// have any other sender, public or not, and any other texts until an approval publishes them. A
+// purchase, even the viewer's own, may have any other private seller.
 spec fn Worlds.are_alike(self) -> Bool {
   same_provenances = every id: Text {
     match (@a.provenances.row(id), @b.provenances.row(id)) {
@@ -43,6 +44,7 @@ spec fn Worlds.are_alike(self) -> Bool {
     (x, y) = (@a.claims.row(id), @b.claims.row(id))
     identical(x, y)
       or (x is some(in_a) and y is some(in_b) and @citations_are_alike(in_a, in_b))
+      or (x is some(in_a) and y is some(in_b) and @purchases_are_alike(in_a, in_b))
       or ((x is none or @is_hidden_claim(@a, id)) and (y is none or @is_hidden_claim(@b, id)))
   }
 
@@ -73,6 +75,13 @@ spec fn Worlds.is_hidden_claim(self, state: State, claim_id: Text) -> Bool {
 
 spec fn Worlds.citations_are_alike(self, x: Claim, y: Claim) -> Bool {
   x.is_citation() and y.is_citation() and x.claimant_id != @viewer and y.claimant_id != @viewer
+}
+
+spec fn Worlds.purchases_are_alike(self, x: Claim, y: Claim) -> Bool {
+  x.seller_id is some(in_a)
+    and y.seller_id is some(in_b)
+    and @collectors_are_alike(in_a, in_b)
+    and identical(y, Claim { ..x, seller_id: in_b })
 }
 
 spec fn Worlds.collectors_are_alike(self, x: Text, y: Text) -> Bool {

@@ -3,7 +3,7 @@
 import time { Date }
 import ./provenance { Offer, OpenDispute }
 import ./span { Span }
-import ./state { Dispute, State }
+import ./state { Claim, Dispute, State }
 import ./timeline { Period }
 
 // ## Offers and disputes
@@ -131,6 +131,48 @@ spec fn was_claimed(state: State, coin_id: Text, period: Period) -> Bool {
 }
 
 pub proof fn all_were_claimed_at_first() { claim all_were_claimed(State {}) }
+
+// ## Purchases
+
+// A new claim is a purchase exactly if it's made by accepting an offer, and has that offer's
+// seller. `State.rules` sees to it that no claim is edited later.
+pub spec fn claims_say_how_they_were_made(before: State, after: State) -> Bool {
+  every claim_id: Text {
+    if before.claims.row(claim_id) is none and after.claims.row(claim_id) is some(row) {
+      is_made_by(row, accepted_offer(before, after, row.coin_id, claim_id))
+    }
+  }
+}
+
+pub fn is_made_by(row: Claim, accepted: Offer?) -> Bool {
+  offer = accepted else return not row.is_purchase() and row.seller_id is none
+  row.is_purchase() and row.claimant_id == offer.buyer_id and row.seller_id == offer.seller_id
+}
+
+// The coin's offer, if this change ended it by handing the coin to its buyer under that claim.
+spec fn accepted_offer(before: State, after: State, coin_id: Text, claim_id: Text) -> Offer? {
+  earlier = try before.provenances.row(coin_id)
+  later = try after.provenances.row(coin_id)
+  is_accepted = later.offer is none
+    and later.holder_id() == earlier.offer?.buyer_id
+    and later.timeline.periods.last()?.claim_id == claim_id
+  if is_accepted { earlier.offer } else { none }
+}
+
+// A collector's request moves a coin only under a new purchase from whoever held it.
+pub spec fn sales_are_recorded(before: State, after: State) -> Bool {
+  every coin_id: Text {
+    if before.provenances.row(coin_id) is some(earlier)
+        and after.provenances.row(coin_id) is some(later)
+        and later.holder_id() != earlier.holder_id() {
+      later.timeline.periods.last() is some(bought)
+        and before.claims.row(bought.claim_id) is none
+        and after.claims.row(bought.claim_id) is some(row)
+        and row.is_purchase()
+        and row.seller_id == earlier.holder_id()
+    }
+  }
+}
 
 // ## Citations
 

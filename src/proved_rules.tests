@@ -1,5 +1,7 @@
 // A rule that allows too much would be proved too, so these try it on changes that no route makes.
-import ./samples { period, year }
+import server/private_rows { Private }
+import ./samples { period, year, years }
+import ./state { Statement }
 
 test "only its seller, its buyer or a ruling against the seller ends an offer" {
   offer = Offer { seller_id: "ann", buyer_id: "bo" }
@@ -55,4 +57,23 @@ test "a collector can't remove, edit or add to someone else's past" {
     Period { ..cy, span: Span { ..cy.span, is_approximate: true } },
   )
   expect not bo_may_leave([edited, ann])
+}
+
+test "only an accepted offer makes a purchase, which has that offer's buyer and seller" {
+  offer = Offer { seller_id: "ann", buyer_id: "bo" }
+  bought = Claim {
+    coin_id: "coin",
+    claimant_id: "bo",
+    span: years(2020, none),
+    evidence: none,
+    seller_id: "ann",
+  }
+
+  unnamed = Claim { ..bought, seller_id: none }
+  filed = Claim { ..unnamed, evidence: Private<Statement>("bo", "Bought from ann") }
+  expect is_made_by(bought, offer) and is_made_by(filed, none)
+  expect not is_made_by(bought, none) and not is_made_by(unnamed, none)
+  expect not is_made_by(filed, offer) and not is_made_by(unnamed, offer)
+  expect not is_made_by(bought, Offer { ..offer, seller_id: "cy" })
+  expect not is_made_by(bought, Offer { ..offer, buyer_id: "cy" })
 }

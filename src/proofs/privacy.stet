@@ -4,13 +4,15 @@ part of privacy
 proof fn history_is_alike(worlds: Worlds, coin_id: Text) {
   require worlds.are_alike()
   claim if worlds.a.provenances.row(coin_id) is some(x)
-      and worlds.b.provenances.row(coin_id) is some(y) {
-    history.public_history(x.timeline, worlds.a) == history.public_history(y.timeline, worlds.b)
+      and worlds.b.provenances.row(coin_id) is some(y)
+      and history.public_history(x.timeline, worlds.a) returns in_a
+      and history.public_history(y.timeline, worlds.b) returns in_b {
+    in_a == in_b
   }
 
   x = worlds.a.provenances.row(coin_id) else return
   y = worlds.b.provenances.row(coin_id) else return
-  history.private_periods_make_no_difference(x.timeline, y.timeline, worlds.a)
+  history.private_periods_make_no_difference(x.timeline, y.timeline, worlds.a, worlds.b)
 }
 
 proof fn conflicts_are_alike(worlds: Worlds, coin_id: Text) {
