@@ -48,11 +48,9 @@ fn send(client: web.Client, method: Literal, path: Url, body: Str) {
 
 fn longest_statement() -> Text { "𝔈".repeat(2_000) }
 
-fn file_claim(client: web.Client, coin: Str, from: Int, to: Int) {
-  body = json.object()
-    .put("from", "{from}-01-01")
-    .put("to", "{to}-01-01")
-    .put("evidence", longest_statement())
+fn file_claim(client: web.Client, coin: Str, from: Int, to: Int?) {
+  var body = json.object().put("from", "{from}-01-01").put("evidence", longest_statement())
+  if to is some(end) { body = body.put("to", "{end}-01-01") }
   send(client, "POST", "/coins/{coin}/claims", body.finish())
 }
 
@@ -63,6 +61,16 @@ fn read_list(client: web.Client, path: Url, field: Str, size: Int) -> List<json.
   if items.size != size { panic("{field} has {items.size} items, and not {size}") }
   Console.print("{size} {field} in {Clock.monotonic() - began}")
   items
+}
+
+// The items have to include the 1,000 sales, which went round the collectors in turn.
+fn check_sales(items: [json.Tree]) {
+  sellers = items
+    .filter(item => item.at("bought_here").opt_bool() == true)
+    .map(item => item.at("bought_from").text())
+  if sellers != List.filled_by(1_000, sale => "collector{sale % 22}") {
+    panic("the sellers are wrong")
+  }
 }
 
 fn cite(sender: web.Client, coin: Str, owner: Str, from: Int, to: Int) -> Text {
@@ -119,18 +127,23 @@ fn main() {
     send(collectors[buyer], "POST", "/coins/{coin}/offer/accept", "")
   }
 
-  for i in 0..100 { file_claim(collectors[i % 22], coin, 1_000, 2_001) }
+  // The last one runs up to the present, so every purchase is its rival too.
+  for i in 0..100 {
+    file_claim(collectors[i % 22], coin, 1_000, if i < 99 { 2_001 } else { none })
+  }
 
   _ = exec.stop(server, :kill, 0s)
   server = start()
   rita = sign_in("/login", "rita")
-  _ = read_list(rita, "/coins/{coin}", "history", 2_001)
+  check_sales(read_list(rita, "/coins/{coin}", "history", 2_001))
   _ = read_list(rita, "/coins?holder=collector0&q={description}", "coins", 1)
   _ = read_list(rita, "/coins/{coin}/disputes?limit=100", "disputes", 100)
   _ = read_list(collectors[0], "/me/claims?limit=100", "claims", 96)
   dispute = read_list(rita, "/disputes?limit=100", "disputes", 100)[0].at("id").text()
   _ = read_list(rita, "/disputes/{dispute}", "rivals", 1_099)
   _ = read_list(rita, "/disputes/{dispute}", "other_open", 99)
+  widest = read_list(rita, "/disputes?limit=100", "disputes", 100)[99].at("id").text()
+  check_sales(read_list(rita, "/disputes/{widest}", "rivals", 2_099))
 
   // The upheld claim takes the place of the 999 that it covers.
   ruling = json.object().put("decision", "upheld").put("reason", longest_statement()).finish()
