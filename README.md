@@ -59,6 +59,13 @@ Bodies are JSON, and a `?` marks an optional field. Every route but `/join`, `/l
 
 After three of a collector's disputes about a coin have been dismissed, a contest or a conflicting claim of theirs gets 409 `too_many_dismissed`, unless they hold the coin. A `from`, `to` or `held_since` may be a year ("1954") or a month ("1954-02"), which stands for its first day and makes the period approximate. NOTES.md has the rules for dates, rulings and limits.
 
+## Purchases
+Each `held` item of a history, each item of `/me/claims`, and the claim and each rival in a case always have these two fields. Gaps and citations have neither.
+- `bought_here` is true if the claim was made by accepting an offer. It's false for a registration or a filed claim, even an upheld one, whatever its evidence says.
+- `bought_from` is the name of the collector who made that offer. It's null if `bought_here` is false, or if the sale is from before sellers were kept. It's also null while the seller is private, except in a registrar's case.
+
+They tell how a claim was made, so no ruling changes them, even one that splits the purchase or strikes out the seller's period. A search doesn't look at them.
+
 ## Reviewing citations
 **Registrars: reject any citation whose text could identify a private collector.** Read both `owner` and `source`, since an approval can show them to everyone who's signed in. The server refuses only an `owner` that was an account's name when it was sent. It can't notice a real name, another spelling, a hint such as "the present owner's father", or a source that gives away the sender.
 
@@ -94,6 +101,7 @@ These are proved and never run, since they'd slow each write (src/proved_rules.s
 - A collector's request removes or edits no accepted period, and adds only their own. The one exception is that the present holder's period may end today, as in a sale.
 - An upheld conflict gives the claimant just the days that they claimed, and every other day stays with the claim that had it. An upheld contest removes that claim's periods and no others. A dismissal changes none.
 - Each period is within the dates that its holder claimed or bought the coin for, or those of an approved citation. No coin changes hands when a citation is sent or reviewed, or by a ruling on a dispute about one. Both are proved from an empty register on, and data that an earlier version saved isn't checked.
+- A new claim is saved as a purchase exactly when it's made by accepting an offer, and then with that offer's buyer and seller. Any other has no seller. A collector's request moves a coin only under such a claim, whose seller held the coin until then. No claim is edited afterwards, which is also checked at each write.
 
 ### For the functions that the routes call
 A limit can still refuse any of these writes.
@@ -101,12 +109,13 @@ A limit can still refuse any of these writes.
 - Sending or rejecting a citation changes no coin's periods, open disputes or offer. A registrar can always reject a waiting one, and can approve it unless it conflicts and three dismissals bar its sender. Its stored dates are then held as a dispute if they conflict, and otherwise accepted.
 - A buyer can accept an offer exactly when no dispute is open, unless the server's date is before the seller's period began. Either party can always cancel it.
 - A public history leaves no time out. It shows all the accepted periods of public holders and approved citations, and no others, in order, with their dates, `approximate`, `owner` and `source` as they're stored.
+- In a history and in an item of `/me/claims`, `bought_here` says whether that claim is saved as a purchase. `bought_from` is its saved seller's public name, and is null if it has no seller or they're private.
 - Each private period is inside a gap. Two owners stand side by side only if no accepted period lies between them, even one of less than a day. Gaps never touch, and the history would be the same if the private periods had other private holders or other dates.
 - In an open case, the disputed claim's rivals include each accepted claim that it would take days from, and each waiting claim that would take its days. Two accepted claims are never rivals.
 - Evidence, reasons and the texts that are stored when a citation is sent can be read only with their author's sign-in or a registrar's.
 
 ### Private collectors
-src/privacy.stet takes any two registers that differ only in which private collectors hold, claim, sell, are offered or dispute the coins, and in those collectors' claim ids and the private texts. They may also differ in who sent each citation, public or not, and in what the unapproved ones say. In both, any other collector gets the same:
+src/privacy.stet takes any two registers that differ only in which private collectors hold, claim, sell, have sold, are offered or dispute the coins, and in those collectors' claim ids and the private texts. They may also differ in who sent each citation, public or not, and in what the unapproved ones say. In both, any other collector gets the same:
 - coin and history
 - result of a search, unless it asks for a public holder's coins or has an `owner`
 - answer to whether a coin matches an `owner`
@@ -127,6 +136,7 @@ The limits in NOTES.md are checked at each write, and tested.
 - That a retired registrar, a replaced password and its old tokens get nobody in, even after a power failure. The compiler checks that no code enables or removes an account.
 - That a contest isn't refused before three dismissals, and that the refusal after them is `too_many_dismissed`.
 - Which names a new collector may take.
+- `bought_here` and `bought_from` in a registrar's case, and for claims that an earlier version saved. The test of those opens src/old_data, which that version wrote.
 - That a direct sale between public holders shows no gap.
 - That acknowledged writes survive crashes and disk faults, and that simultaneous claims, reviews, sales and rulings agree.
 - Search results, paging, a registrar's queues and the rest of a case file, including `struck` and `other_open`. A search by words alone reads only the coins that have its rarest word. test/largest.stet runs a full record through the built server.
