@@ -90,39 +90,47 @@ A coin's accepted periods never overlap, whether cited or claimed. These are pro
 - Once three of a collector's disputes about a coin have been dismissed, they open no other about it unless they hold it.
 - A registrar changes a coin's periods only by upholding one of its disputes or approving a citation.
 - A new citation waits, and only a registrar approves or rejects it, once.
+- A claim is never edited or removed, though a ruling can take its days away.
 - Only a coin's holder can offer it.
-- A coin's holder changes only by a request from the buyer in its offer, or by a registrar's request that ends one of its disputes.
-- Nobody else's request switches a collector between public and private.
+- A coin's holder changes only when the buyer in its offer takes it, or a registrar ends one of its disputes.
+- Only a collector's own request can make them public or private.
 
-These are proved and never run, since they'd slow each write (src/proved_rules.stet):
+These are proved, but not checked again at each write, since that would be slow (src/proved_rules.stet):
 - An offer is ended only by its seller, its buyer, or a ruling that takes the coin from the seller.
 - Each dispute is recorded when it's opened, with its coin, its claim and who opened it. For an approved citation, that's its sender.
-- A registrar's request that ends none of a coin's disputes, such as a review, removes or edits none of its periods, and adds only that of a citation which it approves.
+- Except by a ruling, a registrar removes or edits no period, and adds one only by approving its citation.
 - A collector's request removes or edits no accepted period, and adds only their own. The one exception is that the present holder's period may end today, as in a sale.
 - An upheld conflict gives the claimant just the days that they claimed, and every other day stays with the claim that had it. An upheld contest removes that claim's periods and no others. A dismissal changes none.
-- Each period is within the dates that its holder claimed or bought the coin for, or those of an approved citation. No coin changes hands when a citation is sent or reviewed, or by a ruling on a dispute about one. Both are proved from an empty register on, and data that an earlier version saved isn't checked.
-- A new claim is saved as a purchase exactly when it's made by accepting an offer, and then with that offer's buyer and seller. Any other has no seller. A collector's request moves a coin only under such a claim, whose seller held the coin until then. No claim is edited afterwards, which is also checked at each write.
+- Each period is within the dates that its holder claimed or bought the coin for, or those of an approved citation. No coin changes hands when a citation is sent or reviewed, or by a ruling on a dispute about one. These two proofs start from an empty register, so they don't cover data that an earlier version saved.
+- A new claim is saved as a purchase exactly when it's made by accepting an offer. It then has that offer's buyer and seller, and no other claim has a seller.
+- Whenever a collector's request changes a coin's holder, it saves a purchase from whoever held the coin until then.
 
 ### For the functions that the routes call
-A limit can still refuse any of these writes.
-- A collector's claim to past days of a registered coin is saved with the dates that were sent, unless it conflicts and three dismissals bar them. If a saved claim overlaps an accepted period it's held as a dispute, and if it conflicts with nothing it's accepted.
+That each route gives these functions the right input, and reports their answers rightly, is only tested. The proofs also leave out the limits in NOTES.md, which can still refuse a claim, a citation, an approval or a sale.
+- A collector's claim to past days of a registered coin is saved with the dates that were sent, unless it conflicts and three dismissals bar that collector. If a saved claim overlaps an accepted period it's held as a dispute, and if it conflicts with nothing it's accepted.
 - Sending or rejecting a citation changes no coin's periods, open disputes or offer. A registrar can always reject a waiting one, and can approve it unless it conflicts and three dismissals bar its sender. Its stored dates are then held as a dispute if they conflict, and otherwise accepted.
 - A buyer can accept an offer exactly when no dispute is open, unless the server's date is before the seller's period began. Either party can always cancel it.
 - A public history leaves no time out. It shows all the accepted periods of public holders and approved citations, and no others, in order, with their dates, `approximate`, `owner` and `source` as they're stored.
 - In a history and in an item of `/me/claims`, `bought_here` says whether that claim is saved as a purchase. `bought_from` is its saved seller's public name, and is null if it has no seller or they're private.
-- Each private period is inside a gap. Two owners stand side by side only if no accepted period lies between them, even one of less than a day. Gaps never touch, and the history would be the same if the private periods had other private holders or other dates.
+- Each private period is inside a gap. Two owners stand side by side only if no accepted period lies between them, even one of less than a day. Gaps never touch. The history would be the same if the private periods had other private holders, or other dates within their gaps.
 - In an open case, the disputed claim's rivals include each accepted claim that it would take days from, and each waiting claim that would take its days. Two accepted claims are never rivals.
-- Evidence, reasons and the texts that are stored when a citation is sent can be read only with their author's sign-in or a registrar's.
+- Evidence, reasons and unapproved citations can be read only by a registrar, or by the account that they're saved under. That they're saved under their author's account is only tested.
 
 ### Private collectors
-src/privacy.stet takes any two registers that differ only in which private collectors hold, claim, sell, have sold, are offered or dispute the coins, and in those collectors' claim ids and the private texts. They may also differ in who sent each citation, public or not, and in what the unapproved ones say. In both, any other collector gets the same:
-- coin and history
-- result of a search, unless it asks for a public holder's coins or has an `owner`
-- answer to whether a coin matches an `owner`
-- item for each dispute of a coin, and for each of their own offers, claims and citations
-- reply or refusal when they claim, cite, contest, offer, cancel or accept
+The proof in src/privacy.stet treats these as secret from other collectors:
+- which private collector holds, held, claimed, sold, disputed or is offered a coin
+- a private collector's claim ids and evidence, and any dispute's reasons
+- who sent a citation, even if they're public, and what an unapproved one says
 
-That proof is about one request at a time. It covers only the functions that it names, and trusts each handler to pass them the real caller and send what they return. Outside a history it doesn't hide a private period's dates, which a claim or a contest can find out.
+Whatever those secrets are, a collector gets the same answer when they:
+- read a coin and its history
+- search by words, or for a holder who isn't public
+- read an item of a coin's disputes, or of their own offers, claims or citations
+- claim, cite, contest, offer, cancel or accept, even if they're refused, unless it's by one of the limits
+
+Whether a coin matches a search's `owner` doesn't depend on them either.
+
+This proof too is about the functions that the routes call, and it takes one request at a time. It doesn't hide a private period's dates, which a claim or a contest can find out. Nor does it hide a name that's written in a description or an approved citation.
 
 ## What's only checked at run time
 The limits in NOTES.md are checked at each write, and tested.
@@ -130,7 +138,9 @@ The limits in NOTES.md are checked at each write, and tested.
 ## What's only tested
 - The rest of privacy: which items a list has and its cursors, a search for a public holder's coins, the pages of a search by `owner`, the replies to registering a coin and to the account routes, and that no write copies a private identity or an unapproved citation into something public. A test sends every route to two servers that differ only in a private collector, and compares the replies. In its stories that collector claims, sells, buys, is offered coins, and wins and loses disputes. Two more such tests differ in who sent some citations, and in whether unapproved ones were sent at all. Nothing compares how long replies take.
 - That nothing shows whether one private collector has sold to another, even a refusal at a coin's limit.
-- That a collector turns public only by asking to, and that a ruling or a review has the decision that the registrar sent.
+- That a collector turns public only by asking to, and is then shown under their own name.
+- That an offer goes to the collector whom the seller named, that a contest is about the claim or day that was sent, and that a coin is registered with the date and `approximate` that were sent.
+- That a registrar can rule on any open dispute, and that a ruling or a review has the decision that they sent.
 - That a citation is saved and published with the texts and dates that were sent, that an account's name can't be cited, and how a year or a month is read.
 - Whole runs of claims, approved citations, rulings and sales, including several sales on one day, against a plain model.
 - That a retired registrar, a replaced password and its old tokens get nobody in, even after a power failure. The compiler checks that no code enables or removes an account.
