@@ -34,3 +34,33 @@ README.md or NOTES.md allows each of these. I tried each, and it could hurt a us
 7. **A dismissed claim can come back with no ruling.** Bo's claim overlapped a waiting one, and both were dismissed. He filed it again, and it was accepted.
 8. **A ruling can change the holder of a coin that's still frozen.** With di's contest open, upholding bo's claim to the present gave him the coin. SPEC.md says that a coin can't change hands while any dispute is open, and NOTES.md makes this exception.
 9. **Three dismissals stop a past holder from retracting their own period.** Contesting it got 409 `too_many_dismissed`.
+
+## 2027-01-07, at b6254a5
+I looked where the review above didn't, and found two more small bugs, both about time. The code is as it was then, so that review's three bugs stand. I found no overlap, no sale of a frozen coin, no lost write and no panic, and no private name shown except in text that a collector wrote.
+
+### What I tried, on the built server
+- **Sales on different days,** by shifting the time that the server's process was told. Five runs of 8,000 random steps, each over 150 days or more, made about 2,000 sales and 4,800 rulings. Histories, cases, collectors' lists and searches by holder agreed with a new model. I also tried midnight in UTC under another time zone, a leap day, and a clock that's behind or ahead.
+- **Upgrades.** Four of those runs began on data from the builds at 3e78539, fac4051 and 16dc7a5, and one went through all three. Those builds refuse today's data, which still opens afterwards.
+- **Full memory.** Logging in, going private, withdrawing an offer, changing a password, ruling, reviewing and replacing a registrar all still work.
+- **Failing writes and syncs** (EIO and ENOSPC), and then a kill and a retry of each request under its key. None was lost or done twice. I also replaced, moved and removed the data under a running server.
+- Races of two password changes with three logins, and of three sign-ups under one name. Paging a search while its rarest word changes. Each accented letter that a name may have, Unicode spaces, ids and names of up to 60,000 bytes, and README.md's example.
+
+### Bugs, worst first
+1. **A write that's retried a day later is done twice.** Send `POST /coins` with an `Idempotency-Key`, and send the same request 25 hours later. Do the same with bo's claim of 1950 to 1960 on ann's coin.
+   - Right: the first replies, and nothing new saved. README.md says that a write can be retried safely under the same key, and gives no time limit.
+   - Got: 201 with a second coin, which can't be removed. Bo's retry got 201 `disputed`, since it conflicts with his own first claim, and that dispute freezes ann's coin. After 23 hours, the coin's retry still got the first reply. The owner may want the limit, in which case it's README.md that's wrong.
+2. **A contest of a day in the future is accepted, and freezes the coin.** Ann has held a coin since 1990, and offers it to bo. Pat sends `POST /coins/:id/disputes` with the `day` "2995-01-01", as a slip for 1995.
+   - Right: 400, and no dispute. NOTES.md says that dates can't be in the future, and a claim from that day gets 400 `bad_dates`.
+   - Got: 201, and bo's acceptance then got 409 `frozen`. Tomorrow and 9999-12-31 are accepted too. The dispute is about whoever holds the coin now, and the case doesn't show the day, so the registrar can't see the slip.
+
+The earlier bug with ß also happens with ſ: `ſam` and `SAM` can both join.
+
+### For the owner to decide
+These add to the nine above. I tried each, and it could hurt a user.
+1. **A buyer can get a coin that they can't sell, with no warning.** Eleven private accounts passed a coin among themselves 999 times, and then sold it to bo. Its history showed just one gap for them. Bo's own offer got 204, but his buyer got 409, by the limit of 1,000 purchases.
+2. **One account can fill the server, within its limits.** With `STET_MEMORY=256M`, 9,774 coins with the longest texts took 23 seconds and about 180 MB. Other collectors' registrations, contests and purchases then got 507. A restart didn't help, and no route removes a coin.
+3. **A ruling can make a guessed date look exact.** Ann held a coin from 1990-05-01, and the private pat's claim of "1980" to "1995" was upheld. The history then had a gap, and ann from 1995-01-01 with `approximate` false.
+4. **Going private doesn't take a name out of a description.** Jo Ames registered "1804 dollar, Jo Ames collection", and later went private. `q=Jo Ames` still finds it, and nobody can edit or hide it, not even a registrar.
+5. **An approval can publish a private collector's name.** While a citation of "Lee Roy" for 1970 to 1980 waited, Lee Roy joined, stayed private and claimed 1980 to 1990. The approval put his name in the history, just before his gap.
+6. **Punctuation inside a word makes a search miss.** `q=US cent` doesn't find "U.S. cent", `q=1000 yen` doesn't find "1,000 yen", and `q=sothebys` doesn't find "Sotheby's". NOTES.md says that a search ignores punctuation, but in fact it splits words there, which "Louis-d'or" needs. Nor does `q=istanbul` find "İstanbul".
+7. **`/healthz` says `ok` while nothing can be saved.** With the data folder removed, every write got 503, and it still gave 200.
