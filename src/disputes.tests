@@ -1,8 +1,8 @@
 import tasks
 import server/scenarios
 import ./scene {
-  accept, claim_years, contest_year, history, is_frozen, offer, refusal, register, registrar, rule,
-  sign_up, sign_up_in_public, with_server,
+  accept, claim_years, contest_day, contest_year, history, is_frozen, offer, refusal, register,
+  registrar, rule, sign_up, sign_up_in_public, with_server,
 }
 
 with scenarios
@@ -44,6 +44,22 @@ test "a contest needs a collector and exactly one target" {
     for body in [`{"reason":"no"}`, `{"claim":"a","day":"1990-01-01","reason":"no"}`] {
       expect refusal(ann.post("{coin}/disputes", body)) == "400 bad_target"
     }
+  })
+}
+
+test "a contest of a future day is refused and freezes nothing, but today can be contested" {
+  with_server(() => {
+    (ann, bo, pat) = (sign_up_in_public("ann"), sign_up_in_public("bo"), sign_up("pat"))
+    coin = register(ann)
+    _ = offer(ann, coin, "bo")
+    for day in ["2027-03-02", "2995-01-01", "9999-12-31"] {
+      expect refusal(contest_day(pat, coin, day)) == "400 bad_dates"
+    }
+
+    expect pat.get("{coin}/disputes").json_at("disputes") == "[]"
+    expect not is_frozen(pat, coin)
+    expect accept(bo, coin).status() == 200
+    expect contest_day(pat, coin, scene.today).status() == 201
   })
 }
 

@@ -5,6 +5,8 @@ import server/scenarios { anonymous, as_user, Reply, TestClient }
 import ./main
 import ./samples { farouk }
 
+pub const today = "2027-03-01"
+
 pub fn with_server(scene: fn()) {
   settings = ["REGISTRAR_NAME=rita", "REGISTRAR_PASSWORD=rita password"]
   scenarios.run(main.main, settings: settings, scene)
@@ -113,12 +115,16 @@ pub fn is_frozen(client: TestClient, coin: Str) -> Bool {
   client.get(coin).json_at("frozen") == "true"
 }
 
-// Contests whichever claim covers the first day of this year.
-pub fn contest_year(client: TestClient, coin: Str, year: Int) -> Reply {
+// Contests whichever claim covers this day.
+pub fn contest_day(client: TestClient, coin: Str, day: Str) -> Reply {
   client.post(
     "{coin}/disputes",
-    json.object().put("day", "{year}-01-01").put("reason", "the invoice is forged").finish(),
+    json.object().put("day", day).put("reason", "the invoice is forged").finish(),
   )
+}
+
+pub fn contest_year(client: TestClient, coin: Str, year: Int) -> Reply {
+  contest_day(client, coin, "{year}-01-01")
 }
 
 pub fn contest_claim(client: TestClient, coin: Str, claim_id: Str) -> Reply {
