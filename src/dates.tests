@@ -1,3 +1,7 @@
+import json
+import server/scenarios { Reply, TestClient }
+import ./scene { cite, contest_day, new_coin, refusal, register, sign_up, with_server }
+
 test "a year or a month stands for its first day, and only a whole date is exact" (day: Date) {
   (year, month) = (Int(day.year).zero_pad(4), Int(day.month).zero_pad(2))
   forms: List<(Text, Date?, Bool)> = [
@@ -27,4 +31,50 @@ test "nothing else is a date" {
     "1954-02-30",
   )
   expect GivenDate.read(text) is none
+}
+
+// Each place in a request that takes a date.
+type Field = held_since | open_claim_from | claim_from | claim_to | cited_from | cited_to | day
+
+fn Field.send(self, client: TestClient, coin: Str, date: Str) -> Reply {
+  filing = json.object().put("evidence", "a diary")
+  match self {
+    :held_since => client.post("/coins", new_coin("penny", date))
+    :open_claim_from => client.post("{coin}/claims", filing.put("from", date).finish())
+    :claim_from => client.post("{coin}/claims", filing.put("from", date).put("to", "2000").finish())
+    :claim_to => client.post("{coin}/claims", filing.put("from", "2000").put("to", date).finish())
+    :cited_from => cite(client, coin, "Mehl", date, "2000")
+    :cited_to => cite(client, coin, "Mehl", "2000", date)
+    :day => contest_day(client, coin, date)
+  }
+}
+
+fn saved_rows() -> List<scenarios.StoredRow> {
+  ["coins", "provenances", "claims", "disputes", "reviews"].flat_map(
+    name => scenarios.stored_rows(name)
+  )
+}
+
+type DaysAhead = Int where 1 <= it <= 2_900_000  // up to the 9960s
+type Hour = Int where 0 <= it <= 23
+
+test "no request with a date in the future changes anything" (ahead: DaysAhead, hours: Hour)
+    with scenarios {
+  with_server(() => {
+    (coin, bo) = (register(sign_up("ann")), sign_up("bo"))
+    scenarios.move_clock(1h * hours)
+    today = time.date(Moment.from_ms(scenarios.checkpoint().at))
+    before = saved_rows()
+    for field in Field.all {
+      for days in [1, ahead] {
+        date = today.plus_days(days) else panic("that's before the year 10000")
+        expect refusal(field.send(bo, coin, "{date}")) == "400 bad_dates"
+      }
+    }
+
+    expect saved_rows() == before
+    for field in [Field.held_since, :open_claim_from, :claim_to, :cited_to, :day] {
+      expect field.send(bo, coin, "{today}").status() == 201
+    }
+  })
 }

@@ -70,6 +70,9 @@ fn contest(caller: SignedIn<Text>, request: Request, id: Str, new: NewContest) -
 }
 
 pub fn save_contest(edit state: State, edit tx: Tx, id: Str, new: NewContest) -> Response {
+  // Only a day that has begun can freeze a coin.
+  claim if succeeds and new.day is some(day) { day <= time.date((old tx).now) }
+
   opener_id = access.collector(tx)
   dispute_id = tx.new_id()
   is_hidden = new.claim_id is some(named) and not access.may_name_claim(state, opener_id, named)

@@ -132,6 +132,15 @@ spec fn was_claimed(state: State, coin_id: Text, period: Period) -> Bool {
 
 pub proof fn all_were_claimed_at_first() { claim all_were_claimed(State {}) }
 
+// No new claim, citation or purchase has a date after the day that it's saved.
+pub spec fn new_claims_are_past(before: State, after: State, today: Date) -> Bool {
+  every claim_id: Text {
+    if before.claims.row(claim_id) is none and after.claims.row(claim_id) is some(row) {
+      row.span.from <= today and (row.span.to is none or row.span.ends_by(today))
+    }
+  }
+}
+
 // ## Purchases
 
 // A new claim is a purchase exactly if it's made by accepting an offer, and has that offer's

@@ -313,6 +313,7 @@ pub State is saved_state.Stored {
         or proved_rules.collector_spares_others(before, after, tx.user_id, time.date(tx.now))
       proved require not is_registrar or proved_rules.approvals_only_add(before, after)
       proved require proved_rules.rulings_take_effect(before, after)
+      proved require proved_rules.new_claims_are_past(before, after, time.date(tx.now))
       proved require proved_rules.claims_say_how_they_were_made(before, after)
       proved require is_registrar or proved_rules.sales_are_recorded(before, after)
       proved require if proved_rules.all_were_claimed(before) {
