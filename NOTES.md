@@ -19,9 +19,10 @@ None.
 13. Nothing that another collector is shown says who sent a citation.
 14. A claim is marked as bought here exactly when its holder got it by accepting an offer.
 15. `bought_from` never names anyone but the seller in that very sale.
+16. No request with a date in the future changes anything.
 
 ## Other rules
-- Dates are whole days in UTC, in the years 0 to 9999, and can't be in the future. `approximate` is shown to readers, but the dates are compared as they're given.
+- Dates are whole days in UTC, in the years 0 to 9999. One after today gets 400 `bad_dates`, in a contest too. `approximate` is shown to readers, but the dates are compared as they're given.
 - In a claim, a citation or `held_since`, a date may be a four-digit year ("1954") or a month ("1954-02"). It stands for its first day, even as a `to`, and makes the period approximate whatever `approximate` says. A contest's `day` is a whole date.
 - A period may begin on the day that another ends, and that day is the new holder's. A claimed period has at least one day, but a coin can be bought and sold on the same day.
 - A collector claims only their own periods, so an owner who never had an account is a gap until a citation of them is accepted.

@@ -46,7 +46,7 @@ Bodies are JSON, and a `?` marks an optional field. Every route but `/join`, `/l
 | `GET /me/claims` | collector | | Your claims, and what stands of each |
 | `POST /coins/:id/citations` | collector | `owner`, `source`, `from`, `to`, `approximate?` | Cites a past owner, and waits for a review. An account's name gets 409 `owner_has_account` |
 | `GET /me/citations` | collector | | Your `citations`, oldest first, each with its `status` and what stands of it |
-| `POST /coins/:id/disputes` | collector | `reason`, and `claim` or `day` | Contests an accepted claim or citation. Use `day` for one that a gap hides, if it lasted a day or more |
+| `POST /coins/:id/disputes` | collector | `reason`, and `claim` or `day` | Contests an accepted claim or citation. Use `day` for one that a gap hides, if it lasted a day or more. It can't be after today |
 | `POST /coins/:id/offer` | holder | `buyer` | Offers the coin to a collector, by name |
 | `POST /coins/:id/offer/accept` | buyer | | Takes the coin from today |
 | `DELETE /coins/:id/offer` | either | | Withdraws or declines the offer |
@@ -102,6 +102,7 @@ These are proved, but not checked again at each write, since that would be slow 
 - A collector's request removes or edits no accepted period, and adds only their own. The one exception is that the present holder's period may end today, as in a sale.
 - An upheld conflict gives the claimant just the days that they claimed, and every other day stays with the claim that had it. An upheld contest removes that claim's periods and no others. A dismissal changes none.
 - Each period is within the dates that its holder claimed or bought the coin for, or those of an approved citation. No coin changes hands when a citation is sent or reviewed, or by a ruling on a dispute about one. These two proofs start from an empty register, so they don't cover data that an earlier version saved.
+- No claim, citation or purchase is saved with a date in the future.
 - A new claim is saved as a purchase exactly when it's made by accepting an offer. It then has that offer's buyer and seller, and no other claim has a seller.
 - Whenever a collector's request changes a coin's holder, it saves a purchase from whoever held the coin until then.
 
@@ -109,6 +110,7 @@ These are proved, but not checked again at each write, since that would be slow 
 That each route gives these functions the right input, and reports their answers rightly, is only tested. The proofs also leave out the limits in NOTES.md, which can still refuse a claim, a citation, an approval or a sale.
 - A collector's claim to past days of a registered coin is saved with the dates that were sent, unless it conflicts and three dismissals bar that collector. If a saved claim overlaps an accepted period it's held as a dispute, and if it conflicts with nothing it's accepted.
 - Sending or rejecting a citation changes no coin's periods, open disputes or offer. A registrar can always reject a waiting one, and can approve it unless it conflicts and three dismissals bar its sender. Its stored dates are then held as a dispute if they conflict, and otherwise accepted.
+- A contest of a day after today is refused.
 - A buyer can accept an offer exactly when no dispute is open, unless the server's date is before the seller's period began. Either party can always cancel it.
 - A public history leaves no time out. It shows all the accepted periods of public holders and approved citations, and no others, in order, with their dates, `approximate`, `owner` and `source` as they're stored.
 - In a history and in an item of `/me/claims`, `bought_here` says whether that claim is saved as a purchase. `bought_from` is its saved seller's public name, and is null if it has no seller or they're private.
@@ -140,6 +142,7 @@ The limits in NOTES.md are checked at each write, and tested.
 - That nothing shows whether one private collector has sold to another, even a refusal at a coin's limit.
 - That a collector turns public only by asking to, and is then shown under their own name.
 - That an offer goes to the collector whom the seller named, that a contest is about the claim or day that was sent, and that a coin is registered with the date and `approximate` that were sent.
+- That a request with a date in the future gets 400 `bad_dates` and saves nothing, and that today can be contested.
 - That a registrar can rule on any open dispute, and that a ruling or a review has the decision that they sent.
 - That a citation is saved and published with the texts and dates that were sent, that an account's name can't be cited, and how a year or a month is read.
 - Whole runs of claims, approved citations, rulings and sales, including several sales on one day, against a plain model.

@@ -28,7 +28,7 @@ pub fn claimed_span(from: GivenDate, to: GivenDate?, is_approximate: Bool, today
     is_as_given(result, from, to, is_approximate) and result.has_days()
   }
 
-  error.check((to?.day else from.day) <= today, "A date can't be in the future.", code: "bad_dates")
+  dates.refuse_future(to?.day else from.day, today)
   if to is some(end) {
     error.check(from.day < end.day, "`to` has to be after `from`.", code: "bad_dates")
   }

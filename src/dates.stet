@@ -1,5 +1,10 @@
-// The dates that a collector may give for a period.
+// The dates that a collector may give.
+import error
 import time { Date }
+
+pub fn refuse_future(day: Date, today: Date) {
+  error.check(day <= today, "A date can't be in the future.", code: "bad_dates")
+}
 
 // A year or a month stands for its first day, and is approximate.
 pub type GivenDate { pub readonly day: Date, precision: Precision }

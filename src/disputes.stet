@@ -8,6 +8,7 @@ import server/saved_state { Tx }
 import server/verbs { Verbs }
 import ./access
 import ./changes
+import ./dates
 import ./paging { Paging }
 import ./provenance { Decision, Refusal, Target }
 import ./state { database, Dispute, State, Statement }
@@ -57,10 +58,13 @@ pub fn public_view(state: State, id: Str, dispute: Dispute) -> PublicDispute {
 pub data NewContest { claim_id: Text?, day: Date?, reason: Statement }
 NewContest is Json { claim_id as "claim" }
 
-fn NewContest.target(self) -> Target {
+fn NewContest.target(self, today: Date) -> Target {
   match (@claim_id, @day) {
     (some(claim_id), none) => :with_id(claim_id)
-    (none, some(day)) => :covering(day)
+    (none, some(day)) => {
+      dates.refuse_future(day, today)
+      :covering(day)
+    }
     else => fail error.bad_request("Send either `claim` or `day`.", code: "bad_target")
   }
 }
@@ -78,7 +82,7 @@ pub fn save_contest(edit state: State, edit tx: Tx, id: Str, new: NewContest) ->
   is_hidden = new.claim_id is some(named) and not access.may_name_claim(state, opener_id, named)
   may_dispute = access.may_open_dispute(state, opener_id, id)
   claim_id = changes.to_coin(edit state, id, provenance => {
-    target = new.target()
+    target = new.target(time.date(tx.now))
     if is_hidden { fail Refusal.no_such_claim }
     contested_id = provenance.contest(target, dispute_id)
     if not may_dispute { fail Refusal.too_many_dismissed }

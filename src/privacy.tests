@@ -93,7 +93,7 @@ fn pry(edit worlds: two_worlds.Worlds, bo: TestClient, coin: Str, bos_coin: Str)
   }
 
   _ = claim_years(bo, coin, 1980, none)
-  for year in [1990, 2028] { _ = contest_year(bo, coin, year) }
+  for day in ["1990-01-01", scene.today, "2028-01-01"] { _ = scene.contest_day(bo, coin, day) }
   _ = accept(bo, coin)
 }
 

@@ -155,7 +155,7 @@ test "a case names a private seller" {
     Cast { ann, bo, di, rita, coin } = set_up()
     set_public(ann, false)
     sell(ann, coin, bo)
-    contest = rita.get("/disputes/{contest_year(di, coin, 2028).text_at("id")}")
+    contest = rita.get("/disputes/{scene.contest_day(di, coin, scene.today).text_at("id")}")
     expect purchase(contest.json_at("claim")) == `(true, "ann")`
 
     conflict = rita.get("/disputes/{claim_years(di, coin, 2000, none).text_at("dispute")}")
