@@ -1,6 +1,7 @@
 // Compares a Provenance with a plain model, which keeps a slot for each year.
 import ./provenance { Offer, Provenance }
 import ./samples { year, years }
+import ./span { Span }
 import ./timeline { Period }
 
 type Person = ann | bo | cy
@@ -9,9 +10,9 @@ type YearsAgo = Int where 0 <= it <= 6
 // A claim that doesn't end after it begins is taken to run up to the present. Steps are taken on
 // the first day of a year, and all on the same day until a `wait`.
 type Step =
-  | file(Person, from: YearsAgo, to: YearsAgo)
+  | file(Person, from: YearsAgo, to: YearsAgo, is_approximate: Bool)
   // an approved citation, which is skipped unless it has ended
-  | cite(from: YearsAgo, to: YearsAgo)
+  | cite(from: YearsAgo, to: YearsAgo, is_approximate: Bool)
   | contest(YearsAgo)
   | contest_claim(steps_ago: u8)
   | rule(u8, is_upheld: Bool)
@@ -23,7 +24,7 @@ type Step =
 
 const first_year = 7
 
-data Slot { claim_number: Int, holder: Person? }
+data Slot { claim_number: Int, holder: Person?, is_approximate: Bool = false }
 type Question = award(Slot, from: Int, to: Int) | strike(claim_number: Int)
 
 // The last slot stands for the present.
@@ -54,19 +55,37 @@ fn Model.fill(edit self, slot: Slot, from: Int, to: Int) {
   @same_day_holders.retain(((at, _)) => at <= from or at >= to)
 }
 
-fn Model.file(edit self, number: Int, holder: Person?, began: YearsAgo, ended: YearsAgo) {
-  slot = Slot { claim_number: number, holder }
+// Marks each run of years with the same slot, if any of it is among these years.
+fn Model.make_approximate(edit self, from: Int, to: Int) {
+  var start = 0
+  for run in (copy @slots).chunks_by(slot => slot) {
+    end = start + run.size
+    if run[0] is some(held) and start < to and from < end {
+      for at in start..end { @slots[at] = Slot { ..held, is_approximate: true } }
+    }
+
+    start = end
+  }
+}
+
+fn Model.file(edit self, slot: Slot, began: YearsAgo, ended: YearsAgo) {
   (from, to) = (@now - began, if ended < began { @now - ended } else { @slots.size })
   var is_free = true
   for at in from..to { is_free = is_free and @is_free(at) }
-  if is_free { @fill(slot, from, to) } else { @disputes.push((number, :award(slot, from, to))) }
+  if is_free {
+    @fill(slot, from, to)
+  } else {
+    @disputes.push((slot.claim_number, :award(slot, from, to)))
+  }
 }
 
 // Returns whether the step is allowed. `number` names its claim or dispute.
 fn Model.take_step(edit self, step: Step, number: Int) -> Bool {
   match step {
-    :file(holder, began, ended) => @file(number, holder, began, ended)
-    :cite(began, ended) => @file(number, none, began, ended)
+    :file(holder, began, ended, is_approximate) =>
+      @file(Slot { claim_number: number, holder, is_approximate }, began, ended)
+    :cite(began, ended, is_approximate) =>
+      @file(Slot { claim_number: number, holder: none, is_approximate }, began, ended)
     :contest(ago) =>
       @disputes.push((number, :strike(@slots[@now - ago]?.claim_number else return false)))
     :contest_claim(ago) => {
@@ -112,7 +131,10 @@ fn Model.take_step(edit self, step: Step, number: Int) -> Bool {
 fn Model.uphold(edit self, question: Question) {
   holder_before = @holder()
   match question {
-    :award(slot, from, to) => @fill(slot, from, to)
+    :award(slot, from, to) => {
+      if slot.is_approximate { @make_approximate(from, to) }
+      @fill(slot, from, to)
+    }
     :strike(claim_number) => {
       @same_day_holders.retain(((_, slot)) => slot.claim_number != claim_number)
       for at in 0..@slots.size {
@@ -147,18 +169,18 @@ fn Slot.period(self, from: Int, to: Int?) -> Period {
   Period {
     claim_id: "{@claim_number}",
     holder_id: @holder.map(holder => copy holder.name),
-    span: years(from, to),
+    span: Span { ..years(from, to), is_approximate: @is_approximate },
   }
 }
 
 fn take_real_step(edit real: Provenance, step: Step, number: Int, now: Int) {
   match step {
-    :file(holder, from, to) => {
-      span = years(now - from, if to < from { now - to } else { none })
+    :file(holder, from, to, is_approximate) => {
+      span = Span { ..years(now - from, if to < from { now - to } else { none }), is_approximate }
       _ = real.file_claim(Period { claim_id: "{number}", holder_id: holder.name, span }, "{number}")
     }
-    :cite(from, to) => {
-      span = years(now - from, now - to)
+    :cite(from, to, is_approximate) => {
+      span = Span { ..years(now - from, now - to), is_approximate }
       _ = real.file_claim(Period { claim_id: "{number}", holder_id: none, span }, "{number}")
     }
     :contest(ago) => _ = real.contest(:covering(year(now - ago)), "{number}")
@@ -190,7 +212,7 @@ fn compare(steps: [Step]) -> Provenance {
   model.fill(first, 5, model.slots.size)
   for index, step in steps {
     if step is :rule(_, _) and model.disputes.is_empty() { continue }
-    if step is :cite(from, to) and to >= from { continue }
+    if step is :cite(from, to, _) and to >= from { continue }
     var is_allowed = true
     take_real_step(edit real, step, index + 1, model.now) catch _ { is_allowed = false }
     expect is_allowed == model.take_step(step, index + 1)
@@ -209,14 +231,15 @@ fn compare(steps: [Step]) -> Provenance {
 test "a provenance agrees with a plain model" (steps: List<Step>) { _ = compare(steps) }
 
 test "they agree on every ruling about a coin that was bought and sold on one day" {
+  is_approximate = each(false, true)
   var challenges: List<Step> = [:contest_claim(2), :contest_claim(3), :contest_claim(4)]
   for from in 0..=4 {
     challenges.push(:contest(from))
-    for to in 0..=from { challenges.push(:file(:ann, from, to)) }
+    for to in 0..=from { challenges.push(:file(:ann, from, to, is_approximate)) }
   }
 
   for challenge in challenges {
-    _ = compare([:sell(:bo), :sell(:cy), :wait, challenge, :rule(0, true), :file(:bo, 2, 0)])
+    _ = compare([:sell(:bo), :sell(:cy), :wait, challenge, :rule(0, true), :file(:bo, 2, 0, false)])
   }
 }
 

@@ -7,11 +7,11 @@ import ./span { Span }
 // cited period has no holder, since its owner has no account and its sender never held the coin.
 pub data Period { claim_id: Text, holder_id: Text?, span: Span }
 
-// The same claim, for some or all of its time.
+// The same claim, for some or all of its time. What was approximate never becomes exact.
 pub spec fn Period.is_part_of(self, whole: Period) -> Bool {
   @claim_id == whole.claim_id
     and @holder_id == whole.holder_id
-    and @span.is_approximate == whole.span.is_approximate
+    and (@span.is_approximate or not whole.span.is_approximate)
     and whole.span.from <= @span.from
     and (if whole.span.to is some(end) { @span.ends_by(end) } else { true })
 }
@@ -74,7 +74,7 @@ pub spec fn Timeline.is_after_award(self, earlier: Timeline, awarded: Period) ->
   }
 
   adds_nothing_else = every part in @periods {
-    part == awarded or comes_from(part, earlier.periods)
+    part == awarded or comes_from(part, earlier.periods, awarded.span)
   }
 
   @periods.has(awarded) and spares_the_rest and takes_no_other_day and adds_nothing_else
@@ -84,11 +84,22 @@ spec fn keeps_day(parts: [Period], whole: Period, day: Date) -> Bool {
   any part in parts { part.is_part_of(whole) and part.span.covers(day) }
 }
 
-// Cutting a period never leaves a part with no days, which would look like a sale.
-spec fn comes_from(part: Period, periods: [Period]) -> Bool {
+// Cutting a period never leaves a part with no days, which would look like a sale. A part is
+// approximate if its period was, or if the span that cut it is.
+spec fn comes_from(part: Period, periods: [Period], cut: Span) -> Bool {
   any whole in periods {
-    part == whole or (part.is_part_of(whole) and part.span.has_days())
+    if whole.span.overlaps(cut) {
+      part.is_part_of(whole)
+        and part.span.has_days()
+        and part.span.is_approximate == (whole.span.is_approximate or cut.is_approximate)
+    } else {
+      part == whole
+    }
   }
+}
+
+spec fn Period.vouches_for(self, day: Date) -> Bool {
+  not @span.is_approximate and (@span.from == day or @span.to == day)
 }
 
 // Adds a period, and takes its days from the periods that had them. Those keep their other days.
@@ -97,6 +108,15 @@ pub fn Timeline.award(edit self, awarded: Period) {
   claim @is_after_award(old self, awarded)
   claim if awarded.span.to is none { @holder_id() == awarded.holder_id }
   claim if awarded.span.to is not none { @holder_id() == (old self).holder_id() }
+
+  // A buyer may rely on an exact period's dates, so none of them is somebody's guess.
+  claim every part in @periods {
+    every day: Date {
+      if part.vouches_for(day) {
+        awarded.vouches_for(day) or any was in old @periods { was.vouches_for(day) }
+      }
+    }
+  }
 
   @periods = parts_before(@periods, awarded.span) + [awarded] + parts_after(@periods, awarded.span)
 }
@@ -108,6 +128,7 @@ pub spec fn Timeline.is_after_handover(self, earlier: Timeline, next: Period) ->
     and @periods.size == last + 2
     and @periods[..last] == earlier.periods[..last]
     and @periods[last].is_part_of(earlier.periods[last])
+    and @periods[last].span.is_approximate == earlier.periods[last].span.is_approximate
     and @periods[last].span.from == earlier.periods[last].span.from
     and @periods[last].span.to == next.span.from
     and @periods[last + 1] == next
@@ -141,7 +162,7 @@ fn parts_before(periods: [Period], span: Span) -> List<Period> {
   proved require in_order(periods)
   claim in_order(result)
   claim every part in result { part.span.is_before(span) }
-  claim every part in result { comes_from(part, periods) }
+  claim every part in result { comes_from(part, periods, span) }
   claim every period in periods {
     every day: Date {
       if period.span.covers(day) and day < span.from { keeps_day(result, period, day) }
@@ -168,7 +189,7 @@ fn parts_after(periods: [Period], span: Span) -> List<Period> {
   proved require in_order(periods)
   claim in_order(result)
   claim every part in result { span.is_before(part.span) }
-  claim every part in result { comes_from(part, periods) }
+  claim every part in result { comes_from(part, periods, span) }
   claim every period in periods {
     every day: Date {
       if period.span.covers(day) and span.ends_by(day) { keeps_day(result, period, day) }
