@@ -20,6 +20,7 @@ None.
 14. A claim is marked as bought here exactly when its holder got it by accepting an offer.
 15. `bought_from` never names anyone but the seller in that very sale.
 16. No request with a date in the future changes anything.
+17. A period that a ruling cuts at an approximate date is never shown as exact, unless it was cut before this rule.
 
 ## Other rules
 - Dates are whole days in UTC, in the years 0 to 9999. One after today gets 400 `bad_dates`, in a contest too. `approximate` is shown to readers, but the dates are compared as they're given.
@@ -32,6 +33,7 @@ None.
 - An approved citation is judged as a claim that its sender filed at that moment, so its dispute counts toward their dismissals and limits. If three dismissals or a limit on disputes or periods refuses it, it still waits. It stays "approved" whatever a ruling later does to it.
 - A claim also conflicts if it runs up to the present, or overlaps a claim that's waiting for a ruling, days that were struck out, or the claimant's own period.
 - An upheld conflicting claim takes just its own days from other periods. An upheld contest strikes out the whole claim, and leaves later buyers' periods alone. If that leaves no holder, the coin can't be sold until a claim to it is upheld.
+- When an approximate claim or citation is upheld, what remains of each period that it takes days from becomes approximate for good, even if the winner is later struck out. The loser's other periods, and what they `claimed`, stay as they were. An exact winner, a dismissal and an upheld contest make nothing approximate.
 - A case shows the coin as it is now. Its rivals are the claims that have or await days that the disputed claim has or awaits, or asked for if it was dismissed.
 - A case's `struck` has each struck-out stretch that overlaps the days by which its rivals are found, so it's empty once the disputed claim is itself struck out. Each is whole, and they're in the order of their rulings and then by date. One's `dispute` is null if it was struck before those ids were kept.
 - A claim can't be edited or withdrawn. To retract an accepted one, contest it.

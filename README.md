@@ -57,7 +57,7 @@ Bodies are JSON, and a `?` marks an optional field. Every route but `/join`, `/l
 | `GET /disputes/:id` | registrar | | The claim and its rivals, with names and evidence, or for a citation `owner`, `source` and `sent_by`. `struck` has what was struck out on its days, as `from`, `to` and `dispute`. `other_open` has the ids of the coin's other open disputes, oldest first |
 | `POST /disputes/:id/ruling` | registrar | `decision`, `reason` | `upheld` if whoever opened it wins, or `dismissed` |
 
-After three of a collector's disputes about a coin have been dismissed, a contest or a conflicting claim of theirs gets 409 `too_many_dismissed`, unless they hold the coin. A `from`, `to` or `held_since` may be a year ("1954") or a month ("1954-02"), which stands for its first day and makes the period approximate. NOTES.md has the rules for dates, rulings and limits.
+After three of a collector's disputes about a coin have been dismissed, a contest or a conflicting claim of theirs gets 409 `too_many_dismissed`, unless they hold the coin. A `from`, `to` or `held_since` may be a year ("1954") or a month ("1954-02"), which stands for its first day and makes the period approximate. If an approximate claim or citation is upheld, what remains of each period that it cuts is approximate too. NOTES.md has the rules for dates, rulings and limits.
 
 ## Purchases
 Each `held` item of a history, each item of `/me/claims`, and the claim and each rival in a case always have these two fields. Gaps and citations have neither.
@@ -101,6 +101,7 @@ These are proved, but not checked again at each write, since that would be slow 
 - Except by a ruling, a registrar removes or edits no period, and adds one only by approving its citation.
 - A collector's request removes or edits no accepted period, and adds only their own. The one exception is that the present holder's period may end today, as in a sale.
 - An upheld conflict gives the claimant just the days that they claimed, and every other day stays with the claim that had it. An upheld contest removes that claim's periods and no others. A dismissal changes none.
+- An upheld conflict makes what remains of a period approximate if it takes days from that period and is approximate itself, and changes no other period's `approximate`. Nor does a sale change one.
 - Each period is within the dates that its holder claimed or bought the coin for, or those of an approved citation. No coin changes hands when a citation is sent or reviewed, or by a ruling on a dispute about one. These two proofs start from an empty register, so they don't cover data that an earlier version saved.
 - No claim, citation or purchase is saved with a date in the future.
 - A new claim is saved as a purchase exactly when it's made by accepting an offer. It then has that offer's buyer and seller, and no other claim has a seller.
@@ -111,6 +112,7 @@ That each route gives these functions the right input, and reports their answers
 - A collector's claim to past days of a registered coin is saved with the dates that were sent, unless it conflicts and three dismissals bar that collector. If a saved claim overlaps an accepted period it's held as a dispute, and if it conflicts with nothing it's accepted.
 - Sending or rejecting a citation changes no coin's periods, open disputes or offer. A registrar can always reject a waiting one, and can approve it unless it conflicts and three dismissals bar its sender. Its stored dates are then held as a dispute if they conflict, and otherwise accepted.
 - A contest of a day after today is refused.
+- After a conflict is upheld, each date of an exact period was already an exact period's, or is an exact winner's.
 - A buyer can accept an offer exactly when no dispute is open, unless the server's date is before the seller's period began. Either party can always cancel it.
 - A public history leaves no time out. It shows all the accepted periods of public holders and approved citations, and no others, in order, with their dates, `approximate`, `owner` and `source` as they're stored.
 - In a history and in an item of `/me/claims`, `bought_here` says whether that claim is saved as a purchase. `bought_from` is its saved seller's public name, and is null if it has no seller or they're private.

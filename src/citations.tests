@@ -185,7 +185,7 @@ test "a conflicting citation is held as its sender's dispute, and freezes the co
     _ = rule(rita, reviewed.text_at("dispute"), "upheld")
     expect history(ann, coin) == with_farouk
     expect cy.get("/me/claims").json_at("claims.0.accepted")
-      == `[{"from":"1954-01-01","to":"1960-01-01","approximate":false}]`
+      == `[{"from":"1954-01-01","to":"1960-01-01","approximate":true}]`
     expect accept(bo, coin).status() == 200
   })
 }

@@ -37,13 +37,16 @@ pub fn Span.overlaps(self, other: Span) -> Bool {
   not @is_before(other) and not other.is_before(self)
 }
 
+// A part that's cut at an approximate span's date is approximate too.
 pub fn Span.part_before(self, other: Span) -> Span? {
   if @is_before(other) { return self }
-  if @from < other.from { Span { ..self, to: other.from } } else { none }
+  is_approximate = @is_approximate or other.is_approximate
+  if @from < other.from { Span { from: @from, to: other.from, is_approximate } } else { none }
 }
 
 pub fn Span.part_after(self, other: Span) -> Span? {
   if other.is_before(self) { return self }
   end = try other.to
-  if @ends_by(end) { none } else { Span { ..self, from: end } }
+  is_approximate = @is_approximate or other.is_approximate
+  if @ends_by(end) { none } else { Span { from: end, to: @to, is_approximate } }
 }
