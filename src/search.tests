@@ -31,6 +31,37 @@ test "a search finds the coins that have all of its words" {
   })
 }
 
+test "punctuation inside a word doesn't make a search miss" {
+  with_server(() => {
+    ann = sign_up_in_public("ann")
+    dollar = register(ann)
+    (cent, dime, yen, lire) = ("U.S. cent", "US dime", "1,000 yen", "1000 lire")
+    (ducat, louis, eagle) = ("Ducat ex Sotheby’s", "Louis-d'or", "St. Gaudens eagle")
+    for description in [cent, dime, yen, lire, ducat, louis, eagle, "1/2 thaler"] {
+      _ = register(ann, description)
+    }
+
+    searches: List<(List<Text>, List<Text>)> = [
+      (["US", "U.S."], [cent, dime]),
+      (["1000", "1,000"], [yen, lire]),
+      (["sothebys", "sotheby", "Sotheby's"], [ducat]),
+      (["louis dor", "louis d or"], [louis]),
+      (["St.Gaudens"], [eagle]),
+      (["12 thaler", "louisdor"], []),
+    ]
+    for (spellings, expected) in searches {
+      for q in spellings {
+        expect found(ann, "q={q.percent_encode()}") == expected
+        expect found(ann, "q={q.percent_encode()}&holder=ann") == expected
+        expect ann.get("/coins?q={q.percent_encode()}").int_at("coins.size") == expected.size
+      }
+    }
+
+    _ = approve(registrar(), cite(ann, dollar, "J.P. Morgan", "1900", "1913"))
+    expect found(ann, "owner=JP+Morgan") == ["1804 dollar"]
+  })
+}
+
 test "a search by holder finds only accepted periods of public holders" {
   with_server(() => {
     (ann, bo) = (sign_up("ann"), sign_up_in_public("bo"))
