@@ -1,5 +1,10 @@
 import tasks
+import server/saved_state
 import server/scenarios { TestClient }
+import ./provenance { Provenance }
+import ./samples { years }
+import ./state { Citation }
+import ./timeline { Period }
 import ./scene {
   approve, cite, cite_farouk, registrar, rule, claim_years, register, set_public, sign_up,
   sign_up_in_public, with_server,
@@ -206,4 +211,106 @@ test "a search by owner finds just the coins where such a citation stands, once 
       expect found(ann, "owner={wanted.map(word => word.name).join("+")}") == expected
     }
   })
+}
+
+// ## Against a plain model of words
+
+// An accent on a q has no combined form, so it stays a character of its own.
+table Sign | typed: Str | is_digit: Bool {
+  e        | "e"        | false
+  e_acute  | "É"        | false
+  q_acute  | "q\u{301}" | false
+  one      | "1"        | true
+  zero     | "0"        | true
+}
+
+table Mark         | typed: Str | joins_letters: Bool | joins_digits: Bool {
+  no_mark          | ""         | true                | true
+  stop             | "."        | true                | false
+  apostrophe       | "'"        | true                | false
+  curly_apostrophe | "’"        | true                | false
+  comma            | ","        | false               | true
+  two_stops        | ".."       | false               | false
+  hyphen           | "-"        | false               | false
+  space            | " "        | false               | false
+}
+
+type Phrase = List<(Sign, Mark)> where 1 <= it.size <= 4
+
+fn typed(phrase: Phrase) -> Text {
+  phrase.map(((sign, mark)) => "{sign.typed}{mark.typed}").join("")
+}
+
+// Each word, as a list of its parts.
+fn model_words(phrase: Phrase) -> List<List<Text>> {
+  var spelled = ""
+  for at, (sign, mark) in phrase {
+    spelled.add(sign.typed)
+    (next, _) = phrase.get(at + 1) else break
+    if mark is :no_mark { continue }
+    joins = if sign.is_digit { mark.joins_digits } else { mark.joins_letters }
+    spelled.add(if joins and next.is_digit == sign.is_digit { "+" } else { " " })
+  }
+
+  spelled.split(' ').map(word => word.split('+').map(part => copy part))
+}
+
+fn model_finds(asked: Phrase, text: Phrase) -> Bool {
+  there = model_words(text).flat_map(parts => parts + [parts.join("")])
+  model_words(asked).all(parts => there.has(parts.join("")) or parts.all(part => there.has(part)))
+}
+
+// Each coin has one of the texts as its description and as its cited owner.
+fn state_with(texts: [Text]) -> State {
+  var state = State {}
+  for number, text in texts {
+    id = number.zero_pad(3)
+    var provenance = Provenance(samples.period("ann", 1990, none))
+    _ = provenance.file_claim(Period { claim_id: id, holder_id: none, span: years(1900, 1910) }, "")
+    state.coins.insert(id, Coin { description: text })
+    state.provenances.insert(id, provenance)
+    state.reviews.insert(id, :approved(id, Citation { owner: text, source: "a book" }))
+  }
+
+  state
+}
+
+// The numbers of the coins on all of a search's pages. Each page but the last has to be full.
+fn numbers_found(state: State, take query: Search) -> List<Int?> {
+  accounts = saved_state.fake_tx("ann", Moment.epoch(), 0).members
+  var numbers = List<Int?>()
+  loop {
+    page = find(state, accounts, query)
+    numbers.append(page.items.map(coin => coin.id.to_int()))
+    query.cursor = page.next else return numbers
+    expect page.items.size == query.limit and numbers.size < state.coins.size()
+  }
+}
+
+type Limit = Int where 1 <= it <= 3
+
+// A phrase is written as it's drawn, and then with each kind of mark in turn, so that there are
+// many near matches.
+test "a search finds just the coins that the model does, once each and in order" (
+  drawn: [Phrase; 2],
+  limit: Limit,
+) {
+  var phrases = List<Phrase>()
+  for phrase in drawn {
+    phrases.push(phrase)
+    for mark in Mark.all { phrases.push(phrase.map(((sign, _)) => (sign, mark))) }
+  }
+
+  state = state_with(phrases.map(phrase => typed(phrase)))
+  for asked in phrases {
+    var expected = List<Int?>()
+    for number, text in phrases {
+      if model_finds(asked, text) { expected.push(number) }
+    }
+
+    by_q = Search { q: typed(asked), holder: none, limit }
+    expect numbers_found(state, by_q) == expected
+    expect numbers_found(state, Search { ..by_q, q: none, owner: some(typed(asked)) }) == expected
+    expect numbers_found(state, Search { ..by_q, owner: some(none) }) == expected
+  }
 }
