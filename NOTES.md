@@ -21,6 +21,7 @@ None.
 15. `bought_from` never names anyone but the seller in that very sale.
 16. No request with a date in the future changes anything.
 17. A period that a ruling cuts at an approximate date is never shown as exact, unless it was cut before this rule.
+18. A search lists each coin once, and finds it by the separate parts of its words, however they're joined.
 
 ## Other rules
 - Dates are whole days in UTC, in the years 0 to 9999. One after today gets 400 `bad_dates`, in a contest too. `approximate` is shown to readers, but the dates are compared as they're given.
@@ -48,7 +49,8 @@ None.
 - A dispute shows its claim's id only while that claim's holder is public. While they're private, only they can contest it by its id, and anyone else is answered as for an unknown id. A dispute about a citation always shows its id, and anyone can contest an accepted one by it.
 - A private period of less than a day can be contested only by its holder. Contesting that day contests the next holder.
 - A description is public and can't be edited, so whoever writes one should leave private names out.
-- A search matches whole words, and ignores case, punctuation and symbols. So £5 finds $5, and a search with no words finds every coin.
+- Punctuation and symbols aren't words in a search. So £5 finds $5, and a search with no words finds every coin.
+- A mark joins a word only if it stands alone between two letters, or for a comma two digits, in any script. A letter's accents count as part of it. So "2.5" isn't 25, and "U..S" isn't US.
 - A search's `owner` has to match within one cited item that's in the history now. With no words, even as an empty `owner=`, any cited item will do. `q` and `holder` don't look at citations.
 - Sign-up is open to anyone, at 600 an hour from one address.
 - The register can't recognize a coin that's registered twice. Each registration has its own history and disputes.

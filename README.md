@@ -59,6 +59,13 @@ Bodies are JSON, and a `?` marks an optional field. Every route but `/join`, `/l
 
 After three of a collector's disputes about a coin have been dismissed, a contest or a conflicting claim of theirs gets 409 `too_many_dismissed`, unless they hold the coin. A `from`, `to` or `held_since` may be a year ("1954") or a month ("1954-02"), which stands for its first day and makes the period approximate. If an approximate claim or citation is upheld, what remains of each period that it cuts is approximate too. NOTES.md has the rules for dates, rulings and limits.
 
+## Searching
+A search matches whole words, and ignores case. Accents still count. Spaces, punctuation and symbols split words, but a word with full stops or apostrophes (' or ’) between its letters, or commas between its digits, also counts as that word with all those marks left out.
+- In a description or a cited owner, it counts both as that joined word and as its separate parts. So `q=sothebys` and `q=sotheby` both find "Sotheby's".
+- In `q` or `owner`, it matches if the joined word is there, or if all its parts are. So `q=1,000` finds "1000 lire", and `q=St.Gaudens` finds "St. Gaudens".
+
+Other marks only split words, so `q=louisdor` doesn't find "Louis-d'or".
+
 ## Purchases
 Each `held` item of a history, each item of `/me/claims`, and the claim and each rival in a case always have these two fields. Gaps and citations have neither.
 - `bought_here` is true if the claim was made by accepting an offer. It's false for a registration or a filed claim, even an upheld one, whatever its evidence says.
@@ -154,4 +161,4 @@ The limits in NOTES.md are checked at each write, and tested.
 - `bought_here` and `bought_from` in a registrar's case, and for claims that an earlier version saved. The test of those opens src/old_data, which that version wrote.
 - That a direct sale between public holders shows no gap.
 - That acknowledged writes survive crashes and disk faults, and that simultaneous claims, reviews, sales and rulings agree.
-- Search results, paging, a registrar's queues and the rest of a case file, including `struck` and `other_open`. A search by words alone reads only the coins that have its rarest word. test/largest.stet runs a full record through the built server.
+- Search results, paging, a registrar's queues and the rest of a case file, including `struck` and `other_open`. Searches by `q` and `owner` are compared with a plain model of words. A search by words alone reads only the coins that have its rarest word, or that word's rarest part. test/largest.stet runs a full record through the built server.

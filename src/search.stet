@@ -7,7 +7,7 @@ import server/verbs { Verbs }
 import ./access
 import ./paging { PageSize }
 import ./state { any_word, Coin, Coins, database, Description, Reviews, State }
-import ./words
+import ./words { Term }
 
 pub fn add_routes(edit router: http.Router<Text>) { router.read("GET /coins", search) }
 
@@ -32,8 +32,8 @@ fn search(_: SignedIn<Text>, request: Request, query: Search) -> Matches {
 }
 
 pub fn find(state: State, accounts: Members, query: Search) -> Page<Match> {
-  wanted = words.of(query.q else "")
-  owner_words = query.owner.map(owner => words.of(owner else ""))
+  wanted = words.wanted(query.q else "")
+  owner_words = query.owner.map(owner => words.wanted(owner else ""))
   name = query.holder else {
     if owner_words is some(cited) { return by_owner(state, cited, wanted, query) }
     return by_words(state.coins, wanted, query)
@@ -48,38 +48,63 @@ pub fn find(state: State, accounts: Members, query: Search) -> Page<Match> {
     })
 }
 
-fn by_words(coins: Coins, wanted: Set<Text>, query: Search) -> Page<Match> {
-  candidates = wanted.keys()
-  if candidates.min_by(word => coins.count_by(it => it.word, word)) is some(rarest) {
-    // Another word may be the rarest by the next page, and the store's own cursor would then start
-    // again. So this one is the id of the page's last coin.
-    last_id: Text? = if coins.has(query.cursor) { query.cursor } else { none }
-    var page = coins
-      .all_with_key(it => it.word, rarest)
-      .after(last_id)
-      .page("", query.limit, (id, coin) => if_matches(id, coin, wanted))
-    if page.next is not none { page.next = page.items[page.items.size - 1].id }
-    return page
-  }
+fn by_words(coins: Coins, wanted: [Term], query: Search) -> Page<Match> {
+  keys = rarest_keys(wanted, key => coins.count_by(it => it.word, key))
+    else return coins.all()
+      .page(query.cursor, query.limit, (id, coin) => Match { id, description: coin.description })
 
-  coins.all()
-    .page(query.cursor, query.limit, (id, coin) => Match { id, description: coin.description })
+  page_under(
+    keys,
+    coins,
+    query,
+    (key, last_id) => coins.all_with_key(it => it.word, key).after(last_id).limit(1).keys().first(),
+    (id, coin) => if_matches(id, coin, wanted),
+  )
 }
 
-// Reads only the coins that were cited with the rarest of the owner's words. As in `by_words`, the
-// cursor is the id of the page's last coin.
-fn by_owner(state: State, owner_words: Set<Text>, wanted: Set<Text>, query: Search) -> Page<Match> {
-  candidates = owner_words.keys()
-  rarest: Text = candidates.min_by(
-    word => state.reviews.all_by(it => it.word_and_coin).under(word).count()
-  ) else any_word
+fn by_owner(state: State, owner_words: [Term], wanted: [Term], query: Search) -> Page<Match> {
+  rarest =
+    rarest_keys(owner_words, key => state.reviews.all_by(it => it.word_and_coin).under(key).count())
+  keys: List<Text> = rarest else [any_word]
+  page_under(
+    keys,
+    state.coins,
+    query,
+    (key, last_id) => next_cited_coin(state.reviews, key, last_id),
+    (id, coin) => {
+      found = try if_matches(id, coin, wanted)
+      if has_cited_owner(state, id, owner_words) { found } else { none }
+    },
+  )
+}
+
+// A search reads only the coins that may have its rarest word. An index has those under the joined
+// word, or under the rarest of its parts. Returns none if there are no words.
+fn rarest_keys(wanted: [Term], count: fn(Text) -> Int) -> List<Text>? {
+  choices = wanted.map(word => {
+    rarest = word.parts.min_by(part => count(part)) else panic("a word has a part")
+    Set.of([word.joined, rarest]).keys()
+  })
+
+  choices.min_by(keys => keys.sum(key => count(key)))
+}
+
+// Goes through the coins that an index has under any of these keys, once each and in order of id.
+// Another word may be the rarest by the next page, and the store's own cursor would then start
+// again. So this one is the id of the page's last coin.
+fn page_under(
+  keys: [Text],
+  coins: Coins,
+  query: Search,
+  next_coin: fn(Str, Str) -> Text?,
+  to_match: fn(Str, Coin) -> Match?,
+) -> Page<Match> {
   var page = Page<Match> {}
-  var last_id: Text = if state.coins.has(query.cursor) { query.cursor } else { "" }
-  while next_cited_coin(state.reviews, rarest, last_id) is some(id) {
+  var last_id: Text = if coins.has(query.cursor) { query.cursor } else { "" }
+  while keys.filter_map(key => next_coin(key, last_id)).min() is some(id) {
     last_id = id
-    coin = state.coins.get(id) else panic("a cited coin is registered")
-    found = if_matches(id, coin, wanted) else continue
-    if not has_cited_owner(state, id, owner_words) { continue }
+    coin = coins.get(id) else panic("an indexed coin is registered")
+    found = to_match(id, coin) else continue
     if page.items.size == query.limit {
       page.next = page.items.last()?.id
       break
@@ -98,17 +123,17 @@ fn next_cited_coin(reviews: Reviews, word: Str, last_id: Str) -> Text? {
 }
 
 // An approved citation counts only while some of it stands.
-pub fn has_cited_owner(state: State, coin_id: Str, owner_words: Set<Text>) -> Bool {
+pub fn has_cited_owner(state: State, coin_id: Str, owner_words: [Term]) -> Bool {
   provenance = state.provenances.get(coin_id) else panic("each coin has a provenance")
   provenance.timeline.periods.any(period => {
     period.holder_id is none
       and state.reviews.get(period.claim_id) is some(:approved(_, citation))
-      and words.of(citation.owner).has_all(owner_words)
+      and words.are_in(owner_words, citation.owner)
   })
 }
 
-fn if_matches(id: Str, coin: Coin, wanted: Set<Text>) -> Match? {
-  if words.of(coin.description).has_all(wanted) {
+fn if_matches(id: Str, coin: Coin, wanted: [Term]) -> Match? {
+  if words.are_in(wanted, coin.description) {
     Match { id, description: coin.description }
   } else {
     none

@@ -93,7 +93,22 @@ test "a rare word keeps a search quick, however common the other is" {
   tasks.isolated(limits: tasks.Limits { cpu: :total(2s) }, () => {
     for lot in 0..1_000 {
       query = Search { q: "denarius {lot}", holder: none }
-      expect by_words(coins, words.of("denarius {lot}"), query).items.map(coin => coin.id)
+      expect by_words(coins, words.wanted("denarius {lot}"), query).items.map(coin => coin.id)
+        == ["{lot}"]
+    }
+  })
+}
+
+test "a word with marks inside it is as quick, if it's rare when joined and has a rare part" {
+  var coins: Coins = store.Table()
+  for lot in 0..5_000 {
+    coins.insert("{lot}", Coin { description: "Silver denarius, lot 1,{lot + 1_000}" })
+  }
+
+  tasks.isolated(limits: tasks.Limits { cpu: :total(2s) }, () => {
+    for lot in 0..1_000 {
+      query = Search { q: "denarius 1,{lot + 1_000}", holder: none }
+      expect by_words(coins, words.wanted(query.q else ""), query).items.map(coin => coin.id)
         == ["{lot}"]
     }
   })
@@ -113,7 +128,7 @@ test "a search costs no more than its rarest word does" (rare: Word, others: Lis
   query = Search { q: text_of(others.first_items(5) + [rare]), holder: none }
   tasks.isolated(limits: tasks.Limits { cpu: :total(50ms) }, () => {
     for _ in 0..100 {
-      expect by_words(coins, words.of(query.q else ""), query).items.size == 1
+      expect by_words(coins, words.wanted(query.q else ""), query).items.size == 1
     }
   })
 }
@@ -127,7 +142,7 @@ test "a search's pages have each match once, in order" (first: List<Word>, added
 
   var query = Search { q: "gold crown", holder: none, limit: 1 }, listed = List<Text>()
   loop {
-    page = by_words(coins, words.of("gold crown"), query)
+    page = by_words(coins, words.wanted("gold crown"), query)
     listed.append(page.items.map(coin => coin.id))
     query.cursor = page.next else break
     if added.get(listed.size - 1) is some(word) { add_coin(edit coins, text_of([word])) }
