@@ -67,6 +67,26 @@ test "punctuation inside a word doesn't make a search miss" {
   })
 }
 
+test "an invisible character doesn't make a search miss, and is still shown" {
+  with_server(() => {
+    ann = sign_up("ann")
+    dollar = register(ann)
+    (peace, penny, taler) =
+      ("\u{2b50}\u{fe0f}Peace dollar", "Penny \u{200f}1911\u{200e}", "Reichs\u{ad}taler")
+    for (q, description) in [("peace", peace), ("1911", penny), ("reichstaler", taler)] {
+      _ = register(ann, description)
+      expect found(ann, "q={q}") == [description]
+    }
+
+    expect found(ann, "q={"dollar \u{2764}\u{fe0f}".percent_encode()}") == ["1804 dollar", peace]
+
+    owner = "\u{200e}King Farouk\u{200f}"
+    _ = approve(registrar(), cite(ann, dollar, owner, "1944", "1954"))
+    expect found(ann, "owner=farouk") == ["1804 dollar"]
+    expect ann.get(dollar).text_at("history.1.owner") == owner
+  })
+}
+
 test "a search by holder finds only accepted periods of public holders" {
   with_server(() => {
     (ann, bo) = (sign_up("ann"), sign_up_in_public("bo"))
