@@ -1,4 +1,5 @@
 import tasks
+import unicode
 import server/saved_state
 import server/scenarios { TestClient }
 import ./provenance { Provenance }
@@ -347,5 +348,52 @@ test "a search finds just the coins that the model does, once each and in order"
     expect numbers_found(state, by_q) == expected
     expect numbers_found(state, Search { ..by_q, q: none, owner: some(typed(asked)) }) == expected
     expect numbers_found(state, Search { ..by_q, owner: some(none) }) == expected
+  }
+}
+
+const invisible = default_ignorables()
+
+fn default_ignorables() -> List<Char> {
+  var chars = List<Char>()
+  for code in 0..0xe1000 {
+    if Char.of(u32(code)) is some(c) and unicode.is_default_ignorable(c) { chars.push(c) }
+  }
+
+  chars
+}
+
+// Whether `q` and then `owner` find a coin that has the text.
+fn finds(asked: Text, text: Text) -> [Bool; 2] {
+  state = state_with([text])
+  [
+    numbers_found(state, Search { q: asked, holder: none }).size == 1,
+    numbers_found(state, Search { q: none, holder: none, owner: some(asked) }).size == 1,
+  ]
+}
+
+fn check_invisible(c: Char, asked: Phrase, text: Phrase) {
+  expected = [model_finds(asked, text); 2]
+  expect finds(typed(asked), with_everywhere(c, typed(text))) == expected
+  expect finds(with_everywhere(c, typed(asked)), typed(text)) == expected
+}
+
+// Puts the character even between a letter and its accent.
+fn with_everywhere(c: Char, text: Str) -> Text {
+  "{c}" + unicode.nfd(text).char_list().map(shown => "{shown}{c}").join("")
+}
+
+test "an invisible character changes no search, wherever it is" (
+  pick: u16,
+  phrase: Phrase,
+  other_mark: Mark,
+) {
+  c = invisible[Int(pick) % invisible.size]
+  check_invisible(c, phrase, phrase)
+  check_invisible(c, phrase.map(((sign, _)) => (sign, other_mark)), phrase)
+}
+
+test "nor does any of the invisible characters" {
+  for c in invisible {
+    check_invisible(c, [(:e_acute, :no_mark), (:e, :space)], [(:e_acute, :stop), (:e, :stop)])
   }
 }
