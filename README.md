@@ -64,7 +64,7 @@ A search matches whole words, and ignores case. Accents still count. Spaces, pun
 - In a description or a cited owner, it counts both as that joined word and as its separate parts. So `q=sothebys` and `q=sotheby` both find "Sotheby's".
 - In `q` or `owner`, it matches if the joined word is there, or if all its parts are. So `q=1,000` finds "1000 lire", and `q=St.Gaudens` finds "St. Gaudens".
 
-Other marks only split words, so `q=louisdor` doesn't find "Louis-d'or".
+Other marks only split words, so `q=louisdor` doesn't find "Louis-d'or". The characters that Unicode calls default ignorable, such as a soft hyphen, a direction mark or an emoji's variation selector, are treated as if they weren't there. Texts are still kept and shown as they were sent.
 
 ## Purchases
 Each `held` item of a history, each item of `/me/claims`, and the claim and each rival in a case always have these two fields. Gaps and citations have neither.

@@ -29,11 +29,14 @@ pub fn are_in(asked: [Term], text: Str) -> Bool {
   asked.all(word => found.has(word.joined) or word.parts.all(part => found.has(part)))
 }
 
-// Writes each mark inside a word as a full stop, and whatever else splits words as a space. Case
-// and the way that accents are encoded make no difference.
+// Writes each mark inside a word as a full stop, and whatever else splits words as a space. Case,
+// invisible characters and the way that accents are encoded make no difference.
 fn with_plain_marks(text: Str) -> Text {
+  // This comes first, since an invisible character would keep an accent from its letter.
+  visible = unicode.split_where(text, unicode.is_default_ignorable).join("")
+
   // Folding turns one Greek mark into a letter, so the marks have to be put in order first.
-  chars = unicode.nfc(unicode.fold_full(unicode.nfd(text))).char_list()
+  chars = unicode.nfc(unicode.fold_full(unicode.nfd(visible))).char_list()
   var plain = ""
   for at, c in chars {
     if c.is_space() or unicode.is_punctuation_or_symbol(c) {
