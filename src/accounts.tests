@@ -88,6 +88,30 @@ test "a letter with a separate accent is the same as the combined one" {
   })
 }
 
+test "a name with ß or ſ is recognized in capitals, whichever spelling the account has" {
+  with_server(() => {
+    ann = scene.sign_up("ann")
+    coin = scene.register(ann)
+    for name in ["Strauß", "WEISS", "ſam"] { expect try_sign_up(name).status() == 201 }
+    if each(false, true) {
+      scenarios.kill()
+      scenarios.start([])
+    }
+
+    for name in ["STRAUSS", "Weiß", "SAM"] {
+      expect refusal(scene.cite(ann, coin, name, "1944", "1954")) == "409 owner_has_account"
+      expect refusal(try_sign_up(name)) == "409 taken"
+
+      // Only the account's own spelling logs in, or is offered a coin.
+      expect scene.try_log_in(name, "{name} password").status() == 401
+      expect refusal(scene.offer(ann, coin, name)) == "404 no_such_buyer"
+    }
+
+    expect scene.try_log_in("STRAUSS", "Strauß password").status() == 401
+    for name in ["Yıldız", "YILDIZ", "René", "Rene"] { expect try_sign_up(name).status() == 201 }
+  })
+}
+
 // Adds a collector whom /join would now refuse, as an earlier build could.
 fn add_ivan() {
   with saved_state.Store = database.open() {
