@@ -1,3 +1,4 @@
+import tasks
 import unicode
 import server/saved_state
 import server/scenarios { anonymous }
@@ -109,6 +110,63 @@ test "a name with ß or ſ is recognized in capitals, whichever spelling the acc
 
     expect scene.try_log_in("STRAUSS", "Strauß password").status() == 401
     for name in ["Yıldız", "YILDIZ", "René", "Rene"] { expect try_sign_up(name).status() == 201 }
+  })
+}
+
+test "no account's name can be cited in capitals, whatever letter it has" {
+  with_server(() => {
+    ann = scene.sign_up("ann")
+    coin = scene.register(ann)
+    for c in alphabet.chars {
+      name = "{Int(c)}{c}0"
+      expect try_sign_up(name).status() == 201
+      if c == 'ı' { continue }  // Its capital is I, which belongs to i.
+      cited = scene.cite(ann, coin, unicode.upper(name), "1944", "1954")
+      expect refusal(cited) == "409 owner_has_account"
+    }
+  })
+}
+
+// Two names are the same if their letters have the same `plain` spelling.
+table Letter       | typed: Str | plain: Str {
+  s                | "s"        | "s"
+  capital_s        | "S"        | "s"
+  long_s           | "ſ"        | "s"
+  sharp_s          | "ß"        | "ss"
+  double_s         | "SS"       | "ss"
+  i                | "i"        | "i"
+  capital_i        | "I"        | "i"
+  dotless_i        | "ı"        | "ı"
+  dotted_capital_i | "İ"        | "İ"
+}
+
+type Name = List<Letter> where 1 <= it.size <= 2
+
+test "a name is refused, for joining and citing, just if an account has it in some spelling" (
+  spellings: [Name; 6],
+) {
+  with_server(() => {
+    ann = scene.sign_up("ann")
+    coin = scene.register(ann)
+    var taken = Set<Text>()
+    for letters in spellings {
+      name = letters.map(letter => letter.typed).join("")
+      cited = scene.cite(ann, coin, name, "1944", "1954")
+      joined = try_sign_up(name)
+      if taken.add(letters.map(letter => letter.plain).join("")) {
+        expect cited.status() == 201 and joined.status() == 201
+      } else {
+        expect refusal(cited) == "409 owner_has_account" and refusal(joined) == "409 taken"
+      }
+    }
+  })
+}
+
+test "of three who join at once under spellings of one name, one gets it" {
+  with_server(() => {
+    spellings: List<Text> = ["Strauß", "STRAUSS", "ſtrauss"]
+    replies = simulate(only: [], () => tasks.map(spellings, name => try_sign_up(name)))
+    expect replies.map(reply => reply.status()).sorted() == [201, 409, 409]
   })
 }
 
