@@ -56,6 +56,7 @@ None.
 - The register can't recognize a coin that's registered twice. Each registration has its own history and disputes.
 - A registrar can't register, claim, contest or buy a coin. Accounts can't be renamed or deleted.
 - A new collector's name is saved with its accents and letters combined. It then has up to 64 bytes, can't begin or end with a space, and can't be `.` or `..`. Names that differ only in case are the same name. A registrar's name isn't held to the alphabet in README.md.
+- For joining and citing, case is ignored by Unicode's full folding, so a cited ligature such as ﬁ also counts as its letters. `REGISTRAR_NAME` is compared as logging in is, so a start can add the registrar STRAUSS beside Strauß.
 - A password has at least 8 characters and at most 4,096 bytes, and can't be a well-known one. A change gets 400 `bad_password` if the new one breaks that rule, and 403 `bad_password` if the old one is wrong. A forgotten password can't be reset.
 - A retired registrar's login gets 403 `shut_out`. The last registrar can be retired too, and disputes then wait for a new one.
 - A start retires before it adds, so `RETIRE_REGISTRAR` has to name a registrar from an earlier start. If it doesn't, the server exits with 2 and adds nobody.

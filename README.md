@@ -81,6 +81,8 @@ An approved citation is judged as a claim that its sender filed at that moment. 
 ## Names
 A new collector's name may have only A to Z, a to z, the letters from U+00C0 to U+017F, 0 to 9, single spaces, and the marks `. ' - _ &`. A letter typed with a separate accent counts as the combined letter. Anything else, including × and ÷, gets 400 `bad_name`. Accounts from before this rule work as they did.
 
+Joining and citing ignore case, and take ß as ss and ſ as s. So once Strauß has joined, joining as STRAUSS gets 409 `taken`, and citing STRAUSS gets 409 `owner_has_account`. Accents count, and Turkish ı and İ aren't i and I. Logging in, offers and `holder` ignore case but keep ß and ſ apart from s, so older accounts whose names now clash all work.
+
 ## What it can't stop
 - Names can still look alike, as with l and I.
 - Sign-up is open, so a new account escapes a collector's limits, including that of three dismissals.
@@ -157,7 +159,7 @@ The limits in NOTES.md are checked at each write, and tested.
 - Whole runs of claims, approved citations, rulings and sales, including several sales on one day, against a plain model.
 - That a retired registrar, a replaced password and its old tokens get nobody in, even after a power failure. The compiler checks that no code enables or removes an account.
 - That a contest isn't refused before three dismissals, and that the refusal after them is `too_many_dismissed`.
-- Which names a new collector may take.
+- Which names a new collector may take, and which spellings are the same name.
 - `bought_here` and `bought_from` in a registrar's case, and for claims that an earlier version saved. The test of those opens src/old_data, which that version wrote.
 - That a direct sale between public holders shows no gap.
 - That acknowledged writes survive crashes and disk faults, and that simultaneous claims, reviews, sales and rulings agree.

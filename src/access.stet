@@ -1,10 +1,10 @@
 // Who may do what. Handlers don't test a caller's role themselves.
 import error
-import unicode
 import server/http
 import server/members
 import server/private_rows { Private }
 import server/saved_state { Tx }
+import ./names
 import ./state { Claim, database, State }
 
 // Collectors have role 0.
@@ -62,7 +62,7 @@ pub fn buyer_named(tx: Tx, name: Str) -> Text {
 }
 
 // Whether anyone has this name, ignoring case and outer spaces.
-pub fn has_account(tx: Tx, name: Str) -> Bool { tx.members.by_name(unicode.trim(name)) is not none }
+pub fn has_account(state: State, name: Str) -> Bool { state.taken_names.has(names.key(name)) }
 
 // Finds a registrar's id, even if they've been retired.
 pub fn registrar_named(accounts: members.Members, name: Str) -> Text? {

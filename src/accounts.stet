@@ -7,6 +7,7 @@ import server/account { Password }
 import server/http { Anyone, NoLimit, Request, Response, SignedIn }
 import server/members
 import server/rules
+import server/saved_state { Draft }
 import server/verbs { Verbs }
 import ./access
 import ./names
@@ -33,7 +34,12 @@ fn join(_: Anyone<NoLimit>, request: Request) -> Response {
     code: "bad_name",
   )
 
-  members.sign_up_and_log_in(request, login, database, (_, member) => {
+  members.sign_up_and_log_in(request, login, database, (Draft { state, .. }, member) => {
+    if access.has_account(state, member.name) {
+      fail error.conflict("that's already taken", code: "taken")
+    }
+
+    state.taken_names.insert(names.key(member.name), ())
     member.to_member().to_response(201)
   })
 }
@@ -65,6 +71,16 @@ pub fn retire_registrar(name: Str) {
     tx.allow_when_full()
     members.disable(edit tx, id, permission, database)
   })
+}
+
+// Accounts from before ß was the same as ss may share a key, and so may a registrar's.
+pub fn load_taken_names() {
+  for batch in database.members().list().items.chunks(10_000) {
+    database.change(rules.no_caller(), (state, tx) => {
+      tx.allow_when_full()
+      for member in batch { state.taken_names.put(names.key(member.name), ()) }
+    })
+  }
 }
 
 data Visibility is Json { public: Bool }

@@ -199,3 +199,36 @@ test "a collector whose name is older than the alphabet can still log in and buy
     expect refusal(try_sign_up("Иван")) == "400 bad_name"
   })
 }
+
+test "a registrar's name is taken in every spelling, even after a start on a full disk" {
+  with_server(() => {
+    ann = scene.sign_up("ann")
+    coin = scene.register(ann)
+    scenarios.start(["REGISTRAR_NAME=Weiß", "REGISTRAR_PASSWORD=Weiß password"])
+    if each(false, true) {
+      scenarios.set_disk_fault(:full, optional: true)
+      scenarios.start([])
+      expect ann.get(coin).status() == 200
+      scenarios.set_disk_fault(:ok)
+    }
+
+    expect refusal(scene.cite(ann, coin, "WEISS", "1944", "1954")) == "409 owner_has_account"
+    expect refusal(try_sign_up("WEISS")) == "409 taken"
+  })
+}
+
+test "whatever fails, a name is taken just if its account was saved" {
+  set_time_limit(2m)
+  with_server(() => {
+    ann = scene.sign_up("ann")
+    coin = scene.register(ann)
+    _ = scene.sign_up("Weiß")
+    joined = simulate(() => try_sign_up("Strauß"))
+
+    is_saved = scene.try_log_in("Strauß", "Strauß password").status() == 200
+    if joined.end is :status(201) { expect is_saved }
+    expect scene.cite(ann, coin, "STRAUSS", "1944", "1954").status()
+      == if is_saved { 409 } else { 201 }
+    expect refusal(try_sign_up("WEISS")) == "409 taken"
+  })
+}

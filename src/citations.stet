@@ -47,7 +47,7 @@ pub fn save_citation(edit state: State, edit tx: Tx, coin_id: Str, new: NewCitat
   span = claims.claimed_span(new.from, new.to, new.approximate, time.date(tx.now))
   sender_id = access.collector(tx)
   _ = error.found(state.coins.get(coin_id))
-  if access.has_account(tx, new.owner) {
+  if access.has_account(state, new.owner) {
     fail error.conflict(
       "An account has that name, so it can't be cited.",
       code: "owner_has_account",

@@ -51,7 +51,16 @@ test "an account's name can't be cited, however it's typed" {
       "REGISTRAR_NAME=sam@example.com",
       "REGISTRAR_PASSWORD=sam password",
     ])
-    for owner in [" ANN ", "\u{a0}ann\t", "bo", "cy", "JOSE\u{301}", "rita", "Sam@example.com"] {
+    for owner in [
+      " ANN ",
+      "\u{a0}ann\t",
+      "bo",
+      "cy",
+      "JOSE\u{301}",
+      "rita",
+      "Sam@example.com",
+      "a\u{200c}n\u{200d}n",
+    ] {
       expect refusal(cite(bo, coin, owner, "1944", "1954")) == "409 owner_has_account"
     }
 

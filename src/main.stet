@@ -70,6 +70,7 @@ pub fn main() {
       role: access.registrar_role,
     )
 
+    accounts.load_taken_names()  // This has to follow any account that a start adds.
     cores.each(config.core_count(port), _ => {
       http.serve(
         host,

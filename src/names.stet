@@ -1,7 +1,18 @@
 // The names that a new collector may take. The alphabet is small, so that one name can't easily
 // pass for another. It has no @, since sellers would trust an email address that nobody has
 // confirmed.
+import sha256
 import unicode
+
+pub type NameKey = [u8; 32]
+
+// For joining and citing, two names are the same if they have the same key. It ignores outer spaces
+// and case, so ß is ss and ſ is s. It's a hash, since a private name stays in its account.
+pub fn key(name: Str) -> NameKey {
+  // Logging in ignores the zero-width non-joiner and joiner, so they make no new name.
+  without_joiners = name.replace("\u{200c}", "").replace("\u{200d}", "")
+  sha256.sha256(unicode.name_key(without_joiners))
+}
 
 // Returns the name with its accents and letters combined, or none if it isn't allowed.
 pub fn for_new_collector(typed: Str) -> Text? {

@@ -57,6 +57,7 @@ spec fn Worlds.are_alike(self) -> Bool {
   }
 
   identical(@a.public_names, @b.public_names)
+    and identical(@a.taken_names, @b.taken_names)
     and identical(@a.coins, @b.coins)
     and identical(@a.reviews, @b.reviews)
     and same_provenances

@@ -4,6 +4,7 @@ import server/private_rows { Private }
 import server/saved_state { Tx }
 import server/store
 import ./access
+import ./names { NameKey }
 import ./proved_rules
 import ./provenance { Decision, Provenance }
 import ./quotas
@@ -161,6 +162,10 @@ pub ProvenanceIndexes is store.Indexes<Text, Provenance> {
 // name is only in their account, so no table here could give it away.
 pub type PublicNames = store.Table<Text, Text>
 
+// The key of every account's name. The accounts can't be searched by it, since they keep ß apart
+// from ss. It's filled from them at each start.
+pub type TakenNames = store.Table<NameKey, (), store.Unsaved>
+
 // A coin and its provenance have the same key, and so do a citation's claim and its review.
 pub type State {
   pub public_names: PublicNames = store.Table(),
@@ -169,6 +174,7 @@ pub type State {
   pub claims: store.Table<Text, Claim, store.InMemory, ClaimIndexes> = store.Table(),
   pub disputes: store.Table<Text, Dispute, store.InMemory, DisputeIndexes> = store.Table(),
   pub reviews: Reviews = store.Table(),
+  pub taken_names: TakenNames = store.Table(),
 }
 
 pub State is store.Tables
@@ -180,7 +186,7 @@ pub State is saved_state.Stored {
 
   fn rules(before: State, after: State, edit tx: Tx) {
     // A new table won't compile until it's listed here.
-    State { public_names, coins, provenances, claims, disputes, reviews } = after
+    State { public_names, coins, provenances, claims, disputes, reviews, taken_names: _ } = after
 
     only_own_name = public_names.all_changes(before.public_names, (id, _, _) => id == tx.user_id)
     kept_names = tx.keeps_rule("only a collector can make their name public", only_own_name)
