@@ -161,6 +161,7 @@ The limits in NOTES.md are checked at each write, and tested.
 - That a contest isn't refused before three dismissals, and that the refusal after them is `too_many_dismissed`.
 - Which names a new collector may take, and which spellings are the same name.
 - `bought_here` and `bought_from` in a registrar's case, and for claims that an earlier version saved. The test of those opens src/old_data, which that version wrote.
+- That searches and the rule for names cover data that an earlier version saved, and that its clashing names, cut periods and contests stay as they were. The tests of those open src/old_data_2.
 - That a direct sale between public holders shows no gap.
 - That acknowledged writes survive crashes and disk faults, and that simultaneous claims, reviews, sales and rulings agree.
 - Search results, paging, a registrar's queues and the rest of a case file, including `struck` and `other_open`. Searches by `q` and `owner` are compared with a plain model of words. A search by words alone reads only the coins that have its rarest word, or that word's rarest part. test/largest.stet runs a full record through the built server.

@@ -1,0 +1,2 @@
+
+2251470078 12567 21 2 4552
