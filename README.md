@@ -30,7 +30,7 @@ Here's a sale that a dispute holds up:
 
 ## Routes
 
-Bodies are JSON, and a `?` marks an optional field. Every route but `/join`, `/login` and `/healthz` needs a bearer token. A list takes `limit` (up to 100) and `cursor`, which is the `next` of the page before. A refusal is `{"error": code, "message": text}`. A write can be retried safely under the same `Idempotency-Key` header.
+Bodies are JSON, and a `?` marks an optional field. Every route but `/join`, `/login` and `/healthz` needs a bearer token. A list takes `limit` (up to 100) and `cursor`, which is the `next` of the page before. A refusal is `{"error": code, "message": text}`. A write can be retried safely under the same `Idempotency-Key` header for one day. A key is kept only that long, and after that the write is done again.
 
 | Route | Who | Input | What it does |
 |-|-|-|-|
@@ -163,5 +163,6 @@ The limits in NOTES.md are checked at each write, and tested.
 - `bought_here` and `bought_from` in a registrar's case, and for claims that an earlier version saved. The test of those opens src/old_data, which that version wrote.
 - That searches and the rule for names cover data that an earlier version saved, and that its clashing names, cut periods and contests stay as they were. The tests of those open src/old_data_2.
 - That a direct sale between public holders shows no gap.
+- That a retry under the same key isn't done again within a day, and is after that.
 - That acknowledged writes survive crashes and disk faults, and that simultaneous claims, reviews, sales and rulings agree.
 - Search results, paging, a registrar's queues and the rest of a case file, including `struck` and `other_open`. Searches by `q` and `owner` are compared with a plain model of words. A search by words alone reads only the coins that have its rarest word, or that word's rarest part. test/largest.stet runs a full record through the built server.

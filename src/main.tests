@@ -98,3 +98,14 @@ test "whatever fails, a citation is approved along with its dispute, or still wa
     expect bo.get("{coin}/disputes").int_at("disputes.size") == 1
   })
 }
+
+test "an idempotency key is kept for one day, and after that the write is done again" {
+  with_server(() => {
+    ann = sign_up("ann").with_header("idempotency-key", "a")
+    first = register(ann)
+    scenarios.wait(23h)
+    expect register(ann) == first
+    scenarios.wait(2h)
+    expect register(ann) != first
+  })
+}
