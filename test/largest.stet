@@ -100,9 +100,17 @@ fn fill_with_citations(collectors: [web.Client], rita: web.Client, coin: Str) {
   _ = read_list(rita, "/coins/{coin}", "history", 1_001)
   _ = read_list(rita, "/coins?owner={name}1999", "coins", 1)
   _ = read_list(rita, "/coins?owner={name}2000&holder=collector0", "coins", 0)
+  in_parts = "{name}1999".replace(" ", ",")
+  _ = read_list(rita, "/coins?owner={in_parts}", "coins", 1)
   _ = read_list(collectors[0], "/me/citations?limit=100", "citations", 50)
   dispute = read_list(rita, "/coins/{coin}/disputes?limit=100", "disputes", 100)[0].at("id").text()
   _ = read_list(rita, "/disputes/{dispute}", "rivals", 1_099)
+
+  // The winner covers the 999, and cuts the holder's period at a guessed date.
+  send(rita, "POST", "/disputes/{dispute}/ruling", `{"decision":"upheld","reason":"a book"}`)
+  if not read_list(rita, "/coins/{coin}", "history", 3)[2].at("approximate").bool() {
+    panic("a guessed date is shown as exact")
+  }
 }
 
 fn main() {
@@ -137,6 +145,7 @@ fn main() {
   rita = sign_in("/login", "rita")
   check_sales(read_list(rita, "/coins/{coin}", "history", 2_001))
   _ = read_list(rita, "/coins?holder=collector0&q={description}", "coins", 1)
+  _ = read_list(rita, "/coins?q={description.replace(" ", ",")}", "coins", 1)
   _ = read_list(rita, "/coins/{coin}/disputes?limit=100", "disputes", 100)
   _ = read_list(collectors[0], "/me/claims?limit=100", "claims", 96)
   dispute = read_list(rita, "/disputes?limit=100", "disputes", 100)[0].at("id").text()
