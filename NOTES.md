@@ -49,12 +49,12 @@ None.
 - A dispute shows its claim's id only while that claim's holder is public. While they're private, only they can contest it by its id, and anyone else is answered as for an unknown id. A dispute about a citation always shows its id, and anyone can contest an accepted one by it.
 - A private period of less than a day can be contested only by its holder. Contesting that day contests the next holder.
 - A description is public and can't be edited, so whoever writes one should leave private names out.
-- Punctuation and symbols aren't words in a search. So £5 finds $5, and a search with no words finds every coin.
+- Punctuation and symbols aren't words in a search. So £5 finds $5, and `q=!` finds every coin. A `q` of only spaces gets 400.
 - A mark joins a word only if it stands alone between two letters, or for a comma two digits, in any script. A letter's accents count as part of it. So "2.5" isn't 25, and "U..S" isn't US.
 - A search's `owner` has to match within one cited item that's in the history now. With no words, even as an empty `owner=`, any cited item will do. `q` and `holder` don't look at citations.
 - Sign-up is open to anyone, at 600 an hour from one address.
 - The register can't recognize a coin that's registered twice. Each registration has its own history and disputes.
-- A registrar can't register, claim, contest or buy a coin. Accounts can't be renamed or deleted.
+- A registrar can't register, claim, contest or buy a coin, but can read the `/me` lists and `/me/visibility`. Accounts can't be renamed or deleted.
 - A new collector's name is saved with its accents and letters combined. It then has up to 64 bytes, can't begin or end with a space, and can't be `.` or `..`. Names that differ only in case are the same name. A registrar's name isn't held to the alphabet in README.md.
 - For joining and citing, case is ignored by Unicode's full folding, so a cited ligature such as ﬁ also counts as its letters. `REGISTRAR_NAME` is compared as logging in is, so a start can add the registrar STRAUSS beside Strauß.
 - A password has at least 8 characters and at most 4,096 bytes, and can't be a well-known one. A change gets 400 `bad_password` if the new one breaks that rule, and 403 `bad_password` if the old one is wrong. A forgotten password can't be reset.
@@ -64,3 +64,9 @@ None.
 - A collector can have 10,000 claims, counting registrations, purchases and every citation that they've sent, even a rejected one, and 100 to one coin. They can open 10,000 disputes, and 10 at a time about one coin.
 - A coin can have 100 open disputes. It can have 1,000 periods that were claimed or cited, counting its registration, and 1,000 that were bought. No limit blocks a ruling or a rejection.
 - A coin's limit may show how many claimed periods are hidden. That names nobody, and sales aren't in the count.
+- A gap and a case's `struck` have no `approximate`, so their dates may be guesses.
+- Adding an invisible character, other than U+200C or U+200D, gets an account's name past `owner_has_account`, so the registrar has to notice it.
+- `/healthz` says `ok` even while nothing can be saved.
+- One account can fill a small server within its limits. With 256 MB that took under half a minute.
+- Private accounts can use up a coin's claimed periods or purchases unseen, which blocks real claims or a resale.
+- Anyone can join under a famous owner's name and claim free days with no review, which also blocks citing that name.
