@@ -194,8 +194,7 @@ test "a collector whose name is older than the alphabet can still log in and buy
 
     (ann, ivan) = (scene.sign_up("ann"), scene.log_in("Иван"))
     coin = scene.register(ann)
-    expect scene.offer(ann, coin, "Иван").status() == 204
-    expect scene.accept(ivan, coin).status() == 200
+    scene.sell(ann, coin, ivan)
     expect refusal(try_sign_up("Иван")) == "400 bad_name"
   })
 }

@@ -1,26 +1,12 @@
 // Tests of which periods a ruling makes approximate, in each reply that shows them.
 import json
-import server/scenarios { kill, Reply, start, TestClient }
+import server/scenarios { kill, start, TestClient }
 import ./scene {
-  approve, cite_farouk, contest_claim, history, new_coin, registrar, rule, sell, sign_up,
-  sign_up_in_public, with_server,
+  approve, Cast, cite_farouk, claim_dates, contest_claim, history, rule, sell, set_up, sign_up,
+  with_server,
 }
 
 with scenarios
-
-data Cast { ann: TestClient, bo: TestClient, di: TestClient, rita: TestClient, coin: Text }
-
-// The three collectors are public, and Ann has held the coin since 1990-05-01.
-fn set_up() -> Cast {
-  (ann, bo, di) = (sign_up_in_public("ann"), sign_up_in_public("bo"), sign_up_in_public("di"))
-  id = ann.post("/coins", new_coin("1804 dollar", "1990-05-01")).text_at("id")
-  Cast { ann, bo, di, rita: registrar(), coin: "/coins/{id}" }
-}
-
-fn file(client: TestClient, coin: Str, from: Str, to: Str, approximate: Bool = false) -> Reply {
-  body = json.object().put("from", from).put("to", to).put("approximate", approximate)
-  client.post("{coin}/claims", body.put("evidence", "a diary").finish())
-}
 
 // The `approximate` of each item in the history that isn't a gap.
 fn marks(client: TestClient, coin: Str) -> List<Bool> {
@@ -30,8 +16,8 @@ fn marks(client: TestClient, coin: Str) -> List<Bool> {
 
 test "a period that's cut at a guessed date is approximate, even after a sale and a restart" {
   with_server(() => {
-    Cast { ann, bo, di, rita, coin } = set_up()
-    _ = rule(rita, file(sign_up("pat"), coin, "1980", "1995").text_at("dispute"), "upheld")
+    Cast { ann, bo, di, rita, coin } = set_up(held_since: "1990-05-01")
+    _ = rule(rita, claim_dates(sign_up("pat"), coin, "1980", "1995").text_at("dispute"), "upheld")
     expect history(di, coin) == "gap ..1995-01-01, ann 1995-01-01.."
     expect marks(di, coin) == [true]
     expect ann.get("/me/claims").json_at("claims.0.accepted")
@@ -63,22 +49,22 @@ test "only an approximate winner makes anything approximate, and only the period
     ("1990-05", "2000", false, "upheld", [false, true, true]),  // This only meets Di's period.
   )
   with_server(() => {
-    Cast { bo, di, rita, coin, .. } = set_up()
-    expect file(di, coin, "1980-01-01", "1990-05-01").text_at("status") == "accepted"
-    _ = rule(rita, file(bo, coin, from, to, approximate).text_at("dispute"), decision)
+    Cast { bo, di, rita, coin, .. } = set_up(held_since: "1990-05-01")
+    expect claim_dates(di, coin, "1980-01-01", "1990-05-01").text_at("status") == "accepted"
+    _ = rule(rita, claim_dates(bo, coin, from, to, approximate).text_at("dispute"), decision)
     expect marks(di, coin) == expected
   })
 }
 
 test "a claim's other periods stay exact, and an exact winner makes none exact again" {
   with_server(() => {
-    Cast { bo, di, rita, coin, .. } = set_up()
+    Cast { bo, di, rita, coin, .. } = set_up(held_since: "1990-05-01")
     for (from, to) in [
       ("1995-01-01", "2000-01-01"),
       ("2005", "2010"),
       ("2004-01-01", "2011-01-01"),
     ] {
-      _ = rule(rita, file(bo, coin, from, to).text_at("dispute"), "upheld")
+      _ = rule(rita, claim_dates(bo, coin, from, to).text_at("dispute"), "upheld")
     }
 
     expect history(di, coin)
@@ -90,8 +76,8 @@ test "a claim's other periods stay exact, and an exact winner makes none exact a
 
 test "a period that a citation has cut stays approximate once the citation is struck out" {
   with_server(() => {
-    Cast { ann, bo, di, rita, coin } = set_up()
-    expect file(bo, coin, "1950-06-01", "1960-06-01").text_at("status") == "accepted"
+    Cast { ann, bo, di, rita, coin } = set_up(held_since: "1990-05-01")
+    expect claim_dates(bo, coin, "1950-06-01", "1960-06-01").text_at("status") == "accepted"
     sent = cite_farouk(di, coin)
     _ = rule(rita, approve(rita, sent).text_at("dispute"), "upheld")
     later = "bo 1954-01-01..1960-06-01, gap 1960-06-01..1990-05-01, ann 1990-05-01.."
@@ -106,9 +92,9 @@ test "a period that a citation has cut stays approximate once the citation is st
 
 test "a cited period that's cut at a guessed date is approximate too" {
   with_server(() => {
-    Cast { bo, di, rita, coin, .. } = set_up()
+    Cast { bo, di, rita, coin, .. } = set_up(held_since: "1990-05-01")
     _ = approve(rita, scene.cite(di, coin, "Mehl", "1940-02-03", "1950-02-03"))
-    _ = rule(rita, file(bo, coin, "1945", "1955").text_at("dispute"), "upheld")
+    _ = rule(rita, claim_dates(bo, coin, "1945", "1955").text_at("dispute"), "upheld")
     expect marks(di, coin) == [true, true, false]
     expect di.get("/me/citations").json_at("citations.0.accepted")
       == `[{"from":"1940-02-03","to":"1945-01-01","approximate":true}]`

@@ -1,7 +1,7 @@
 import server/scenarios { kill, start }
 import ./scene {
-  accept, contest_claim, contest_year, rule, approve, cite, cite_farouk, claim_years, history,
-  is_frozen, refusal, register, registrar, sign_up, sign_up_in_public, with_server,
+  accept, contest_claim, contest_year, rule, approve, cite, cite_farouk, claim_dates, claim_years,
+  history, is_frozen, refusal, register, registrar, sign_up, sign_up_in_public, with_server,
 }
 
 with scenarios
@@ -208,7 +208,7 @@ test "a citation can be split and struck out, and sending it again needs a rulin
     expect refusal(contest_claim(ann, coin, id)) == "404 no_such_claim"
     _ = approve(rita, sent)
 
-    cys_claim = cy.post("{coin}/claims", `{"from":"1948","to":"1950","evidence":"a diary"}`)
+    cys_claim = claim_dates(cy, coin, "1948", "1950")
     case = rita.get("/disputes/{cys_claim.text_at("dispute")}")
     expect case.text_at("rivals.0.sent_by") == "bo" and case.json_at("rivals.0.holder") == "null"
     _ = rule(rita, cys_claim.text_at("dispute"), "upheld")

@@ -1,8 +1,8 @@
 import tasks
 import server/scenarios { kill, start }
 import ./scene {
-  claim_years, history, is_frozen, refusal, register, registrar, sign_up, sign_up_in_public,
-  with_server,
+  claim_dates, claim_years, history, is_frozen, refusal, register, registrar, sign_up,
+  sign_up_in_public, with_server,
 }
 
 with scenarios
@@ -26,10 +26,7 @@ test "a claim to free days is accepted" {
   with_server(() => {
     (ann, bo) = (sign_up_in_public("ann"), sign_up_in_public("bo"))
     coin = register(ann)
-    claimed = bo.post(
-      "{coin}/claims",
-      `{"from":"1980-01-01","to":"1990-01-01","approximate":true,"evidence":"a diary"}`,
-    )
+    claimed = claim_dates(bo, coin, "1980-01-01", "1990-01-01", approximate: true)
     expect claimed.status() == 201 and claimed.text_at("status") == "accepted"
     expect history(ann, coin) == "gap ..1980-01-01, bo 1980-01-01..1990-01-01, ann 1990-01-01.."
     expect ann.get(coin).json_at("history.1.approximate") == "true"
@@ -41,8 +38,7 @@ test "a conflicting claim is held back as a dispute" {
   with_server(() => {
     (ann, bo) = (sign_up_in_public("ann"), sign_up_in_public("bo"))
     coin = register(ann)
-    claimed =
-      bo.post("{coin}/claims", `{"from":"1980-01-01","to":"1990-01-02","evidence":"a diary"}`)
+    claimed = claim_dates(bo, coin, "1980-01-01", "1990-01-02")
     expect claimed.status() == 201 and claimed.text_at("status") == "disputed"
     expect history(ann, coin) == "gap ..1990-01-01, ann 1990-01-01.."
     expect is_frozen(ann, coin)
@@ -89,8 +85,7 @@ test "a year or a month at either end makes a claim approximate" {
   )
   with_server(() => {
     (coin, bo) = (register(sign_up("ann")), sign_up("bo"))
-    body = json.object().put("from", from).put("to", to).put("evidence", "a diary")
-    expect bo.post("{coin}/claims", body.finish()).status() == 201
+    expect claim_dates(bo, coin, from, to).status() == 201
     expect bo.get("/me/claims").json_at("claims.0.claimed")
       == `{"from":"1950-01-01","to":"1960-02-01","approximate":A}`.replace("A", approximate)
   })

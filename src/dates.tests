@@ -1,6 +1,5 @@
-import json
 import server/scenarios { Reply, TestClient }
-import ./scene { cite, contest_day, new_coin, refusal, register, sign_up, with_server }
+import ./scene { cite, claim_dates, contest_day, new_coin, refusal, register, sign_up, with_server }
 
 test "a year or a month stands for its first day, and only a whole date is exact" (day: Date) {
   (year, month) = (Int(day.year).zero_pad(4), Int(day.month).zero_pad(2))
@@ -37,12 +36,11 @@ test "nothing else is a date" {
 type Field = held_since | open_claim_from | claim_from | claim_to | cited_from | cited_to | day
 
 fn Field.send(self, client: TestClient, coin: Str, date: Str) -> Reply {
-  filing = json.object().put("evidence", "a diary")
   match self {
     :held_since => client.post("/coins", new_coin("penny", date))
-    :open_claim_from => client.post("{coin}/claims", filing.put("from", date).finish())
-    :claim_from => client.post("{coin}/claims", filing.put("from", date).put("to", "2000").finish())
-    :claim_to => client.post("{coin}/claims", filing.put("from", "2000").put("to", date).finish())
+    :open_claim_from => claim_dates(client, coin, date, none)
+    :claim_from => claim_dates(client, coin, date, "2000")
+    :claim_to => claim_dates(client, coin, "2000", date)
     :cited_from => cite(client, coin, "Mehl", date, "2000")
     :cited_to => cite(client, coin, "Mehl", "2000", date)
     :day => contest_day(client, coin, date)

@@ -2,7 +2,7 @@ import tasks
 import server/scenarios
 import ./scene {
   accept, claim_years, contest_day, contest_year, history, is_frozen, offer, refusal, register,
-  registrar, rule, sign_up, sign_up_in_public, with_server,
+  registrar, rule, sell, sign_up, sign_up_in_public, with_server,
 }
 
 with scenarios
@@ -122,8 +122,7 @@ test "three dismissals don't end an open dispute, or bind the coin's holder" {
     expect refusal(contest_year(cy, coin, 2000)) == "409 too_many_dismissed"
 
     expect rule(rita, ids[3], "dismissed").status() == 200
-    _ = offer(ann, coin, "cy")
-    expect accept(cy, coin).status() == 200
+    sell(ann, coin, cy)
     expect contest_year(cy, coin, 2000).status() == 201
   })
 }

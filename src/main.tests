@@ -5,7 +5,7 @@ import server/request_search
 import server/scenarios
 import ./scene {
   accept, claim_years, contest_year, history, is_frozen, log_in, offer, register, registrar, rule,
-  sign_up, sign_up_in_public, with_server,
+  sell, sign_up, sign_up_in_public, with_server,
 }
 
 with scenarios
@@ -19,8 +19,7 @@ fn set_up_customer(name: Str) -> Customer {
   (spare, rita) = (log_in(name), registrar())
 
   sold = register(owner, "{name} crown")
-  _ = offer(owner, sold, partner_name)
-  _ = accept(partner, sold)
+  sell(owner, sold, partner)
   _ = scene.cite(owner, sold, "{name} the elder", "1950", "1960", "{name} archive")
   _ = scene.approve(rita, scene.cite_farouk(owner, sold))
 

@@ -4,7 +4,7 @@ import server/scenarios { anonymous, Reply, TestClient }
 import server/two_worlds
 import ./scene {
   accept, approve, cite, cite_farouk, claim_years, contest_claim, contest_year, offer, register,
-  registrar, rule, set_public, sign_up, sign_up_in_public, with_server,
+  registrar, rule, sell, set_public, sign_up, sign_up_in_public, with_server,
 }
 
 with scenarios
@@ -17,19 +17,16 @@ fn collect(holder: TestClient, bo: TestClient, rita: TestClient, bos_coin: Str) 
   expect contest_year(holder, bos_coin, 1990).status() == 201
   expect claim_years(holder, bos_coin, 1980, none).text_at("status") == "disputed"
 
-  sold = register(holder)
-  _ = offer(holder, sold, "bo")
-  expect accept(bo, sold).status() == 200
+  sell(holder, register(holder), bo)
   expect offer(holder, coin, "bo").status() == 204
   holder.get(coin)
 }
 
 // Buys two of Di's coins, sells one on to Bo the same day, and offers him the other.
-fn buy(holder: TestClient, name: Str, bo: TestClient, di: TestClient) -> Reply {
+fn buy(holder: TestClient, bo: TestClient, di: TestClient) -> Reply {
   (coin, resold) = (register(di), register(di))
   for bought in [coin, resold] {
-    _ = offer(di, bought, name)
-    expect accept(holder, bought).status() == 200
+    sell(di, bought, holder)
     expect offer(holder, bought, "bo").status() == 204
   }
 
@@ -38,9 +35,9 @@ fn buy(holder: TestClient, name: Str, bo: TestClient, di: TestClient) -> Reply {
 }
 
 // Is offered three of Di's coins. They decline one, find one frozen, and leave one waiting.
-fn be_offered(holder: TestClient, name: Str, bo: TestClient, di: TestClient) -> Reply {
+fn be_offered(holder: TestClient, bo: TestClient, di: TestClient) -> Reply {
   (coin, declined, frozen) = (register(di), register(di), register(di))
-  for offered in [coin, declined, frozen] { expect offer(di, offered, name).status() == 204 }
+  for offered in [coin, declined, frozen] { expect offer(di, offered, holder.name).status() == 204 }
   expect holder.delete("{declined}/offer").status() == 204
   _ = contest_year(bo, frozen, 1990)
   expect accept(holder, frozen).status() == 409
@@ -71,14 +68,14 @@ fn lose(
 type Story = collects | buys | is_offered | loses
 
 // Bo and Di are public, and Rita is the registrar.
-data Cast { bo: TestClient, di: TestClient, rita: TestClient, bos_coin: Text }
+data Others { bo: TestClient, di: TestClient, rita: TestClient, bos_coin: Text }
 
-fn Story.play(self, holder: TestClient, name: Str, cast: Cast) -> Reply {
-  Cast { bo, di, rita, bos_coin } = cast
+fn Story.play(self, holder: TestClient, others: Others) -> Reply {
+  Others { bo, di, rita, bos_coin } = others
   match self {
     :collects => collect(holder, bo, rita, bos_coin)
-    :buys => buy(holder, name, bo, di)
-    :is_offered => be_offered(holder, name, bo, di)
+    :buys => buy(holder, bo, di)
+    :is_offered => be_offered(holder, bo, di)
     :loses => lose(holder, bo, di, rita, bos_coin)
   }
 }
@@ -105,13 +102,13 @@ test "nobody can tell one private holder from another" {
   two_worlds.run(with_server, worlds => {
     (ann, cy, bo, rita) = (sign_up("ann"), sign_up("cy"), sign_up_in_public("bo"), registrar())
     (di, bos_coin) = (sign_up_in_public("di"), register(bo))
-    cast = Cast { bo, di, rita, bos_coin }
+    others = Others { bo, di, rita, bos_coin }
     coin = worlds
       .secretly_either(
         owner: ann,
         outsiders: [bo, anonymous()],
-        () => story.play(ann, "ann", cast),
-        () => story.play(cy, "cy", cast),
+        () => story.play(ann, others),
+        () => story.play(cy, others),
       )
       .text_at("id")
     pry(edit worlds, bo, "/coins/{coin}", bos_coin)
@@ -123,8 +120,7 @@ test "a seller can't tell whether a private buyer has sold the coin on" {
   two_worlds.run(with_server, worlds => {
     (ann, cy, bo) = (sign_up("ann"), sign_up("cy"), sign_up_in_public("bo"))
     (coin, bos_coin) = (register(bo), register(bo))
-    _ = offer(bo, coin, "ann")
-    _ = accept(ann, coin)
+    sell(bo, coin, ann)
     _ = worlds.secretly(owner: ann, outsiders: [bo, anonymous()], () => {
       _ = offer(ann, coin, "cy")
       accept(cy, coin)
@@ -153,13 +149,8 @@ test "filling a coin with claims doesn't show whether its private buyer has sold
   with_server(() => {
     (ann, cy, bo) = (sign_up("ann"), sign_up("cy"), sign_up_in_public("bo"))
     (kept, resold) = (register(bo), register(bo))
-    for coin in [kept, resold] {
-      _ = offer(bo, coin, "ann")
-      expect accept(ann, coin).status() == 200
-    }
-
-    _ = offer(ann, resold, "cy")
-    expect accept(cy, resold).status() == 200
+    for coin in [kept, resold] { sell(bo, coin, ann) }
+    sell(ann, resold, cy)
 
     bos_accounts = List.filled_by(10, i => sign_up("bo{i}"))
     expect fill_with_claims(kept, bos_accounts) == fill_with_claims(resold, bos_accounts)

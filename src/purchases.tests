@@ -2,19 +2,11 @@
 import server/scenarios { day, kill, move_clock, start, TestClient }
 import ./main
 import ./scene {
-  approve, cite_farouk, claim_years, contest_year, history, log_in, offer, own_purchases, purchase,
-  purchases, register, registrar, rule, sell, set_public, sign_up_in_public, with_server,
+  approve, Cast, cite_farouk, claim_dates, claim_years, contest_year, history, log_in, offer,
+  own_purchases, purchase, purchases, registrar, rule, sell, set_public, set_up, with_server,
 }
 
 with scenarios
-
-data Cast { ann: TestClient, bo: TestClient, di: TestClient, rita: TestClient, coin: Text }
-
-// The three collectors are public, and Ann has held the coin since 1990.
-fn set_up() -> Cast {
-  (ann, bo, di) = (sign_up_in_public("ann"), sign_up_in_public("bo"), sign_up_in_public("di"))
-  Cast { ann, bo, di, rita: registrar(), coin: register(ann) }
-}
 
 fn in_history(client: TestClient, coin: Str) -> Text { purchases(client.get(coin), "history") }
 
@@ -82,9 +74,12 @@ test "a private buyer's purchase is a plain gap, and is in their own claims" {
 test "a filed claim is no purchase, whatever its evidence says, and a cited item has neither field" {
   with_server(() => {
     Cast { bo, di, rita, coin, .. } = set_up()
-    _ = bo.post(
-      "{coin}/claims",
-      `{"from":"1980-01-01","to":"1990-01-01","evidence":"Bought from di, and sold to ann"}`,
+    _ = claim_dates(
+      bo,
+      coin,
+      "1980-01-01",
+      "1990-01-01",
+      evidence: "Bought from di, and sold to ann",
     )
     _ = approve(rita, cite_farouk(di, coin))
     expect history(di, coin)
@@ -113,7 +108,7 @@ test "whoever is awarded the days before a sale doesn't become its seller" {
   with_server(() => {
     Cast { ann, bo, di, rita, coin } = set_up()
     sell(ann, coin, bo)
-    filed = di.post("{coin}/claims", `{"from":"2000-01-01","to":"2027-03-01","evidence":"a diary"}`)
+    filed = claim_dates(di, coin, "2000-01-01", "2027-03-01")
     _ = rule(rita, filed.text_at("dispute"), "upheld")
     expect history(di, coin)
       == "gap ..1990-01-01, ann 1990-01-01..2000-01-01, di 2000-01-01..2027-03-01, bo 2027-03-01.."
@@ -126,7 +121,7 @@ test "each part of a purchase that a ruling splits has both fields" {
     Cast { ann, bo, di, rita, coin } = set_up()
     sell(ann, coin, bo)
     move_clock(day * 3)
-    filed = di.post("{coin}/claims", `{"from":"2027-03-02","to":"2027-03-03","evidence":"a diary"}`)
+    filed = claim_dates(di, coin, "2027-03-02", "2027-03-03")
     _ = rule(rita, filed.text_at("dispute"), "upheld")
     expect in_history(di, coin) == `- (false, null) (true, "ann") (false, null) (true, "ann")`
   })

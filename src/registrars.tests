@@ -119,8 +119,7 @@ test "a case doesn't list the buyers of a coin as their seller's rivals" {
   with_server(() => {
     (ann, bo, cy, rita) = (sign_up("ann"), sign_up("bo"), sign_up("cy"), registrar())
     coin = register(ann)
-    _ = scene.offer(ann, coin, "bo")
-    expect scene.accept(bo, coin).status() == 200
+    scene.sell(ann, coin, bo)
 
     contest = contest_year(cy, coin, 1995).text_at("id")
     expect rita.get("/disputes/{contest}").json_at("rivals") == "[]"

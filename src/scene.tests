@@ -3,7 +3,7 @@
 import json
 import server/scenarios { anonymous, as_user, Reply, TestClient }
 import ./main
-import ./samples { farouk }
+import ./samples { farouk, year }
 
 pub const today = "2027-03-01"
 
@@ -48,9 +48,13 @@ pub fn new_coin(description: Str, held_since: Str) -> Text {
     .finish()
 }
 
-// Registers a coin that the client has held since 1990, and returns its path.
-pub fn register(client: TestClient, description: Str = "1804 dollar") -> Text {
-  "/coins/{client.post("/coins", new_coin(description, "1990-01-01")).text_at("id")}"
+// Registers a coin, and returns its path.
+pub fn register(
+  client: TestClient,
+  description: Str = "1804 dollar",
+  held_since: Str = "1990-01-01",
+) -> Text {
+  "/coins/{client.post("/coins", new_coin(description, held_since)).text_at("id")}"
 }
 
 pub fn set_public(client: TestClient, is_public: Bool) {
@@ -62,6 +66,14 @@ pub fn sign_up_in_public(name: Str) -> TestClient {
   client = sign_up(name)
   set_public(client, true)
   client
+}
+
+// Ann, Bo and Di are public collectors, Rita is the registrar, and Ann holds the coin.
+pub data Cast { ann: TestClient, bo: TestClient, di: TestClient, rita: TestClient, coin: Text }
+
+pub fn set_up(held_since: Str = "1990-01-01") -> Cast {
+  (ann, bo, di) = (sign_up_in_public("ann"), sign_up_in_public("bo"), sign_up_in_public("di"))
+  Cast { ann, bo, di, rita: registrar(), coin: register(ann, held_since: held_since) }
 }
 
 // A coin's public history, as in "gap ..1990-01-01, ann 1990-01-01..".
@@ -78,11 +90,24 @@ pub fn history(client: TestClient, coin: Str) -> Text {
   entries.join(", ")
 }
 
+// Claims the coin between two dates, or up to now. `approximate` is only sent if it's given.
+pub fn claim_dates(
+  client: TestClient,
+  coin: Str,
+  from: Str,
+  to: Text?,
+  approximate: Bool? = none,
+  evidence: Str = "a sale catalog",
+) -> Reply {
+  var body = json.object().put("from", from).put("evidence", evidence)
+  if to is some(end) { body = body.put("to", end) }
+  if approximate is some(given) { body = body.put("approximate", given) }
+  client.post("{coin}/claims", body.finish())
+}
+
 // Claims the coin from the start of one year to the start of another, or up to now.
 pub fn claim_years(client: TestClient, coin: Str, from: Int, to: Int?) -> Reply {
-  var body = json.object().put("from", "{from.zero_pad(4)}-01-01").put("evidence", "a sale catalog")
-  if to is some(end) { body = body.put("to", "{end.zero_pad(4)}-01-01") }
-  client.post("{coin}/claims", body.finish())
+  claim_dates(client, coin, "{year(from)}", to.map(end => "{year(end)}"))
 }
 
 pub fn cite(
@@ -123,8 +148,8 @@ pub fn contest_day(client: TestClient, coin: Str, day: Str) -> Reply {
   )
 }
 
-pub fn contest_year(client: TestClient, coin: Str, year: Int) -> Reply {
-  contest_day(client, coin, "{year}-01-01")
+pub fn contest_year(client: TestClient, coin: Str, held_in: Int) -> Reply {
+  contest_day(client, coin, "{year(held_in)}")
 }
 
 pub fn contest_claim(client: TestClient, coin: Str, claim_id: Str) -> Reply {

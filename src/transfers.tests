@@ -1,7 +1,7 @@
 import tasks
 import server/scenarios { day, move_clock }
 import ./scene {
-  claim_years, contest_year, history, offer, refusal, register, registrar, rule, sign_up,
+  claim_years, contest_year, history, offer, refusal, register, registrar, rule, sell, sign_up,
   sign_up_in_public, with_server,
 }
 
@@ -101,10 +101,8 @@ test "a private dealer who sells on the same day leaves a gap, and an approximat
     new =
       `{"description":"penny","held_since":"1990-01-01","approximate":true,"evidence":"a diary"}`
     coin = "/coins/{ann.post("/coins", new).text_at("id")}"
-    _ = offer(ann, coin, "bo")
-    _ = scene.accept(bo, coin)
-    _ = offer(bo, coin, "cy")
-    _ = scene.accept(cy, coin)
+    sell(ann, coin, bo)
+    sell(bo, coin, cy)
     expect history(cy, coin)
       == "gap ..1990-01-01, ann 1990-01-01..2027-03-01, gap 2027-03-01..2027-03-01, cy 2027-03-01.."
     expect cy.get(coin).json_at("history.1.approximate") == "true"
@@ -115,7 +113,7 @@ test "a private dealer who sells on the same day leaves a gap, and an approximat
 test "a sale waits while the server's date is before the seller's period began" {
   with_server(() => {
     (ann, bo) = (sign_up("ann"), sign_up("bo"))
-    coin = "/coins/{ann.post("/coins", scene.new_coin("penny", "2027-03-01")).text_at("id")}"
+    coin = register(ann, held_since: scene.today)
     _ = offer(ann, coin, "bo")
     move_clock(day * -1)
     expect refusal(scene.accept(bo, coin)) == "409 clock_is_behind"
