@@ -216,6 +216,34 @@ test "a registrar's name is taken in every spelling, even after a start on a ful
   })
 }
 
+test "a cited ligature counts as its letters, but a soft hyphen gets past an account's name" {
+  with_server(() => {
+    ann = scene.sign_up("ann")
+    coin = scene.register(ann)
+    for name in ["Griffin", "pat"] { _ = scene.sign_up(name) }
+    expect refusal(scene.cite(ann, coin, "Gri\u{fb03}n", "1944", "1954")) == "409 owner_has_account"
+    expect scene.cite(ann, coin, "p\u{ad}at", "1944", "1954").status() == 201
+  })
+}
+
+test "a start can add the registrar STRAUSS beside the collector Strauß" {
+  with_server(() => {
+    collector = scene.sign_up("Strauß")
+    scenarios.start(["REGISTRAR_NAME=STRAUSS", "REGISTRAR_PASSWORD=STRAUSS password"])
+    expect scene.log_in("STRAUSS").get("/disputes").status() == 200
+    expect collector.get("/disputes").status() == 403
+  })
+}
+
+test "a registrar can read their own lists and visibility, but can't turn public" {
+  with_server(() => {
+    rita = scene.set_up().rita
+    for list in ["claims", "offers"] { expect rita.get("/me/{list}").json_at(list) == "[]" }
+    expect rita.get("/me/visibility").json_at("public") == "false"
+    expect refusal(rita.put("/me/visibility", `{"public":true}`)) == "403 collectors_only"
+  })
+}
+
 test "whatever fails, a name is taken just if its account was saved" {
   set_time_limit(2m)
   with_server(() => {

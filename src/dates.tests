@@ -1,5 +1,7 @@
 import server/scenarios { Reply, TestClient }
-import ./scene { cite, claim_dates, contest_day, new_coin, refusal, register, sign_up, with_server }
+import ./scene {
+  Cast, cite, claim_dates, contest_day, new_coin, refusal, register, set_up, sign_up, with_server,
+}
 
 test "a year or a month stands for its first day, and only a whole date is exact" (day: Date) {
   (year, month) = (Int(day.year).zero_pad(4), Int(day.month).zero_pad(2))
@@ -74,5 +76,24 @@ test "no request with a date in the future changes anything" (ahead: DaysAhead, 
     for field in [Field.held_since, :open_claim_from, :claim_to, :cited_to, :day] {
       expect field.send(bo, coin, "{today}").status() == 201
     }
+  })
+}
+
+test "bad dates are the first thing wrong with a claim or a citation, but not with a contest"
+    with scenarios {
+  with_server(() => {
+    Cast { bo, rita, coin, .. } = set_up()
+    unknown = "/coins/unknown"
+    for (sender, path) in [(bo, coin), (rita, coin), (bo, unknown)] {
+      expect refusal(claim_dates(sender, path, "1950", "2995")) == "400 bad_dates"
+      expect refusal(cite(sender, path, "Mehl", "1950", "2995")) == "400 bad_dates"
+    }
+
+    expect refusal(contest_day(rita, coin, "2995-01-01")) == "403 collectors_only"
+    expect refusal(contest_day(bo, unknown, "2995-01-01")) == "404 not_found"
+
+    // That the owner has an account comes last.
+    expect refusal(cite(bo, unknown, "ann", "1950", "1960")) == "404 not_found"
+    expect refusal(cite(bo, coin, "ann", "1950", "2995")) == "400 bad_dates"
   })
 }

@@ -1,8 +1,9 @@
 import tasks
 import server/scenarios
 import ./scene {
-  accept, claim_years, contest_day, contest_year, history, is_frozen, offer, refusal, register,
-  registrar, rule, sell, sign_up, sign_up_in_public, with_server,
+  accept, Cast, claim_dates, claim_years, contest_claim, contest_day, contest_year, history,
+  is_frozen, offer, refusal, register, registrar, rule, sell, set_up, sign_up, sign_up_in_public,
+  with_server,
 }
 
 with scenarios
@@ -109,6 +110,23 @@ test "after three dismissals, a collector can't freeze that coin again" {
     expect claim_years(cy, coin, 1970, 1980).text_at("status") == "accepted"
     expect accept(bo, coin).status() == 200
     expect contest_year(cy, register(ann), 2000).status() == 201
+  })
+}
+
+test "three dismissals are the last thing that a contest is refused for" {
+  with_server(() => {
+    Cast { bo, rita, coin, .. } = set_up()
+    hidden_id = claim_dates(sign_up("pat"), coin, "1970", "1980").text_at("id")
+    for _ in 0..3 {
+      _ = rule(rita, contest_year(bo, coin, 1995).text_at("id"), "dismissed")
+    }
+
+    expect refusal(contest_year(bo, coin, 2995)) == "400 bad_dates"
+    expect refusal(contest_year(bo, coin, 1900)) == "404 no_such_claim"
+    expect refusal(contest_claim(bo, coin, hidden_id)) == "404 no_such_claim"
+    both = json.object().put("claim", hidden_id).put("day", "1975-01-01").put("reason", "no")
+    expect refusal(bo.post("{coin}/disputes", both.finish())) == "400 bad_target"
+    expect refusal(contest_year(bo, coin, 1975)) == "409 too_many_dismissed"
   })
 }
 

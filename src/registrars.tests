@@ -3,8 +3,8 @@ import time { Date }
 import server/scenarios { Reply, TestClient }
 import ./samples { year }
 import ./scene {
-  claim_years, contest_year, history, is_frozen, refusal, register, registrar, sign_up,
-  sign_up_in_public, with_server,
+  Cast, claim_years, contest_year, history, is_frozen, refusal, register, registrar, set_up,
+  sign_up, sign_up_in_public, with_server,
 }
 
 with scenarios
@@ -127,6 +127,43 @@ test "a case doesn't list the buyers of a coin as their seller's rivals" {
     _ = claim_years(cy, coin, 1995, 2000)
     case = rita.get("/disputes/{contest}")
     expect case.int_at("rivals.size") == 1 and case.text_at("rivals.0.holder") == "cy"
+  })
+}
+
+test "a case lists each rival once, the accepted ones first, even after it's dismissed" {
+  with_server(() => {
+    Cast { bo, di, rita, coin, .. } = set_up()
+    _ = scene.rule(rita, claim_years(bo, coin, 1995, 2000).text_at("dispute"), "upheld")
+    _ = scene.approve(rita, scene.cite_farouk(bo, coin))
+    _ = claim_years(sign_up("pat"), coin, 1985, 1991)
+    dispute = claim_years(di, coin, 1940, 2005).text_at("dispute")
+
+    case = rita.get("/disputes/{dispute}")
+    expect case.int_at("rivals.size") == 4 and case.text_at("rivals.0.owner") == "King Farouk"
+    expect [1, 2, 3].map(at => case.text_at("rivals.{at}.holder")) == ["ann", "bo", "pat"]
+    expect [0, 1, 2, 3].map(at => case.int_at("rivals.{at}.accepted.size")) == [1, 2, 1, 0]
+
+    expect scene.rule(rita, dispute, "dismissed").status() == 200
+    expect rita.get("/disputes/{dispute}").json_at("rivals") == case.json_at("rivals")
+  })
+}
+
+test "a dismissed claim that's filed again is judged afresh, and is the first one's rival" {
+  with_server(() => {
+    Cast { bo, di, rita, coin, .. } = set_up()
+    dis_dispute = claim_years(di, coin, 1980, 1995).text_at("dispute")
+    bos_dispute = claim_years(bo, coin, 1980, 1985).text_at("dispute")
+    for id in [dis_dispute, bos_dispute] {
+      expect scene.rule(rita, id, "dismissed").status() == 200
+    }
+
+    again = claim_years(bo, coin, 1980, 1985)
+    expect again.text_at("status") == "accepted" and again.json_at("dispute") == "null"
+    own = bo.get("/me/claims")
+    expect own.int_at("claims.size") == 2 and own.json_at("claims.0.accepted") == "[]"
+
+    case = rita.get("/disputes/{bos_dispute}")
+    expect case.int_at("rivals.size") == 1 and case.text_at("rivals.0.id") == again.text_at("id")
   })
 }
 

@@ -7,8 +7,8 @@ import ./samples { years }
 import ./state { Citation }
 import ./timeline { Period }
 import ./scene {
-  approve, cite, cite_farouk, registrar, rule, claim_years, register, set_public, sign_up,
-  sign_up_in_public, with_server,
+  approve, Cast, cite, cite_farouk, claim_years, register, registrar, rule, set_public, set_up,
+  sign_up, sign_up_in_public, with_server,
 }
 
 with scenarios
@@ -34,6 +34,28 @@ test "a search finds the coins that have all of its words" {
     expect found(ann, "q=1804+silver") == [coins[0]]
     expect found(ann, "q=%C3%A9cu") == [coins[2]]
     expect found(ann, "q=gold+silver").is_empty()
+  })
+}
+
+test "a search with no words or a made-up cursor starts from the first coin, and a blank `q` is refused" {
+  with_server(() => {
+    Cast { ann, .. } = set_up()
+    _ = register(ann, "penny")
+    searches: List<(List<Text>, List<Text>)> = [
+      (["q=!", "holder=", "cursor=nonsense"], ["1804 dollar", "penny"]),
+      (["q=dollar&cursor=nonsense"], ["1804 dollar"]),
+      (["holder=%20", "holder=rita", "q={"a".repeat(500)}"], []),
+    ]
+    for (queries, expected) in searches {
+      for query in queries {
+        page = json.parse(ann.get("/coins?{query}").body)
+        expect page.at("coins").items().map(coin => copy coin.at("description").text()) == expected
+      }
+    }
+
+    for q in ["%20", "a".repeat(501)] {
+      expect scene.refusal(ann.get("/coins?q={q}")) == "400 bad_request"
+    }
   })
 }
 

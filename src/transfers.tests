@@ -1,8 +1,8 @@
 import tasks
 import server/scenarios { day, move_clock }
 import ./scene {
-  claim_years, contest_year, history, offer, refusal, register, registrar, rule, sell, sign_up,
-  sign_up_in_public, with_server,
+  Cast, claim_years, contest_year, history, offer, refusal, register, registrar, rule, sell, set_up,
+  sign_up, sign_up_in_public, with_server,
 }
 
 with scenarios
@@ -72,6 +72,26 @@ test "a dispute blocks new offers and earlier ones, until it's dismissed" {
 
     _ = rule(registrar(), dispute, "dismissed")
     expect scene.accept(bo, offered).status() == 200
+  })
+}
+
+test "a ruling can move a frozen coin, which ends its offer and leaves it frozen" {
+  with_server(() => {
+    Cast { ann, bo, di, rita, coin } = set_up()
+    pat = sign_up("pat")
+    expect offer(ann, coin, "pat").status() == 204
+    contest = contest_year(di, coin, 1995).text_at("id")
+    _ = rule(rita, claim_years(bo, coin, 2000, none).text_at("dispute"), "upheld")
+
+    expect history(di, coin) == "gap ..1990-01-01, ann 1990-01-01..2000-01-01, bo 2000-01-01.."
+    expect scene.is_frozen(di, coin)
+    expect pat.get("/me/offers").json_at("offers") == "[]"
+    expect refusal(scene.accept(pat, coin)) == "404 no_offer"
+    expect refusal(offer(bo, coin, "pat")) == "409 frozen"
+
+    _ = rule(rita, contest, "upheld")
+    expect history(di, coin) == "gap ..2000-01-01, bo 2000-01-01.."
+    sell(bo, coin, pat)
   })
 }
 
