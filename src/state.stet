@@ -1,4 +1,6 @@
 // The stored data, and the rules that every change to it has to follow.
+part tables/names, tables/coins, tables/claims, tables/reviews, tables/disputes, tables/provenances
+
 import time
 import server/private_rows { Private }
 import server/saved_state { Tx }
@@ -12,167 +14,16 @@ import ./span { Span }
 import ./timeline { Period }
 import ./words
 
-pub type Description = Text
-  where not it.is_blank() and it.char_count() <= 500, "must have 1 to 500 characters"
-
-// What anyone who's signed in may know about a coin. It doesn't say who registered it.
-pub data Coin { description: Description }
-
-pub data CoinIndexes { word: store.Index<Text> }
-
-pub CoinIndexes is store.Indexes<Text, Coin> {
-  fn add_keys(edit self, _id: Text, coin: Coin) {
-    for word in words.of(coin.description) { @word.add(word) }
-  }
-}
-
-pub type Coins = store.Table<Text, Coin, store.InMemory, CoinIndexes>
-
 // Free text may name a private holder, so it's always stored as `Private`, under its author's id.
 pub type Statement = Text
   where not it.is_blank() and it.char_count() <= 2_000, "must have 1 to 2,000 characters"
 
-pub type Owner = Text
-  where not it.is_blank() and it.char_count() <= 100, "must have 1 to 100 characters"
-
-pub type Source = Text
-  where not it.is_blank() and it.char_count() <= 500, "must have 1 to 500 characters"
-
-// A past owner who has no account, and the published source that names them.
-pub data Citation { owner: Owner, source: Source }
-
-// What a collector said, as they said it. The coin's Provenance says how much of it stands. A
-// buyer's claim has no evidence, since the register saw the transfer. One with a citation says that
-// the cited owner held the coin, and its claimant is only its sender.
-pub data Claim {
-  coin_id: Text,
-  claimant_id: Text,
-  span: Span,
-  evidence: Private<Statement>?,
-  citation: Private<Citation>? = none,
-  seller_id: Text? = none,  // of a purchase, unless it was made before sellers were kept
-}
-  where (citation is none or (span.to is not none and evidence is none))
-    and (seller_id is none or (evidence is none and citation is none))
-
-pub Claim is store.Row { claimant_id as "holder_id" }
-
-pub fn Claim.is_citation(self) -> Bool { @citation is not none }
-
-pub fn Claim.is_purchase(self) -> Bool { @evidence is none and not @is_citation() }
-
-// The `bought_here` and `bought_from` that a collector should be shown.
-pub spec fn Claim.shown_purchase(self, state: State) -> (Bool, Text?) {
-  (@is_purchase(), if @seller_id is some(id) { state.public_names.row(id) } else { none })
-}
-
-// The period that this claim asks for.
-pub fn Claim.period(self, claim_id: Str) -> Period {
-  Period { claim_id, holder_id: if @is_citation() { none } else { @claimant_id }, span: @span }
-}
-
-pub data ClaimIndexes {
-  holder: store.Index<Text>,  // of a collector's own period
-  sender: store.Index<Text>,  // of a citation
-  claimant_and_coin: store.Index<(Text, Text)>,
-}
-
-pub ClaimIndexes is store.Indexes<Text, Claim> {
-  fn add_keys(edit self, _id: Text, row: Claim) {
-    if row.is_citation() { @sender.add(row.claimant_id) } else { @holder.add(row.claimant_id) }
-    @claimant_and_coin.add((row.claimant_id, row.coin_id))
-  }
-}
-
-// An approval publishes a citation's texts, by copying them here. Until then they're only in the
-// claim, where they're private. A review doesn't say who sent the citation.
-pub type Review = waiting | approved(coin_id: Text, citation: Citation) | rejected
-
-pub data ReviewIndexes {
-  status: store.Index<Text>,                 // "waiting", or nothing
-  word_and_coin: store.Index<(Text, Text)>,  // for each word of an approved owner, and `any_word`
-}
-
-pub const any_word = ""
-
-pub ReviewIndexes is store.Indexes<Text, Review> {
-  fn add_keys(edit self, _id: Text, review: Review) {
-    if review is :waiting { @status.add("waiting") }
-    if review is :approved(coin_id, citation) {
-      @word_and_coin.add((any_word, coin_id))
-      for word in words.of(citation.owner) { @word_and_coin.add((word, coin_id)) }
-    }
-  }
-}
-
-pub type Reviews = store.Table<Text, Review, store.InMemory, ReviewIndexes>
-
-// A conflict is about a claim that was held back, and a contest about one that was accepted.
-pub type Grounds = conflict | contest(reason: Private<Statement>)
-
-pub data Ruling { decision: Decision, reason: Private<Statement>, ruled_at: Moment }
-
-// The record of a dispute. While it's open, the coin's Provenance lists it too.
-pub data Dispute {
-  coin_id: Text,
-  claim_id: Text,
-  grounds: Grounds,
-  opener_id: Text,
-  opened_at: Moment,
-  ruling: Ruling? = none,
-}
-
-pub data DisputeIndexes {
-  coin: store.Index<Text>,
-  opener: store.Index<Text>,
-  status: store.Index<Text>,              // "open", or nothing
-  awaited_by: store.Index<(Text, Text)>,  // an open dispute's opener and coin
-  lost_by: store.Index<(Text, Text)>,     // a dismissed dispute's opener and coin
-}
-
-pub DisputeIndexes is store.Indexes<Text, Dispute> {
-  fn add_keys(edit self, _id: Text, dispute: Dispute) {
-    @coin.add(dispute.coin_id)
-    @opener.add(dispute.opener_id)
-    if dispute.ruling is none {
-      @status.add("open")
-      @awaited_by.add((dispute.opener_id, dispute.coin_id))
-    }
-
-    if dispute.ruling?.decision == :dismissed { @lost_by.add((dispute.opener_id, dispute.coin_id)) }
-  }
-}
-
-pub data ProvenanceIndexes { holder: store.Index<Text>, offer_party: store.Index<Text> }
-
-pub ProvenanceIndexes is store.Indexes<Text, Provenance> {
-  fn add_keys(edit self, _coin_id: Text, provenance: Provenance) {
-    for period in provenance.timeline.periods {
-      if period.holder_id is some(holder_id) { @holder.add(holder_id) }
-    }
-
-    if provenance.offer is some(offer) {
-      @offer_party.add(offer.seller_id)
-      @offer_party.add(offer.buyer_id)
-    }
-  }
-}
-
-// The names of the collectors who have chosen to be public, by their ids. A private collector's
-// name is only in their account, so no table here could give it away.
-pub type PublicNames = store.Table<Text, Text>
-
-// The key of every account's name. The accounts can't be searched by it, since they keep ß apart
-// from ss. It's filled from them at each start.
-pub type TakenNames = store.Table<NameKey, (), store.Unsaved>
-
-// A coin and its provenance have the same key, and so do a citation's claim and its review.
 pub type State {
   pub public_names: PublicNames = store.Table(),
   pub coins: Coins = store.Table(),
-  pub provenances: store.Table<Text, Provenance, store.InMemory, ProvenanceIndexes> = store.Table(),
-  pub claims: store.Table<Text, Claim, store.InMemory, ClaimIndexes> = store.Table(),
-  pub disputes: store.Table<Text, Dispute, store.InMemory, DisputeIndexes> = store.Table(),
+  pub provenances: Provenances = store.Table(),
+  pub claims: Claims = store.Table(),
+  pub disputes: Disputes = store.Table(),
   pub reviews: Reviews = store.Table(),
   pub taken_names: TakenNames = store.Table(),
 }

@@ -1,0 +1,56 @@
+// The table of claims, by their ids.
+part of state
+
+pub type Owner = Text
+  where not it.is_blank() and it.char_count() <= 100, "must have 1 to 100 characters"
+
+pub type Source = Text
+  where not it.is_blank() and it.char_count() <= 500, "must have 1 to 500 characters"
+
+// A past owner who has no account, and the published source that names them.
+pub data Citation { owner: Owner, source: Source }
+
+// What a collector said, as they said it. The coin's Provenance says how much of it stands. A
+// buyer's claim has no evidence, since the register saw the transfer. One with a citation says that
+// the cited owner held the coin, and its claimant is only its sender.
+pub data Claim {
+  coin_id: Text,
+  claimant_id: Text,
+  span: Span,
+  evidence: Private<Statement>?,
+  citation: Private<Citation>? = none,
+  seller_id: Text? = none,  // of a purchase, unless it was made before sellers were kept
+}
+  where (citation is none or (span.to is not none and evidence is none))
+    and (seller_id is none or (evidence is none and citation is none))
+
+pub Claim is store.Row { claimant_id as "holder_id" }
+
+pub fn Claim.is_citation(self) -> Bool { @citation is not none }
+
+pub fn Claim.is_purchase(self) -> Bool { @evidence is none and not @is_citation() }
+
+// The `bought_here` and `bought_from` that a collector should be shown.
+pub spec fn Claim.shown_purchase(self, state: State) -> (Bool, Text?) {
+  (@is_purchase(), if @seller_id is some(id) { state.public_names.row(id) } else { none })
+}
+
+// The period that this claim asks for.
+pub fn Claim.period(self, claim_id: Str) -> Period {
+  Period { claim_id, holder_id: if @is_citation() { none } else { @claimant_id }, span: @span }
+}
+
+pub data ClaimIndexes {
+  holder: store.Index<Text>,  // of a collector's own period
+  sender: store.Index<Text>,  // of a citation
+  claimant_and_coin: store.Index<(Text, Text)>,
+}
+
+pub ClaimIndexes is store.Indexes<Text, Claim> {
+  fn add_keys(edit self, _id: Text, row: Claim) {
+    if row.is_citation() { @sender.add(row.claimant_id) } else { @holder.add(row.claimant_id) }
+    @claimant_and_coin.add((row.claimant_id, row.coin_id))
+  }
+}
+
+pub type Claims = store.Table<Text, Claim, store.InMemory, ClaimIndexes>

@@ -1,0 +1,10 @@
+// The two tables of names. The accounts themselves are kept by server/members.
+part of state
+
+// The names of the collectors who have chosen to be public, by their ids. A private collector's
+// name is only in their account, so no table here could give it away.
+pub type PublicNames = store.Table<Text, Text>
+
+// The key of every account's name. The accounts can't be searched by it, since they keep ß apart
+// from ss. It's filled from them at each start.
+pub type TakenNames = store.Table<NameKey, (), store.Unsaved>
