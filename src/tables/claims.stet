@@ -54,3 +54,12 @@ pub ClaimIndexes is store.Indexes<Text, Claim> {
 }
 
 pub type Claims = store.Table<Text, Claim, store.InMemory, ClaimIndexes>
+
+// ## Rules
+
+fn claims_are_own_and_fixed(before: State, after: State, edit tx: Tx) {
+  holds = after.claims.all_old_rows(before.claims, _ => false)
+    and after.claims.all_new_values(before.claims, row => row.claimant_id, id => id == tx.user_id)
+  is_kept = tx.keeps_rule("a claim is made by its claimant, and never edited", holds)
+  proved require is_kept
+}

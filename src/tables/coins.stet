@@ -16,3 +16,11 @@ pub CoinIndexes is store.Indexes<Text, Coin> {
 }
 
 pub type Coins = store.Table<Text, Coin, store.InMemory, CoinIndexes>
+
+// ## Rules
+
+fn coins_are_fixed(before: State, after: State, edit tx: Tx) {
+  holds = after.coins.all_old_rows(before.coins, _ => false)
+  is_kept = tx.keeps_rule("a coin is never edited or removed", holds)
+  proved require is_kept
+}

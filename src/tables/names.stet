@@ -8,3 +8,11 @@ pub type PublicNames = store.Table<Text, Text>
 // The key of every account's name. The accounts can't be searched by it, since they keep ß apart
 // from ss. It's filled from them at each start.
 pub type TakenNames = store.Table<NameKey, (), store.Unsaved>
+
+// ## Rules
+
+fn only_own_name_is_published(before: State, after: State, edit tx: Tx) {
+  holds = after.public_names.all_changes(before.public_names, (id, _, _) => id == tx.user_id)
+  is_kept = tx.keeps_rule("only a collector can make their name public", holds)
+  proved require is_kept
+}

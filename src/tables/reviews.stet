@@ -23,3 +23,25 @@ pub ReviewIndexes is store.Indexes<Text, Review> {
 }
 
 pub type Reviews = store.Table<Text, Review, store.InMemory, ReviewIndexes>
+
+// ## Rules
+
+fn new_citations_wait(before: State, after: State, edit tx: Tx) {
+  holds = after.claims.all_changes(before.claims, (id, _, row) => {
+    row?.citation is none or after.reviews.get(id) is some(:waiting)
+  })
+
+  is_kept = tx.keeps_rule("a new citation waits for a review", holds)
+  proved require is_kept
+}
+
+fn registrars_review_once(before: State, after: State, edit tx: Tx) {
+  holds = after.reviews.all_changes(before.reviews, (id, old_row, row) => match (old_row, row) {
+    (none, some(:waiting)) => after.claims.get(id)?.citation is not none
+    (some(:waiting), some(_)) => access.is_registrar(tx.role)
+    else => false
+  })
+
+  is_kept = tx.keeps_rule("only a registrar reviews a citation, once", holds)
+  proved require is_kept
+}
