@@ -160,8 +160,8 @@ The limits in NOTES.md are checked at each write, and tested.
 - That a retired registrar, a replaced password and its old tokens get nobody in, even after a power failure. The compiler checks that no code enables or removes an account.
 - That a contest isn't refused before three dismissals, and that the refusal after them is `too_many_dismissed`.
 - Which names a new collector may take, and which spellings are the same name.
-- `bought_here` and `bought_from` in a registrar's case, and for claims that an earlier version saved. The test of those opens src/old_data, which that version wrote.
-- That searches and the rule for names cover data that an earlier version saved, and that its clashing names, cut periods and contests stay as they were. The tests of those open src/old_data_2.
+- `bought_here` and `bought_from` in a registrar's case, and for claims that an earlier version saved. The test of those opens src/old_data/before_sellers, which that version wrote.
+- That searches and the rule for names cover data that an earlier version saved, and that its clashing names, cut periods and contests stay as they were. The tests of those open src/old_data/before_joined_words.
 - That a direct sale between public holders shows no gap.
 - That a retry under the same key isn't done again within a day, and is after that.
 - That acknowledged writes survive crashes and disk faults, and that simultaneous claims, reviews, sales and rulings agree.

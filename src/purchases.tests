@@ -1,19 +1,16 @@
 // Tests of `bought_here` and `bought_from`, in each reply that has them.
 import server/scenarios { day, kill, move_clock, start, TestClient }
-import ./main
 import ./scene {
-  approve, Cast, cite_farouk, claim_dates, claim_years, contest_year, history, log_in, offer,
-  own_purchases, purchase, purchases, registrar, rule, sell, set_public, set_up, with_server,
+  approve, Cast, cite_farouk, claim_dates, claim_years, contest_year, history, offer, own_purchases,
+  purchase, purchases, rule, sell, set_public, set_up, shown_purchases, with_server,
 }
 
 with scenarios
 
-fn in_history(client: TestClient, coin: Str) -> Text { purchases(client.get(coin), "history") }
-
 test "an accepted offer makes a purchase, which outlasts a restart, and a declined one doesn't" {
   with_server(() => {
     Cast { ann, bo, di, coin, .. } = set_up()
-    expect in_history(di, coin) == "- (false, null)"
+    expect shown_purchases(di, coin) == "- (false, null)"
     expect own_purchases(ann) == "(false, null)"
 
     _ = offer(ann, coin, "di")
@@ -25,7 +22,7 @@ test "an accepted offer makes a purchase, which outlasts a restart, and a declin
     }
 
     expect history(di, coin) == "gap ..1990-01-01, ann 1990-01-01..2027-03-01, bo 2027-03-01.."
-    expect in_history(di, coin) == `- (false, null) (true, "ann")`
+    expect shown_purchases(di, coin) == `- (false, null) (true, "ann")`
     expect own_purchases(bo) == `(true, "ann")`
     expect own_purchases(di) == ""
   })
@@ -37,7 +34,7 @@ test "each sale of one day has its own seller" {
     sell(ann, coin, bo)
     sell(bo, coin, di)
     sell(di, coin, ann)
-    expect in_history(di, coin) == `- (false, null) (true, "ann") (true, "bo") (true, "di")`
+    expect shown_purchases(di, coin) == `- (false, null) (true, "ann") (true, "bo") (true, "di")`
     expect own_purchases(ann) == `(false, null) (true, "di")`
   })
 }
@@ -49,11 +46,11 @@ test "collectors are shown a seller's name only while it's public" {
     sell(ann, coin, bo)
 
     set_public(ann, false)
-    for reader in [ann, bo, di, rita] { expect in_history(reader, coin) == "- (true, null)" }
+    for reader in [ann, bo, di, rita] { expect shown_purchases(reader, coin) == "- (true, null)" }
     expect own_purchases(bo) == "(true, null)"
 
     set_public(ann, true)
-    expect in_history(di, coin) == `- (false, null) (true, "ann")`
+    expect shown_purchases(di, coin) == `- (false, null) (true, "ann")`
     expect own_purchases(bo) == `(true, "ann")`
   })
 }
@@ -63,11 +60,11 @@ test "a private buyer's purchase is a plain gap, and is in their own claims" {
     Cast { ann, bo, di, coin, .. } = set_up()
     set_public(bo, false)
     sell(ann, coin, bo)
-    expect in_history(ann, coin) == "- (false, null) -"
+    expect shown_purchases(ann, coin) == "- (false, null) -"
     expect own_purchases(bo) == `(true, "ann")`
 
     sell(bo, coin, di)
-    expect in_history(ann, coin) == "- (false, null) - (true, null)"
+    expect shown_purchases(ann, coin) == "- (false, null) - (true, null)"
   })
 }
 
@@ -85,7 +82,7 @@ test "a filed claim is no purchase, whatever its evidence says, and a cited item
     expect history(di, coin)
       == "gap ..1944-01-01, King Farouk 1944-01-01..1954-01-01, gap 1954-01-01..1980-01-01, "
         + "bo 1980-01-01..1990-01-01, ann 1990-01-01.."
-    expect in_history(di, coin) == "- - - (false, null) (false, null)"
+    expect shown_purchases(di, coin) == "- - - (false, null) (false, null)"
   })
 }
 
@@ -95,12 +92,12 @@ test "a purchase keeps a seller who was struck out, and a search doesn't find th
     sell(ann, coin, bo)
     _ = rule(rita, contest_year(di, coin, 1990).text_at("id"), "upheld")
     expect history(di, coin) == "gap ..2027-03-01, bo 2027-03-01.."
-    expect in_history(di, coin) == `- (true, "ann")`
+    expect shown_purchases(di, coin) == `- (true, "ann")`
     expect di.get("/coins?holder=ann").int_at("coins.size") == 0
     expect di.get("/coins?holder=bo").int_at("coins.size") == 1
 
     set_public(ann, false)
-    expect in_history(di, coin) == "- (true, null)"
+    expect shown_purchases(di, coin) == "- (true, null)"
   })
 }
 
@@ -112,7 +109,7 @@ test "whoever is awarded the days before a sale doesn't become its seller" {
     _ = rule(rita, filed.text_at("dispute"), "upheld")
     expect history(di, coin)
       == "gap ..1990-01-01, ann 1990-01-01..2000-01-01, di 2000-01-01..2027-03-01, bo 2027-03-01.."
-    expect in_history(di, coin) == `- (false, null) (false, null) (true, "ann")`
+    expect shown_purchases(di, coin) == `- (false, null) (false, null) (true, "ann")`
   })
 }
 
@@ -123,7 +120,7 @@ test "each part of a purchase that a ruling splits has both fields" {
     move_clock(day * 3)
     filed = claim_dates(di, coin, "2027-03-02", "2027-03-03")
     _ = rule(rita, filed.text_at("dispute"), "upheld")
-    expect in_history(di, coin) == `- (false, null) (true, "ann") (false, null) (true, "ann")`
+    expect shown_purchases(di, coin) == `- (false, null) (true, "ann") (false, null) (true, "ann")`
   })
 }
 
@@ -139,7 +136,7 @@ test "a case marks purchases, and one that loses all its days is still a purchas
 
     _ = rule(rita, dispute, "upheld")
     expect history(di, coin) == "gap ..1990-01-01, ann 1990-01-01..2000-01-01, di 2000-01-01.."
-    expect in_history(di, coin) == "- (false, null) (false, null)"
+    expect shown_purchases(di, coin) == "- (false, null) (false, null)"
     expect own_purchases(bo) == `(true, "ann")`
     expect bo.get("/me/claims").json_at("claims.0.accepted") == "[]"
   })
@@ -164,31 +161,5 @@ test "a citation has neither field in a case, as its claim or as a rival" {
     _ = approve(rita, cite_farouk(bo, coin))
     case = rita.get("/disputes/{approve(rita, cite_farouk(di, coin)).text_at("dispute")}")
     expect purchase(case.json_at("claim")) == "-" and purchases(case, "rivals") == "-"
-  })
-}
-
-// The last build that kept no sellers wrote these files, in a scene so that their passwords work.
-// After `set_up`, Ann sold her dollar to Bo, and offered a penny to Di.
-const old_data = embed "old_data/"
-
-test "a sale from before sellers were kept has none, and a later sale does" {
-  scenarios.run(main.main, autostart: false, () => {
-    for (name, contents) in old_data { scenarios.write_file("data/{name}", contents) }
-    move_clock(day)
-    start([])
-    (bo, di, rita) = (log_in("bo"), log_in("di"), registrar())
-    coin = "/coins/{di.get("/coins?q=dollar").text_at("coins.0.id")}"
-    expect history(di, coin) == "gap ..1990-01-01, ann 1990-01-01..2027-03-01, bo 2027-03-01.."
-    expect in_history(di, coin) == "- (false, null) (true, null)"
-    expect own_purchases(bo) == "(true, null)"
-
-    sell(bo, coin, di)
-    expect in_history(di, coin) == `- (false, null) (true, null) (true, "bo")`
-    case = rita.get("/disputes/{claim_years(bo, coin, 2000, none).text_at("dispute")}")
-    expect purchases(case, "rivals") == `(false, null) (true, null) (true, "bo")`
-
-    penny = "/coins/{di.get("/me/offers").text_at("offers.0.coin")}"
-    expect scene.accept(di, penny).status() == 200
-    expect in_history(di, penny) == `- (false, null) (true, "ann")`
   })
 }

@@ -194,3 +194,7 @@ pub fn purchases(reply: Reply, list: Str) -> Text {
 }
 
 pub fn own_purchases(client: TestClient) -> Text { purchases(client.get("/me/claims"), "claims") }
+
+pub fn shown_purchases(client: TestClient, coin: Str) -> Text {
+  purchases(client.get(coin), "history")
+}

@@ -1,0 +1,2 @@
+
+1763573279 10993 20 2 4552
