@@ -80,7 +80,7 @@ pub fn public_collector_named(state: State, accounts: members.Members, name: Str
 
 // A seller held the coin, so a private one's name is kept from every collector, even the buyer.
 pub fn public_seller(state: State, row: Claim) -> Text? {
-  state.public_names.get(try row.seller_id)
+  state.public_names.get(try row.seller_id())
 }
 
 // A private holder's claim answers to its id only for them. Anyone else who kept the id from when

@@ -54,15 +54,8 @@ pub fn save_citation(edit state: State, edit tx: Tx, coin_id: Str, new: NewCitat
     )
   }
 
-  id = tx.new_id()
-  state.claims.insert(id, Claim {
-    coin_id,
-    claimant_id: sender_id,
-    span,
-    evidence: none,
-    citation: Private(sender_id, Citation { owner: new.owner, source: new.source }),
-  })
-
+  citation = Private(sender_id, Citation { owner: new.owner, source: new.source })
+  id = claims.record(edit state, edit tx, coin_id, span, :citation(citation)).claim_id
   state.reviews.insert(id, :waiting)
   Created(SentCitation { id, status: :waiting }).respond()
 }
@@ -94,7 +87,8 @@ fn list_own(caller: SignedIn<Text>, request: Request, paging: Paging) -> Citatio
 
 // Returns none unless the claim is a citation that the caller sent.
 pub fn own_view(state: State, caller: SignedIn<Text>, id: Str, row: Claim) -> CitationView? {
-  view(state, id, row, try access.statement(caller, try row.citation))
+  :citation(stored) = row.kind else return none
+  view(state, id, row, try access.statement(caller, stored))
 }
 
 pub fn view(state: State, id: Str, row: Claim, citation: Citation) -> CitationView {

@@ -12,7 +12,7 @@ import ./dates { GivenDate }
 import ./paging { Paging }
 import ./provenance { Filed, Refusal }
 import ./span { Span }
-import ./state { Claim, database, Dispute, State, Statement }
+import ./state { Claim, ClaimKind, database, Dispute, State, Statement }
 import ./timeline { Period }
 
 pub fn add_routes(edit router: http.Router<Text>) {
@@ -51,26 +51,18 @@ pub spec fn is_as_given(span: Span, from: GivenDate, to: GivenDate?, is_approxim
       == (is_approximate or from.is_approximate() or (to is some(end) and end.is_approximate()))
 }
 
-// Saves a claim by the caller, and returns the period that it asks for.
+// Saves a claim of any kind by the caller, and returns the period that it asks for.
 pub fn record(
   edit state: State,
   edit tx: Tx,
   coin_id: Str,
   span: Span,
-  evidence: Statement?,
-  seller_id: Text? = none,
+  take kind: ClaimKind,
 ) -> Period {
-  holder_id = access.collector(tx)
-  claim_id = tx.new_id()
-  state.claims.insert(claim_id, Claim {
-    coin_id,
-    claimant_id: holder_id,
-    span,
-    evidence: evidence.map(text => Private(holder_id, text)),
-    seller_id,
-  })
-
-  Period { claim_id, holder_id, span }
+  row = Claim { coin_id, claimant_id: access.collector(tx), span, kind }
+  period = row.period(tx.new_id())
+  state.claims.insert(period.claim_id, row)
+  period
 }
 
 pub data NewClaim is Json {
@@ -108,7 +100,7 @@ pub fn save_claim(edit state: State, edit tx: Tx, id: Str, new: NewClaim) -> Res
   }
 
   span = claimed_span(new.from, new.to, new.approximate, time.date(tx.now))
-  period = record(edit state, edit tx, id, span, new.evidence)
+  period = record(edit state, edit tx, id, span, :filed(Private(tx.user_id, new.evidence)))
   dispute = judge(edit state, edit tx, id, tx.user_id, period)
   status: Filed = if dispute is none { :accepted } else { :disputed }
   Created(FiledClaim { id: period.claim_id, status, dispute }).respond()
@@ -186,7 +178,7 @@ pub fn own_view(state: State, caller: SignedIn<Text>, id: Str, row: Claim) -> Ow
     claimed: row.span,
     accepted: provenance.timeline.spans_of(id),
     disputed: provenance.is_disputed(id),
-    evidence: if row.evidence is some(stored) { access.statement(caller, stored) } else { none },
+    evidence: if row.kind is :filed(stored) { access.statement(caller, stored) } else { none },
     bought_here: row.is_purchase(),
     bought_from: access.public_seller(state, row),
   }

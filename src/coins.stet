@@ -3,6 +3,7 @@ import error
 import json { Json }
 import time
 import server/http { Created, Reply, Request, Response, SignedIn }
+import server/private_rows { Private }
 import server/verbs { Verbs }
 import ./claims
 import ./dates { GivenDate }
@@ -29,7 +30,7 @@ fn register(caller: SignedIn<Text>, request: Request, new: NewCoin) -> Response 
   database.write(request, caller, (state, tx) => {
     span = claims.claimed_span(new.held_since, none, new.approximate, time.date(tx.now))
     id = tx.new_id()
-    first = claims.record(edit state, edit tx, id, span, new.evidence)
+    first = claims.record(edit state, edit tx, id, span, :filed(Private(tx.user_id, new.evidence)))
     state.provenances.insert(id, Provenance(first))
     state.coins.insert(id, Coin { description: new.description })
     Created(Registered { id }).respond()

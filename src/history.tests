@@ -13,7 +13,7 @@ fn describe(timeline: Timeline) -> Text {
   for name in ["ann", "bo"] { state.public_names.put(name, name) }
   for Period { claim_id, holder_id, span } in timeline.periods {
     claimant_id = holder_id else panic("nobody is cited here")
-    state.claims.put(claim_id, Claim { coin_id: "coin", claimant_id, span, evidence: none })
+    state.claims.put(claim_id, Claim { coin_id: "coin", claimant_id, span, kind: :purchase(none) })
   }
 
   public_history(timeline, state)

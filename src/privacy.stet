@@ -80,10 +80,10 @@ spec fn Worlds.citations_are_alike(self, x: Claim, y: Claim) -> Bool {
 }
 
 spec fn Worlds.purchases_are_alike(self, x: Claim, y: Claim) -> Bool {
-  x.seller_id is some(in_a)
-    and y.seller_id is some(in_b)
+  x.kind is :purchase(some(in_a))
+    and y.kind is :purchase(some(in_b))
     and @collectors_are_alike(in_a, in_b)
-    and identical(y, Claim { ..x, seller_id: in_b })
+    and identical(y, Claim { ..x, kind: :purchase(in_b) })
 }
 
 spec fn Worlds.collectors_are_alike(self, x: Text, y: Text) -> Bool {

@@ -154,8 +154,8 @@ pub spec fn claims_say_how_they_were_made(before: State, after: State) -> Bool {
 }
 
 pub fn is_made_by(row: Claim, accepted: Offer?) -> Bool {
-  offer = accepted else return not row.is_purchase() and row.seller_id is none
-  row.is_purchase() and row.claimant_id == offer.buyer_id and row.seller_id == offer.seller_id
+  offer = accepted else return not row.is_purchase()
+  row.claimant_id == offer.buyer_id and row.kind == :purchase(offer.seller_id)
 }
 
 // The coin's offer, if this change ended it by handing the coin to its buyer under that claim.
@@ -178,7 +178,7 @@ pub spec fn sales_are_recorded(before: State, after: State) -> Bool {
         and before.claims.row(bought.claim_id) is none
         and after.claims.row(bought.claim_id) is some(row)
         and row.is_purchase()
-        and row.seller_id == earlier.holder_id()
+        and row.seller_id() == earlier.holder_id()
     }
   }
 }
@@ -213,7 +213,8 @@ pub spec fn citations_move_no_coin(before: State, after: State, is_registrar: Bo
         and later.holder_id() != earlier.holder_id() {
       identical(after.reviews, before.reviews)
         and (not is_registrar or any ended in earlier.open_disputes {
-          not later.has_open(ended.id) and before.claims.row(ended.claim_id())?.citation is none
+          not later.has_open(ended.id)
+            and before.claims.row(ended.claim_id())?.is_citation() != true
         })
     }
   }

@@ -65,12 +65,11 @@ test "only an accepted offer makes a purchase, which has that offer's buyer and 
     coin_id: "coin",
     claimant_id: "bo",
     span: years(2020, none),
-    evidence: none,
-    seller_id: "ann",
+    kind: :purchase("ann"),
   }
 
-  unnamed = Claim { ..bought, seller_id: none }
-  filed = Claim { ..unnamed, evidence: Private<Statement>("bo", "Bought from ann") }
+  unnamed = Claim { ..bought, kind: :purchase(none) }
+  filed = Claim { ..bought, kind: :filed(Private<Statement>("bo", "Bought from ann")) }
   expect is_made_by(bought, offer) and is_made_by(filed, none)
   expect not is_made_by(bought, none) and not is_made_by(unnamed, none)
   expect not is_made_by(filed, offer) and not is_made_by(unnamed, offer)

@@ -25,8 +25,7 @@ fn with_claims(count: Int, coins: Int, cited: Int) -> State {
       coin_id: "{i % coins}",
       claimant_id: "bo",
       span: years(1990, 2000),
-      evidence: none,
-      citation: if i < cited { Private("bo", farouk) } else { none },
+      kind: if i < cited { :citation(Private("bo", farouk)) } else { :purchase(none) },
     })
   }
 
@@ -59,7 +58,7 @@ fn with_provenance(provenance: Provenance) -> State {
       coin_id: "coin",
       claimant_id: holder_id,
       span,
-      evidence: if holder_id.starts_with("buyer") { none } else { evidence },
+      kind: if holder_id.starts_with("buyer") { :purchase(none) } else { :filed(evidence) },
     })
   }
 
@@ -185,7 +184,8 @@ fn take_step(edit state: State, step: Step, number: Int) -> Text? {
 test "no refusal shows whether one private collector has sold to another" (steps: List<Step>) {
   var kept = State {}
   _ = refusal_of(edit kept, "ann", Moment.epoch(), (after, tx) => {
-    first = claims.record(edit after, edit tx, "coin", years(2000, none), "an invoice")
+    evidence = Private<Statement>("ann", "an invoice")
+    first = claims.record(edit after, edit tx, "coin", years(2000, none), :filed(evidence))
     after.provenances.insert("coin", Provenance(first))
     after.coins.insert("coin", Coin { description: "penny" })
   })

@@ -1,5 +1,6 @@
 // The routes that only a registrar may use.
 import error
+import format { Coded }
 import json { Json }
 import time { Date }
 import server/http { Request, Response, Staff }
@@ -11,7 +12,7 @@ import ./disputes { Disputes, PublicDispute }
 import ./paging { Paging }
 import ./provenance { Decision, Provenance }
 import ./span { Span }
-import ./state { Claim, database, Ruling, State, Statement }
+import ./state { Citation, Claim, database, Ruling, State, Statement }
 
 pub fn add_routes(edit router: http.Router<Text>) {
   claim before http.Router.adds(_, route, _) { route.entry is :staff }
@@ -37,22 +38,48 @@ fn list_open(_: Staff<Text>, request: Request, paging: Paging) -> Disputes {
 // A claim, and the spans for which it stands now.
 data Standing { id: Text, row: Claim, accepted: List<Span> }
 
-// A citation has a null `holder`, and no `bought_here` or `bought_from`. Its last three fields are
-// left out of any other claim.
-data ClaimInCase {
+type ClaimInCase = held(HeldInCase) | cited(CitedInCase)
+
+// It's sent as just its record, with nothing to say which that is, and is never read back.
+ClaimInCase is Json {
+  fn put_to(self, edit out: json.Out, levels: format.Levels) {
+    match self {
+      :held(held) => held.put_to(edit out, levels)
+      :cited(cited) => cited.put_to(edit out, levels)
+    }
+  }
+
+  fn get_from<I: format.Reader of json.In>(edit _input: I, _: format.Levels) -> ClaimInCase? {
+    none
+  }
+}
+
+// A filed claim or a purchase.
+data HeldInCase {
   id: Text,
-  holder: Text?,
+  holder: Text,
   claimed: Span,
   accepted: List<Span>,
   evidence: Text?,
-  bought_here: Bool?? = none,
-  bought_from: Text?? = none,
-  owner: Text?? = none,
-  source: Text?? = none,
-  sent_by: Text?? = none,
+  bought_here: Bool,
+  bought_from: Text?,
 }
 
-ClaimInCase is Json { writes_null = true }
+HeldInCase is Json { writes_null = true }
+
+// `holder` and `evidence` are always null.
+data CitedInCase {
+  id: Text,
+  holder: Text? = none,
+  claimed: Span,
+  accepted: List<Span>,
+  evidence: Text? = none,
+  owner: Text,
+  source: Text,
+  sent_by: Text,
+}
+
+CitedInCase is Json { writes_null = true }
 
 data StrikeInCase { from: Date, to: Date?, dispute: Text? }
 StrikeInCase is Json { writes_null = true }
@@ -126,26 +153,36 @@ fn standing(state: State, provenance: Provenance, claim_id: Str) -> Standing {
 
 fn Standing.in_case(self, caller: Staff<Text>) -> ClaimInCase {
   claimant = access.name_for_registrar(caller, @row.claimant_id)
-  shown = ClaimInCase {
-    id: @id,
-    holder: claimant,
-    claimed: @row.span,
-    accepted: @accepted,
-    evidence: @row.evidence.map(stored => access.statement_for_registrar(caller, stored)),
-  }
-
-  cited = @row.citation else {
-    seller = @row.seller_id.map(id => access.name_for_registrar(caller, id))
-    return ClaimInCase { ..shown, bought_here: some(@row.is_purchase()), bought_from: some(seller) }
-  }
-
-  citation = access.statement_for_registrar(caller, cited)
-  ClaimInCase {
-    ..shown,
-    holder: none,
-    owner: some(citation.owner),
-    source: some(citation.source),
-    sent_by: some(claimant),
+  match @row.kind {
+    :filed(evidence) => :held(HeldInCase {
+      id: @id,
+      holder: claimant,
+      claimed: @row.span,
+      accepted: @accepted,
+      evidence: access.statement_for_registrar(caller, evidence),
+      bought_here: false,
+      bought_from: none,
+    })
+    :purchase(seller_id) => :held(HeldInCase {
+      id: @id,
+      holder: claimant,
+      claimed: @row.span,
+      accepted: @accepted,
+      evidence: none,
+      bought_here: true,
+      bought_from: seller_id.map(id => access.name_for_registrar(caller, id)),
+    })
+    :citation(stored) => {
+      Citation { owner, source } = access.statement_for_registrar(caller, stored)
+      :cited(CitedInCase {
+        id: @id,
+        claimed: @row.span,
+        accepted: @accepted,
+        owner,
+        source,
+        sent_by: claimant,
+      })
+    }
   }
 }
 

@@ -23,7 +23,7 @@ fn list_waiting(caller: Staff<Text>, request: Request, paging: Paging) -> Citati
     rows = state.reviews.all_with_key(it => it.status, "waiting")
     rows.page(paging.cursor, paging.limit, (id, _) => {
       row = state.claims.get(id) else panic("each review has a claim")
-      stored = row.citation else panic("only a citation has a review")
+      :citation(stored) = row.kind else panic("only a citation has a review")
       citation = access.statement_for_registrar(caller, stored)
       (citations.view(state, id, row, citation), row.claimant_id)
     })
@@ -84,7 +84,8 @@ pub fn save_review(
 
   _ = access.registrar(tx)
   cited = error.found(state.claims.get(id))
-  citation = access.statement_for_registrar(caller, error.found(cited.citation))
+  :citation(stored) = cited.kind else fail error.not_found()
+  citation = access.statement_for_registrar(caller, stored)
   if state.reviews.get(id) is not some(:waiting) {
     fail error.conflict("That citation has been reviewed.", code: "already_reviewed")
   }

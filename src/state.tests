@@ -26,7 +26,7 @@ fn claim_by(holder_id: Str, from: Int = 1990) -> Claim {
     coin_id: "coin",
     claimant_id: holder_id,
     span: years(from, none),
-    evidence: Private<Statement>(holder_id, "an invoice"),
+    kind: :filed(Private<Statement>(holder_id, "an invoice")),
   }
 }
 
@@ -206,8 +206,7 @@ fn cite(edit state: State, review: Review?) {
     coin_id: "coin",
     claimant_id: "bo",
     span: years(1944, 1954),
-    evidence: none,
-    citation: Private("bo", farouk),
+    kind: :citation(Private("bo", farouk)),
   })
 
   if review is some(first) { state.reviews.put("citation", first) }

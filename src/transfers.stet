@@ -64,7 +64,7 @@ pub fn save_sale(edit state: State, edit tx: Tx, id: Str) -> Response {
 
   from_today = Span { from: time.date(tx.now), to: none }
   seller_id = state.provenances.read(id, provenance => provenance.offer?.seller_id) else none
-  bought = claims.record(edit state, edit tx, id, from_today, none, seller_id)
+  bought = claims.record(edit state, edit tx, id, from_today, :purchase(seller_id))
   changes.to_coin(edit state, id, provenance => provenance.accept_offer(bought))
   http.json_of(200, Bought { claim_id: bought.claim_id })
 }

@@ -28,7 +28,7 @@ pub type Reviews = store.Table<Text, Review, store.InMemory, ReviewIndexes>
 
 fn new_citations_wait(before: State, after: State, edit tx: Tx) {
   holds = after.claims.all_changes(before.claims, (id, _, row) => {
-    row?.citation is none or after.reviews.get(id) is some(:waiting)
+    row?.is_citation() != true or after.reviews.get(id) is some(:waiting)
   })
 
   is_kept = tx.keeps_rule("a new citation waits for a review", holds)
@@ -37,7 +37,7 @@ fn new_citations_wait(before: State, after: State, edit tx: Tx) {
 
 fn registrars_review_once(before: State, after: State, edit tx: Tx) {
   holds = after.reviews.all_changes(before.reviews, (id, old_row, row) => match (old_row, row) {
-    (none, some(:waiting)) => after.claims.get(id)?.citation is not none
+    (none, some(:waiting)) => after.claims.get(id)?.is_citation() == true
     (some(:waiting), some(_)) => access.is_registrar(tx.role)
     else => false
   })
