@@ -63,22 +63,31 @@ pub fn Provenance.has_open(self, dispute_id: Str) -> Bool {
 
 // ## Claims
 
-// The periods that are accepted or held back, and that overlap this span.
-pub fn Provenance.rivals(self, span: Span) -> List<Period> {
-  held_back = @open_disputes.filter_map(dispute => dispute.held_back())
-  @timeline.periods.filter(period => period.span.overlaps(span))
-    + held_back.filter(period => period.span.overlaps(span))
+// The accepted periods that pass a test, and then the ones that are held back.
+inline fn Provenance.accepted_or_held_back(self, test: fn(Period) -> Bool) -> List<Period> {
+  @timeline.periods.filter(test)
+    + @open_disputes.filter_map(dispute => dispute.held_back()).filter(test)
 }
 
-// The periods of other claims that have, or are waiting for, days that this one has or waits for.
-pub fn Provenance.rivals_of(self, claim_id: Str) -> List<Period> {
+// The spans that this claim has, or is waiting for.
+pub fn Provenance.spans_at_stake(self, claim_id: Str) -> List<Span> {
+  @accepted_or_held_back(period => period.claim_id == claim_id).map(period => period.span)
+}
+
+// The periods of other claims that have, or are waiting for, days in these spans.
+pub fn Provenance.rivals(self, claim_id: Str, spans: [Span]) -> List<Period> {
+  spec are_its_own = spans == @spans_at_stake(claim_id)
+
   // Two claims that both stand, such as a seller's and a buyer's, are never rivals.
-  claim every rival in result { @holds_back(claim_id) or @holds_back(rival.claim_id) }
+  claim if are_its_own {
+    every rival in result { @holds_back(claim_id) or @holds_back(rival.claim_id) }
+  }
 
   // Whoever would lose days to this claim is listed, and so is whoever would take its days.
   claim every dispute in @open_disputes {
     every accepted in @timeline.periods {
-      if dispute.issue is :conflict(waiting)
+      if are_its_own
+          and dispute.issue is :conflict(waiting)
           and waiting.claim_id != accepted.claim_id
           and waiting.span.overlaps(accepted.span) {
         (waiting.claim_id != claim_id or result.has(accepted))
@@ -87,28 +96,13 @@ pub fn Provenance.rivals_of(self, claim_id: Str) -> List<Period> {
     }
   }
 
-  periods = @accepted_and_held_back()
-  prove every period in periods {
-    @timeline.periods.has(period) or @holds_back(period.claim_id)
-  }
-
   prove every a in @timeline.periods {
     every b in @timeline.periods { a == b or not a.span.overlaps(b.span) }
   }
 
-  own = periods.filter(period => period.claim_id == claim_id)
-  periods.filter(
-    period => period.claim_id != claim_id and own.any(mine => mine.span.overlaps(period.span))
+  @accepted_or_held_back(
+    period => period.claim_id != claim_id and spans.any(span => span.overlaps(period.span))
   )
-}
-
-// The spans that this claim has, or is waiting for.
-pub fn Provenance.spans_at_stake(self, claim_id: Str) -> List<Span> {
-  @accepted_and_held_back().filter(period => period.claim_id == claim_id).map(period => period.span)
-}
-
-fn Provenance.accepted_and_held_back(self) -> List<Period> {
-  @timeline.periods + @open_disputes.filter_map(dispute => dispute.held_back())
 }
 
 pub fn Provenance.strikes_on(self, spans: [Span]) -> List<Strike> {
@@ -149,7 +143,7 @@ pub fn Provenance.conflicts_with(self, span: Span) -> Bool {
 
   span.to is none
     or @struck.any(strike => strike.span.overlaps(span))
-    or not @rivals(span).is_empty()
+    or not @accepted_or_held_back(period => period.span.overlaps(span)).is_empty()
 }
 
 // Whether a ruling that's still to come could change what stands of this claim.

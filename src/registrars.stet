@@ -10,9 +10,9 @@ import ./access
 import ./changes
 import ./disputes { Disputes, PublicDispute }
 import ./paging { Paging }
-import ./provenance { Decision, Provenance }
+import ./provenance { Decision, Provenance, Strike }
 import ./span { Span }
-import ./state { Citation, Claim, database, Ruling, State, Statement }
+import ./state { Citation, Claim, database, Dispute, Ruling, State, Statement }
 
 pub fn add_routes(edit router: http.Router<Text>) {
   claim before http.Router.adds(_, route, _) { route.entry is :staff }
@@ -35,8 +35,7 @@ fn list_open(_: Staff<Text>, request: Request, paging: Paging) -> Disputes {
   })
 }
 
-// A claim, and the spans for which it stands now.
-data Standing { id: Text, row: Claim, accepted: List<Span> }
+// ## Cases
 
 type ClaimInCase = held(HeldInCase) | cited(CitedInCase)
 
@@ -103,47 +102,44 @@ Case is Json {
   writes_null = true
 }
 
+// What the tables have on a case. Its names are added afterwards, since a read of the tables can't
+// look up accounts.
+data CaseFile {
+  dispute: Dispute,
+  public_view: PublicDispute,
+  disputed: Standing,
+  rivals: List<Standing>,
+  struck: List<Strike>,
+  other_open: List<Text>,
+}
+
+// A claim, and the spans for which it stands now.
+data Standing { id: Text, row: Claim, accepted: List<Span> }
+
 fn show_case(caller: Staff<Text>, request: Request, id: Str) -> Case {
-  (dispute, view, disputed, rivals, strikes, other_open) = database.read(request, state => {
-    found = error.found(state.disputes.get(id))
-    provenance = state.provenances.get(found.coin_id) else panic("a dispute's coin is registered")
-    subject = standing(state, provenance, found.claim_id)
+  database.read(request, state => case_file(state, id)).shown_to(caller)
+}
 
-    // A dismissed claim has no days left, so it's compared by the ones that it asked for.
-    was_dismissed = found.grounds is :conflict and found.ruling?.decision == :dismissed
-    (rival_periods, struck) = if was_dismissed {
-      (provenance.rivals(subject.row.span), provenance.strikes_on([subject.row.span]))
-    } else {
-      spans = provenance.spans_at_stake(subject.id)
-      (provenance.rivals_of(subject.id), provenance.strikes_on(spans))
-    }
-
-    rival_ids = Set.of(rival_periods.map(period => period.claim_id))
-    others = rival_ids.map(claim_id => standing(state, provenance, claim_id))
-    open_ids = provenance.open_disputes.map(other => other.id).filter(other_id => other_id != id)
-    (found, disputes.public_view(state, id, found), subject, others, struck, open_ids)
-  })
-
-  Case {
-    dispute: view,
-    opened_by: access.name_for_registrar(caller, dispute.opener_id),
-    contest_reason: match dispute.grounds {
-      :conflict => none
-      :contest(reason) => access.statement_for_registrar(caller, reason)
-    },
-    disputed_claim: disputed.in_case(caller),
-    rivals: rivals.map(rival => rival.in_case(caller)),
-    struck: strikes.map(strike => StrikeInCase {
-      from: strike.span.from,
-      to: strike.span.to,
-      dispute: strike.dispute_id,
-    }),
-    other_open,
-    ruled_by: dispute.ruling.map(ruling => access.name_for_registrar(caller, ruling.reason.owner)),
-    ruling_reason: dispute.ruling.map(
-      ruling => access.statement_for_registrar(caller, ruling.reason)
-    ),
+fn case_file(state: State, id: Str) -> CaseFile {
+  dispute = error.found(state.disputes.get(id))
+  provenance = state.provenances.get(dispute.coin_id) else panic("a dispute's coin is registered")
+  disputed = standing(state, provenance, dispute.claim_id)
+  days = days_at_stake(dispute, disputed.row, provenance)
+  rival_ids = Set.of(provenance.rivals(dispute.claim_id, days).map(period => period.claim_id))
+  CaseFile {
+    public_view: disputes.public_view(state, id, dispute),
+    dispute,
+    disputed,
+    rivals: rival_ids.map(claim_id => standing(state, provenance, claim_id)),
+    struck: provenance.strikes_on(days),
+    other_open: provenance.open_disputes.map(other => other.id).filter(other_id => other_id != id),
   }
+}
+
+// A dismissed claim has no days left, so its case is about the ones that it asked for.
+fn days_at_stake(dispute: Dispute, disputed: Claim, provenance: Provenance) -> List<Span> {
+  was_dismissed = dispute.grounds is :conflict and dispute.ruling?.decision == :dismissed
+  if was_dismissed { [disputed.span] } else { provenance.spans_at_stake(dispute.claim_id) }
 }
 
 fn standing(state: State, provenance: Provenance, claim_id: Str) -> Standing {
@@ -151,7 +147,30 @@ fn standing(state: State, provenance: Provenance, claim_id: Str) -> Standing {
   Standing { id: claim_id, row, accepted: provenance.timeline.spans_of(claim_id) }
 }
 
-fn Standing.in_case(self, caller: Staff<Text>) -> ClaimInCase {
+fn CaseFile.shown_to(self, caller: Staff<Text>) -> Case {
+  Case {
+    dispute: @public_view,
+    opened_by: access.name_for_registrar(caller, @dispute.opener_id),
+    contest_reason: match @dispute.grounds {
+      :conflict => none
+      :contest(reason) => access.statement_for_registrar(caller, reason)
+    },
+    disputed_claim: @disputed.shown_to(caller),
+    rivals: @rivals.map(rival => rival.shown_to(caller)),
+    struck: @struck.map(strike => StrikeInCase {
+      from: strike.span.from,
+      to: strike.span.to,
+      dispute: strike.dispute_id,
+    }),
+    other_open: @other_open,
+    ruled_by: @dispute.ruling.map(ruling => access.name_for_registrar(caller, ruling.reason.owner)),
+    ruling_reason: @dispute.ruling.map(
+      ruling => access.statement_for_registrar(caller, ruling.reason)
+    ),
+  }
+}
+
+fn Standing.shown_to(self, caller: Staff<Text>) -> ClaimInCase {
   claimant = access.name_for_registrar(caller, @row.claimant_id)
   match @row.kind {
     :filed(evidence) => :held(HeldInCase {
@@ -185,6 +204,8 @@ fn Standing.in_case(self, caller: Staff<Text>) -> ClaimInCase {
     }
   }
 }
+
+// ## Rulings
 
 data NewRuling is Json { decision: Decision, reason: Statement }
 

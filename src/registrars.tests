@@ -217,7 +217,7 @@ fn Stretch.years(self) -> Set<Int> {
 fn stretches(list: Str) -> List<Stretch> { json.decode<List<Stretch>>(list) }
 
 // The stretches by which a case's rivals are found.
-fn days_at_stake(case: Reply) -> List<Stretch> {
+fn stretches_at_stake(case: Reply) -> List<Stretch> {
   if case.text_at("dispute.kind") == "conflict" and case.json_at("dispute.decision") != `"upheld"` {
     stretches("[{case.json_at("claim.claimed")}]")
   } else {
@@ -254,7 +254,7 @@ fn Docket.decide(edit self, rita: TestClient, pick: Int, decision: Decision) {
   case = rita.get("/disputes/{id}")
   expect scene.rule(rita, id, decision.name).status() == 200
   if case.text_at("dispute.kind") == "contest" and decision is :upheld {
-    for lost in days_at_stake(case).sorted_by(stretch => stretch.from) {
+    for lost in stretches_at_stake(case).sorted_by(stretch => stretch.from) {
       @struck.push(Stretch { ..lost, dispute: id })
     }
   }
@@ -271,7 +271,7 @@ fn check_cases(steps: [Step]) {
 
     for id in docket.all_ids {
       case = rita.get("/disputes/{id}")
-      days = days_at_stake(case)
+      days = stretches_at_stake(case)
       struck = docket.struck.filter(lost => days.any(own => own.years().has_any(lost.years())))
       expect case.json_at("struck") == json.encode(struck)
       expect case.json_at("other_open") == json.encode(docket.open_ids.filter(other => other != id))
