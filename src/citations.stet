@@ -44,7 +44,7 @@ pub fn save_citation(edit state: State, edit tx: Tx, coin_id: Str, new: NewCitat
   // A waiting citation freezes nothing, and nothing conflicts with it.
   claim identical(state.provenances, (old state).provenances)
 
-  span = claims.claimed_span(new.from, new.to, new.approximate, time.date(tx.now))
+  span = dates.claimed_span(new.from, new.to, new.approximate, time.date(tx.now))
   sender_id = access.collector(tx)
   _ = error.found(state.coins.get(coin_id))
   if access.has_account(state, new.owner) {

@@ -1,7 +1,6 @@
 // The routes for a collector's claims to have held a coin.
-import error
 import json { Json }
-import time { Date }
+import time
 import server/http { Created, Reply, Request, Response, SignedIn }
 import server/private_rows { Private }
 import server/saved_state { Tx }
@@ -18,37 +17,6 @@ import ./timeline { Period }
 pub fn add_routes(edit router: http.Router<Text>) {
   router.write("POST /coins/:id/claims", file)
   router.read("GET /me/claims", list_own)
-}
-
-// Checks the dates that a collector sent. A span that ended has to have a day in it, or anyone
-// could slip in between a seller and a buyer without a conflict.
-pub fn claimed_span(from: GivenDate, to: GivenDate?, is_approximate: Bool, today: Date) -> Span {
-  claim succeeds == has_past_days(from, to, today)
-  claim if succeeds {
-    is_as_given(result, from, to, is_approximate) and result.has_days()
-  }
-
-  dates.refuse_future(to?.day else from.day, today)
-  if to is some(end) {
-    error.check(from.day < end.day, "`to` has to be after `from`.", code: "bad_dates")
-  }
-
-  Span {
-    from: from.day,
-    to: to?.day,
-    is_approximate: is_approximate or from.is_approximate() or to?.is_approximate() == true,
-  }
-}
-
-pub spec fn has_past_days(from: GivenDate, to: GivenDate?, today: Date) -> Bool {
-  if to is some(end) { from.day < end.day <= today } else { from.day <= today }
-}
-
-pub spec fn is_as_given(span: Span, from: GivenDate, to: GivenDate?, is_approximate: Bool) -> Bool {
-  span.from == from.day
-    and span.to == to?.day
-    and span.is_approximate
-      == (is_approximate or from.is_approximate() or (to is some(end) and end.is_approximate()))
 }
 
 // Saves a claim of any kind by the caller, and returns the period that it asks for.
@@ -73,7 +41,7 @@ pub data NewClaim is Json {
 }
 
 spec fn NewClaim.asks_for(self, period: Period, collector_id: Text) -> Bool {
-  period.holder_id == collector_id and is_as_given(period.span, @from, @to, @approximate)
+  period.holder_id == collector_id and dates.is_as_given(period.span, @from, @to, @approximate)
 }
 
 // It doesn't say what the claim conflicts with, since that may be a private period.
@@ -86,7 +54,7 @@ fn file(caller: SignedIn<Text>, request: Request, id: Str, new: NewClaim) -> Res
 
 pub fn save_claim(edit state: State, edit tx: Tx, id: Str, new: NewClaim) -> Response {
   claim succeeds
-    == (has_past_days(new.from, new.to, time.date((old tx).now))
+    == (dates.has_past_days(new.from, new.to, time.date((old tx).now))
       and not access.is_registrar((old tx).role)
       and may_file(old state, (old tx).user_id, id, Span { from: new.from.day, to: new.to?.day }))
 
@@ -99,7 +67,7 @@ pub fn save_claim(edit state: State, edit tx: Tx, id: Str, new: NewClaim) -> Res
         ))
   }
 
-  span = claimed_span(new.from, new.to, new.approximate, time.date(tx.now))
+  span = dates.claimed_span(new.from, new.to, new.approximate, time.date(tx.now))
   period = record(edit state, edit tx, id, span, :filed(Private(tx.user_id, new.evidence)))
   dispute = judge(edit state, edit tx, id, tx.user_id, period)
   status: Filed = if dispute is none { :accepted } else { :disputed }

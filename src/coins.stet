@@ -28,7 +28,7 @@ data Registered is Json { id: Text }
 
 fn register(caller: SignedIn<Text>, request: Request, new: NewCoin) -> Response {
   database.write(request, caller, (state, tx) => {
-    span = claims.claimed_span(new.held_since, none, new.approximate, time.date(tx.now))
+    span = dates.claimed_span(new.held_since, none, new.approximate, time.date(tx.now))
     id = tx.new_id()
     first = claims.record(edit state, edit tx, id, span, :filed(Private(tx.user_id, new.evidence)))
     state.provenances.insert(id, Provenance(first))

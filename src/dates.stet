@@ -1,10 +1,7 @@
-// The dates that a collector may give.
+// The dates that a collector may give: how they're read, and which are refused.
 import error
 import time { Date }
-
-pub fn refuse_future(day: Date, today: Date) {
-  error.check(day <= today, "A date can't be in the future.", code: "bad_dates")
-}
+import ./span { Span }
 
 // A year or a month stands for its first day, and is approximate.
 pub type GivenDate { pub readonly day: Date, precision: Precision }
@@ -27,4 +24,39 @@ pub GivenDate is FromText {
     precision = try Precision.all.first_where(it => it.text_size == text.size)
     GivenDate { day: try Date.parse("{text}{precision.rest_of_first_day}"), precision }
   }
+}
+
+pub fn refuse_future(day: Date, today: Date) {
+  error.check(day <= today, "A date can't be in the future.", code: "bad_dates")
+}
+
+// Checks the dates that a collector sent. A span that ended has to have a day in it, or anyone
+// could slip in between a seller and a buyer without a conflict.
+pub fn claimed_span(from: GivenDate, to: GivenDate?, is_approximate: Bool, today: Date) -> Span {
+  claim succeeds == has_past_days(from, to, today)
+  claim if succeeds {
+    is_as_given(result, from, to, is_approximate) and result.has_days()
+  }
+
+  refuse_future(to?.day else from.day, today)
+  if to is some(end) {
+    error.check(from.day < end.day, "`to` has to be after `from`.", code: "bad_dates")
+  }
+
+  Span {
+    from: from.day,
+    to: to?.day,
+    is_approximate: is_approximate or from.is_approximate() or to?.is_approximate() == true,
+  }
+}
+
+pub spec fn has_past_days(from: GivenDate, to: GivenDate?, today: Date) -> Bool {
+  if to is some(end) { from.day < end.day <= today } else { from.day <= today }
+}
+
+pub spec fn is_as_given(span: Span, from: GivenDate, to: GivenDate?, is_approximate: Bool) -> Bool {
+  span.from == from.day
+    and span.to == to?.day
+    and span.is_approximate
+      == (is_approximate or from.is_approximate() or (to is some(end) and end.is_approximate()))
 }
