@@ -17,12 +17,10 @@ pub fn to_coin<T: Owned>(
 
 // These are fixed sentences, so none can name a holder.
 table explain(refusal: Refusal) -> error.Error {
-  :no_such_claim      => error.new(404, "No accepted claim matches that.", code: "no_such_claim")
-  :too_many_dismissed => error.conflict("You've lost three disputes about this coin.", code: "too_many_dismissed")
-  :not_holder         => error.forbidden("You don't hold this coin.", code: "not_holder")
-  :offer_to_self      => error.bad_request("You already hold this coin.", code: "offer_to_self")
-  :already_offered    => error.conflict("Withdraw your other offer first.", code: "already_offered")
-  :no_offer           => error.new(404, "You have no offer for this coin.", code: "no_offer")
-  :frozen             => error.conflict("This coin is frozen by a dispute.", code: "frozen")
-  :clock_is_behind    => error.conflict("The server's date is wrong. Try later.", code: "clock_is_behind")
+  :not_holder      => error.forbidden("You don't hold this coin.", code: "not_holder")
+  :offer_to_self   => error.bad_request("You already hold this coin.", code: "offer_to_self")
+  :already_offered => error.conflict("Withdraw your other offer first.", code: "already_offered")
+  :no_offer        => error.new(404, "You have no offer for this coin.", code: "no_offer")
+  :frozen          => error.conflict("This coin is frozen by a dispute.", code: "frozen")
+  :clock_is_behind => error.conflict("The server's date is wrong. Try later.", code: "clock_is_behind")
 }

@@ -1,4 +1,5 @@
 // The routes for a collector's claims to have held a coin.
+import error
 import json { Json }
 import time
 import server/http { Created, Reply, Request, Response, SignedIn }
@@ -8,10 +9,11 @@ import server/verbs { Verbs }
 import ./access
 import ./changes
 import ./dates { GivenDate }
+import ./disputes
 import ./paging { Paging }
-import ./provenance { Filed, Refusal }
+import ./provenance { OpenDispute }
 import ./span { Span }
-import ./state { Claim, ClaimKind, database, Dispute, State, Statement }
+import ./state { Claim, ClaimKind, database, State, Statement }
 import ./timeline { Period }
 
 pub fn add_routes(edit router: http.Router<Text>) {
@@ -43,6 +45,8 @@ pub data NewClaim is Json {
 spec fn NewClaim.asks_for(self, period: Period, collector_id: Text) -> Bool {
   period.holder_id == collector_id and dates.is_as_given(period.span, @from, @to, @approximate)
 }
+
+type Filed = accepted | disputed
 
 // It doesn't say what the claim conflicts with, since that may be a private period.
 data FiledClaim { id: Text, status: Filed, dispute: Text? }
@@ -83,26 +87,25 @@ pub fn judge(
   claimant_id: Str,
   period: Period,
 ) -> Text? {
-  may_dispute = access.may_open_dispute(state, claimant_id, coin_id)
-  dispute_id = tx.new_id()
-  status = changes.to_coin(edit state, coin_id, provenance => {
-    if not may_dispute and provenance.conflicts_with(period.span) {
-      fail Refusal.too_many_dismissed
-    }
+  claim if succeeds {
+    (old state).provenances.row(coin_id) is some(earlier)
+      and state.provenances.row(coin_id) is some(later)
+      and (result is not none) == earlier.conflicts_with(period.span)
+      and match result {
+        none => later.timeline.periods.has(period) and later.open_disputes == earlier.open_disputes
+        some(id) => later.timeline == earlier.timeline
+          and later.open_disputes
+            == earlier.open_disputes + [OpenDispute { id, issue: :conflict(period) }]
+      }
+  }
 
-    provenance.file_claim(period, dispute_id)
-  })
+  conflicts = error.found(state.provenances.read(coin_id, it => it.conflicts_with(period.span)))
+  if conflicts {
+    return disputes.open(edit state, edit tx, coin_id, claimant_id, :conflict(period), :conflict)
+  }
 
-  if status is :accepted { return none }
-  state.disputes.insert(dispute_id, Dispute {
-    coin_id,
-    claim_id: period.claim_id,
-    grounds: :conflict,
-    opener_id: claimant_id,
-    opened_at: tx.now,
-  })
-
-  dispute_id
+  changes.to_coin(edit state, coin_id, provenance => provenance.accept_claim(period))
+  none
 }
 
 pub spec fn may_file(state: State, claimant_id: Str, coin_id: Str, span: Span) -> Bool {

@@ -1,4 +1,5 @@
-// The routes by which collectors contest claims and follow a coin's disputes.
+// How a dispute is opened, and the routes by which collectors contest claims and follow a coin's
+// disputes.
 import error
 import json { Json }
 import time { Date }
@@ -10,12 +11,40 @@ import ./access
 import ./changes
 import ./dates
 import ./paging { Paging }
-import ./provenance { Decision, Refusal, Target }
-import ./state { database, Dispute, State, Statement }
+import ./provenance { Decision, Issue, Target }
+import ./state { database, Dispute, Grounds, State, Statement }
+import ./timeline { Period }
 
 pub fn add_routes(edit router: http.Router<Text>) {
   router.write("POST /coins/:id/disputes", contest)
   router.read("GET /coins/:id/disputes", list)
+}
+
+// Freezes the coin and records why, unless three dismissals bar the opener. Returns the dispute's
+// id.
+pub fn open(
+  edit state: State,
+  edit tx: Tx,
+  coin_id: Str,
+  opener_id: Str,
+  issue: Issue,
+  take grounds: Grounds,
+) -> Text {
+  if not access.may_open_dispute(state, opener_id, coin_id) {
+    fail error.conflict("You've lost three disputes about this coin.", code: "too_many_dismissed")
+  }
+
+  id = tx.new_id()
+  changes.to_coin(edit state, coin_id, provenance => provenance.open_dispute(id, issue))
+  state.disputes.insert(id, Dispute {
+    coin_id,
+    claim_id: issue.claim_id(),
+    grounds,
+    opener_id,
+    opened_at: tx.now,
+  })
+
+  id
 }
 
 pub type Kind = conflict | contest
@@ -69,6 +98,10 @@ fn NewContest.target(self, today: Date) -> Target {
   }
 }
 
+spec fn NewContest.is_about(self, period: Period) -> Bool {
+  @claim_id == period.claim_id or (@day is some(day) and period.span.covers(day))
+}
+
 fn contest(caller: SignedIn<Text>, request: Request, id: Str, new: NewContest) -> Response {
   database.write(request, caller, (state, tx) => save_contest(edit state, edit tx, id, new))
 }
@@ -77,28 +110,33 @@ pub fn save_contest(edit state: State, edit tx: Tx, id: Str, new: NewContest) ->
   // Only a day that has begun can freeze a coin.
   claim if succeeds and new.day is some(day) { day <= time.date((old tx).now) }
 
-  opener_id = access.collector(tx)
-  dispute_id = tx.new_id()
-  is_hidden = new.claim_id is some(named) and not access.may_name_claim(state, opener_id, named)
-  may_dispute = access.may_open_dispute(state, opener_id, id)
-  claim_id = changes.to_coin(edit state, id, provenance => {
-    target = new.target(time.date(tx.now))
-    if is_hidden { fail Refusal.no_such_claim }
-    contested_id = provenance.contest(target, dispute_id)
-    if not may_dispute { fail Refusal.too_many_dismissed }
-    contested_id
-  })
-
-  dispute = Dispute {
-    coin_id: id,
-    claim_id,
-    grounds: :contest(Private(opener_id, new.reason)),
-    opener_id,
-    opened_at: tx.now,
+  // The dispute is about an accepted claim that has the id or the day that was sent.
+  claim if succeeds {
+    state.provenances.row(id) is some(later)
+      and later.open_disputes.last()?.issue is some(:contest(claim_id))
+      and later.timeline.periods.any(period => period.claim_id == claim_id and new.is_about(period))
   }
 
-  state.disputes.insert(dispute_id, dispute)
+  // Callers see the order of these refusals. Three dismissals come last, since they bar only a
+  // contest that would otherwise open a dispute.
+  opener_id = access.collector(tx)
+  _ = error.found(state.coins.get(id))
+  target = new.target(time.date(tx.now))
+  claim_id = contested_claim(state, opener_id, id, target)
+    else fail error.new(404, "No accepted claim matches that.", code: "no_such_claim")
+  grounds: Grounds = :contest(Private(opener_id, new.reason))
+  dispute_id = open(edit state, edit tx, id, opener_id, :contest(claim_id), grounds)
+  dispute = state.disputes.get(dispute_id) else panic("it has just been opened")
   Created(public_view(state, dispute_id, dispute)).respond()
+}
+
+// An id that the opener may not use is like one that no claim has.
+fn contested_claim(state: State, opener_id: Str, coin_id: Str, target: Target) -> Text? {
+  if target is :with_id(named) and not access.may_name_claim(state, opener_id, named) {
+    return none
+  }
+
+  try state.provenances.read(coin_id, provenance => provenance.find_claim(target))
 }
 
 pub data Disputes { disputes: List<PublicDispute>, next: Text? }

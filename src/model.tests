@@ -1,5 +1,5 @@
 // Compares a Provenance with a plain model, which keeps a slot for each year.
-import ./provenance { Offer, Provenance }
+import ./provenance { Offer, Provenance, Target }
 import ./samples { year, years }
 import ./span { Span }
 import ./timeline { Period }
@@ -173,18 +173,34 @@ fn Slot.period(self, from: Int, to: Int?) -> Period {
   }
 }
 
+// Its dispute has the same id as its claim.
+fn file_real(edit real: Provenance, period: Period) {
+  if real.conflicts_with(period.span) {
+    real.open_dispute(period.claim_id, :conflict(period))
+  } else {
+    real.accept_claim(period)
+  }
+}
+
+data NoSuchClaim {}
+
+fn contest_real(edit real: Provenance, target: Target, dispute_id: Str) {
+  claim_id = real.find_claim(target) else fail NoSuchClaim {}
+  real.open_dispute(dispute_id, :contest(claim_id))
+}
+
 fn take_real_step(edit real: Provenance, step: Step, number: Int, now: Int) {
   match step {
     :file(holder, from, to, is_approximate) => {
       span = Span { ..years(now - from, if to < from { now - to } else { none }), is_approximate }
-      _ = real.file_claim(Period { claim_id: "{number}", holder_id: holder.name, span }, "{number}")
+      file_real(edit real, Period { claim_id: "{number}", holder_id: holder.name, span })
     }
     :cite(from, to, is_approximate) => {
       span = Span { ..years(now - from, now - to), is_approximate }
-      _ = real.file_claim(Period { claim_id: "{number}", holder_id: none, span }, "{number}")
+      file_real(edit real, Period { claim_id: "{number}", holder_id: none, span })
     }
-    :contest(ago) => _ = real.contest(:covering(year(now - ago)), "{number}")
-    :contest_claim(ago) => _ = real.contest(:with_id("{number - ago}"), "{number}")
+    :contest(ago) => contest_real(edit real, :covering(year(now - ago)), "{number}")
+    :contest_claim(ago) => contest_real(edit real, :with_id("{number - ago}"), "{number}")
     :rule(pick, is_upheld) => {
       id = real.open_disputes[Int(pick) % real.open_disputes.size].id
       real.rule(id, if is_upheld { :upheld } else { :dismissed })

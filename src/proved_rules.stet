@@ -49,7 +49,7 @@ spec fn opener_of(before: State, after: State, claim_id: Str, user_id: Text) -> 
 
 pub fn is_record_of(record: Dispute, dispute: OpenDispute, coin_id: Str, opener_id: Str) -> Bool {
   record.coin_id == coin_id
-    and record.claim_id == dispute.claim_id()
+    and record.claim_id == dispute.issue.claim_id()
     and record.opener_id == opener_id
     and record.ruling is none
 }
@@ -214,7 +214,7 @@ pub spec fn citations_move_no_coin(before: State, after: State, is_registrar: Bo
       identical(after.reviews, before.reviews)
         and (not is_registrar or any ended in earlier.open_disputes {
           not later.has_open(ended.id)
-            and before.claims.row(ended.claim_id())?.is_citation() != true
+            and before.claims.row(ended.issue.claim_id())?.is_citation() != true
         })
     }
   }

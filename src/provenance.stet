@@ -35,8 +35,6 @@ pub Provenance is store.Row
 pub Provenance is Equal
 
 pub type Refusal =
-  | no_such_claim
-  | too_many_dismissed
   | not_holder
   | offer_to_self
   | already_offered
@@ -115,8 +113,8 @@ spec fn Provenance.holds_back(self, claim_id: Text) -> Bool {
   }
 }
 
-pub fn OpenDispute.claim_id(self) -> Text {
-  match @issue {
+pub fn Issue.claim_id(self) -> Text {
+  match self {
     :conflict(period) => period.claim_id
     :contest(claim_id) => claim_id
   }
@@ -156,18 +154,10 @@ pub fn Provenance.is_disputed(self, claim_id: Str) -> Bool {
   })
 }
 
-pub type Filed = accepted | disputed
-
-// Accepts a claimed period, or if it conflicts, holds it back in a dispute with the given id.
-pub fn Provenance.file_claim(edit self, period: Period, dispute_id: Str) -> Filed {
-  require period.span.has_days()
-  claim (result is :disputed) == (old self).conflicts_with(period.span)
-  claim match result {
-    :accepted => @timeline.periods.has(period) and @open_disputes == old @open_disputes
-    :disputed => @timeline == old @timeline
-      and @open_disputes
-        == old @open_disputes + [OpenDispute { id: dispute_id, issue: :conflict(period) }]
-  }
+// A period that conflicts has to be held back by `open_dispute` instead.
+pub fn Provenance.accept_claim(edit self, period: Period) {
+  require period.span.has_days(), not @conflicts_with(period.span)
+  claim @timeline.periods.has(period) and @open_disputes == old @open_disputes
 
   // A claim alone takes nothing from anybody, and gives nothing but what was claimed.
   claim every accepted in old @timeline.periods { @timeline.periods.has(accepted) }
@@ -177,36 +167,31 @@ pub fn Provenance.file_claim(edit self, period: Period, dispute_id: Str) -> File
 
   claim @holder_id() == (old self).holder_id() and @offer == old @offer and @struck == old @struck
 
-  if @conflicts_with(period.span) {
-    @open_disputes.push(OpenDispute { id: dispute_id, issue: :conflict(period) })
-    return :disputed
-  }
-
   @timeline.award(period)
-  :accepted
 }
 
 // ## Disputes
 
+pub fn Provenance.open_dispute(edit self, dispute_id: Str, issue: Issue) {
+  require if issue is :conflict(period) { period.span.has_days() } else { true }
+  claim @has_open(dispute_id)
+    and @open_disputes == old @open_disputes + [OpenDispute { id: dispute_id, issue }]
+  claim @timeline == old @timeline and @offer == old @offer and @struck == old @struck
+
+  @open_disputes.push(OpenDispute { id: dispute_id, issue })
+}
+
 // A private claim isn't in the public history, so it's contested by one of its days.
 pub type Target = with_id(Text) | covering(Date)
 
-// Opens a dispute about an accepted claim, and returns that claim's id.
-pub fn Provenance.contest(edit self, target: Target, dispute_id: Str) -> Text {
-  claim succeeds == (old @timeline).periods.any(period => target.matches(period))
-  claim if succeeds {
-    @has_open(dispute_id)
-      and @open_disputes
-        == old @open_disputes + [OpenDispute { id: dispute_id, issue: :contest(result) }]
-      and any period in @timeline.periods { target.matches(period) and period.claim_id == result }
+// Returns the id of the accepted claim that a contest is about.
+pub fn Provenance.find_claim(self, target: Target) -> Text? {
+  claim (result is not none) == @timeline.periods.any(period => target.matches(period))
+  claim if result is some(claim_id) {
+    any period in @timeline.periods { target.matches(period) and period.claim_id == claim_id }
   }
 
-  claim @timeline == old @timeline and @offer == old @offer and @struck == old @struck
-
-  period =
-    @timeline.periods.first_where(period => target.matches(period)) else fail Refusal.no_such_claim
-  @open_disputes.push(OpenDispute { id: dispute_id, issue: :contest(period.claim_id) })
-  period.claim_id
+  @timeline.periods.first_where(period => target.matches(period))?.claim_id
 }
 
 pub fn Target.matches(self, period: Period) -> Bool {

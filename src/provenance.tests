@@ -12,8 +12,8 @@ fn on_offer() -> Provenance {
 test "an offer waits until every dispute has ended" {
   var provenance = on_offer()
   bought = period("bo", 2020, none)
-  _ = provenance.file_claim(period("cy", 1995, 2000), "conflict")
-  _ = provenance.contest(:with_id("ann's claim"), "contest")
+  provenance.open_dispute("conflict", :conflict(period("cy", 1995, 2000)))
+  provenance.open_dispute("contest", :contest("ann's claim"))
 
   provenance.rule("conflict", :upheld)
   expect provenance.accept_offer(bought) fails :frozen
@@ -25,8 +25,8 @@ test "an offer waits until every dispute has ended" {
 
 test "an offer ends for good when a ruling takes the coin from its seller" {
   var provenance = on_offer()
-  _ = provenance.file_claim(period("cy", 2000, none), "cy's")
-  _ = provenance.file_claim(period("ann", 2010, none), "ann's")
+  provenance.open_dispute("cy's", :conflict(period("cy", 2000, none)))
+  provenance.open_dispute("ann's", :conflict(period("ann", 2010, none)))
   provenance.rule("cy's", :upheld)
   provenance.rule("ann's", :upheld)
   expect provenance.holder_id() == "ann"
@@ -35,9 +35,9 @@ test "an offer ends for good when a ruling takes the coin from its seller" {
 
 test "a coin whose holder was struck out can't be sold, or taken without a ruling" {
   var provenance = on_offer()
-  _ = provenance.contest(:with_id("ann's claim"), "contest")
+  provenance.open_dispute("contest", :contest("ann's claim"))
   provenance.rule("contest", :upheld)
   expect provenance.accept_offer(period("bo", 2020, none)) fails :no_offer
   expect provenance.make_offer(to_bo) fails :not_holder
-  expect provenance.file_claim(period("bo", 2020, none), "conflict") is :disputed
+  expect provenance.conflicts_with(period("bo", 2020, none).span)
 }

@@ -88,7 +88,7 @@ test "a coin has at most 100 open disputes" {
   var provenance = Provenance(period("ann", 1990, none))
   before = with_provenance(provenance)
   for count in 1..=101 {
-    _ = provenance.contest(:with_id("ann's claim"), "{count}")
+    provenance.open_dispute("{count}", :contest("ann's claim"))
     expect fits(before, with_provenance(provenance)) == (count <= 100)
   }
 }
@@ -96,16 +96,16 @@ test "a coin has at most 100 open disputes" {
 test "a coin that's full of claims can still be contested, ruled on and sold" {
   var full = Provenance(period("ann", 1990, none))
   first = with_provenance(full)
-  for year in 1..1_000 { _ = full.file_claim(period("cy", year, year + 1), "") }
+  for year in 1..1_000 { full.accept_claim(period("cy", year, year + 1)) }
   before = with_provenance(full)
   expect fits(first, before)
 
   var claimed = copy full, contested = copy full, sold = copy full
-  _ = claimed.file_claim(period("bo", 1500, 1501), "")
+  claimed.accept_claim(period("bo", 1500, 1501))
   expect not fits(before, with_provenance(claimed))
   expect fits(before, with_provenance(claimed), access.registrar_role)
 
-  _ = contested.contest(:with_id("cy's claim"), "dispute")
+  contested.open_dispute("dispute", :contest("cy's claim"))
   expect fits(before, with_provenance(contested))
 
   sell(edit sold, "buyer")
@@ -120,9 +120,9 @@ test "a coin can be sold 1,000 times, and still has all its room for claims" {
   expect fits(first, before)
 
   var claimed = copy sold
-  for year in 1..1_000 { _ = claimed.file_claim(period("cy", year, year + 1), "") }
+  for year in 1..1_000 { claimed.accept_claim(period("cy", year, year + 1)) }
   expect fits(before, with_provenance(claimed))
-  _ = claimed.file_claim(period("cy", 1500, 1501), "")
+  claimed.accept_claim(period("cy", 1500, 1501))
   expect not fits(before, with_provenance(claimed))
 
   sell(edit sold, "buyer 1,001")

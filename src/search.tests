@@ -324,7 +324,7 @@ fn state_with(texts: [Text]) -> State {
   for number, text in texts {
     id = number.zero_pad(3)
     var provenance = Provenance(samples.period("ann", 1990, none))
-    _ = provenance.file_claim(Period { claim_id: id, holder_id: none, span: years(1900, 1910) }, "")
+    provenance.accept_claim(Period { claim_id: id, holder_id: none, span: years(1900, 1910) })
     state.coins.insert(id, Coin { description: text })
     state.provenances.insert(id, provenance)
     state.reviews.insert(id, :approved(id, Citation { owner: text, source: "a book" }))

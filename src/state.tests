@@ -77,7 +77,7 @@ const bos_dispute = Dispute {
 // Bo claims to have held the coin since 1980.
 fn open_dispute(edit state: State) {
   _ = state.provenances.update("coin", provenance => {
-    _ = provenance.file_claim(period("bo", 1980, none), "dispute")
+    provenance.open_dispute("dispute", :conflict(period("bo", 1980, none)))
   })
 
   state.disputes.put("dispute", bos_dispute)
@@ -166,7 +166,7 @@ test "only its holder disputes a coin after three dismissals" {
 fn give_to_bo(edit state: State) {
   var provenance = Provenance(period("bo", 1990, none))
   if state.disputes.has("dispute") {
-    _ = provenance.file_claim(period("bo", 1980, none), "dispute")
+    provenance.open_dispute("dispute", :conflict(period("bo", 1980, none)))
   }
 
   state.provenances.put("coin", provenance)
@@ -238,7 +238,7 @@ test "only a registrar reviews a citation, once" {
 
 fn accept_citation(edit state: State, review: Review) {
   cited = Period { claim_id: "citation", holder_id: none, span: years(1944, 1954) }
-  _ = state.provenances.update("coin", provenance => { _ = provenance.file_claim(cited, "") })
+  _ = state.provenances.update("coin", provenance => { provenance.accept_claim(cited) })
   state.reviews.put("citation", review)
 }
 
