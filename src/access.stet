@@ -4,7 +4,6 @@ import server/http
 import server/members
 import server/private_rows { Private }
 import server/saved_state { Tx }
-import ./names
 import ./state { Claim, database, State }
 
 // Collectors have role 0.
@@ -60,9 +59,6 @@ pub fn buyer_named(tx: Tx, name: Str) -> Text {
   if tx.members.by_name(name) is some(member) and not is_registrar(member.role) { return member.id }
   fail error.new(404, "No collector has that name.", code: "no_such_buyer")
 }
-
-// Whether anyone has this name, ignoring case and outer spaces.
-pub fn has_account(state: State, name: Str) -> Bool { state.taken_names.has(names.key(name)) }
 
 // Finds a registrar's id, even if they've been retired.
 pub fn registrar_named(accounts: members.Members, name: Str) -> Text? {

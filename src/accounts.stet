@@ -1,8 +1,12 @@
 // Signing up, signing in, taking access back and choosing whether to be public. An account can't be
 // deleted, since histories and rulings refer to it.
+part names
+
 import error
 import json { Json }
 import settings
+import sha256
+import unicode
 import server/account { Password }
 import server/http { Anyone, NoLimit, Request, Response, SignedIn }
 import server/members
@@ -10,8 +14,7 @@ import server/rules
 import server/saved_state { Draft }
 import server/verbs { Verbs }
 import ./access
-import ./names
-import ./state { database }
+import ./state { database, NameKey, State }
 
 pub fn add_routes(edit router: http.Router<Text>) {
   router.write("POST /logout", log_out)
@@ -29,17 +32,13 @@ pub fn add_routes(edit router: http.Router<Text>) {
 // server/members limits how often these two are called.
 fn join(_: Anyone<NoLimit>, request: Request) -> Response {
   var login = members.login_in(request, "name")
-  login.name = names.for_new_collector(login.name) else fail error.bad_request(
+  login.name = name_for_new_collector(login.name) else fail error.bad_request(
     "A name can have only A to Z, a to z, the letters À to ſ, digits, single spaces and . ' - _ &",
     code: "bad_name",
   )
 
   members.sign_up_and_log_in(request, login, database, (Draft { state, .. }, member) => {
-    if access.has_account(state, member.name) {
-      fail error.conflict("that's already taken", code: "taken")
-    }
-
-    state.taken_names.insert(names.key(member.name), ())
+    take_name(edit state, member.name)
     member.to_member().to_response(201)
   })
 }
@@ -71,16 +70,6 @@ pub fn retire_registrar(name: Str) {
     tx.allow_when_full()
     members.disable(edit tx, id, permission, database)
   })
-}
-
-// Accounts from before ß was the same as ss may share a key, and so may a registrar's.
-pub fn load_taken_names() {
-  for batch in database.members().list().items.chunks(10_000) {
-    database.change(rules.no_caller(), (state, tx) => {
-      tx.allow_when_full()
-      for member in batch { state.taken_names.put(names.key(member.name), ()) }
-    })
-  }
 }
 
 data Visibility is Json { public: Bool }

@@ -7,6 +7,7 @@ import server/private_rows { Private }
 import server/saved_state { Tx }
 import server/verbs { Verbs }
 import ./access
+import ./accounts
 import ./claims
 import ./dates { GivenDate }
 import ./paging { Paging }
@@ -47,7 +48,7 @@ pub fn save_citation(edit state: State, edit tx: Tx, coin_id: Str, new: NewCitat
   span = dates.claimed_span(new.from, new.to, new.approximate, time.date(tx.now))
   sender_id = access.collector(tx)
   _ = error.found(state.coins.get(coin_id))
-  if access.has_account(state, new.owner) {
+  if accounts.is_name_taken(state, new.owner) {
     fail error.conflict(
       "An account has that name, so it can't be cited.",
       code: "owner_has_account",

@@ -7,7 +7,6 @@ import server/private_rows { Private }
 import server/saved_state { Tx }
 import server/store
 import ./access
-import ./names { NameKey }
 import ./proved_rules
 import ./provenance { Decision, Provenance }
 import ./quotas

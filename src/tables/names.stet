@@ -5,8 +5,9 @@ part of state
 // name is only in their account, so no table here could give it away.
 pub type PublicNames = store.Table<Text, Text>
 
-// The key of every account's name. The accounts can't be searched by it, since they keep ß apart
-// from ss. It's filled from them at each start.
+pub type NameKey = [u8; 32]
+
+// The key of every account's name, as src/names.stet explains.
 pub type TakenNames = store.Table<NameKey, (), store.Unsaved>
 
 // ## Rules
