@@ -5,7 +5,7 @@ import server/members { Members }
 import server/store { Page }
 import server/verbs { Verbs }
 import ./access
-import ./paging { PageSize }
+import ./paging { PageSize, Paging }
 import ./state { any_word, Coin, Coins, database, Description, Reviews, State }
 import ./words { Term }
 
@@ -31,51 +31,75 @@ fn search(_: SignedIn<Text>, request: Request, query: Search) -> Matches {
   Matches { coins: page.items, next: page.next }
 }
 
+// A search goes through one index, and tests those coins for the rest of what it wants.
 pub fn find(state: State, accounts: Members, query: Search) -> Page<Match> {
-  wanted = words.wanted(query.q else "")
+  description_words = words.wanted(query.q else "")
   owner_words = query.owner.map(owner => words.wanted(owner else ""))
-  name = query.holder else {
-    if owner_words is some(cited) { return by_owner(state, cited, wanted, query) }
-    return by_words(state.coins, wanted, query)
+  paging = Paging { cursor: query.cursor, limit: query.limit }
+  match (query.holder, owner_words) {
+    (some(name), _) => match access.public_collector_named(state, accounts, name) {
+      some(holder_id) => by_holder(state, holder_id, owner_words, description_words, paging)
+      none => Page<Match> {}
+    }
+    (none, some(owner)) => by_owner(state, owner, description_words, paging)
+    (none, none) => by_description(state.coins, description_words, paging)
   }
+}
 
-  holder_id = access.public_collector_named(state, accounts, name) else return Page<Match> {}
+fn by_holder(
+  state: State,
+  holder_id: Str,
+  owner_words: List<Term>?,
+  description_words: [Term],
+  paging: Paging,
+) -> Page<Match> {
   state.provenances
     .all_with_key(it => it.holder, holder_id)
-    .page(query.cursor, query.limit, (id, _) => {
-      if owner_words is some(cited) and not has_cited_owner(state, id, cited) { return none }
-      if_matches(id, state.coins.get(id) else panic("each provenance has a coin"), wanted)
+    .page(paging.cursor, paging.limit, (id, _) => {
+      if owner_words is some(owner) and not has_cited_owner(state, id, owner) { return none }
+      coin = state.coins.get(id) else panic("each provenance has a coin")
+      if_described(id, coin, description_words)
     })
 }
 
-fn by_words(coins: Coins, wanted: [Term], query: Search) -> Page<Match> {
-  keys = rarest_keys(wanted, key => coins.count_by(it => it.word, key))
-    else return coins.all()
-      .page(query.cursor, query.limit, (id, coin) => Match { id, description: coin.description })
-
-  page_under(
-    keys,
-    coins,
-    query,
-    (key, last_id) => coins.all_with_key(it => it.word, key).after(last_id).limit(1).keys().first(),
-    (id, coin) => if_matches(id, coin, wanted),
-  )
-}
-
-fn by_owner(state: State, owner_words: [Term], wanted: [Term], query: Search) -> Page<Match> {
+fn by_owner(
+  state: State,
+  owner_words: [Term],
+  description_words: [Term],
+  paging: Paging,
+) -> Page<Match> {
   rarest =
     rarest_keys(owner_words, key => state.reviews.all_by(it => it.word_and_coin).under(key).count())
   keys: List<Text> = rarest else [any_word]
   page_under(
     keys,
     state.coins,
-    query,
+    paging,
     (key, last_id) => next_cited_coin(state.reviews, key, last_id),
     (id, coin) => {
-      found = try if_matches(id, coin, wanted)
+      found = try if_described(id, coin, description_words)
       if has_cited_owner(state, id, owner_words) { found } else { none }
     },
   )
+}
+
+fn by_description(coins: Coins, description_words: [Term], paging: Paging) -> Page<Match> {
+  match rarest_keys(description_words, key => coins.count_by(it => it.word, key)) {
+    none => coins.all()
+      .page(paging.cursor, paging.limit, (id, coin) => Match { id, description: coin.description })
+    some(keys) => page_under(
+      keys,
+      coins,
+      paging,
+      (key, last_id) => coins
+        .all_with_key(it => it.word, key)
+        .after(last_id)
+        .limit(1)
+        .keys()
+        .first(),
+      (id, coin) => if_described(id, coin, description_words),
+    )
+  }
 }
 
 // A search reads only the coins that may have its rarest word. An index has those under the joined
@@ -95,17 +119,17 @@ fn rarest_keys(wanted: [Term], count: fn(Text) -> Int) -> List<Text>? {
 fn page_under(
   keys: [Text],
   coins: Coins,
-  query: Search,
+  paging: Paging,
   next_coin: fn(Str, Str) -> Text?,
   to_match: fn(Str, Coin) -> Match?,
 ) -> Page<Match> {
   var page = Page<Match> {}
-  var last_id: Text = if coins.has(query.cursor) { query.cursor } else { "" }
+  var last_id: Text = if coins.has(paging.cursor) { paging.cursor } else { "" }
   while keys.filter_map(key => next_coin(key, last_id)).min() is some(id) {
     last_id = id
     coin = coins.get(id) else panic("an indexed coin is registered")
     found = to_match(id, coin) else continue
-    if page.items.size == query.limit {
+    if page.items.size == paging.limit {
       page.next = page.items.last()?.id
       break
     }
@@ -132,8 +156,8 @@ pub fn has_cited_owner(state: State, coin_id: Str, owner_words: [Term]) -> Bool 
   })
 }
 
-fn if_matches(id: Str, coin: Coin, wanted: [Term]) -> Match? {
-  if words.are_in(wanted, coin.description) {
+fn if_described(id: Str, coin: Coin, description_words: [Term]) -> Match? {
+  if words.are_in(description_words, coin.description) {
     Match { id, description: coin.description }
   } else {
     none

@@ -126,6 +126,10 @@ test "a search by holder finds only accepted periods of public holders" {
   })
 }
 
+fn ids_described(coins: Coins, q: Str) -> List<Text> {
+  by_description(coins, words.wanted(q), Paging {}).items.map(coin => coin.id)
+}
+
 test "a rare word keeps a search quick, however common the other is" {
   var coins: Coins = store.Table()
   for lot in 0..5_000 {
@@ -134,11 +138,7 @@ test "a rare word keeps a search quick, however common the other is" {
 
   // This takes a few milliseconds, and many seconds if each search reads every denarius.
   tasks.isolated(limits: tasks.Limits { cpu: :total(2s) }, () => {
-    for lot in 0..1_000 {
-      query = Search { q: "denarius {lot}", holder: none }
-      expect by_words(coins, words.wanted("denarius {lot}"), query).items.map(coin => coin.id)
-        == ["{lot}"]
-    }
+    for lot in 0..1_000 { expect ids_described(coins, "denarius {lot}") == ["{lot}"] }
   })
 }
 
@@ -150,9 +150,7 @@ test "a word with marks inside it is as quick, if it's rare when joined and has 
 
   tasks.isolated(limits: tasks.Limits { cpu: :total(2s) }, () => {
     for lot in 0..1_000 {
-      query = Search { q: "denarius 1,{lot + 1_000}", holder: none }
-      expect by_words(coins, words.wanted(query.q else ""), query).items.map(coin => coin.id)
-        == ["{lot}"]
+      expect ids_described(coins, "denarius 1,{lot + 1_000}") == ["{lot}"]
     }
   })
 }
@@ -168,11 +166,9 @@ test "a search costs no more than its rarest word does" (rare: Word, others: Lis
   for lot in 0..300 { coins.insert("{lot}", Coin { description: common }) }
   coins.insert("rare", Coin { description: text_of(Word.all) })
 
-  query = Search { q: text_of(others.first_items(5) + [rare]), holder: none }
+  q = text_of(others.first_items(5) + [rare])
   tasks.isolated(limits: tasks.Limits { cpu: :total(50ms) }, () => {
-    for _ in 0..100 {
-      expect by_words(coins, words.wanted(query.q else ""), query).items.size == 1
-    }
+    for _ in 0..100 { expect ids_described(coins, q).size == 1 }
   })
 }
 
@@ -183,11 +179,11 @@ test "a search's pages have each match once, in order" (first: List<Word>, added
     for chosen in [text_of([word]), text_of([:gold, :crown])] { add_coin(edit coins, chosen) }
   }
 
-  var query = Search { q: "gold crown", holder: none, limit: 1 }, listed = List<Text>()
+  var paging = Paging { limit: 1 }, listed = List<Text>()
   loop {
-    page = by_words(coins, words.wanted("gold crown"), query)
+    page = by_description(coins, words.wanted("gold crown"), paging)
     listed.append(page.items.map(coin => coin.id))
-    query.cursor = page.next else break
+    paging.cursor = page.next else break
     if added.get(listed.size - 1) is some(word) { add_coin(edit coins, text_of([word])) }
     expect listed.size < first.size
   }
