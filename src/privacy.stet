@@ -21,7 +21,7 @@ import ./span { Span }
 import ./state { Claim, Dispute, State }
 import ./timeline { Period }
 import ./transfers
-import ./words { Term }
+import ./words { Word }
 
 // ## What's secret
 
@@ -183,7 +183,7 @@ pub fn search_is_the_same(worlds: Worlds, accounts: Members, query: Search) -> P
 }
 
 // Whether a coin matches the `owner` of GET /coins
-pub fn owner_matches_alike(worlds: Worlds, id: Text, owner_words: List<Term>) -> Bool
+pub fn owner_matches_alike(worlds: Worlds, id: Text, owner_words: List<Word>) -> Bool
     fails nothing {
   proved require worlds.are_alike()
   claim result

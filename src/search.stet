@@ -7,7 +7,7 @@ import server/verbs { Verbs }
 import ./access
 import ./paging { PageSize, Paging }
 import ./state { any_word, Coin, Coins, database, Description, Reviews, State }
-import ./words { Term }
+import ./words { Word }
 
 pub fn add_routes(edit router: http.Router<Text>) { router.read("GET /coins", search) }
 
@@ -49,8 +49,8 @@ pub fn find(state: State, accounts: Members, query: Search) -> Page<Match> {
 fn by_holder(
   state: State,
   holder_id: Str,
-  owner_words: List<Term>?,
-  description_words: [Term],
+  owner_words: List<Word>?,
+  description_words: [Word],
   paging: Paging,
 ) -> Page<Match> {
   state.provenances
@@ -64,8 +64,8 @@ fn by_holder(
 
 fn by_owner(
   state: State,
-  owner_words: [Term],
-  description_words: [Term],
+  owner_words: [Word],
+  description_words: [Word],
   paging: Paging,
 ) -> Page<Match> {
   rarest =
@@ -83,7 +83,7 @@ fn by_owner(
   )
 }
 
-fn by_description(coins: Coins, description_words: [Term], paging: Paging) -> Page<Match> {
+fn by_description(coins: Coins, description_words: [Word], paging: Paging) -> Page<Match> {
   match rarest_keys(description_words, key => coins.count_by(it => it.word, key)) {
     none => coins.all()
       .page(paging.cursor, paging.limit, (id, coin) => Match { id, description: coin.description })
@@ -104,9 +104,9 @@ fn by_description(coins: Coins, description_words: [Term], paging: Paging) -> Pa
 
 // A search reads only the coins that may have its rarest word. An index has those under the joined
 // word, or under the rarest of its parts. Returns none if there are no words.
-fn rarest_keys(wanted: [Term], count: fn(Text) -> Int) -> List<Text>? {
+fn rarest_keys(wanted: [Word], count: fn(Text) -> Int) -> List<Text>? {
   choices = wanted.map(word => {
-    rarest = word.parts.min_by(part => count(part)) else panic("a word has a part")
+    rarest = word.parts.min_by(part => count(part)) else word.joined
     Set.of([word.joined, rarest]).keys()
   })
 
@@ -147,7 +147,7 @@ fn next_cited_coin(reviews: Reviews, word: Str, last_id: Str) -> Text? {
 }
 
 // An approved citation counts only while some of it stands.
-pub fn has_cited_owner(state: State, coin_id: Str, owner_words: [Term]) -> Bool {
+pub fn has_cited_owner(state: State, coin_id: Str, owner_words: [Word]) -> Bool {
   provenance = state.provenances.get(coin_id) else panic("each coin has a provenance")
   provenance.timeline.periods.any(period => {
     period.holder_id is none
@@ -156,7 +156,7 @@ pub fn has_cited_owner(state: State, coin_id: Str, owner_words: [Term]) -> Bool 
   })
 }
 
-fn if_described(id: Str, coin: Coin, description_words: [Term]) -> Match? {
+fn if_described(id: Str, coin: Coin, description_words: [Word]) -> Match? {
   if words.are_in(description_words, coin.description) {
     Match { id, description: coin.description }
   } else {

@@ -156,15 +156,15 @@ test "a word with marks inside it is as quick, if it's rare when joined and has 
 }
 
 // Of different lengths, so that neither a word's length nor its place says how rare it is.
-type Word = of | gold | crown | sovereign | tetradrachm
+type Sample = of | gold | crown | sovereign | tetradrachm
 
-fn text_of(chosen: [Word]) -> Text { "coin " + chosen.map(word => word.name).join(" ") }
+fn text_of(chosen: [Sample]) -> Text { "coin " + chosen.map(word => word.name).join(" ") }
 
-test "a search costs no more than its rarest word does" (rare: Word, others: List<Word>) {
+test "a search costs no more than its rarest word does" (rare: Sample, others: List<Sample>) {
   var coins: Coins = store.Table()
-  common = text_of(Word.all.filter(word => word != rare))
+  common = text_of(Sample.all.filter(word => word != rare))
   for lot in 0..300 { coins.insert("{lot}", Coin { description: common }) }
-  coins.insert("rare", Coin { description: text_of(Word.all) })
+  coins.insert("rare", Coin { description: text_of(Sample.all) })
 
   q = text_of(others.first_items(5) + [rare])
   tasks.isolated(limits: tasks.Limits { cpu: :total(50ms) }, () => {
@@ -173,7 +173,7 @@ test "a search costs no more than its rarest word does" (rare: Word, others: Lis
 }
 
 // A coin is registered between each two pages, which may change what the rarest word is.
-test "a search's pages have each match once, in order" (first: List<Word>, added: List<Word>) {
+test "a search's pages have each match once, in order" (first: List<Sample>, added: List<Sample>) {
   var coins: Coins = store.Table()
   for word in first {
     for chosen in [text_of([word]), text_of([:gold, :crown])] { add_coin(edit coins, chosen) }
@@ -218,7 +218,7 @@ test "a search by owner needs all its words in one cited item, and combines with
 }
 
 type Fate = waits | rejected | accepted | held_back | struck_out
-type Cited = List<(Word, Word, Fate)> where it.size <= 3
+type Cited = List<(Sample, Sample, Fate)> where it.size <= 3
 
 fn cite_with_fate(
   sender: TestClient,
@@ -251,7 +251,7 @@ test "a search by owner finds just the coins where such a citation stands, once 
       }
     }
 
-    searches: List<List<Word>> = [[], [:gold], [:crown, :of]]
+    searches: List<List<Sample>> = [[], [:gold], [:crown, :of]]
     for wanted in searches {
       var expected = List<Text>()
       for number, cited in coins {

@@ -1,53 +1,68 @@
 // The words by which a coin is found.
 import unicode
 
-// A word that a search asks for. "U.S." is joined as "us", and has the parts "u" and "s". A word
-// with no marks inside it is its own only part.
-pub data Term { joined: Text, parts: List<Text> }
+// "U.S." is joined as "us", and has the parts "u" and "s". Most words have no marks inside them,
+// and so have no parts, which saves a search from allocating any.
+pub data Word { joined: Text, parts: List<Text> = [] }
 
 // What a description or a cited owner counts as: each of its words, both joined and in parts.
 pub fn of(text: Str) -> Set<Text> {
+  words = split(text)
   var found = Set<Text>()
-  for word in with_plain_marks(text).words() {
-    if word.has('.') { found.add(word.replace(".", "")) }
-    for part in word.split('.') { found.add(part) }
+  found.reserve(words.size)
+  for Word { joined, parts } in take words {
+    found.add(joined)
+    for part in take parts { found.add(part) }
   }
 
   found
 }
 
-// Repeats are left out, so that they cost a search nothing.
-pub fn wanted(text: Str) -> List<Term> {
-  Set.of(with_plain_marks(text).words().map(word => copy word)).map(word => Term {
-    joined: word.replace(".", ""),
-    parts: Set.of(word.split('.').map(part => copy part)).keys(),
-  })
+// Repeated words and parts are left out, so that they cost a search nothing.
+pub fn wanted(text: Str) -> List<Word> {
+  Set.of(split(text)).map(word => Word { ..word, parts: Set.of(word.parts).keys() })
 }
 
-pub fn are_in(asked: [Term], text: Str) -> Bool {
+pub fn are_in(asked: [Word], text: Str) -> Bool {
   found = of(text)
-  asked.all(word => found.has(word.joined) or word.parts.all(part => found.has(part)))
+  asked.all(word => word.is_among(found))
 }
 
-// Writes each mark inside a word as a full stop, and whatever else splits words as a space. Case,
-// invisible characters and the way that accents are encoded make no difference.
-fn with_plain_marks(text: Str) -> Text {
+fn Word.is_among(self, found: Set<Text>) -> Bool {
+  found.has(@joined) or (not @parts.is_empty() and @parts.all(part => found.has(part)))
+}
+
+fn split(text: Str) -> List<Word> {
+  chars = folded(text)
+  var words = List<Word>(), parts = List<Text>(), start = 0
+  for end in 0..=chars.size {
+    if end < chars.size and not is_separator(chars[end]) { continue }
+    letters = Text.from_chars(chars[start..end])
+    start = end + 1
+
+    if end < chars.size and is_inside_word(chars, end) {
+      parts.push(letters)
+    } else if not parts.is_empty() {
+      parts.push(letters)
+      words.push(Word { joined: parts.join(""), parts: replace(edit parts, []) })
+    } else if not letters.is_empty() {
+      words.push(Word { joined: letters })
+    }
+  }
+
+  words
+}
+
+// Case, invisible characters and the way that accents are encoded make no difference.
+fn folded(text: Str) -> List<Char> {
   // This comes first, since an invisible character would keep an accent from its letter.
   visible = unicode.split_where(text, unicode.is_default_ignorable).join("")
 
   // Folding turns one Greek mark into a letter, so the marks have to be put in order first.
-  chars = unicode.nfc(unicode.fold_full(unicode.nfd(visible))).char_list()
-  var plain = ""
-  for at, c in chars {
-    if c.is_space() or unicode.is_punctuation_or_symbol(c) {
-      plain.push(if is_inside_word(chars, at) { '.' } else { ' ' })
-    } else {
-      plain.push_char(c)
-    }
-  }
-
-  plain
+  unicode.nfc(unicode.fold_full(unicode.nfd(visible))).char_list()
 }
+
+fn is_separator(c: Char) -> Bool { c.is_space() or unicode.is_punctuation_or_symbol(c) }
 
 fn is_inside_word(chars: [Char], at: Size) -> Bool {
   match chars[at] {
