@@ -141,7 +141,8 @@ pub fn Provenance.conflicts_with(self, span: Span) -> Bool {
 
   span.to is none
     or @struck.any(strike => strike.span.overlaps(span))
-    or not @accepted_or_held_back(period => period.span.overlaps(span)).is_empty()
+    or @timeline.periods.any(period => period.span.overlaps(span))
+    or @open_disputes.any(dispute => dispute.held_back() is some(held) and held.span.overlaps(span))
 }
 
 // Whether a ruling that's still to come could change what stands of this claim.
@@ -155,6 +156,7 @@ pub fn Provenance.is_disputed(self, claim_id: Str) -> Bool {
 }
 
 // A period that conflicts has to be held back by `open_dispute` instead.
+// allow(slow-guard): `award` goes through the same periods anyway.
 pub fn Provenance.accept_claim(edit self, period: Period) {
   require period.span.has_days(), not @conflicts_with(period.span)
   claim @timeline.periods.has(period) and @open_disputes == old @open_disputes
